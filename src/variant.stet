@@ -1,0 +1,136 @@
+// A variant, as an organizer puts it together.
+import ./board { Board, Direction, Side, Zone }
+import ./position { Kind, Piece, Position }
+import ./priority { Priority, Value }
+import ./rule { Instruction, Rule }
+import ./verifier { Purpose, RuleFlaw, verify }
+
+// A piece that ends its move in the zone becomes this kind.
+pub data Promotion { zone: Zone, kind: Kind }
+
+// All that one kind of piece can do.
+pub data Powers {
+  value: Value = 1,
+  walks: List<Rule> = [],
+  captures: List<Rule> = [],
+  promotions: List<Promotion> = [],
+}
+
+pub fn Powers.rules(self, purpose: Purpose) -> [Rule] {
+  if purpose is :walk { @walks } else { @captures }
+}
+
+pub type Variant {
+  pub readonly board: Board,
+  pub readonly powers: Map<Kind, Powers> = Map(),
+  pub readonly priorities: List<Priority> = [],
+  pub readonly must_capture: Bool = true,
+  first_turn: Side = :white,
+  placements: List<(Kind, Zone)> = [],
+}
+
+// Starts a variant with no pieces, in which White moves first and a player who can capture must.
+pub fn Variant.new(take board: Board) -> Variant { Variant { board } }
+
+// Gives a kind of piece one more way to move without capturing.
+pub fn Variant.add_walk(edit self, kind: Kind, take rule: Rule) {
+  @powers.get_or_insert(kind, Powers {}).walks.push(rule)
+}
+
+// Gives a kind of piece one more way to capture.
+pub fn Variant.add_capture(edit self, kind: Kind, take rule: Rule) {
+  @powers.get_or_insert(kind, Powers {}).captures.push(rule)
+}
+
+// Promotes a piece that ends its move in a zone. Where zones overlap, the first one added applies.
+pub fn Variant.add_promotion(edit self, kind: Kind, take zone: Zone, becomes: Kind) {
+  @powers.get_or_insert(kind, Powers {}).promotions.push(Promotion { zone, kind: becomes })
+}
+
+// Sets what a kind of piece is worth to the priorities, which is otherwise 1.
+pub fn Variant.set_value(edit self, kind: Kind, value: Value) {
+  @powers.get_or_insert(kind, Powers {}).value = value
+}
+
+// Allows only the captures that are best by the first priority, then by the second, and so on.
+pub fn Variant.set_priorities(edit self, priorities: [Priority]) { @priorities = priorities }
+
+// If a player needn't capture, the priorities still apply to one who does.
+pub fn Variant.set_must_capture(edit self, must_capture: Bool) { @must_capture = must_capture }
+
+pub fn Variant.set_first_turn(edit self, side: Side) { @first_turn = side }
+
+// Fills each side's zone with pieces of one kind, at the start of a game.
+pub fn Variant.place(edit self, kind: Kind, take zone: Zone) { @placements.push((kind, zone)) }
+
+pub type Flaw =
+  | bad_rule(Kind, Purpose, RuleFlaw)
+  | undefined_kind(Kind)
+  | impossible_direction(Direction)
+  | zone_off_the_board
+  | placed_twice(Text)
+
+pub Flaw is Shown {
+  fn text(self) -> Text {
+    match self {
+      :bad_rule(kind, purpose, flaw) => "in a {purpose.name} of piece {Char(kind)}, {flaw}"
+      :undefined_kind(kind) => "piece {Char(kind)} is used, but has no rule or value"
+      :impossible_direction(step) =>
+        "this board has no step of {step.right} right and {step.forward} forward"
+      :zone_off_the_board => "a zone names rows or squares that this board doesn't have"
+      :placed_twice(name) => "two pieces start on {name}"
+    }
+  }
+}
+
+pub fn Variant.start(self) -> Position fails Flaw {
+  var position = Position { turn: @first_turn }
+  for (kind, zone) in @placements {
+    @check_kind(kind)
+    @check_zone(zone)
+    for side in Side.all {
+      for square in @board.squares().filter(square => @board.is_in_zone(square, zone, side)) {
+        if position.pieces.has(square) { fail :placed_twice(@board.name(square)) }
+        position.pieces[square] = Piece { side, kind }
+      }
+    }
+  }
+
+  position
+}
+
+// Fails with the first flaw in the pieces' rules and promotions.
+pub fn Variant.check_rules(self) fails Flaw {
+  for kind, powers in @powers {
+    for promotion in powers.promotions {
+      @check_kind(promotion.kind)
+      @check_zone(promotion.zone)
+    }
+
+    for purpose in Purpose.all {
+      for rule in powers.rules(purpose) {
+        verify(rule, purpose) catch flaw { fail :bad_rule(kind, purpose, flaw) }
+        for instruction in rule.instructions { @check_instruction(instruction) }
+      }
+    }
+  }
+}
+
+fn Variant.check_instruction(self, instruction: Instruction) fails Flaw {
+  match instruction {
+    :choose(directions) | :turn(directions) => for direction in directions {
+      if not @board.has_direction(direction) { fail :impossible_direction(direction) }
+    }
+    :become(kind) | :test(:enemy_of_kind(kind)) => @check_kind(kind)
+    :test(:inside(zone)) | :test(:outside(zone)) => @check_zone(zone)
+    else => {}
+  }
+}
+
+fn Variant.check_kind(self, kind: Kind) fails Flaw {
+  if not @powers.has(kind) { fail :undefined_kind(kind) }
+}
+
+fn Variant.check_zone(self, zone: Zone) fails Flaw {
+  if not @board.has_zone(zone) { fail :zone_off_the_board }
+}

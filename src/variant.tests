@@ -1,0 +1,44 @@
+import ./board { Square }
+import ./helpers { rule_of, up_left }
+import ./position { king, man }
+
+fn with_walk(instructions: [Instruction]) -> Variant {
+  var variant = Variant.new(Board { files: 4, ranks: 4 })
+  variant.add_walk(man, rule_of(instructions))
+  variant
+}
+
+test "each side's pieces start in its own zone" {
+  var variant = with_walk([:finish])
+  variant.place(man, :rows(1, 1))
+  variant.set_first_turn(:black)
+  expect variant.start().fen(variant.board) == "B:Wa1,c1:Bb4,d4"
+
+  variant.place(man, :rows(2, 3))
+  expect variant.start() fails :placed_twice("a3")
+}
+
+test "a flaw in a rule names its piece" {
+  expect with_walk([:step, :finish]).check_rules() fails :bad_rule('M', :walk, :no_direction_yet(0))
+  with_walk([:choose([up_left]), :step, :finish]).check_rules()
+}
+
+test "a rule can only name what the variant has" {
+  sideways = Direction { right: each(1, 4, Int.min_value()), forward: 0 }
+  expect with_walk([:choose([sideways]), :finish]).check_rules() fails :impossible_direction(_)
+  expect with_walk([:become(king), :finish]).check_rules() fails :undefined_kind('K')
+  expect with_walk([:test(:inside(:rows(4, 5))), :finish]).check_rules() fails :zone_off_the_board
+}
+
+test "promotions and placements can only name what the variant has" {
+  var variant = with_walk([:finish])
+  light_square: Zone = :squares([], [Square { file: 1, rank: 0 }])
+  variant.add_promotion(man, light_square, king)
+  variant.place(king, light_square)
+  expect variant.check_rules() fails :undefined_kind('K')
+  expect variant.start() fails :undefined_kind('K')
+
+  variant.set_value(king, 2)
+  expect variant.check_rules() fails :zone_off_the_board
+  expect variant.start() fails :zone_off_the_board
+}

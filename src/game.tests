@@ -1,0 +1,71 @@
+import ./board { Direction, Square }
+import ./helpers { rule_of, up_left, up_right }
+import ./position { Piece, king, man }
+import ./rule { Instruction }
+
+const down_left = Direction { right: -1, forward: -1 }
+const down_right = Direction { right: 1, forward: -1 }
+
+// Men walk forward, and jump in any direction.
+fn jumpers() -> Variant {
+  var variant = Variant.new(Board { files: 8, ranks: 8 })
+  face: Instruction = :choose([up_left, up_right, down_left, down_right])
+  jump: List<Instruction> = [:label("a"), face, :step, :capture(:after_move), :step, :test(:empty)]
+  variant.add_walk(man, rule_of([:choose([up_left, up_right]), :step, :finish]))
+  variant.add_capture(man, rule_of(jump + [:land, :prefer("a"), :finish]))
+  variant.set_value(king, 2)
+  variant
+}
+
+fn moves(variant: Variant, fen: Str) -> List<Text> {
+  var game = Game.new(variant)
+  game.set_fen(fen)
+  game.legal_moves().map(move => move.notation(game.board())).sorted()
+}
+
+expect moves(jumpers(), "W:Wa1,c1:Bh8") == ["a1-b2", "c1-b2", "c1-d2"]
+expect moves(jumpers(), "B:Wa1,c1:Bh8") == ["h8-g7"]
+expect moves(jumpers(), "B:Wa1:B") == []
+
+test "the priorities choose among captures, whether or not a player has to capture" {
+  fen = "W:Wa1,h2:Bb2,b4,g3"
+  var variant = jumpers()
+  expect moves(variant, fen) == ["a1xc3xa5", "h2xf4"]
+
+  variant.set_priorities([:most_pieces])
+  expect moves(variant, "{fen}:Wh6") == ["a1xc3xa5"]
+
+  variant.set_must_capture(false)
+  expect moves(variant, "{fen}:Wh6") == ["a1xc3xa5", "h6-g7"]
+}
+
+test "going round a ring either way is one move" {
+  expect moves(jumpers(), "W:Wc1:Bb2,d2,b4,d4") == ["c1xa3xc5xe3xc1"]
+}
+
+test "routes between the same squares are two moves if they take different pieces" {
+  var variant = Variant.new(Board { files: 8, ranks: 8 })
+  jump: List<Instruction> = [:choose([up_left, up_right]), :step, :capture(:at_once), :step, :land]
+  variant.add_capture(man, rule_of(jump + jump + [:finish]))
+  expect moves(variant, "W:Wc1:Bb2,d2,b4,d4") == ["c1xa3xc5", "c1xe3xc5"]
+}
+
+test "two rules that give the same move list it once, unless it leaves another kind of piece" {
+  var variant = jumpers()
+  variant.add_walk(man, rule_of([:choose([up_right, up_right]), :step, :finish]))
+  expect moves(variant, "W:Wa1") == ["a1-b2"]
+
+  variant.add_walk(man, rule_of([:choose([up_right]), :step, :become(king), :finish]))
+  expect moves(variant, "W:Wa1") == ["a1-b2", "a1-b2"]
+}
+
+test "a position that's refused changes nothing" {
+  var game = Game.new(jumpers())
+  game.set_fen("B:Wa1:BKh8")
+  expect game.set_fen("W:Wc1,Ta1") fails :unknown_kind('T')
+
+  stray = (Square { file: each(-1, 1, 8), rank: 0 }, Piece { side: :white, kind: man })
+  position = Position { turn: :white, pieces: Map.of_pairs([stray]) }
+  expect game.set_position(position) fails :no_such_square(_)
+  expect game.fen() == "B:Wa1:BKh8"
+}

@@ -1,6 +1,7 @@
 // Lists and checks the moves of draughts variants whose rules are programs.
 //
 // Write each `Rule` from instructions, give the rules to a `Variant`, and start a `Game` of it.
+// rules.stet has the usual rules, and variants.stet the well-known variants.
 
 pub module
 

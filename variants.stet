@@ -1,0 +1,100 @@
+// Well-known variants. Each is an ordinary Variant, which a club can go on changing.
+
+pub module
+
+import ./draughts { Board, Length, Rule, Variant, king, man }
+import ./rules { diagonals, forward_and_sideways, forward_diagonals, orthogonals, toward }
+
+const ten_by_ten = Board { files: 10, ranks: 10, naming: :numbers_from_black }
+
+pub fn international() -> Variant { international_on(ten_by_ten, 4) }
+pub fn brazilian() -> Variant { international_on(Board { files: 8, ranks: 8 }, 3) }
+
+pub fn canadian() -> Variant {
+  international_on(Board { files: 12, ranks: 12, naming: :numbers_from_black }, 5)
+}
+
+// The international rules on any board, with so many rows of men for each side.
+pub fn international_on(board: Board, rows: Length) -> Variant {
+  var variant = with_men(board, rows, rules.jump(diagonals))
+  add_flying_kings(edit variant)
+  variant.set_priorities([:most_pieces])
+  variant
+}
+
+pub fn russian() -> Variant {
+  var variant = with_men(Board { files: 8, ranks: 8 }, 3, rules.crowning_jump(diagonals))
+  add_flying_kings(edit variant)
+  variant
+}
+
+pub fn spanish() -> Variant {
+  board = Board { files: 8, ranks: 8, pattern: :like_b1, naming: :numbers_from_white }
+  var variant = with_men(board, 3, rules.jump(forward_diagonals))
+  add_flying_kings(edit variant)
+  variant.set_priorities([:most_pieces, :most_value])
+  variant
+}
+
+pub fn english() -> Variant {
+  board = Board { files: 8, ranks: 8, naming: :numbers_from_black }
+  var variant = with_men(board, 3, rules.jump(forward_diagonals))
+  add_short_kings(edit variant)
+  variant.set_first_turn(:black)
+  variant
+}
+
+pub fn italian() -> Variant {
+  board = Board { files: 8, ranks: 8, pattern: :like_b1, naming: :numbers_from_black }
+  var variant = with_men(board, 3, rules.jump(forward_diagonals, victim: :enemy_of_kind(man)))
+  add_short_kings(edit variant)
+  variant.set_priorities([:most_pieces, :strongest_capturer, :most_value, :strongest_first])
+  variant
+}
+
+// This leaves out the limit of three walks in a row by one king, which depends on earlier moves.
+pub fn frisian() -> Variant {
+  lines = diagonals + [toward(0, 2), toward(-2, 0), toward(2, 0), toward(0, -2)]
+  var variant = with_men(ten_by_ten, 4, rules.jump(lines))
+  variant.add_walk(king, rules.slide(diagonals))
+  variant.add_capture(king, rules.flying_jump(lines))
+
+  // Any number of kings is worth less than twice as many men, but more than one man fewer.
+  variant.set_value(man, 100)
+  variant.set_value(king, 199)
+  variant.set_priorities([:most_value, :strongest_capturer])
+  variant
+}
+
+pub fn turkish() -> Variant {
+  var variant = Variant.new(Board { files: 8, ranks: 8, pattern: :all_squares })
+  variant.place(man, :rows(2, 3))
+  variant.add_walk(man, rules.walk(forward_and_sideways))
+  variant.add_capture(man, rules.jump(forward_and_sideways, :at_once))
+  variant.add_promotion(man, :far_row, king)
+  variant.add_walk(king, rules.slide(orthogonals))
+  variant.add_capture(king, rules.flying_jump(orthogonals, :at_once))
+  variant.set_value(king, 2)
+  variant.set_priorities([:most_pieces])
+  variant
+}
+
+fn with_men(board: Board, rows: Length, capture: Rule) -> Variant {
+  var variant = Variant.new(board)
+  variant.place(man, :rows(1, rows))
+  variant.add_walk(man, rules.walk(forward_diagonals))
+  variant.add_capture(man, capture)
+  variant.add_promotion(man, :far_row, king)
+  variant.set_value(king, 2)
+  variant
+}
+
+fn add_short_kings(edit variant: Variant) {
+  variant.add_walk(king, rules.walk(diagonals))
+  variant.add_capture(king, rules.jump(diagonals))
+}
+
+fn add_flying_kings(edit variant: Variant) {
+  variant.add_walk(king, rules.slide(diagonals))
+  variant.add_capture(king, rules.flying_jump(diagonals))
+}

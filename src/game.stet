@@ -1,5 +1,6 @@
 // A position under one variant's rules.
 import ./board { Board }
+import ./counting
 import ./generator { Generator }
 import ./grid { kind_of }
 import ./move { Move }
@@ -47,6 +48,12 @@ pub fn Game.legal_moves(edit self) -> List<Move> {
   var list = MoveList.new()
   @generator.generate(edit list)
   list.moves.map(move => @unpack(list, move))
+}
+
+// Counts the positions that are exactly `depth` moves away, once for each line of play that leads
+// to them. This is the count that's known as perft.
+pub fn Game.count_positions(edit self, depth: Size) -> Int {
+  counting.count_positions(edit @generator, depth)
 }
 
 fn Game.unpack(self, list: MoveList, move: ListedMove) -> Move {

@@ -4,7 +4,7 @@ import ./board { Side }
 import ./bytecode { Code, compile }
 import ./grid { Cell, Grid, Place, cell_of, empty, piece_of, side_bit }
 import ./machine { Machine, Route }
-import ./move_list { MoveList }
+import ./move_list { ListedMove, MoveList }
 import ./position { Position }
 import ./priority { Haul }
 import ./variant { Flaw, Variant }
@@ -42,6 +42,22 @@ pub fn Generator.position(self) -> Position {
   }
 
   position
+}
+
+// Plays a move that was listed for this position.
+pub inline fn Generator.make(edit self, list: MoveList, move: ListedMove) {
+  @grid.put(move.mover.at, empty)
+  for victim in list.victims_of(move) { @grid.put(victim.at, empty) }
+  @grid.put(move.to, move.becomes)
+  @turn = @turn.opponent()
+}
+
+// Takes back the move that was made last.
+pub inline fn Generator.unmake(edit self, list: MoveList, move: ListedMove) {
+  @turn = @turn.opponent()
+  @grid.put(move.to, empty)
+  for victim in list.victims_of(move) { @grid.put(victim.at, victim.piece) }
+  @grid.put(move.mover.at, move.mover.piece)
 }
 
 // Replaces the list's moves with the legal ones.

@@ -1,0 +1,68 @@
+// The perft counts that authors of other draughts programs compare their own with.
+import draughts { Board, Game, Square, Variant }
+import ../variants
+
+fn expect_counts(variant: Variant, counts: [Int], fen: Str? = none) {
+  var game = Game.new(variant)
+  if fen is some(text) { game.set_fen(text) }
+  before = game.fen()
+  expect List.filled_by(counts.size, index => game.count_positions(index + 1)) == counts
+  expect game.fen() == before
+}
+
+test "international" {
+  expect_counts(variants.international(), [9, 81, 658, 4265, 27117, 167140])
+}
+
+test "Brazilian" {
+  expect_counts(variants.brazilian(), [7, 49, 302, 1469, 7473, 37628, 187302])
+}
+
+test "Canadian" {
+  expect_counts(variants.canadian(), [11, 121, 1222, 10053, 79049])
+}
+
+test "Russian" {
+  expect_counts(variants.russian(), [7, 49, 302, 1469, 7482, 37986, 190146])
+}
+
+test "Spanish" {
+  expect_counts(variants.spanish(), [7, 49, 302, 1469, 7361, 36473, 177532])
+}
+
+test "English" {
+  expect_counts(variants.english(), [7, 49, 302, 1469, 7361, 36768, 179740])
+}
+
+test "Italian" {
+  expect_counts(variants.italian(), [7, 49, 302, 1469, 7361, 36473, 177532])
+}
+
+test "Frisian" {
+  expect_counts(variants.frisian(), [9, 81, 658, 3874, 21265, 102431])
+}
+
+test "Turkish" { expect_counts(variants.turkish(), [8, 64, 708, 7538, 85090]) }
+
+test "international kings, with many routes that are the same move" {
+  fen = "B:BK17,K24:W6,9,10,11,20,21,22,23,30,K31,33,37,41,42,43,44,46"
+  expect_counts(variants.international(), [14, 55, 1168, 5432, 87195], fen)
+}
+
+test "the Woldouby position" {
+  fen = "W:B12,13,14,16,18,19,21,23,24,26:W25,27,28,30,32,33,34,35,37,38"
+  expect_counts(variants.international(), [6, 12, 30, 73, 215, 590, 1944, 6269, 22369, 88050], fen)
+}
+
+test "a finished game has one position, and none after it" {
+  var game = Game.new(variants.english())
+  game.set_fen("W:B1")
+  expect game.count_positions(0) == 1 and game.count_positions(each(1, 1 << 56)) == 0
+}
+
+test "a line of forced moves can be very long" {
+  two_islands = Board { files: 2, ranks: 5, holes: [Square { file: 0, rank: 2 }] }
+  var game = Game.new(variants.international_on(two_islands, 1))
+  game.set_fen("W:WKa1:BKa5")
+  expect game.count_positions(100_000) == 1
+}

@@ -10,6 +10,7 @@ import ./src/game
 import ./src/move
 import ./src/position
 import ./src/priority
+import ./src/referee
 import ./src/rule
 import ./src/variant
 import ./src/verifier
@@ -47,3 +48,5 @@ pub type Game = game.Game
 pub type Position = position.Position
 pub type BadPosition = position.BadPosition
 pub type Move = move.Move
+pub type Effects = move.Effects
+pub type Rejection = referee.Rejection

@@ -2,19 +2,25 @@
 import ./board { Board }
 import ./counting
 import ./generator { Generator }
-import ./grid { kind_of }
+import ./grid { Place, kind_of }
+import ./machine { Machine }
 import ./move { Move }
 import ./move_list { ListedMove, MoveList }
-import ./position { BadPosition, Position }
+import ./position { BadPosition, Piece, Position }
+import ./referee { Rejection, Written, overruled }
 import ./variant { Flaw, Variant }
 
-pub type Game { generator: Generator }
+// `names` has the name of each square, by its place.
+pub type Game { generator: Generator, names: Map<Place, Text> }
 
 // Checks and compiles a variant's rules, and sets up its starting position.
 pub fn Game.new(variant: Variant) -> Game fails Flaw {
   var generator = Generator.new(variant)
   generator.load(variant.start())
-  Game { generator }
+  board = variant.board
+  names =
+    Map.of(board.squares(), square => (generator.code.layout.place(square), board.name(square)))
+  Game { generator, names }
 }
 
 pub fn Game.board(self) -> read Board { @generator.variant.board }
@@ -47,7 +53,7 @@ pub fn Game.legal_moves(edit self) -> List<Move> {
 
   var list = MoveList.new()
   @generator.generate(edit list)
-  list.moves.map(move => @unpack(list, move))
+  @unpack_all(list)
 }
 
 // Counts the positions that are exactly `depth` moves away, once for each line of play that leads
@@ -56,14 +62,102 @@ pub fn Game.count_positions(edit self, depth: Size) -> Int {
   counting.count_positions(edit @generator, depth)
 }
 
+// Returns the legal move that's written as "32-28", "28x19x10" or just "28x10", or says why there's
+// none.
+pub fn Game.check(edit self, text: Str) -> Move fails Rejection {
+  claim @has_board_of(old self)
+
+  written = Written.parse(@board(), text)
+  legal = @legal_moves()
+  allowed = Set.of(legal.map(move => move.effects()))
+  readings = @readings(written, Machine.new()).filter(move => allowed.has(move.effects()))
+  match readings {
+    [] => fail @explain(written, legal)
+    [move] => move
+    else => fail :ambiguous(readings)
+  }
+}
+
+// Checks a written move and plays it. If it's rejected, the game stays as it was.
+pub fn Game.play(edit self, text: Str) -> Move fails Rejection {
+  claim if fails { @has_board_of(old self) }
+
+  move = @check(text)
+  @apply(move)
+  move
+}
+
+// Plays one of the moves that `legal_moves` or a rejection gave, even if another is written the
+// same.
+pub fn Game.play_move(edit self, move: Move) fails Rejection {
+  claim if fails { @has_board_of(old self) }
+
+  legal = @legal_moves()
+  effects = move.effects()
+  if not legal.any(other => other.effects() == effects) {
+    fail @explain(Written.parse(@board(), move.notation), legal)
+  }
+
+  @apply(move)
+}
+
+fn Game.apply(edit self, move: Move) {
+  var position = @position()
+  for square in move.captured + [move.from] { _ = position.pieces.swap_remove(square) }
+  position.pieces[move.to] = Piece { side: position.turn, kind: move.becomes }
+  position.turn = position.turn.opponent()
+  @generator.load(position)
+}
+
+fn Game.explain(edit self, written: Written, legal: [Move]) -> Rejection {
+  position = @position()
+  if legal.is_empty() { return :game_over(position.turn) }
+  if written.obstacle(@board(), position) is some(rejection) { return rejection }
+
+  attempts = @readings(written, Machine.lenient())
+  if attempts.max_by(move => move.captured.size) is some(attempt) {
+    if overruled(attempt, legal, @generator.variant, position) is some(rejection) {
+      return rejection
+    }
+  }
+
+  written.impossibility(legal, @board(), position)
+}
+
+// The moves that a text could mean. Two squares are short for a longer route only if the piece
+// can't go straight between them, or else a jump that's too small could pass for a larger capture.
+fn Game.readings(edit self, written: Written, machine: Machine) -> List<Move> {
+  is_short =
+    written.via.is_empty() and @routes_like(written, Machine.lenient(), is_short: false).is_empty()
+  @routes_like(written, machine, is_short)
+}
+
+fn Game.routes_like(edit self, written: Written, machine: Machine, is_short: Bool) -> List<Move> {
+  layout = @generator.code.layout
+  (start, to) = (layout.place(written.from), layout.place(written.to))
+  via = written.via.map(square => layout.place(square))
+  list = @generator.routes_where(machine, start, written.purpose, route => {
+    route.to == to and (is_short or route.via() == via)
+  })
+
+  @unpack_all(list)
+}
+
+fn Game.unpack_all(self, list: MoveList) -> List<Move> {
+  list.moves.map(move => @unpack(list, move))
+}
+
 fn Game.unpack(self, list: MoveList, move: ListedMove) -> Move {
   layout = @generator.code.layout
+  path = [move.mover.at] + list.via_of(move) + [move.to]
+  names = path.map(at => @names.get(at) else panic("every square has a name"))
   Move {
     from: layout.square(move.mover.at),
     via: list.via_of(move).map(at => layout.square(at)),
     to: layout.square(move.to),
     captured: list.victims_of(move).map(victim => layout.square(victim.at)),
     becomes: kind_of(move.becomes),
+    notation: names.join(if list.victims_of(move).is_empty() { "-" } else { "x" }),
   }
 }
 

@@ -20,7 +20,7 @@ fn jumpers() -> Variant {
 fn moves(variant: Variant, fen: Str) -> List<Text> {
   var game = Game.new(variant)
   game.set_fen(fen)
-  game.legal_moves().map(move => move.notation(game.board())).sorted()
+  game.legal_moves().map(move => move.notation).sorted()
 }
 
 expect moves(jumpers(), "W:Wa1,c1:Bh8") == ["a1-b2", "c1-b2", "c1-d2"]
@@ -57,6 +57,19 @@ test "two rules that give the same move list it once, unless it leaves another k
 
   variant.add_walk(man, rule_of([:choose([up_right]), :step, :become(king), :finish]))
   expect moves(variant, "W:Wa1") == ["a1-b2", "a1-b2"]
+}
+
+test "of two moves that are written the same, either can be played" {
+  var variant = jumpers()
+  variant.add_walk(man, rule_of([:choose([up_right]), :step, :become(king), :finish]))
+  var game = Game.new(variant)
+  game.set_fen("W:Wa1")
+  expect game.play("a1-b2") fails :ambiguous([_, _])
+
+  (kind, after) = each((man, "B:Wb2:B"), (king, "B:WKb2:B"))
+  legal = game.legal_moves()
+  game.play_move(try legal.first_where(move => move.becomes == kind))
+  expect game.fen() == after
 }
 
 test "a position that's refused changes nothing" {

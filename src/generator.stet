@@ -8,6 +8,7 @@ import ./move_list { ListedMove, MoveList }
 import ./position { Position }
 import ./priority { Haul }
 import ./variant { Flaw, Variant }
+import ./verifier { Purpose }
 
 pub type Generator {
   pub readonly variant: Variant,
@@ -106,6 +107,26 @@ fn Generator.add_walks(edit self, start: Place, edit list: MoveList) {
       route => list.add(route, final_piece(route, @code)),
     )
   }
+}
+
+// Lists some of one piece's routes, whatever the priorities say of them.
+pub fn Generator.routes_where(
+  edit self,
+  take machine: Machine,
+  start: Place,
+  purpose: Purpose,
+  is_wanted: fn(Route) -> Bool,
+) -> MoveList {
+  claim @grid.cells == old @grid.cells and @turn == old @turn
+
+  var list = MoveList.new()
+  for entry in @code.pieces[@grid.cells[start]].entries(purpose) {
+    machine.run(@code, edit @grid, entry, start, route => {
+      if is_wanted(route) { list.add(route, final_piece(route, @code)) }
+    })
+  }
+
+  list
 }
 
 // What the mover is once its move is over.

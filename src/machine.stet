@@ -28,9 +28,17 @@ data Registers { address: Address, at: Place, heading: i16, piece: Cell }
 data Choice { registers: Registers, trail_size: u16, landing_count: u32, is_fallback: Bool }
 
 // The choices below `fruitful` were made on the way to a route that finished.
-pub type Machine { choices: List<Choice> = [], landings: List<Place> = [], fruitful: Size = 0 }
+pub type Machine {
+  is_lenient: Bool = false,
+  choices: List<Choice> = [],
+  landings: List<Place> = [],
+  fruitful: Size = 0,
+}
 
 pub fn Machine.new() -> Machine { Machine {} }
+
+// A machine that goes both ways at a `prefer`, and so also finds the captures that stop too soon.
+pub fn Machine.lenient() -> Machine { Machine { is_lenient: true } }
 
 // Calls `visit` with each route that the rule at `entry` gives the piece at `start`.
 pub fn Machine.run(
@@ -97,7 +105,7 @@ inline fn Machine.execute(
     :jump(address) => now.address = address
     :fork(address) => @save(grid, Registers { ..now, address })
     :prefer(address) => {
-      @save(grid, now, is_fallback: true)
+      @save(grid, now, is_fallback: not @is_lenient)
       now.address = address
     }
     :finish => {

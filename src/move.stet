@@ -1,15 +1,35 @@
 // A move as players see it and write it.
-import ./board { Board, Square }
+import ./board { Square }
 import ./position { Kind }
 
 // `via` has the squares that the piece lands on along the way, and `becomes` is its kind afterward.
 // If several routes have these effects, `via` and the order of `captured` are those of one of them.
-pub data Move { from: Square, via: List<Square>, to: Square, captured: List<Square>, becomes: Kind }
+pub data Move {
+  from: Square,
+  via: List<Square>,
+  to: Square,
+  captured: List<Square>,
+  becomes: Kind,
+  notation: Text,  // The move in full, as "32-28" or "c3xe5xg7".
+}
+
+pub Move is Shown {
+  fn text(self) -> Text { @notation }
+}
 
 pub fn Move.is_capture(self) -> Bool { not @captured.is_empty() }
 
-// Writes a move in full, as "32-28" or "c3xe5xg7".
-pub fn Move.notation(self, board: Board) -> Text {
-  names = ([@from] + @via + [@to]).map(square => board.name(square))
-  names.join(if @is_capture() { "x" } else { "-" })
+// What a move does to the board, whichever route it takes.
+pub data Effects { from: Square, to: Square, captured: List<Square>, becomes: Kind }
+
+pub fn Move.effects(self) -> Effects {
+  captured = @captured.sorted_by(square => (square.rank, square.file))
+  Effects { from: @from, to: @to, captured, becomes: @becomes }
+}
+
+// Whether the same piece takes all that it does in the other move, and more.
+pub fn Move.goes_beyond(self, other: Move) -> Bool {
+  @from == other.from
+    and @captured.size > other.captured.size
+    and other.captured.all(square => @captured.has(square))
 }

@@ -9,7 +9,12 @@ fn moves(variant: Variant, fen: Str) -> List<Text> {
   var game = Game.new(variant)
   game.set_fen(fen)
   board = draughts.Board { ..variant.board, naming: :coordinates }
-  game.legal_moves().map(move => "{move.notation(board)} {Char(move.becomes)}").sorted()
+  texts = game.legal_moves().map(move => {
+    names = ([move.from] + move.via + [move.to]).map(square => board.name(square))
+    "{names.join(if move.is_capture() { "x" } else { "-" })} {Char(move.becomes)}"
+  })
+
+  texts.sorted()
 }
 
 test "a man that passes the far row is crowned in Russia, but not in Brazil, and stops in England" {

@@ -1,0 +1,107 @@
+// Compares the package with the plain model: what's listed, what's accepted, and what it does.
+import draughts { Board, Game, Move, Position, Variant }
+import random
+import ../variants
+import ./house_rules { random_position, random_variant }
+import ./model { Trip, all_trips, legal_trips }
+
+fn move_of(trip: Trip, board: Board) -> Move {
+  var via = copy trip.landings
+  if via.last() == trip.at { _ = via.pop() }
+  names = ([trip.from] + via + [trip.at]).map(square => board.name(square))
+  notation = names.join(if trip.captured.is_empty() { "-" } else { "x" })
+  Move { from: trip.from, via, to: trip.at, captured: trip.captured, becomes: trip.kind, notation }
+}
+
+fn effects_of(move: Move) -> Text {
+  "{move.from} {move.to} {move.becomes} {move.captured.map(square => "{square}").sorted()}"
+}
+
+fn expect_agreement(edit game: Game, variant: Variant, position: Position) {
+  trips = all_trips(variant, position)
+  legal = Set.of(
+    legal_trips(variant, position, trips).map(trip => effects_of(move_of(trip, variant.board)))
+  )
+
+  game.set_position(position)
+  expect game.legal_moves().map(effects_of).sorted() == legal.keys().sorted()
+  expect game.count_positions(1) == legal.size
+  expect game.position() == position
+
+  // Up to a dozen of the routes are played, spread over all of them.
+  for index in 0..trips.size by 1 + trips.size / 12 {
+    game.set_position(position)
+    expect_fair_verdict(edit game, variant, trips[index], legal)
+  }
+}
+
+fn expect_fair_verdict(edit game: Game, variant: Variant, trip: Trip, legal: Set<Text>) {
+  move = move_of(trip, variant.board)
+  before = game.position()
+  is_too_small = variant.priorities.first() == :most_pieces
+    and move.is_capture()
+    and game.legal_moves().any(other => other.captured.size > move.captured.size)
+
+  game.play_move(move) catch rejection {
+    expect not legal.has(effects_of(move)) and game.position() == before
+    match rejection {
+      :must_capture(shown) => expect legal.has(effects_of(shown)) and not move.is_capture()
+      :outranked(priority, shown) => {
+        expect legal.has(effects_of(shown)) and move.is_capture()
+        if is_too_small {
+          expect priority == :most_pieces and shown.captured.size > move.captured.size
+        }
+      }
+      else => panic("{move} has the wrong reason: {rejection}")
+    }
+
+    return
+  }
+
+  expect legal.has(effects_of(move)) and game.position() == trip.position
+}
+
+// In these variants, a route's squares say just what it does.
+fn expect_notation_is_enough(edit game: Game, variant: Variant, position: Position) {
+  game.set_position(position)
+  legal = Set.of(game.legal_moves().map(effects_of))
+  for trip in all_trips(variant, position) {
+    move = move_of(trip, variant.board)
+    if legal.has(effects_of(move)) {
+      expect game.check(move.notation) == move
+    } else {
+      expect game.check(move.notation) fails :must_capture(_) | :outranked(_, _)
+    }
+  }
+}
+
+test "the well-known variants agree with the model" {
+  variant = each(
+    variants.international(),
+    variants.brazilian(),
+    variants.canadian(),
+    variants.russian(),
+    variants.spanish(),
+    variants.english(),
+    variants.italian(),
+    variants.frisian(),
+    variants.turkish(),
+  )
+
+  var game = Game.new(variant), rng = random.new(1)
+  for chance in 5..65 {
+    position = random_position(edit rng, variant, chance)
+    expect_agreement(edit game, variant, position)
+    expect_notation_is_enough(edit game, variant, position)
+  }
+}
+
+// The seeds are fixed, since nothing bounds how many routes a made-up rule could have.
+test "made-up variants agree with the model" {
+  var rng = random.new(u64(each(0..400)))
+  variant = random_variant(edit rng)
+  var game = Game.new(variant)
+  for chance in [10, 30, 60] {
+    expect_agreement(edit game, variant, random_position(edit rng, variant, chance))
+  }
+}

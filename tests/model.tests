@@ -1,0 +1,147 @@
+// A plain reading of the rules, to compare the machine with. It follows a variant's instructions by
+// recursion, copies the board at each step, and shares no logic with the package.
+import draughts {
+  Board, Condition, Direction, Instruction, Kind, Piece, Position, Square, Variant, Zone,
+}
+
+// A route, and the board as it has left it so far.
+pub data Trip {
+  from: Square,
+  at: Square,
+  kind: Kind,
+  position: Position,
+  heading: Direction = Direction { right: 0, forward: 0 },
+  landings: List<Square> = [],
+  captured: List<Square> = [],
+  in_the_way: List<Square> = [],
+}
+
+// Every route of every piece, before any priorities.
+pub fn all_trips(variant: Variant, position: Position) -> List<Trip> {
+  var trips = List<Trip>()
+  for square, piece in position.pieces {
+    if piece.side != position.turn { continue }
+    var start = Trip { from: square, at: square, kind: piece.kind, position }
+    _ = start.position.pieces.swap_remove(square)
+    powers = variant.powers.get(piece.kind) else panic("an unknown kind")
+    for rule in powers.walks + powers.captures {
+      trips.append(follow(variant, rule.instructions, 0, start))
+    }
+  }
+
+  trips
+}
+
+pub fn legal_trips(variant: Variant, position: Position, trips: [Trip]) -> List<Trip> {
+  captures = trips.filter(trip => not trip.captured.is_empty())
+  scores = captures.map(trip => score(variant, position, trip)).sorted()
+  trips.filter(trip => {
+    if trip.captured.is_empty() { return captures.is_empty() or not variant.must_capture }
+    score(variant, position, trip) == scores[scores.size - 1]
+  })
+}
+
+fn score(variant: Variant, position: Position, trip: Trip) -> List<List<Int>> {
+  values = trip.captured.map(square => value_on(variant, position, square))
+  variant.priorities.map(priority => {
+    part: List<Int> = match priority {
+      :most_pieces => [values.size]
+      :most_value => [values.sum()]
+      :strongest_capturer => [value_on(variant, position, trip.from)]
+      :strongest_first => values
+    }
+
+    part
+  })
+}
+
+fn value_on(variant: Variant, position: Position, square: Square) -> Int {
+  piece = position.pieces.get(square) else panic("an empty square")
+  variant.powers.get(piece.kind)?.value else panic("an unknown kind")
+}
+
+fn follow(variant: Variant, rule: [Instruction], index: Int, trip: Trip) -> List<Trip> {
+  match rule[index] {
+    :jump(label) => follow(variant, rule, index_of(rule, label), trip)
+    :fork(label) => {
+      follow(variant, rule, index + 1, trip) + follow(variant, rule, index_of(rule, label), trip)
+    }
+    :prefer(label) => {
+      preferred = follow(variant, rule, index_of(rule, label), trip)
+      if preferred.is_empty() { follow(variant, rule, index + 1, trip) } else { preferred }
+    }
+    :finish => if holds(variant.board, :empty, trip) { [finished(variant, trip)] } else { [] }
+    else => {
+      advance(variant.board, rule[index], trip)
+        .flat_map(next => follow(variant, rule, index + 1, next))
+    }
+  }
+}
+
+fn index_of(rule: [Instruction], label: Str) -> Int {
+  rule.find(:label(label)) else panic("no label")
+}
+
+fn advance(board: Board, instruction: Instruction, take trip: Trip) -> List<Trip> {
+  match instruction {
+    :choose(directions) => return directions.map(heading => Trip { ..trip, heading })
+    :turn(directions) => {
+      back = Direction { right: -trip.heading.right, forward: -trip.heading.forward }
+      return directions.filter(heading => heading != back).map(heading => Trip { ..trip, heading })
+    }
+    :step => {
+      sign = if trip.position.turn is :white { 1 } else { -1 }
+      trip.at.file += sign * trip.heading.right
+      trip.at.rank += sign * trip.heading.forward
+      is_inside = 0 <= trip.at.file < board.files and 0 <= trip.at.rank < board.ranks
+      if not is_inside or board.holes.has(trip.at) { return [] }
+    }
+    :test(condition) => if not holds(board, condition, trip) { return [] }
+    :capture(removal) => {
+      if not holds(board, :enemy, trip) { return [] }
+      _ = trip.position.pieces.swap_remove(trip.at)
+      trip.captured.push(trip.at)
+      if removal is :after_move { trip.in_the_way.push(trip.at) }
+    }
+    :land => trip.landings.push(trip.at)
+    :become(kind) => trip.kind = kind
+    else => {}
+  }
+
+  [trip]
+}
+
+fn holds(board: Board, condition: Condition, trip: Trip) -> Bool {
+  piece = trip.position.pieces.get(trip.at)
+  is_enemy = piece is some(other) and other.side != trip.position.turn
+  match condition {
+    :empty => piece is none and not trip.in_the_way.has(trip.at)
+    :enemy => is_enemy
+    :enemy_of_kind(kind) => is_enemy and piece?.kind == kind
+    :friend => piece?.side == trip.position.turn
+    :inside(zone) => is_in(board, zone, trip)
+    :outside(zone) => not is_in(board, zone, trip)
+  }
+}
+
+fn is_in(board: Board, zone: Zone, trip: Trip) -> Bool {
+  is_white = trip.position.turn is :white
+  rows_behind = if is_white { trip.at.rank } else { board.ranks - 1 - trip.at.rank }
+  match zone {
+    :far_row => rows_behind == board.ranks - 1
+    :rows(first, last) => first - 1 <= rows_behind < last
+    :squares(white, black) => if is_white { white.has(trip.at) } else { black.has(trip.at) }
+  }
+}
+
+fn finished(variant: Variant, take trip: Trip) -> Trip {
+  powers = variant.powers.get(trip.kind) else panic("an unknown kind")
+  if powers.promotions.first_where(each => is_in(variant.board, each.zone, trip))
+      is some(promotion) {
+    trip.kind = promotion.kind
+  }
+
+  trip.position.pieces[trip.at] = Piece { side: trip.position.turn, kind: trip.kind }
+  trip.position.turn = if trip.position.turn is :white { :black } else { :white }
+  trip
+}

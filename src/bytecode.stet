@@ -1,12 +1,13 @@
 // Compiles a variant's rules to the code that the machine runs. Each side gets its own copy, in
 // which a direction is an offset and a condition is a mask.
-import ./board { Board, Direction, Side, Zone }
+import ./board { Direction, Side, Zone }
 import ./grid { Cell, cell_of, empty, marked, side_bit }
 import ./layout { Layout }
+import ./openings { Opening, openings_of, single_steps }
 import ./position { Kind }
 import ./priority { Value }
 import ./rule { Instruction, Rule }
-import ./variant { Flaw, Promotion, Variant }
+import ./variant { Flaw, Powers, Promotion, Variant }
 import ./verifier { Purpose }
 
 // An index into Code.ops.
@@ -40,40 +41,48 @@ pub data PieceCode {
   walks: List<Address> = [],
   captures: List<Address> = [],
   promoted: List<Cell> = [],
+  single_steps: List<i16>? = none,
+  capture_openings: List<Opening> = [],
 }
 
 pub fn PieceCode.entries(self, purpose: Purpose) -> [Address] {
   if purpose is :walk { @walks } else { @captures }
 }
 
-// A fan is a list of offsets to choose from, and `pieces` is indexed by a Cell.
+// A fan is a list of offsets to choose from. `pieces` is indexed by a Cell, and `armies` says which
+// of them each side has.
 pub type Code {
-  pub readonly board: Board,
+  pub readonly variant: Variant,
   pub readonly layout: Layout,
   pub readonly ops: List<Op> = [],
   pub readonly fans: List<List<i16>> = [],
   pub readonly zones: List<List<Bool>> = [],
   pub readonly pieces: List<PieceCode> = List.filled(256, PieceCode {}),
+  pub readonly armies: [List<Cell>; 2] = [[], []],
 }
 
 pub fn compile(variant: Variant) -> Code fails Flaw {
   variant.check_rules()
-  var code = Code { board: variant.board, layout: Layout.new(variant.board, reach_of(variant)) }
+  var code = Code { variant, layout: Layout.new(variant.board, reach_of(variant)) }
   for side in Side.all {
-    for kind, powers in variant.powers {
-      walks = powers.walks.map(rule => code.add_rule(rule, side))
-      captures = powers.captures.map(rule => code.add_rule(rule, side))
-      promoted = code.promotion_table(side, kind, powers.promotions)
-      code.pieces[cell_of(side, kind)] = PieceCode {
-        value: powers.value,
-        walks,
-        captures,
-        promoted,
-      }
-    }
+    for kind, powers in variant.powers { code.add_piece(side, kind, powers) }
   }
 
   code
+}
+
+fn Code.add_piece(edit self, side: Side, kind: Kind, powers: Powers) {
+  walks = powers.walks.map(rule => @add_rule(rule, side))
+  captures = powers.captures.map(rule => @add_rule(rule, side))
+  @armies[Int(side)].push(cell_of(side, kind))
+  @pieces[cell_of(side, kind)] = PieceCode {
+    value: powers.value,
+    single_steps: single_steps(self, walks),
+    capture_openings: captures.flat_map(entry => openings_of(self, entry)),
+    walks,
+    captures,
+    promoted: @promotion_table(side, kind, powers.promotions),
+  }
 }
 
 // The most files or ranks that any step of the variant crosses.
@@ -94,8 +103,8 @@ fn reach_of(variant: Variant) -> Int {
 
 fn Code.promotion_table(self, side: Side, kind: Kind, promotions: [Promotion]) -> List<Cell> {
   var promoted = @layout.empty_grid().cells
-  for square in @board.squares() {
-    promotion = promotions.first_where(each => @board.is_in_zone(square, each.zone, side))
+  for square in @variant.board.squares() {
+    promotion = promotions.first_where(each => @variant.board.is_in_zone(square, each.zone, side))
     promoted[@layout.place(square)] = cell_of(side, promotion?.kind else kind)
   }
 
@@ -156,6 +165,8 @@ fn Code.add_fan(edit self, directions: [Direction], side: Side) -> u32 {
 }
 
 fn Code.add_zone(edit self, zone: Zone, side: Side, is_inside: Bool) -> u32 {
-  @zones.push(@layout.places_where(square => @board.is_in_zone(square, zone, side) == is_inside))
+  @zones.push(
+    @layout.places_where(square => @variant.board.is_in_zone(square, zone, side) == is_inside)
+  )
   u32(@zones.size - 1)
 }

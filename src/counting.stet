@@ -1,4 +1,5 @@
 // Counts lines of play, by making and taking back moves on the one board.
+import ./bytecode { Code }
 import ./generator { Generator }
 import ./move_list { MoveList }
 
@@ -6,11 +7,11 @@ import ./move_list { MoveList }
 type Level { list: MoveList = MoveList.new(), tried: Size = 0 }
 
 // This keeps its own stack, since a line of forced moves can be followed to any depth.
-pub fn count_positions(edit generator: Generator, depth: Size) -> Int {
+pub fn count_positions(code: Code, edit generator: Generator, depth: Size) -> Int {
   if depth == 0 { return 1 }
 
   var levels: List<Level> = [Level {}], at = 0, total = 0
-  generator.generate(edit levels[0].list)
+  generator.generate(code, edit levels[0].list)
   loop {
     edit level = levels[at]
     if at == depth - 1 {
@@ -21,7 +22,7 @@ pub fn count_positions(edit generator: Generator, depth: Size) -> Int {
       at += 1
       if at == levels.size { levels.push(Level {}) }
       levels[at].tried = 0
-      generator.generate(edit levels[at].list)
+      generator.generate(code, edit levels[at].list)
       continue
     }
 

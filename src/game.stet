@@ -1,5 +1,6 @@
 // A position under one variant's rules.
 import ./board { Board }
+import ./bytecode { Code, compile }
 import ./counting
 import ./generator { Generator }
 import ./grid { Place, kind_of }
@@ -11,21 +12,20 @@ import ./referee { Rejection, Written, overruled }
 import ./variant { Flaw, Variant }
 
 // `names` has the name of each square, by its place.
-pub type Game { generator: Generator, names: Map<Place, Text> }
+pub type Game { code: Code, generator: Generator, names: Map<Place, Text> }
 
 // Checks and compiles a variant's rules, and sets up its starting position.
 pub fn Game.new(variant: Variant) -> Game fails Flaw {
-  var generator = Generator.new(variant)
-  generator.load(variant.start())
+  code = compile(variant)
+  generator = Generator.new(code, variant.start())
   board = variant.board
-  names =
-    Map.of(board.squares(), square => (generator.code.layout.place(square), board.name(square)))
-  Game { generator, names }
+  names = Map.of(board.squares(), square => (code.layout.place(square), board.name(square)))
+  Game { code, generator, names }
 }
 
-pub fn Game.board(self) -> read Board { @generator.variant.board }
+pub fn Game.board(self) -> read Board { @code.variant.board }
 
-pub fn Game.position(self) -> Position { @generator.position() }
+pub fn Game.position(self) -> Position { @generator.position(@code) }
 
 // Sets up a position. If that's refused, the game stays as it was.
 pub fn Game.set_position(edit self, position: Position) fails BadPosition {
@@ -34,10 +34,10 @@ pub fn Game.set_position(edit self, position: Position) fails BadPosition {
       fail :no_such_square("at file {square.file}, rank {square.rank}")
     }
 
-    if not @generator.variant.powers.has(piece.kind) { fail :unknown_kind(piece.kind) }
+    if not @code.variant.powers.has(piece.kind) { fail :unknown_kind(piece.kind) }
   }
 
-  @generator.load(position)
+  @generator = Generator.new(@code, position)
 }
 
 pub fn Game.fen(self) -> Text { @position().fen(@board()) }
@@ -52,14 +52,14 @@ pub fn Game.legal_moves(edit self) -> List<Move> {
   claim @has_board_of(old self)
 
   var list = MoveList.new()
-  @generator.generate(edit list)
+  @generator.generate(@code, edit list)
   @unpack_all(list)
 }
 
 // Counts the positions that are exactly `depth` moves away, once for each line of play that leads
 // to them. This is the count that's known as perft.
 pub fn Game.count_positions(edit self, depth: Size) -> Int {
-  counting.count_positions(edit @generator, depth)
+  counting.count_positions(@code, edit @generator, depth)
 }
 
 // Returns the legal move that's written as "32-28", "28x19x10" or just "28x10", or says why there's
@@ -106,7 +106,7 @@ fn Game.apply(edit self, move: Move) {
   for square in move.captured + [move.from] { _ = position.pieces.swap_remove(square) }
   position.pieces[move.to] = Piece { side: position.turn, kind: move.becomes }
   position.turn = position.turn.opponent()
-  @generator.load(position)
+  @generator = Generator.new(@code, position)
 }
 
 fn Game.explain(edit self, written: Written, legal: [Move]) -> Rejection {
@@ -116,9 +116,7 @@ fn Game.explain(edit self, written: Written, legal: [Move]) -> Rejection {
 
   attempts = @readings(written, Machine.lenient())
   if attempts.max_by(move => move.captured.size) is some(attempt) {
-    if overruled(attempt, legal, @generator.variant, position) is some(rejection) {
-      return rejection
-    }
+    if overruled(attempt, legal, @code.variant, position) is some(rejection) { return rejection }
   }
 
   written.impossibility(legal, @board(), position)
@@ -133,10 +131,10 @@ fn Game.readings(edit self, written: Written, machine: Machine) -> List<Move> {
 }
 
 fn Game.routes_like(edit self, written: Written, machine: Machine, is_short: Bool) -> List<Move> {
-  layout = @generator.code.layout
+  layout = @code.layout
   (start, to) = (layout.place(written.from), layout.place(written.to))
   via = written.via.map(square => layout.place(square))
-  list = @generator.routes_where(machine, start, written.purpose, route => {
+  list = @generator.routes_where(@code, machine, start, written.purpose, route => {
     route.to == to and (is_short or route.via() == via)
   })
 
@@ -148,7 +146,7 @@ fn Game.unpack_all(self, list: MoveList) -> List<Move> {
 }
 
 fn Game.unpack(self, list: MoveList, move: ListedMove) -> Move {
-  layout = @generator.code.layout
+  layout = @code.layout
   path = [move.mover.at] + list.via_of(move) + [move.to]
   names = path.map(at => @names.get(at) else panic("every square has a name"))
   Move {

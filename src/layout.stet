@@ -5,8 +5,17 @@
 // rank. A checkered board keeps only its own color.
 import ./board { Board, Direction, Side, Square }
 import ./grid { Grid, Place, empty, wall }
+import ./openings { max_steps }
+import ./screen { block_size }
 
-pub type Layout { stride: Int, squares_per_cell: Int, margin: Int, squares: List<Square?> }
+// `blocks` has the first place of each block that has to be screened to cover the board.
+pub type Layout {
+  pub readonly blocks: List<Place>,
+  stride: Int,
+  squares_per_cell: Int,
+  margin: Int,
+  squares: List<Square?>,
+}
 
 // `reach` is the most files or ranks that one step may cross.
 pub fn Layout.new(board: Board, reach: Int) -> Layout {
@@ -16,10 +25,12 @@ pub fn Layout.new(board: Board, reach: Int) -> Layout {
   // colors alternate across the ends of rows too.
   stride = (max(board.files, reach + 1) + reach) | 1
   squares_per_cell = if board.pattern is :all_squares { 1 } else { 2 }
-  margin = reach * (stride + 1) / squares_per_cell
-  size = margin + (board.ranks * stride).ceil_div(squares_per_cell) + margin
+  margin = max_steps * reach * (stride + 1) / squares_per_cell
+  block_count = ((board.ranks - 1) * stride + board.files).ceil_div(squares_per_cell * block_size)
+  blocks = List.filled_by(block_count, index => u16(margin + index * block_size))
+  size = margin + block_count * block_size + margin
 
-  var layout = Layout { stride, squares_per_cell, margin, squares: List.filled(size, none) }
+  var layout = Layout { blocks, stride, squares_per_cell, margin, squares: List.filled(size, none) }
   for square in board.squares() { layout.squares[layout.place(square)] = square }
   layout
 }

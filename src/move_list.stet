@@ -43,6 +43,11 @@ pub fn MoveList.via_of(self, move: ListedMove) -> [Place] {
   @via[move.via.start..move.via.end]
 }
 
+// Lists a walk that's known to differ from all the others.
+pub inline fn MoveList.add_step(edit self, mover: Lifted, to: Place, becomes: Cell) {
+  @moves.push(ListedMove { mover, to, becomes })
+}
+
 // Lists a route's move, unless an earlier route had the same effects. One piece's routes all have
 // to be added before the next piece's.
 pub fn MoveList.add(edit self, route: Route, becomes: Cell) {
@@ -66,7 +71,7 @@ pub fn MoveList.add(edit self, route: Route, becomes: Cell) {
 }
 
 // Whether a move leaves the same board as a route does, in whatever order they capture.
-pub fn MoveList.has_effects_of(self, move: ListedMove, route: Route, becomes: Cell) -> Bool {
+fn MoveList.has_effects_of(self, move: ListedMove, route: Route, becomes: Cell) -> Bool {
   if move.to != route.to or move.mover != route.mover() or move.becomes != becomes { return false }
   victims = @victims_of(move)
   victims.size == route.victims().size and route.victims().all(victim => victims.has(victim))

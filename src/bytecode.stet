@@ -1,6 +1,7 @@
 // Compiles a variant's rules to the code that the machine runs. Each side gets its own copy, in
 // which a direction is an offset and a condition is a mask.
 import ./board { Direction, Side, Zone }
+import ./fusion { Gate, fused, gate_of }
 import ./grid { Cell, cell_of, empty, marked, side_bit }
 import ./layout { Layout }
 import ./openings { Opening, openings_of, single_steps }
@@ -10,10 +11,12 @@ import ./rule { Instruction, Rule }
 import ./variant { Flaw, Powers, Promotion, Variant }
 import ./verifier { Purpose }
 
-// An index into Code.ops.
+// An index into Code.ops and Code.gates.
 pub type Address = u32
 
 pub data CellTest { mask: u8, bits: u8 }
+
+pub const any_cell = CellTest { mask: 0, bits: 0 }
 
 pub fn CellTest.passes(self, cell: Cell) -> Bool { (cell & @mask) == @bits }
 pub fn exactly(cell: Cell) -> CellTest { CellTest { mask: 0xff, bits: cell } }
@@ -34,6 +37,10 @@ pub type Op =
   | fork(Address)
   | prefer(Address)
   | finish
+  // fusion.stet says which ops each of these stands for.
+  | step_and_test(CellTest)
+  | slide_and_finish(CellTest)
+  | scan(CellTest, Address)
 
 // One kind of piece, of one side. `promoted` has what it becomes if it stops at each place.
 pub data PieceCode {
@@ -55,6 +62,7 @@ pub type Code {
   pub readonly variant: Variant,
   pub readonly layout: Layout,
   pub readonly ops: List<Op> = [],
+  pub readonly gates: List<Gate> = [],
   pub readonly fans: List<List<i16>> = [],
   pub readonly zones: List<List<Bool>> = [],
   pub readonly pieces: List<PieceCode> = List.filled(256, PieceCode {}),
@@ -121,6 +129,12 @@ fn Code.add_rule(edit self, rule: Rule, side: Side) -> Address {
 
   for instruction in rule.instructions {
     if @translate(instruction, side, labels) is some(op) { @ops.push(op) }
+  }
+
+  // Both of these only look ahead, at ops that haven't been fused yet.
+  for at in entry..u32(@ops.size) {
+    @gates.push(gate_of(@ops, at))
+    @ops[at] = fused(@ops, at)
   }
 
   entry

@@ -80,20 +80,17 @@ inline fn Machine.execute(
   now.address += 1
   match op {
     :choose(fan) => {
-      for heading in reverse code.fans[fan] { @save(grid, Registers { ..now, heading }) }
+      for heading in reverse code.fans[fan] { @offer(code, grid, Registers { ..now, heading }) }
       return false
     }
     :turn(fan) => {
       for heading in reverse code.fans[fan] {
-        if heading != -now.heading { @save(grid, Registers { ..now, heading }) }
+        if heading != -now.heading { @offer(code, grid, Registers { ..now, heading }) }
       }
 
       return false
     }
-    :step => {
-      now.at = u16(Int(now.at) + now.heading)
-      return grid.cells[now.at] != wall
-    }
+    :step => return now.step(grid) != wall
     :test(test) => return test.passes(grid.cells[now.at])
     :test_zone(zone) => return code.zones[zone][now.at]
     :capture(victim, leaving) => {
@@ -103,22 +100,54 @@ inline fn Machine.execute(
     :land => @landings.push(now.at)
     :become(piece) => now.piece = piece
     :jump(address) => now.address = address
-    :fork(address) => @save(grid, Registers { ..now, address })
+    :fork(address) => @offer(code, grid, Registers { ..now, address })
     :prefer(address) => {
       @save(grid, now, is_fallback: not @is_lenient)
       now.address = address
     }
     :finish => {
-      if grid.cells[now.at] == empty {
-        visit(Route { trail: grid.trail, landings: @landings, to: now.at, piece: now.piece })
-        @fruitful = @choices.size
-      }
-
+      @finish(grid, now, visit)
       return false
+    }
+    :step_and_test(test) => {
+      now.address += 1
+      return test.passes(now.step(grid))
+    }
+    :slide_and_finish(test) => {
+      while test.passes(now.step(grid)) { @finish(grid, now, visit) }
+      return false
+    }
+    :scan(test, address) => loop {
+      cell = now.step(grid)
+      if cell != wall { @offer(code, grid, Registers { ..now, address }) }
+      if not test.passes(cell) { return false }
     }
   }
 
   true
+}
+
+// Returns the cell that's reached. A wall passes no rule's test.
+inline fn Registers.step(edit self, grid: Grid) -> Cell {
+  @at = u16(Int(@at) + @heading)
+  grid.cells[@at]
+}
+
+inline fn Machine.finish(edit self, grid: Grid, now: Registers, visit: fn(Route)) {
+  if grid.cells[now.at] != empty { return }
+  visit(Route { trail: grid.trail, landings: @landings, to: now.at, piece: now.piece })
+  @fruitful = @choices.size
+}
+
+// Saves a choice, unless its first tests are sure to fail.
+inline fn Machine.offer(edit self, code: Code, grid: Grid, registers: Registers) {
+  gate = code.gates[registers.address]
+  (at, heading) = (Int(registers.at), Int(registers.heading))
+  passes = gate[0].passes(grid.cells[at])
+    & gate[1].passes(grid.cells[at + heading])
+    & gate[2].passes(grid.cells[at + 2 * heading])
+
+  if passes { @save(grid, registers) }
 }
 
 inline fn Machine.save(edit self, grid: Grid, registers: Registers, is_fallback: Bool = false) {

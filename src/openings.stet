@@ -1,6 +1,6 @@
 // Works out from a rule's bytecode how its routes can begin, so that most pieces can be ruled out
 // without running the machine.
-import ./bytecode { Address, CellTest, Code }
+import ./bytecode { Address, CellTest, Code, any_cell }
 
 // How many steps ahead a probe may look. The grid has enough wall around it for that.
 pub const max_steps = 2
@@ -8,7 +8,7 @@ pub const max_steps = 2
 // A test of the cell that's at an offset from a piece.
 pub data Probe { offset: i16, test: CellTest }
 
-const no_probe = Probe { offset: 0, test: CellTest { mask: 0, bits: 0 } }
+const no_probe = Probe { offset: 0, test: any_cell }
 
 // The first two cells that a route tests.
 pub data Opening { first: Probe = no_probe, second: Probe = no_probe }
@@ -37,13 +37,12 @@ pub fn openings_of(code: Code, entry: Address) -> List<Opening> {
     if seen.has(path) { continue }
     seen.add(path)
 
-    op = code.ops[path.address]
-    if path.opening.second != no_probe
-        or op is :finish
-        or (op is :step and path.steps == max_steps) {
+    continuations = path.continuations(code)
+    is_out_of_sight = continuations.any(next => next.steps > max_steps)
+    if path.opening.second != no_probe or code.ops[path.address] is :finish or is_out_of_sight {
       openings.add(path.opening)
     } else {
-      waiting.append(path.continuations(code))
+      waiting.append(continuations)
     }
   }
 
@@ -57,7 +56,12 @@ fn Path.continuations(self, code: Code) -> List<Path> {
     :fork(address) | :prefer(address) => return [next, Path { ..next, address }]
     :finish => return []
     :jump(address) => next.address = address
-    :step => next = Path { ..next, offset: @offset + @heading, steps: @steps + 1 }
+    // The rest of a fused op is still there after it.
+    :step | :step_and_test(_) | :slide_and_finish(_) | :scan(_, _) => next = Path {
+      ..next,
+      offset: @offset + @heading,
+      steps: @steps + 1,
+    }
     :test(test) | :capture(test, _) => next.opening.add(Probe { offset: @offset, test })
     :test_zone(_) | :land | :become(_) => {}
   }

@@ -1,5 +1,5 @@
 // Compares the package with the plain model: what's listed, what's accepted, and what it does.
-import draughts { Board, Game, Move, Position, Variant }
+import draughts { Board, Game, Move, Pattern, Position, Variant }
 import random
 import ../variants
 import ./house_rules { random_position, random_variant }
@@ -104,4 +104,21 @@ test "made-up variants agree with the model" {
   for chance in [10, 30, 60] {
     expect_agreement(edit game, variant, random_position(edit rng, variant, chance))
   }
+}
+
+test "the largest boards agree with the model" {
+  variant =
+    variants.international_on(Board { files: 26, ranks: 26, pattern: each(Pattern.all) }, 12)
+  var game = Game.new(variant), rng = random.new(1)
+  expect_agreement(edit game, variant, variant.start())
+  expect_agreement(edit game, variant, random_position(edit rng, variant, 40))
+}
+
+test "a king with over a hundred moves, each by many routes, agrees with the model" {
+  var variant = variants.international()
+  variant.set_priorities([])
+  var game = Game.new(variant)
+  game.set_fen("W:WK2:B7-10,17-20,27-30,37-40")
+  expect game.legal_moves().size > 100
+  expect_agreement(edit game, variant, game.position())
 }

@@ -82,3 +82,13 @@ test "a position that's refused changes nothing" {
   expect game.set_position(position) fails :no_such_square(_)
   expect game.fen() == "B:Wa1:BKh8"
 }
+
+test "a capture isn't merged with one that takes the same pieces and more" {
+  east = Direction { right: 1, forward: 0 }
+  mow: List<Instruction> = [:label("a"), :step, :fork("a"), :capture(:at_once), :fork("a"), :finish]
+  var variant = Variant.new(Board { files: 11, ranks: 1, pattern: :all_squares })
+  variant.add_capture(man, rule_of([Instruction.choose([east, east])] + mow))
+
+  // The piece can take any of the ten, and finds each choice of them twice.
+  expect moves(variant, "W:Wa1:Bb1-k1").size == 1023
+}

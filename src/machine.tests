@@ -95,3 +95,11 @@ test "choose may face back, and turn may not" {
   expect routes("W:Wd1", [:choose([right]), :step, face, :step, :finish]) == ["Md1", "Mf1"]
   expect routes("W:Wd1", [:choose([right]), :step, :turn([left, right]), :step, :finish]) == ["Mf1"]
 }
+
+test "a loop of two steps isn't fused as if it were a loop of one" {
+  start: List<Instruction> = [face, :label("a"), :step, :step]
+  expect routes("W:Wd1", start + [:test(:empty), :fork("a"), :finish]) == ["Mb1", "Mf1"]
+
+  scan: List<Instruction> = [:fork("b"), :test(:empty), :jump("a"), :label("b"), :finish]
+  expect routes("W:Wd1", start + scan) == ["Mb1", "Mf1"]
+}

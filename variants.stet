@@ -1,4 +1,4 @@
-// Well-known variants. Each is an ordinary Variant, which a club can go on changing.
+// Well-known variants. Each is an ordinary Variant, to which a club can add its own rules.
 
 pub module
 

@@ -152,10 +152,10 @@ pub fn Generator.routes_where(
 }
 
 // What the mover is once its move is over.
-pub fn final_piece(route: Route, code: Code) -> Cell { code.pieces[route.piece].promoted[route.to] }
+fn final_piece(route: Route, code: Code) -> Cell { code.pieces[route.piece].promoted[route.to] }
 
 // Replaces a haul with a route's.
-pub fn weigh(route: Route, code: Code, edit haul: Haul) {
+fn weigh(route: Route, code: Code, edit haul: Haul) {
   claim haul.victims.size == route.victims().size
 
   haul.capturer = code.pieces[route.mover().piece].value

@@ -72,7 +72,7 @@ pub fn Game.check(edit self, text: Str) -> Move fails Rejection {
   allowed = Set.of(legal.map(move => move.effects()))
   readings = @readings(written, Machine.new()).filter(move => allowed.has(move.effects()))
   match readings {
-    [] => fail @explain(written, legal)
+    [] => fail @explain(written, legal, _ => true)
     [move] => move
     else => fail :ambiguous(readings)
   }
@@ -95,7 +95,8 @@ pub fn Game.play_move(edit self, move: Move) fails Rejection {
   legal = @legal_moves()
   effects = move.effects()
   if not legal.any(other => other.effects() == effects) {
-    fail @explain(Written.parse(@board(), move.notation), legal)
+    written = Written.parse(@board(), move.notation)
+    fail @explain(written, legal, reading => reading.effects() == effects)
   }
 
   @apply(move)
@@ -109,12 +110,18 @@ fn Game.apply(edit self, move: Move) {
   @generator = Generator.new(@code, position)
 }
 
-fn Game.explain(edit self, written: Written, legal: [Move]) -> Rejection {
+// `is_meant` picks out the player's move, if several are written the same.
+fn Game.explain(
+  edit self,
+  written: Written,
+  legal: [Move],
+  is_meant: fn(Move) -> Bool,
+) -> Rejection {
   position = @position()
   if legal.is_empty() { return :game_over(position.turn) }
   if written.obstacle(@board(), position) is some(rejection) { return rejection }
 
-  attempts = @readings(written, Machine.lenient())
+  attempts = @readings(written, Machine.lenient()).filter(is_meant)
   if attempts.max_by(move => move.captured.size) is some(attempt) {
     if overruled(attempt, legal, @code.variant, position) is some(rejection) { return rejection }
   }

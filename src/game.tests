@@ -83,12 +83,29 @@ test "a position that's refused changes nothing" {
   expect game.fen() == "B:Wa1:BKh8"
 }
 
-test "a capture isn't merged with one that takes the same pieces and more" {
+// A man goes along one row, takes any enemies that it likes, and stops on the last of them.
+fn mowers() -> Variant {
   east = Direction { right: 1, forward: 0 }
   mow: List<Instruction> = [:label("a"), :step, :fork("a"), :capture(:at_once), :fork("a"), :finish]
   var variant = Variant.new(Board { files: 11, ranks: 1, pattern: :all_squares })
   variant.add_capture(man, rule_of([Instruction.choose([east, east])] + mow))
+  variant
+}
 
+test "a capture isn't merged with one that takes the same pieces and more" {
   // The piece can take any of the ten, and finds each choice of them twice.
-  expect moves(variant, "W:Wa1:Bb1-k1").size == 1023
+  expect moves(mowers(), "W:Wa1:Bb1-k1").size == 1023
+}
+
+test "a smaller capture is shown a larger one, even if they're written the same" {
+  var variant = mowers()
+  var free = Game.new(variant)
+  free.set_fen("W:Wa1:Bb1,c1")
+  legal = free.legal_moves()
+  smaller = try legal.first_where(move => move.notation == "a1xc1" and move.captured.size == 1)
+
+  variant.set_priorities([:most_pieces])
+  var strict = Game.new(variant)
+  strict.set_position(free.position())
+  expect strict.play_move(smaller) fails :outranked(:most_pieces, Move { captured: [_, _], .. })
 }

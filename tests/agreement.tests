@@ -4,6 +4,7 @@ import random
 import ../variants
 import ./house_rules { random_position, random_variant }
 import ./model { Trip, all_trips, legal_trips }
+import ./spellings { usual_variant }
 
 fn move_of(trip: Trip, board: Board) -> Move {
   var via = copy trip.landings
@@ -102,6 +103,15 @@ test "made-up variants agree with the model" {
   variant = random_variant(edit rng)
   var game = Game.new(variant)
   for chance in [10, 30, 60] {
+    expect_agreement(edit game, variant, random_position(edit rng, variant, chance))
+  }
+}
+
+test "the usual rules agree with the model, however they're written" {
+  var rng = random.new(u64(each(0..200)))
+  variant = usual_variant(edit rng)
+  var game = Game.new(variant)
+  for chance in [10, 25, 70] {
     expect_agreement(edit game, variant, random_position(edit rng, variant, chance))
   }
 }

@@ -8,7 +8,7 @@ import ../src/helpers { rule_of }
 
 const kinds: List<Kind> = ['M', 'K', 'Z']
 
-fn pick<T: Copy + Owned>(edit rng: Rng, items: [T]) -> T { items[rng.below(items.size)] }
+pub fn pick<T: Copy + Owned>(edit rng: Rng, items: [T]) -> T { items[rng.below(items.size)] }
 
 // Each square has a piece with the given chance, in percent.
 pub fn random_position(edit rng: Rng, variant: Variant, chance: Int) -> Position {
@@ -93,11 +93,11 @@ fn add_filler(edit rng: Rng, board: Board, edit code: List<Instruction>) {
   }
 }
 
-fn random_branch(edit rng: Rng, label: Str) -> Instruction {
+pub fn random_branch(edit rng: Rng, label: Str) -> Instruction {
   if rng.below(2) == 0 { :fork(label) } else { :prefer(label) }
 }
 
-fn random_instruction(edit rng: Rng, board: Board) -> Instruction {
+pub fn random_instruction(edit rng: Rng, board: Board) -> Instruction {
   match rng.below(11) {
     0 => :choose(random_directions(edit rng, board))
     1 => :turn(random_directions(edit rng, board))
@@ -113,7 +113,7 @@ fn random_instruction(edit rng: Rng, board: Board) -> Instruction {
   }
 }
 
-fn random_directions(edit rng: Rng, board: Board) -> List<Direction> {
+pub fn random_directions(edit rng: Rng, board: Board) -> List<Direction> {
   reach = 1 + rng.below(2)
   width = 2 * reach + 1
   near = List.filled_by(width * width, i => Direction {
@@ -125,7 +125,7 @@ fn random_directions(edit rng: Rng, board: Board) -> List<Direction> {
   List.filled_by(rng.below(5), _ => pick(edit rng, possible))
 }
 
-fn random_zone(edit rng: Rng, board: Board) -> Zone {
+pub fn random_zone(edit rng: Rng, board: Board) -> Zone {
   match rng.below(3) {
     0 => :far_row
     1 => :rows(1 + rng.below(2), board.ranks - 1)

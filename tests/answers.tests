@@ -1,0 +1,46 @@
+// The answers that the package gave before it was tuned, down to the order of the moves and the
+// words of each rejection. A digest should only change along with a rule.
+import draughts { Board }
+import random
+import ../bench/day/club
+import ../variants
+import ./house_rules { random_variant }
+import ./spellings { usual_variant }
+import ./transcript { digest, transcript }
+
+const tall = Board { files: 13, ranks: 15 }
+const plain = Board { files: 9, ranks: 7, pattern: :all_squares }
+
+test "well-known variants keep their answers" {
+  (variant, known) = each(
+    (variants.international(), u64(0x20a6_8f2a_03b1_1b88)),
+    (variants.brazilian(), u64(0x036f_5f97_3038_f2e8)),
+    (variants.canadian(), u64(0x0516_1591_5e98_db23)),
+    (variants.russian(), u64(0x3553_eb8a_133d_c608)),
+    (variants.spanish(), u64(0x1c89_73f2_48de_a56b)),
+    (variants.english(), u64(0x48a0_07dc_b53f_1604)),
+    (variants.italian(), u64(0xa33c_61ea_dac0_c444)),
+    (variants.frisian(), u64(0xcaf0_cffa_ad9f_1d9c)),
+    (variants.turkish(), u64(0x486a_9778_fd9a_cb62)),
+    (club.variant(), u64(0xe1fc_3c3e_6c9e_ec6c)),
+    (variants.international_on(tall, 3), u64(0x5033_f9da_ed99_61bf)),
+    (variants.international_on(plain, 2), u64(0x4561_4940_38d2_7ed2)),
+  )
+
+  var rng = random.new(1)
+  expect digest(transcript(edit rng, variant, 6)) == known
+}
+
+test "made-up variants keep their answers" {
+  known: List<u64> = [
+    0xc1e4_b79f_b398_e63f, 0x530c_f685_e5b7_612d, 0xddd9_a576_6f4a_765d, 0x6747_aade_83ec_9b93,
+  ]
+  group = each(0..4)
+  var rng = random.new(u64(group)), text = ""
+  for _ in 0..25 {
+    variant = if group < 2 { random_variant(edit rng) } else { usual_variant(edit rng) }
+    text.add(transcript(edit rng, variant, 2))
+  }
+
+  expect digest(text) == known[group]
+}

@@ -1,0 +1,77 @@
+// Sets of squares, with one bit for each.
+import masks
+
+// The index of a square's bit. layout.stet says which square that is.
+pub type Place = u16
+
+// The largest board has 26 * 26 places.
+pub const max_words = 11
+
+// A set of the places below 64 * n.
+pub data Places<n> { words: [u64; n] }
+
+// A set that fits any board. Code for a smaller board reads only its first words.
+pub type Mask = Places<max_words>
+
+pub inline fn Places.empty() -> Places<n> { Places { words: [0; n] } }
+
+pub inline fn narrowed<n>(mask: Mask) -> Places<n> {
+  var places = Places<n>.empty()
+  for k in 0..n { places.words[k] = mask.words[k] }
+  places
+}
+
+// A constant index lets a set of one word stay in a register.
+inline fn word_of<n>(at: Place) -> Int {
+  if n == 1 { 0 } else { at >> 6 }
+}
+
+inline fn bit_of(at: Place) -> u64 { u64(1) << (at & 63) }
+
+pub inline fn Places.has(self, at: Place) -> Bool { (@words[word_of<n>(at)] & bit_of(at)) != 0 }
+pub inline fn Places.add(edit self, at: Place) { @words[word_of<n>(at)] |= bit_of(at) }
+pub inline fn Places.remove(edit self, at: Place) { @words[word_of<n>(at)] &= ~bit_of(at) }
+
+pub inline fn Places.both(self, other: Places<n>) -> Places<n> { @zip(other, (a, b) => a & b) }
+pub inline fn Places.either(self, other: Places<n>) -> Places<n> { @zip(other, (a, b) => a | b) }
+pub inline fn Places.without(self, other: Places<n>) -> Places<n> { @zip(other, (a, b) => a & ~b) }
+pub inline fn Places.inside(self, mask: Mask) -> Places<n> { @both(narrowed<n>(mask)) }
+
+inline fn Places.zip(self, other: Places<n>, join: fn(u64, u64) -> u64) -> Places<n> {
+  var joined = Places<n>.empty()
+  for k in 0..n { joined.words[k] = join(@words[k], other.words[k]) }
+  joined
+}
+
+pub inline fn Places.is_empty(self) -> Bool {
+  var any: u64 = 0
+  for k in 0..n { any |= @words[k] }
+  any == 0
+}
+
+// Adds an offset to each place. None of them may leave the set's range.
+pub inline fn Places.shifted(self, offset: Int) -> Places<n> {
+  if n == 1 {
+    return Places { words: [@words[0].rotate_left(offset & 63); n] }
+  }
+
+  (whole, part) = (offset >> 6, offset & 63)
+  var moved = Places<n>.empty()
+  for k in 0..n {
+    (high, low) = (@words.get(k - whole) else 0, @words.get(k - whole - 1) else 0)
+    moved.words[k] = (high <<% part) | (low >> 1 >> (63 - part))
+  }
+
+  moved
+}
+
+// Visits the places from the lowest up.
+pub inline fn Places.for_each(self, visit: fn(Place)) {
+  for k in 0..n {
+    var left = @words[k]
+    while left != 0 {
+      visit(u16(64 * k + masks.first_set_bit(left)))
+      left = masks.clear_first_set_bit(left)
+    }
+  }
+}

@@ -1,166 +1,169 @@
-// Compiles a variant's rules to the code that the machine runs. Each side gets its own copy, in
-// which a direction is an offset and a condition is a mask.
-import ./board { Direction, Side, Zone }
-import ./fusion { Gate, fused, gate_of }
-import ./grid { Cell, cell_of, empty, marked, side_bit }
-import ./layout { Layout }
-import ./openings { Opening, openings_of, single_steps }
+// Compiles a variant's rules to the code that the machine runs. Both sides run the same code.
+import ./board { Board, Direction, Side, Zone }
+import ./layout { Heading, Layout }
+import ./places { Mask, Place }
 import ./position { Kind }
-import ./priority { Value }
-import ./rule { Instruction, Rule }
-import ./variant { Flaw, Powers, Promotion, Variant }
+import ./priority { Priority, Value }
+import ./rule { Instruction, Removal, Rule }
+import ./setup { Tag }
+import ./variant { Flaw, Variant }
 import ./verifier { Purpose }
 
-// An index into Code.ops and Code.gates.
+// An index into Code.ops.
 pub type Address = u32
 
-pub data CellTest { mask: u8, bits: u8 }
+// An index into Code.headings, which holds each heading next to its opposite.
+pub type Bearing = u16
 
-pub const any_cell = CellTest { mask: 0, bits: 0 }
+pub fn opposite(bearing: Bearing) -> Bearing { bearing ^ 1 }
 
-pub fn CellTest.passes(self, cell: Cell) -> Bool { (cell & @mask) == @bits }
-pub fn exactly(cell: Cell) -> CellTest { CellTest { mask: 0xff, bits: cell } }
-fn any_piece(side: Side) -> CellTest { CellTest { mask: side_bit(side), bits: side_bit(side) } }
+// Black sits across the board, so its right and its forward are both the opposite of White's.
+pub fn seen_by(bearing: Bearing, side: Side) -> Bearing { bearing ^ u16(Int(side)) }
 
-// The number in `choose` and `turn` is an index into Code.fans, and the one in `test_zone` is an
-// index into Code.zones. `capture` holds what it takes, and what it leaves.
+// The run of Code.bearings that an op chooses from.
+pub data Fan { start: u32, end: u32 }
+
+// What's on a square. A marked piece has been captured, but is still in the way.
+pub type Content = empty | enemy | friend | marked
+
+// `test_zone` holds an index into Code.zones, and whether the cursor has to be inside that zone.
 pub type Op =
-  | choose(u32)
-  | turn(u32)
+  | choose(Fan)
+  | turn(Fan)
   | step
-  | test(CellTest)
-  | test_zone(u32)
-  | capture(CellTest, Cell)
+  | test(Content)
+  | test_kind(Tag)
+  | test_zone(u32, Bool)
+  | capture(Removal)
   | land
-  | become(Cell)
+  | become(Tag)
   | jump(Address)
   | fork(Address)
   | prefer(Address)
   | finish
-  // fusion.stet says which ops each of these stands for.
-  | step_and_test(CellTest)
-  | slide_and_finish(CellTest)
-  | scan(CellTest, Address)
 
-// One kind of piece, of one side. `promoted` has what it becomes if it stops at each place.
+// One kind of piece. `promotions` has what it becomes if it stops at each place, for each side.
 pub data PieceCode {
-  value: Value = 0,
+  kind: Kind,
+  promotions: List<[Tag?; 2]>,
+  value: Value = 1,
   walks: List<Address> = [],
   captures: List<Address> = [],
-  promoted: List<Cell> = [],
-  single_steps: List<i16>? = none,
-  capture_openings: List<Opening> = [],
+  single_steps: List<Bearing>? = [],
 }
 
 pub fn PieceCode.entries(self, purpose: Purpose) -> [Address] {
   if purpose is :walk { @walks } else { @captures }
 }
 
-// A fan is a list of offsets to choose from. `pieces` is indexed by a Cell, and `armies` says which
-// of them each side has.
+// `pieces` is indexed by a Tag, and `army` has the tags in the order that their moves are listed. A
+// zone has a mask for each side.
 pub type Code {
-  pub readonly variant: Variant,
+  pub readonly board: Board,
   pub readonly layout: Layout,
   pub readonly ops: List<Op> = [],
-  pub readonly gates: List<Gate> = [],
-  pub readonly fans: List<List<i16>> = [],
-  pub readonly zones: List<List<Bool>> = [],
-  pub readonly pieces: List<PieceCode> = List.filled(256, PieceCode {}),
-  pub readonly armies: [List<Cell>; 2] = [[], []],
+  pub readonly bearings: List<Bearing> = [],
+  pub readonly headings: List<Heading> = [],
+  pub readonly zones: List<[Mask; 2]> = [],
+  pub readonly bands: List<Mask> = [],
+  pub readonly pieces: List<PieceCode> = [],
+  pub readonly army: List<Tag> = [],
+  pub priorities: List<Priority> = [],
+  pub must_capture: Bool = true,
+  reach: Int = 0,
 }
 
 pub fn compile(variant: Variant) -> Code fails Flaw {
   variant.check_rules()
-  var code = Code { variant, layout: Layout.new(variant.board, reach_of(variant)) }
-  for side in Side.all {
-    for kind, powers in variant.powers { code.add_piece(side, kind, powers) }
+  var code = Code.new(variant.board)
+  code.priorities = variant.priorities
+  code.must_capture = variant.must_capture
+  for kind, powers in variant.powers {
+    code.set_value(kind, powers.value)
+    for promotion in powers.promotions { code.add_promotion(kind, promotion.zone, promotion.kind) }
+    for purpose in Purpose.all {
+      for rule in powers.rules(purpose) { code.add_rule(kind, purpose, rule) }
+    }
   }
 
   code
 }
 
-fn Code.add_piece(edit self, side: Side, kind: Kind, powers: Powers) {
-  walks = powers.walks.map(rule => @add_rule(rule, side))
-  captures = powers.captures.map(rule => @add_rule(rule, side))
-  @armies[Int(side)].push(cell_of(side, kind))
-  @pieces[cell_of(side, kind)] = PieceCode {
-    value: powers.value,
-    single_steps: single_steps(self, walks),
-    capture_openings: captures.flat_map(entry => openings_of(self, entry)),
-    walks,
-    captures,
-    promoted: @promotion_table(side, kind, powers.promotions),
+pub fn Code.new(board: Board) -> Code { Code { board, layout: Layout.new(board) } }
+
+pub inline fn Code.fan(self, fan: Fan) -> [Bearing] {
+  from self
+
+  @bearings[fan.start..fan.end]
+}
+
+// What a piece is once its move has ended at a place.
+pub inline fn Code.promoted(self, tag: Tag, side: Side, at: Place) -> Tag {
+  @pieces[tag].promotions[at][Int(side)] else tag
+}
+
+pub fn Code.find_tag(self, kind: Kind) -> Tag? {
+  u8(try @pieces.find_where(piece => piece.kind == kind))
+}
+
+pub fn Code.set_value(edit self, kind: Kind, value: Value) {
+  tag = @enlist(kind)
+  @pieces[tag].value = value
+}
+
+pub fn Code.add_promotion(edit self, kind: Kind, zone: Zone, becomes: Kind) {
+  (tag, new_tag) = (@enlist(kind), @tag_of(becomes))
+  for side, mask in @masks_of(zone) {
+    mask.for_each(at => {
+      edit promotion = @pieces[tag].promotions[at][side]
+      if promotion is none { promotion = new_tag }
+    })
   }
 }
 
-// The most files or ranks that any step of the variant crosses.
-fn reach_of(variant: Variant) -> Int {
-  var reach = 0
-  for _, powers in variant.powers {
-    for instruction in (powers.walks + powers.captures).flat_map(rule => rule.instructions) {
-      if instruction is :choose(directions) | :turn(directions) {
-        for step in directions {
-          reach = max(reach, max(step.right.abs(), step.forward.abs()))
-        }
-      }
-    }
-  }
-
-  reach
-}
-
-fn Code.promotion_table(self, side: Side, kind: Kind, promotions: [Promotion]) -> List<Cell> {
-  var promoted = @layout.empty_grid().cells
-  for square in @variant.board.squares() {
-    promotion = promotions.first_where(each => @variant.board.is_in_zone(square, each.zone, side))
-    promoted[@layout.place(square)] = cell_of(side, promotion?.kind else kind)
-  }
-
-  promoted
-}
-
-// Returns the address at which the rule starts.
-fn Code.add_rule(edit self, rule: Rule, side: Side) -> Address {
-  entry = u32(@ops.size)
+// The rule has to be one that the verifier accepts, with directions that the board has.
+pub fn Code.add_rule(edit self, kind: Kind, purpose: Purpose, rule: Rule) {
+  (tag, entry) = (@enlist(kind), u32(@ops.size))
   var labels = Map<Text, Address>(), address = entry
   for instruction in rule.instructions {
     if instruction is :label(name) { labels[name] = address } else { address += 1 }
   }
 
   for instruction in rule.instructions {
-    if @translate(instruction, side, labels) is some(op) { @ops.push(op) }
+    if @translate(instruction, labels) is some(op) { @ops.push(op) }
   }
 
-  // Both of these only look ahead, at ops that haven't been fused yet.
-  for at in entry..u32(@ops.size) {
-    @gates.push(gate_of(@ops, at))
-    @ops[at] = fused(@ops, at)
+  match purpose {
+    :walk => @add_walk(tag, entry)
+    :capture => @pieces[tag].captures.push(entry)
   }
-
-  entry
 }
 
-fn Code.translate(
-  edit self,
-  instruction: Instruction,
-  side: Side,
-  labels: Map<Text, Address>,
-) -> Op? {
-  enemy = side.opponent()
+fn Code.add_walk(edit self, tag: Tag, entry: Address) {
+  edit piece = @pieces[tag]
+  piece.walks.push(entry)
+  if @ops[entry..] is [:choose(fan), :step, :finish, ..]
+      and edit piece.single_steps is some(steps) {
+    for bearing in @bearings[fan.start..fan.end] { steps.push_unique(bearing) }
+  } else {
+    piece.single_steps = none
+  }
+}
+
+fn Code.translate(edit self, instruction: Instruction, labels: Map<Text, Address>) -> Op? {
   match instruction {
-    :choose(directions) => :choose(@add_fan(directions, side))
-    :turn(directions) => :turn(@add_fan(directions, side))
+    :choose(directions) => :choose(@add_fan(directions))
+    :turn(directions) => :turn(@add_fan(directions))
     :step => :step
-    :test(:empty) => :test(exactly(empty))
-    :test(:enemy) => :test(any_piece(enemy))
-    :test(:enemy_of_kind(kind)) => :test(exactly(cell_of(enemy, kind)))
-    :test(:friend) => :test(any_piece(side))
-    :test(:inside(zone)) => :test_zone(@add_zone(zone, side, is_inside: true))
-    :test(:outside(zone)) => :test_zone(@add_zone(zone, side, is_inside: false))
-    :capture(:after_move) => :capture(any_piece(enemy), marked)
-    :capture(:at_once) => :capture(any_piece(enemy), empty)
+    :test(:empty) => :test(:empty)
+    :test(:enemy) => :test(:enemy)
+    :test(:enemy_of_kind(kind)) => :test_kind(@tag_of(kind))
+    :test(:friend) => :test(:friend)
+    :test(:inside(zone)) => :test_zone(@add_zone(zone), true)
+    :test(:outside(zone)) => :test_zone(@add_zone(zone), false)
+    :capture(removal) => :capture(removal)
     :land => :land
-    :become(kind) => :become(cell_of(side, kind))
+    :become(kind) => :become(@tag_of(kind))
     :label(_) => none
     :jump(label) => :jump(address_of(label, labels))
     :fork(label) => :fork(address_of(label, labels))
@@ -173,14 +176,51 @@ fn address_of(label: Str, labels: Map<Text, Address>) -> Address {
   labels.get(label) else panic("the verifier refuses an unknown label")
 }
 
-fn Code.add_fan(edit self, directions: [Direction], side: Side) -> u32 {
-  @fans.push(directions.map(direction => @layout.offset(direction, side)))
-  u32(@fans.size - 1)
+// A kind gets its tag when it's first named, which may be before it has any powers.
+fn Code.tag_of(edit self, kind: Kind) -> Tag {
+  if @find_tag(kind) is some(tag) { return tag }
+  @pieces.push(PieceCode { kind, promotions: List.filled(@layout.size, [none, none]) })
+  u8(@pieces.size - 1)
 }
 
-fn Code.add_zone(edit self, zone: Zone, side: Side, is_inside: Bool) -> u32 {
-  @zones.push(
-    @layout.places_where(square => @variant.board.is_in_zone(square, zone, side) == is_inside)
-  )
+fn Code.enlist(edit self, kind: Kind) -> Tag {
+  tag = @tag_of(kind)
+  @army.push_unique(tag)
+  tag
+}
+
+fn Code.add_fan(edit self, directions: [Direction]) -> Fan {
+  start = u32(@bearings.size)
+  for direction in directions {
+    bearing = @bearing_of(direction)
+    @bearings.push(bearing)
+  }
+
+  Fan { start, end: u32(@bearings.size) }
+}
+
+fn Code.bearing_of(edit self, direction: Direction) -> Bearing {
+  if @headings.find_where(known => known.direction == direction) is some(at) { return u16(at) }
+
+  Direction { right, forward } = direction
+  reach = max(right.abs(), forward.abs())
+  if reach > @reach { (@reach, @bands) = (reach, @layout.bands(@board, reach)) }
+
+  @headings.push(@layout.heading(@board, direction))
+  @headings.push(@layout.heading(@board, Direction { right: -right, forward: -forward }))
+  u16(@headings.size - 2)
+}
+
+fn Code.add_zone(edit self, zone: Zone) -> u32 {
+  masks = @masks_of(zone)
+  if @zones.find(masks) is some(index) { return u32(index) }
+  @zones.push(masks)
   u32(@zones.size - 1)
+}
+
+fn Code.masks_of(self, zone: Zone) -> [Mask; 2] {
+  [
+    @layout.places_where(square => @board.is_in_zone(square, zone, :white)),
+    @layout.places_where(square => @board.is_in_zone(square, zone, :black)),
+  ]
 }

@@ -1,34 +1,25 @@
-// Counts lines of play, by making and taking back moves on the one board.
+// Counts lines of play.
 import ./bytecode { Code }
 import ./generator { Generator }
 import ./move_list { MoveList }
 
-// One position of the line that's being followed, and how many of its moves have been tried.
-type Level { list: MoveList = MoveList.new(), tried: Size = 0 }
-
 // This keeps its own stack, since a line of forced moves can be followed to any depth.
-pub fn count_positions(code: Code, edit generator: Generator, depth: Size) -> Int {
+pub fn count_positions<n>(code: Code, start: Generator<n>, depth: Size) -> Int {
   if depth == 0 { return 1 }
 
-  var levels: List<Level> = [Level {}], at = 0, total = 0
-  generator.generate(code, edit levels[0].list)
-  loop {
-    edit level = levels[at]
-    if at == depth - 1 {
-      total += level.list.moves.size
-    } else if level.tried < level.list.moves.size {
-      generator.make(level.list, level.list.moves[level.tried])
-      level.tried += 1
-      at += 1
-      if at == levels.size { levels.push(Level {}) }
-      levels[at].tried = 0
-      generator.generate(code, edit levels[at].list)
-      continue
+  var generator = Generator.new(start.setup, start.turn), list = MoveList.new(), total = 0
+  var waiting = [(start.setup, start.turn, Int(depth))].list()
+  while waiting.pop() is some((setup, turn, left)) {
+    (generator.setup, generator.turn) = (setup, turn)
+    generator.generate(code, edit list)
+    if left == 1 {
+      total += list.moves.size
+    } else {
+      for move in list.moves {
+        waiting.push((generator.after(list, move), turn.opponent(), left - 1))
+      }
     }
-
-    if at == 0 { return total }
-    at -= 1
-    parent = levels[at]
-    generator.unmake(parent.list, parent.list.moves[parent.tried - 1])
   }
+
+  total
 }

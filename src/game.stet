@@ -1,31 +1,51 @@
 // A position under one variant's rules.
 import ./board { Board }
 import ./bytecode { Code, compile }
-import ./counting
-import ./generator { Generator }
-import ./grid { Place, kind_of }
-import ./machine { Machine }
+import ./engine { Engine }
+import ./places { Place, max_words }
+import ./setup { Setup }
 import ./move { Move }
 import ./move_list { ListedMove, MoveList }
-import ./position { BadPosition, Piece, Position }
+import ./position { BadPosition, Kind, Piece, Position }
 import ./referee { Rejection, Written, overruled }
 import ./variant { Flaw, Variant }
 
 // `names` has the name of each square, by its place.
-pub type Game { code: Code, generator: Generator, names: Map<Place, Text> }
+pub type Game { variant: Variant, code: Code, engine: Engine, names: Map<Place, Text> }
 
 // Checks and compiles a variant's rules, and sets up its starting position.
 pub fn Game.new(variant: Variant) -> Game fails Flaw {
   code = compile(variant)
-  generator = Generator.new(code, variant.start())
+  engine = engine_at(code, variant.start())
   board = variant.board
   names = Map.of(board.squares(), square => (code.layout.place(square), board.name(square)))
-  Game { code, generator, names }
+  Game { variant, code, engine, names }
 }
 
-pub fn Game.board(self) -> read Board { @code.variant.board }
+fn engine_at(code: Code, position: Position) -> Engine {
+  var setup = Setup<max_words>.empty()
+  for square, piece in position.pieces {
+    tag = code.find_tag(piece.kind) else panic("a game has only its variant's pieces")
+    setup.put(code.layout.place(square), piece.side, tag)
+  }
 
-pub fn Game.position(self) -> Position { @generator.position(@code) }
+  Engine.new(code, setup, position.turn)
+}
+
+pub fn Game.board(self) -> read Board { @code.board }
+
+pub fn Game.position(self) -> Position {
+  var position = Position { turn: @engine.turn() }
+  @code.layout.playable.for_each(at => {
+    if @engine.side_at(at) is some(side) {
+      position.pieces[@code.layout.square(at)] = Piece { side, kind: @kind_at(at) }
+    }
+  })
+
+  position
+}
+
+fn Game.kind_at(self, at: Place) -> Kind { @code.pieces[@engine.tag_at(at)].kind }
 
 // Sets up a position. If that's refused, the game stays as it was.
 pub fn Game.set_position(edit self, position: Position) fails BadPosition {
@@ -34,10 +54,10 @@ pub fn Game.set_position(edit self, position: Position) fails BadPosition {
       fail :no_such_square("at file {square.file}, rank {square.rank}")
     }
 
-    if not @code.variant.powers.has(piece.kind) { fail :unknown_kind(piece.kind) }
+    if not @variant.powers.has(piece.kind) { fail :unknown_kind(piece.kind) }
   }
 
-  @generator = Generator.new(@code, position)
+  @engine = engine_at(@code, position)
 }
 
 pub fn Game.fen(self) -> Text { @position().fen(@board()) }
@@ -49,28 +69,26 @@ pub fn Game.set_fen(edit self, fen: Str) fails BadPosition {
 
 // Lists the legal moves. The machine works on the game's own board, and leaves it as it was.
 pub fn Game.legal_moves(edit self) -> List<Move> {
-  claim @has_board_of(old self)
+  tested claim @has_board_of(old self)
 
   var list = MoveList.new()
-  @generator.generate(@code, edit list)
+  @engine.generate(@code, edit list)
   @unpack_all(list)
 }
 
 // Counts the positions that are exactly `depth` moves away, once for each line of play that leads
 // to them. This is the count that's known as perft.
-pub fn Game.count_positions(edit self, depth: Size) -> Int {
-  counting.count_positions(@code, edit @generator, depth)
-}
+pub fn Game.count_positions(edit self, depth: Size) -> Int { @engine.count_positions(@code, depth) }
 
 // Returns the legal move that's written as "32-28", "28x19x10" or just "28x10", or says why there's
 // none.
 pub fn Game.check(edit self, text: Str) -> Move fails Rejection {
-  claim @has_board_of(old self)
+  tested claim @has_board_of(old self)
 
   written = Written.parse(@board(), text)
   legal = @legal_moves()
   allowed = Set.of(legal.map(move => move.effects()))
-  readings = @readings(written, Machine.new()).filter(move => allowed.has(move.effects()))
+  readings = @readings(written, is_lenient: false).filter(move => allowed.has(move.effects()))
   match readings {
     [] => fail @explain(written, legal, _ => true)
     [move] => move
@@ -80,7 +98,7 @@ pub fn Game.check(edit self, text: Str) -> Move fails Rejection {
 
 // Checks a written move and plays it. If it's rejected, the game stays as it was.
 pub fn Game.play(edit self, text: Str) -> Move fails Rejection {
-  claim if fails { @has_board_of(old self) }
+  tested claim if fails { @has_board_of(old self) }
 
   move = @check(text)
   @apply(move)
@@ -90,7 +108,7 @@ pub fn Game.play(edit self, text: Str) -> Move fails Rejection {
 // Plays one of the moves that `legal_moves` or a rejection gave, even if another is written the
 // same.
 pub fn Game.play_move(edit self, move: Move) fails Rejection {
-  claim if fails { @has_board_of(old self) }
+  tested claim if fails { @has_board_of(old self) }
 
   legal = @legal_moves()
   effects = move.effects()
@@ -107,7 +125,7 @@ fn Game.apply(edit self, move: Move) {
   for square in move.captured + [move.from] { _ = position.pieces.swap_remove(square) }
   position.pieces[move.to] = Piece { side: position.turn, kind: move.becomes }
   position.turn = position.turn.opponent()
-  @generator = Generator.new(@code, position)
+  @engine = engine_at(@code, position)
 }
 
 // `is_meant` picks out the player's move, if several are written the same.
@@ -121,9 +139,9 @@ fn Game.explain(
   if legal.is_empty() { return :game_over(position.turn) }
   if written.obstacle(@board(), position) is some(rejection) { return rejection }
 
-  attempts = @readings(written, Machine.lenient()).filter(is_meant)
+  attempts = @readings(written, is_lenient: true).filter(is_meant)
   if attempts.max_by(move => move.captured.size) is some(attempt) {
-    if overruled(attempt, legal, @code.variant, position) is some(rejection) { return rejection }
+    if overruled(attempt, legal, @variant, position) is some(rejection) { return rejection }
   }
 
   written.impossibility(legal, @board(), position)
@@ -131,17 +149,19 @@ fn Game.explain(
 
 // The moves that a text could mean. Two squares are short for a longer route only if the piece
 // can't go straight between them, or else a jump that's too small could pass for a larger capture.
-fn Game.readings(edit self, written: Written, machine: Machine) -> List<Move> {
+fn Game.readings(edit self, written: Written, is_lenient: Bool) -> List<Move> {
   is_short =
-    written.via.is_empty() and @routes_like(written, Machine.lenient(), is_short: false).is_empty()
-  @routes_like(written, machine, is_short)
+    written.via.is_empty() and @routes_like(written, is_lenient: true, is_short: false).is_empty()
+  @routes_like(written, is_lenient, is_short)
 }
 
-fn Game.routes_like(edit self, written: Written, machine: Machine, is_short: Bool) -> List<Move> {
+fn Game.routes_like(edit self, written: Written, is_lenient: Bool, is_short: Bool) -> List<Move> {
   layout = @code.layout
   (start, to) = (layout.place(written.from), layout.place(written.to))
   via = written.via.map(square => layout.place(square))
-  list = @generator.routes_where(@code, machine, start, written.purpose, route => {
+  if @engine.side_at(start) != @engine.turn() { return [] }
+  var list = MoveList.new()
+  @engine.routes_where(@code, start, written.purpose, is_lenient, edit list, route => {
     route.to == to and (is_short or route.via() == via)
   })
 
@@ -154,18 +174,16 @@ fn Game.unpack_all(self, list: MoveList) -> List<Move> {
 
 fn Game.unpack(self, list: MoveList, move: ListedMove) -> Move {
   layout = @code.layout
-  path = [move.mover.at] + list.via_of(move) + [move.to]
+  path = [move.from] + list.via_of(move) + [move.to]
   names = path.map(at => @names.get(at) else panic("every square has a name"))
   Move {
-    from: layout.square(move.mover.at),
+    from: layout.square(move.from),
     via: list.via_of(move).map(at => layout.square(at)),
     to: layout.square(move.to),
-    captured: list.victims_of(move).map(victim => layout.square(victim.at)),
-    becomes: kind_of(move.becomes),
+    captured: list.victims_of(move).map(victim => layout.square(victim)),
+    becomes: @code.pieces[move.becomes].kind,
     notation: names.join(if list.victims_of(move).is_empty() { "-" } else { "x" }),
   }
 }
 
-spec fn Game.has_board_of(self, other: Game) -> Bool {
-  @generator.grid.cells == other.generator.grid.cells and @generator.turn == other.generator.turn
-}
+spec fn Game.has_board_of(self, other: Game) -> Bool { @engine.has_board_of(other.engine) }

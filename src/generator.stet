@@ -1,117 +1,97 @@
 // Runs the machine for each piece of the side to move, and keeps what the variant's priorities
 // allow.
 import ./board { Side }
-import ./bytecode { Code, exactly }
-import ./grid { Cell, Grid, Lifted, Place, cell_of, empty, piece_of }
-import ./machine { Machine, Route }
+import ./bytecode { Bearing, Code, seen_by }
+import ./grid { Grid }
+import ./machine { Machine, Mover, Route }
 import ./move_list { ListedMove, MoveList }
-import ./position { Position }
+import ./places { Place, Places, narrowed }
 import ./priority { Haul }
-import ./screen { cells_opening, cells_passing, each_place }
+import ./setup { Setup, Tag }
 import ./verifier { Purpose }
 
-pub type Generator {
-  pub readonly grid: Grid,
-  pub readonly turn: Side = :white,
+pub type Generator<n> {
+  pub setup: Setup<n>,
+  pub turn: Side,
+  grid: Grid<n>,
   machine: Machine = Machine.new(),
   // The hauls of the best capture so far and of the latest. They're here to reuse their memory.
   best: Haul = Haul {},
   latest: Haul = Haul {},
 }
 
-// The pieces have to be of the variant's kinds, and on its squares. Later calls take the same code.
-pub fn Generator.new(code: Code, position: Position) -> Generator {
-  var grid = code.layout.empty_grid()
-  for square, piece in position.pieces {
-    grid.put(code.layout.place(square), cell_of(piece.side, piece.kind))
-  }
-
-  Generator { grid, turn: position.turn }
+// The pieces have to be of the code's kinds, and on its squares. Every call takes the same code.
+pub fn Generator.new(setup: Setup<n>, turn: Side) -> Generator<n> {
+  Generator { setup, turn, grid: Grid<n>.new() }
 }
 
-pub fn Generator.position(self, code: Code) -> Position {
-  var position = Position { turn: @turn }
-  for at, cell in @grid.cells {
-    if piece_of(cell) is some(piece) { position.pieces[code.layout.square(u16(at))] = piece }
-  }
-
-  position
+// The setup after a move that was listed for this one.
+pub inline fn Generator.after(self, list: MoveList, move: ListedMove) -> Setup<n> {
+  var next = @setup
+  next.clear(move.from)
+  for victim in list.victims_of(move) { next.clear(victim) }
+  next.put(move.to, @turn, move.becomes)
+  next
 }
 
-// Plays a move that was listed for this position.
-pub inline fn Generator.make(edit self, list: MoveList, move: ListedMove) {
-  @grid.put(move.mover.at, empty)
-  for victim in list.victims_of(move) { @grid.put(victim.at, empty) }
-  @grid.put(move.to, move.becomes)
+pub fn Generator.make(edit self, list: MoveList, move: ListedMove) {
+  @setup = @after(list, move)
   @turn = @turn.opponent()
-}
-
-// Takes back the move that was made last.
-pub inline fn Generator.unmake(edit self, list: MoveList, move: ListedMove) {
-  @turn = @turn.opponent()
-  @grid.put(move.to, empty)
-  for victim in list.victims_of(move) { @grid.put(victim.at, victim.piece) }
-  @grid.put(move.mover.at, move.mover.piece)
 }
 
 // Replaces the list's moves with the legal ones.
 pub simd fn Generator.generate(edit self, code: Code, edit list: MoveList) {
-  claim @grid.cells == old @grid.cells and @turn == old @turn
+  tested claim @setup == old @setup and @turn == old @turn
 
   list.clear()
-  for piece in code.armies[Int(@turn)] {
-    for block in code.layout.blocks { @add_captures_in(code, block, piece, edit list) }
+  @set_up_grid(code)
+  for tag in code.army {
+    @setup.of_kind(@turn, tag).for_each(at => {
+      @add_captures(code, Mover { at, side: @turn, tag }, edit list)
+    })
   }
 
-  if code.variant.must_capture and not list.moves.is_empty() { return }
-  for piece in code.armies[Int(@turn)] {
-    for block in code.layout.blocks { @add_walks_in(code, block, piece, edit list) }
+  if code.must_capture and not list.moves.is_empty() { return }
+  for tag in code.army {
+    movers = @setup.of_kind(@turn, tag)
+    if movers.is_empty() { continue }
+    if code.pieces[tag].single_steps is some(steps) {
+      for band in code.bands { @add_steps(code, movers.inside(band), tag, steps, edit list) }
+    } else {
+      movers.for_each(at => @add_walks(code, Mover { at, side: @turn, tag }, edit list))
+    }
   }
 }
 
-inline fn Generator.add_captures_in(
-  edit self,
-  code: Code,
-  block: Place,
-  piece: Cell,
-  edit list: MoveList,
-) {
-  movers = cells_passing(@grid.cells, block, exactly(piece))
-  if movers == 0 { return }
-  hopeful = movers & cells_opening(@grid.cells, block, code.pieces[piece].capture_openings)
-  each_place(block, hopeful, start => @add_captures(code, start, edit list))
+inline fn Generator.set_up_grid(edit self, code: Code) {
+  empty = narrowed<n>(code.layout.playable).without(@setup.occupied())
+  @grid.set_up(empty, @setup.of_side(@turn.opponent()))
 }
 
-inline fn Generator.add_walks_in(
-  edit self,
+// All the pieces take a single step at once, which leaves the machine nothing to do.
+inline fn Generator.add_steps(
+  self,
   code: Code,
-  block: Place,
-  piece: Cell,
+  movers: Places<n>,
+  tag: Tag,
+  steps: [Bearing],
   edit list: MoveList,
 ) {
-  movers = cells_passing(@grid.cells, block, exactly(piece))
-  if movers == 0 { return }
-  offsets = code.pieces[piece].single_steps
-    else return each_place(block, movers, start => @add_walks(code, start, edit list))
-
-  // For a single step, the screen's answer is exact, and leaves the machine nothing to do.
-  promoted = code.pieces[piece].promoted[..]
-  for offset in offsets {
-    free = cells_passing(@grid.cells, Int(block) + offset, exactly(empty))
-    each_place(block, movers & free, at => {
-      to = u16(Int(at) + offset)
-      list.add_step(Lifted { at, piece }, to, promoted[to])
+  for bearing in steps {
+    heading = code.headings[seen_by(bearing, @turn)]
+    movers.inside(heading.sources).shifted(heading.offset).both(@grid.empty).for_each(to => {
+      list.add_step(u16(to - heading.offset), to, code.promoted(tag, @turn, to))
     })
   }
 }
 
 // Each capture is ranked as it's found, since there can be far more routes than best ones. The list
 // has no walks yet.
-fn Generator.add_captures(edit self, code: Code, start: Place, edit list: MoveList) {
-  for entry in code.pieces[@grid.cells[start]].captures {
-    @machine.run(code, edit @grid, entry, start, route => {
-      weigh(route, code, edit @latest)
-      standing = @latest.against(@best, code.variant.priorities)
+simd fn Generator.add_captures(edit self, code: Code, mover: Mover, edit list: MoveList) {
+  for entry in code.pieces[mover.tag].captures {
+    @machine.run(code, @setup, edit @grid, entry, mover, route => {
+      weigh(code, @setup, mover.at, route.victims, edit @latest)
+      standing = @latest.against(@best, code.priorities)
       if list.moves.is_empty() or standing is :above(_) {
         list.clear()
         swap(edit @best, edit @latest)
@@ -119,46 +99,58 @@ fn Generator.add_captures(edit self, code: Code, start: Place, edit list: MoveLi
         return
       }
 
-      list.add(route, final_piece(route, code))
+      list.add(mover.at, route, code.promoted(route.tag, mover.side, route.to))
     })
   }
 }
 
-fn Generator.add_walks(edit self, code: Code, start: Place, edit list: MoveList) {
-  for entry in code.pieces[@grid.cells[start]].walks {
-    @machine.run(code, edit @grid, entry, start, route => list.add(route, final_piece(route, code)))
-  }
+fn Generator.add_walks(edit self, code: Code, mover: Mover, edit list: MoveList) {
+  @add_routes(code, mover, :walk, edit list, _ => true)
 }
 
-// Lists some of one piece's routes, whatever the priorities say of them.
+// Replaces the list's moves with some of one piece's routes, whatever the priorities say of them.
+// The piece has to be of the side to move.
 pub fn Generator.routes_where(
   edit self,
   code: Code,
-  take machine: Machine,
   start: Place,
   purpose: Purpose,
+  is_lenient: Bool,
+  edit list: MoveList,
   is_wanted: fn(Route) -> Bool,
-) -> MoveList {
-  claim @grid.cells == old @grid.cells and @turn == old @turn
+) {
+  tested claim @setup == old @setup and @turn == old @turn
 
-  var list = MoveList.new()
-  for entry in code.pieces[@grid.cells[start]].entries(purpose) {
-    machine.run(code, edit @grid, entry, start, route => {
-      if is_wanted(route) { list.add(route, final_piece(route, code)) }
-    })
-  }
-
-  list
+  list.clear()
+  @set_up_grid(code)
+  mover = Mover { at: start, side: @turn, tag: @setup.tag_at(start) }
+  @machine.is_lenient = is_lenient
+  @add_routes(code, mover, purpose, edit list, is_wanted)
+  @machine.is_lenient = false
 }
 
-// What the mover is once its move is over.
-fn final_piece(route: Route, code: Code) -> Cell { code.pieces[route.piece].promoted[route.to] }
+fn Generator.add_routes(
+  edit self,
+  code: Code,
+  mover: Mover,
+  purpose: Purpose,
+  edit list: MoveList,
+  is_wanted: fn(Route) -> Bool,
+) {
+  for entry in code.pieces[mover.tag].entries(purpose) {
+    @machine.run(code, @setup, edit @grid, entry, mover, route => {
+      if is_wanted(route) {
+        list.add(mover.at, route, code.promoted(route.tag, mover.side, route.to))
+      }
+    })
+  }
+}
 
-// Replaces a haul with a route's.
-fn weigh(route: Route, code: Code, edit haul: Haul) {
-  claim haul.victims.size == route.victims().size
+// Replaces a haul with that of a capture.
+pub fn weigh<n>(code: Code, setup: Setup<n>, from: Place, victims: [Place], edit haul: Haul) {
+  tested claim haul.victims.size == victims.size
 
-  haul.capturer = code.pieces[route.mover().piece].value
+  haul.capturer = code.pieces[setup.tag_at(from)].value
   haul.victims.clear()
-  for victim in route.victims() { haul.victims.push(code.pieces[victim.piece].value) }
+  for victim in victims { haul.victims.push(code.pieces[setup.tag_at(victim)].value) }
 }

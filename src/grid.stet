@@ -1,78 +1,54 @@
 // The machine's one board, and the trail from which its changes are undone.
-import ./board { Side }
-import ./position { Kind, Piece }
+import ./places { Place, Places }
+import ./rule { Removal }
 
-// A cell's index. layout.stet says which square that is.
-pub type Place = u16
+// The board as the moving piece sees it. `prey` has the enemies that it hasn't captured, and the
+// trail has those that it has. One that's captured but still in the way is in neither set.
+pub type Grid<n> {
+  pub readonly empty: Places<n>,
+  pub readonly prey: Places<n>,
+  pub readonly trail: List<Place>,
+}
+  // A piece that's on the trail is no longer prey, and so can't be captured again.
+  tested claim every at in @trail { not @prey.has(at) }
+  tested claim are_distinct(@trail)
 
-// A cell is one of the three constants below, or a side's bit with the low bits of a kind's letter.
-pub type Cell = u8
-
-pub const wall: Cell = 0
-pub const empty: Cell = 1
-pub const marked: Cell = 2  // A captured piece that's still in the way.
-
-pub fn side_bit(side: Side) -> u8 {
-  if side is :white { 0x40 } else { 0x80 }
+pub fn Grid.new() -> Grid<n> {
+  Grid { empty: Places<n>.empty(), prey: Places<n>.empty(), trail: [] }
 }
 
-pub fn is_piece(cell: Cell) -> Bool { cell >= 0x40 }
-pub fn cell_of(side: Side, kind: Kind) -> Cell { side_bit(side) | (kind & 0x1f) }
-pub fn kind_of(cell: Cell) -> Kind { 0x40 | (cell & 0x1f) }
-
-pub fn piece_of(cell: Cell) -> Piece? {
-  if not is_piece(cell) { return none }
-  Piece { side: if cell < side_bit(:black) { :white } else { :black }, kind: kind_of(cell) }
+pub inline fn Grid.set_up(edit self, empty: Places<n>, prey: Places<n>) {
+  @trail.clear()
+  @empty = empty
+  @prey = prey
 }
 
-// A piece, and the place that it was lifted from.
-pub data Lifted { at: Place, piece: Cell }
+// The moving piece is off the board while its routes are explored.
+pub inline fn Grid.lift(edit self, at: Place) { @empty.add(at) }
+pub inline fn Grid.put_back(edit self, at: Place) { @empty.remove(at) }
 
-pub type Grid { pub readonly cells: List<Cell>, pub readonly trail: List<Lifted> }
-  // A piece that's on the trail is off the board, and so can't be captured again.
-  claim every lifted in @trail { lifted.at < @cells.size and not is_piece(@cells[lifted.at]) }
-  claim are_distinct(@trail)
+// Moves an enemy from the board to the trail.
+pub inline fn Grid.capture(edit self, at: Place, removal: Removal) {
+  require @prey.has(at)
 
-pub fn Grid.new(take cells: List<Cell>) -> Grid { Grid { cells, trail: [] } }
-
-// Changes a cell for good, as playing a move does.
-pub inline fn Grid.put(edit self, at: Place, cell: Cell) {
-  require @trail.is_empty()
-
-  @cells[at] = cell
-}
-
-// Moves a piece from the board to the trail.
-pub inline fn Grid.lift(edit self, at: Place, leaving: Cell) {
-  require is_piece(@cells[at]), not is_piece(leaving)
-  claim @original() == (old self).original()
-
-  @trail.push(Lifted { at, piece: @cells[at] })
-  @cells[at] = leaving
+  @prey.remove(at)
+  @empty.add_if(at, removal is :at_once)
+  @trail.push(at)
 }
 
 // Puts back all but the first `size` pieces of the trail.
 pub inline fn Grid.rewind(edit self, size: Size) {
-  claim @original() == (old self).original()
-  claim @trail.size == min(size, old @trail.size)
+  tested claim @trail.size == min(size, old @trail.size)
 
   while @trail.size > size {
-    lifted = @trail.pop() else panic("the trail isn't empty")
-    @cells[lifted.at] = lifted.piece
+    at = @trail.pop() else panic("the trail isn't empty")
+    @prey.add(at)
+    @empty.remove(at)
   }
 }
 
-// The cells as they'd be with the whole trail undone.
-pub spec fn Grid.original(self) -> [Cell] { undone(@cells, @trail) }
-
-spec fn undone(cells: [Cell], trail: [Lifted]) -> [Cell] {
-  last = trail.last() else return cells
-  if last.at >= cells.size { return cells }
-  undone(cells.with_item_at(last.at, last.piece), trail[..trail.size - 1])
-}
-
-pub spec fn are_distinct(pieces: [Lifted]) -> Bool {
+pub spec fn are_distinct(pieces: [Place]) -> Bool {
   every i in 0..pieces.size {
-    every j in 0..i { pieces[i].at != pieces[j].at }
+    every j in 0..i { pieces[i] != pieces[j] }
   }
 }

@@ -1,19 +1,15 @@
-test "a cell holds any piece" (piece: Piece) {
-  expect piece_of(cell_of(piece.side, piece.kind)) == piece
-  expect piece_of(each(wall, empty, marked)) is none
-}
+fn Grid.words(self) -> (u64, u64) { (@empty.words[0], @prey.words[0]) }
 
 test "rewinding puts back the latest pieces first" {
-  white = cell_of(:white, 'M')
-  black = cell_of(:black, 'K')
-  var grid = Grid.new([white, black, empty])
-  grid.lift(0, empty)
-  grid.lift(1, marked)
-  expect grid.cells == [empty, marked, empty]
+  var grid = Grid<1>.new()
+  grid.set_up(Places { words: [0b100] }, Places { words: [0b011] })
+  grid.capture(0, :at_once)
+  grid.capture(1, :after_move)
+  expect grid.words() == (0b101, 0b000)
 
   grid.rewind(1)
-  expect grid.cells == [empty, black, empty]
+  expect grid.words() == (0b101, 0b010)
 
   grid.rewind(0)
-  expect grid.cells == [white, black, empty]
+  expect grid.words() == (0b100, 0b011)
 }

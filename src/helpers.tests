@@ -1,4 +1,10 @@
-import ./board { Direction }
+import ./board { Direction, Square }
+import ./bytecode { Code }
+import ./grid { Grid }
+import ./machine { Mover }
+import ./places { narrowed }
+import ./position { Position }
+import ./setup { Setup }
 import ./rule { Instruction, Rule }
 
 pub const up_left = Direction { right: -1, forward: 1 }
@@ -25,4 +31,19 @@ pub fn rule_of(instructions: [Instruction]) -> Rule {
   }
 
   rule
+}
+
+// What the machine needs to move the piece on a square, on a small board.
+pub fn set_up(code: Code, fen: Str, from: Square) -> (Setup<1>, Grid<1>, Mover) {
+  Position { turn, pieces } = Position.from_fen(code.board, fen)
+  var setup = Setup<1>.empty(), grid = Grid<1>.new()
+  for square, piece in pieces {
+    tag = code.find_tag(piece.kind) else panic("an unknown kind")
+    setup.put(code.layout.place(square), piece.side, tag)
+  }
+
+  empty = narrowed<1>(code.layout.playable).without(setup.occupied())
+  grid.set_up(empty, setup.of_side(turn.opponent()))
+  at = code.layout.place(from)
+  (setup, grid, Mover { at, side: turn, tag: setup.tag_at(at) })
 }

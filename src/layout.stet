@@ -1,59 +1,77 @@
-// Where each square is kept in the grid.
+// Which bit stands for each square.
 //
-// The rows lie end to end, with enough wall between and around them to stop the variant's longest
-// step. So a direction is one offset from every square, and a step needs no test of its file or
-// rank. A checkered board keeps only its own color.
-import ./board { Board, Direction, Side, Square }
-import ./grid { Grid, Place, empty, wall }
-import ./openings { max_steps }
-import ./screen { block_size }
+// The rows lie end to end, so a direction is one offset from every square that it can leave. A
+// checkered board keeps only its own color. Most boards then fit in one word.
+import ./board { Board, Direction, Square }
+import ./places { Mask, Place }
 
-// `blocks` has the first place of each block that has to be screened to cover the board.
+// `size` is the number of places, of which some may be holes or gaps between rows. `in_order` has
+// the playable ones, in the order of their squares' numbers.
 pub type Layout {
-  pub readonly blocks: List<Place>,
+  pub readonly size: Size,
+  pub readonly in_order: List<Place> = [],
+  pub readonly playable: Mask = Mask.empty(),
   stride: Int,
-  squares_per_cell: Int,
-  margin: Int,
-  squares: List<Square?>,
+  squares_per_place: Int,
+  sites: List<Site>,
 }
 
-// `reach` is the most files or ranks that one step may cross.
-pub fn Layout.new(board: Board, reach: Int) -> Layout {
-  require 0 <= reach < 26
+data Site { file: u8 = 0, rank: u8 = 0 }
 
-  // A stride of over twice the reach gives each direction its own offset. An odd one makes the
-  // colors alternate across the ends of rows too.
-  stride = (max(board.files, reach + 1) + reach) | 1
-  squares_per_cell = if board.pattern is :all_squares { 1 } else { 2 }
-  margin = max_steps * reach * (stride + 1) / squares_per_cell
-  block_count = ((board.ranks - 1) * stride + board.files).ceil_div(squares_per_cell * block_size)
-  blocks = List.filled_by(block_count, index => u16(margin + index * block_size))
-  size = margin + block_count * block_size + margin
+// A direction as White sees it. `sources` has the squares from which it leads to another.
+pub data Heading { direction: Direction, offset: Int, sources: Mask }
 
-  var layout = Layout { blocks, stride, squares_per_cell, margin, squares: List.filled(size, none) }
-  for square in board.squares() { layout.squares[layout.place(square)] = square }
+pub fn Layout.new(board: Board) -> Layout {
+  // An odd stride makes the colors alternate across the ends of rows too.
+  squares_per_place = if board.pattern is :all_squares { 1 } else { 2 }
+  stride = if squares_per_place == 1 { board.files } else { board.files | 1 }
+  size = ((board.ranks - 1) * stride + board.files).ceil_div(squares_per_place)
+
+  var layout = Layout { size, stride, squares_per_place, sites: List.filled(size, Site {}) }
+  for square in board.squares() {
+    at = layout.place(square)
+    layout.in_order.push(at)
+    layout.playable.add(at)
+    layout.sites[at] = Site { file: u8(square.file), rank: u8(square.rank) }
+  }
+
   layout
 }
 
 pub fn Layout.place(self, square: Square) -> Place {
-  u16(@margin + (square.rank * @stride + square.file) / @squares_per_cell)
+  u16((square.rank * @stride + square.file) / @squares_per_place)
 }
 
 pub fn Layout.square(self, at: Place) -> Square {
-  @squares[at] else panic("no piece stands in a wall")
+  Square { file: @sites[at].file, rank: @sites[at].rank }
 }
 
-// Black sits across the board, so its right and its forward are both the opposite of White's.
-pub fn Layout.offset(self, direction: Direction, side: Side) -> i16 {
-  offset = (direction.forward * @stride + direction.right) / @squares_per_cell
-  i16(if side is :white { offset } else { -offset })
+pub fn Layout.heading(self, board: Board, direction: Direction) -> Heading {
+  Direction { right, forward } = direction
+  sources = @places_where(square => {
+    board.has(Square { file: square.file + right, rank: square.rank + forward })
+  })
+
+  Heading { direction, offset: (forward * @stride + right) / @squares_per_place, sources }
 }
 
-// Says for each place whether it's a square that passes a test.
-pub fn Layout.places_where(self, passes: fn(Square) -> Bool) -> List<Bool> {
-  @squares.map(entry => entry is some(square) and passes(square))
+pub fn Layout.places_where(self, passes: fn(Square) -> Bool) -> Mask {
+  var mask = Mask.empty()
+  for at in @in_order {
+    if passes(@square(at)) { mask.add(at) }
+  }
+
+  mask
 }
 
-pub fn Layout.empty_grid(self) -> Grid {
-  Grid.new(@squares.map(square => if square is none { wall } else { empty }))
+// Single steps are listed a band of the board at a time. A band is 64 places of rows that are
+// padded by `reach`, the most files or ranks that one step crosses. Any bands would give the same
+// moves, but their order decides what a rejection shows, so these are the ones that it has always
+// had.
+pub fn Layout.bands(self, board: Board, reach: Int) -> List<Mask> {
+  stride = (max(board.files, reach + 1) + reach) | 1
+  length = 64 * @squares_per_place
+  List.filled_by(((board.ranks - 1) * stride + board.files).ceil_div(length), band => {
+    @places_where(square => 0 <= square.rank * stride + square.file - band * length < length)
+  })
 }

@@ -3,17 +3,18 @@ import ./board { Pattern }
 type Distance = Int where -25 <= it <= 25
 
 fn expect_true_steps(board: Board, direction: Direction) {
-  layout = Layout.new(board, max(direction.right.abs(), direction.forward.abs()))
-  expect layout.offset(direction, :black) == -layout.offset(direction, :white)
+  layout = Layout.new(board)
+  heading = layout.heading(board, direction)
   for square in board.squares() {
-    expect layout.square(layout.place(square)) == square
+    at = layout.place(square)
+    expect layout.square(at) == square
     next = Square { file: square.file + direction.right, rank: square.rank + direction.forward }
-    reached = layout.squares[Int(layout.place(square)) + layout.offset(direction, :white)]
-    expect reached == if board.has(next) { some(next) } else { none }
+    expect heading.sources.has(at) == board.has(next)
+    if board.has(next) { expect layout.square(u16(at + heading.offset)) == next }
   }
 }
 
-test "a step reaches the right square, or else a wall" (
+test "a step reaches the right square, or else none" (
   board: Board,
   right: Distance,
   forward: Distance,

@@ -1,35 +1,38 @@
 // Runs one rule for one piece, and tries every choice on the same board by backtracking.
-import ./bytecode { Address, Code }
-import ./grid { Cell, Grid, Lifted, Place, are_distinct, empty, wall }
+import ./board { Side }
+import ./bytecode { Address, Bearing, Code, Content, opposite, seen_by }
+import ./grid { Grid, are_distinct }
+import ./places { Place }
+import ./setup { Setup, Tag }
 
-// One way of getting to a `finish`. The trail starts with the piece that moves, and goes on with
-// those that it takes. `piece` is what the mover is by now, before any promotion for stopping
-// there.
+// The piece whose routes are explored, as it stands before its move.
+pub data Mover { at: Place, side: Side, tag: Tag }
+
+// One way of getting to a `finish`. `tag` is what the mover is by now, before any promotion for
+// stopping there.
 pub type Route {
-  trail: [Lifted],
+  pub readonly victims: [Place],
   pub readonly landings: [Place],
   pub readonly to: Place,
-  pub readonly piece: Cell,
+  pub readonly tag: Tag,
 }
-  // No piece is captured twice, and none captures itself.
-  claim are_distinct(@trail)
-
-pub fn Route.mover(self) -> Lifted { @trail[0] }
-pub fn Route.victims(self) -> [Lifted] { @trail[1..] }
+  // No piece is captured twice.
+  tested claim are_distinct(@victims)
 
 // The landings that are written between the first square and the last.
 pub fn Route.via(self) -> [Place] {
   if @landings.last() == @to { @landings[..@landings.size - 1] } else { @landings }
 }
 
-data Registers { address: Address, at: Place, heading: i16, piece: Cell }
+data Registers { address: Address, at: Place, bearing: Bearing, tag: Tag }
 
 // A way to go on that hasn't been tried yet. A fallback is the second way of a `prefer`.
 data Choice { registers: Registers, trail_size: u16, landing_count: u32, is_fallback: Bool }
 
-// The choices below `fruitful` were made on the way to a route that finished.
+// A lenient machine goes both ways at a `prefer`, and so also finds the captures that stop too
+// soon. The choices below `fruitful` were made on the way to a route that finished.
 pub type Machine {
-  is_lenient: Bool = false,
+  pub is_lenient: Bool = false,
   choices: List<Choice> = [],
   landings: List<Place> = [],
   fruitful: Size = 0,
@@ -37,28 +40,26 @@ pub type Machine {
 
 pub fn Machine.new() -> Machine { Machine {} }
 
-// A machine that goes both ways at a `prefer`, and so also finds the captures that stop too soon.
-pub fn Machine.lenient() -> Machine { Machine { is_lenient: true } }
-
-// Calls `visit` with each route that the rule at `entry` gives the piece at `start`.
-pub fn Machine.run(
+// Calls `visit` with each route that the rule at `entry` gives the mover. The grid has to show the
+// setup as the mover's side sees it.
+pub inline fn Machine.run<n>(
   edit self,
   code: Code,
-  edit grid: Grid,
+  setup: Setup<n>,
+  edit grid: Grid<n>,
   entry: Address,
-  start: Place,
+  mover: Mover,
   visit: fn(Route),
 ) {
-  require grid.trail.is_empty()
-  claim grid.cells == old grid.cells and grid.trail.is_empty()
+  require grid.trail.is_empty(), not grid.empty.has(mover.at)
+  require grid.empty.both(grid.prey).is_empty()
+  tested claim grid == old grid
 
-  var now = Registers { address: entry, at: start, heading: 0, piece: grid.cells[start] }
+  var now = Registers { address: entry, at: mover.at, bearing: 0, tag: mover.tag }
   @landings.clear()
-  grid.lift(start, empty)
+  grid.lift(mover.at)
   loop {
-    invariant grid.original() == old grid.cells
-
-    if @execute(code, edit grid, edit now, visit) { continue }
+    if @execute(code, setup, edit grid, mover, edit now, visit) { continue }
     choice = @next_choice() else break
     now = copy choice.registers
     grid.rewind(choice.trail_size)
@@ -66,91 +67,78 @@ pub fn Machine.run(
   }
 
   grid.rewind(0)
+  grid.put_back(mover.at)
 }
 
 // Runs one op, and returns false if the machine has to backtrack.
-inline fn Machine.execute(
+inline fn Machine.execute<n>(
   edit self,
   code: Code,
-  edit grid: Grid,
+  setup: Setup<n>,
+  edit grid: Grid<n>,
+  mover: Mover,
   edit now: Registers,
   visit: fn(Route),
 ) -> Bool {
   op = code.ops[now.address]
   now.address += 1
   match op {
-    :choose(fan) => {
-      for heading in reverse code.fans[fan] { @offer(code, grid, Registers { ..now, heading }) }
-      return false
-    }
-    :turn(fan) => {
-      for heading in reverse code.fans[fan] {
-        if heading != -now.heading { @offer(code, grid, Registers { ..now, heading }) }
+    :choose(fan) | :turn(fan) => {
+      for choice in reverse code.fan(fan) {
+        bearing = seen_by(choice, mover.side)
+        if op is :turn(_) and bearing == opposite(now.bearing) { continue }
+        @save(grid, Registers { ..now, bearing })
       }
 
       return false
     }
-    :step => return now.step(grid) != wall
-    :test(test) => return test.passes(grid.cells[now.at])
-    :test_zone(zone) => return code.zones[zone][now.at]
-    :capture(victim, leaving) => {
-      if not victim.passes(grid.cells[now.at]) { return false }
-      grid.lift(now.at, leaving)
+    :step => return now.step<n>(code)
+    :test(content) => return content_at(now.at, setup, grid, mover.side) == content
+    :test_kind(tag) => return grid.prey.has(now.at) and setup.tag_at(now.at) == tag
+    :test_zone(zone, is_inside) => return code.zones[zone][Int(mover.side)].has(now.at) == is_inside
+    :capture(removal) => {
+      if not grid.prey.has(now.at) { return false }
+      grid.capture(now.at, removal)
     }
     :land => @landings.push(now.at)
-    :become(piece) => now.piece = piece
+    :become(tag) => now.tag = tag
     :jump(address) => now.address = address
-    :fork(address) => @offer(code, grid, Registers { ..now, address })
+    :fork(address) => @save(grid, Registers { ..now, address })
     :prefer(address) => {
       @save(grid, now, is_fallback: not @is_lenient)
       now.address = address
     }
     :finish => {
-      @finish(grid, now, visit)
+      if not grid.empty.has(now.at) { return false }
+      visit(Route { victims: grid.trail, landings: @landings, to: now.at, tag: now.tag })
+      @fruitful = @choices.size
       return false
-    }
-    :step_and_test(test) => {
-      now.address += 1
-      return test.passes(now.step(grid))
-    }
-    :slide_and_finish(test) => {
-      while test.passes(now.step(grid)) { @finish(grid, now, visit) }
-      return false
-    }
-    :scan(test, address) => loop {
-      cell = now.step(grid)
-      if cell != wall { @offer(code, grid, Registers { ..now, address }) }
-      if not test.passes(cell) { return false }
     }
   }
 
   true
 }
 
-// Returns the cell that's reached. A wall passes no rule's test.
-inline fn Registers.step(edit self, grid: Grid) -> Cell {
-  @at = u16(Int(@at) + @heading)
-  grid.cells[@at]
+inline fn content_at<n>(at: Place, setup: Setup<n>, grid: Grid<n>, side: Side) -> Content {
+  if grid.empty.has(at) { return :empty }
+  if grid.prey.has(at) { return :enemy }
+  if setup.sides[Int(side)].has(at) { :friend } else { :marked }
 }
 
-inline fn Machine.finish(edit self, grid: Grid, now: Registers, visit: fn(Route)) {
-  if grid.cells[now.at] != empty { return }
-  visit(Route { trail: grid.trail, landings: @landings, to: now.at, piece: now.piece })
-  @fruitful = @choices.size
+// Returns false if the step would leave the board.
+inline fn Registers.step<n>(edit self, code: Code) -> Bool {
+  heading = code.headings[@bearing]
+  if not places.mask_has<n>(heading.sources, @at) { return false }
+  @at = u16(@at + heading.offset)
+  true
 }
 
-// Saves a choice, unless its first tests are sure to fail.
-inline fn Machine.offer(edit self, code: Code, grid: Grid, registers: Registers) {
-  gate = code.gates[registers.address]
-  (at, heading) = (Int(registers.at), Int(registers.heading))
-  passes = gate[0].passes(grid.cells[at])
-    & gate[1].passes(grid.cells[at + heading])
-    & gate[2].passes(grid.cells[at + 2 * heading])
-
-  if passes { @save(grid, registers) }
-}
-
-inline fn Machine.save(edit self, grid: Grid, registers: Registers, is_fallback: Bool = false) {
+inline fn Machine.save<n>(
+  edit self,
+  grid: Grid<n>,
+  registers: Registers,
+  is_fallback: Bool = false,
+) {
   trail_size = u16(grid.trail.size)
   @choices.push(Choice { registers, trail_size, landing_count: u32(@landings.size), is_fallback })
 }

@@ -1,8 +1,7 @@
 import ./board { Board, Direction, Square }
 import ./bytecode { compile }
-import ./grid { cell_of, kind_of }
-import ./helpers { rule_of }
-import ./position { Position, king, man }
+import ./helpers { rule_of, set_up }
+import ./position { king, man }
 import ./rule { Instruction, Removal }
 import ./variant { Variant }
 
@@ -23,21 +22,16 @@ fn routes(fen: Str, instructions: [Instruction]) -> List<Text> {
   }
 
   code = compile(variant)
-  var grid = code.layout.empty_grid(), machine = Machine.new(), found = List<Text>()
-  for square, piece in Position.from_fen(board, fen).pieces {
-    grid.put(code.layout.place(square), cell_of(piece.side, piece.kind))
-  }
-
-  before = copy grid.cells
-  start = code.layout.place(Square { file: 3, rank: 0 })
-  mover = code.pieces[grid.cells[start]]
-  machine.run(code, edit grid, (mover.walks + mover.captures)[0], start, route => {
+  var (setup, grid, mover) = set_up(code, fen, Square { file: 3, rank: 0 })
+  var machine = Machine.new(), found = List<Text>()
+  before = (grid.empty, grid.prey)
+  machine.run(code, setup, edit grid, 0, mover, route => {
     path = (route.via() + [route.to]).map(at => board.name(code.layout.square(at)))
-    victims = route.victims().map(victim => " x{board.name(code.layout.square(victim.at))}")
-    found.push("{Char(kind_of(route.piece))}{path.join(",")}{victims.join("")}")
+    victims = route.victims.map(victim => " x{board.name(code.layout.square(victim))}")
+    found.push("{Char(code.pieces[route.tag].kind)}{path.join(",")}{victims.join("")}")
   })
 
-  expect grid.cells == before
+  expect (grid.empty, grid.prey) == before
   found
 }
 

@@ -1,14 +1,15 @@
 // The moves of one position, each listed once. A list is reused, so that it soon stops allocating.
-import ./grid { Cell, Lifted, Place }
 import ./machine { Route }
+import ./places { Place }
+import ./setup { Tag }
 
 // A run of items in one of a MoveList's shared lists.
 type Span { start: u32 = 0, end: u32 = 0 }
 
 pub type ListedMove {
-  pub readonly mover: Lifted,
+  pub readonly from: Place,
   pub readonly to: Place,
-  pub readonly becomes: Cell,
+  pub readonly becomes: Tag,
   victims: Span = Span {},
   via: Span = Span {},
 }
@@ -17,7 +18,7 @@ pub type ListedMove {
 // which begin at `first_of_piece`. A slot holds an index into `moves`.
 pub type MoveList {
   pub readonly moves: List<ListedMove> = [],
-  victims: List<Lifted> = [],
+  victims: List<Place> = [],
   via: List<Place> = [],
   first_of_piece: Size = 0,
   slots: List<u32?> = [],
@@ -31,7 +32,7 @@ pub fn MoveList.clear(edit self) {
   @via.clear()
 }
 
-pub fn MoveList.victims_of(self, move: ListedMove) -> [Lifted] {
+pub fn MoveList.victims_of(self, move: ListedMove) -> [Place] {
   from self
 
   @victims[move.victims.start..move.victims.end]
@@ -44,19 +45,19 @@ pub fn MoveList.via_of(self, move: ListedMove) -> [Place] {
 }
 
 // Lists a walk that's known to differ from all the others.
-pub inline fn MoveList.add_step(edit self, mover: Lifted, to: Place, becomes: Cell) {
-  @moves.push(ListedMove { mover, to, becomes })
+pub inline fn MoveList.add_step(edit self, from: Place, to: Place, becomes: Tag) {
+  @moves.push(ListedMove { from, to, becomes })
 }
 
 // Lists a route's move, unless an earlier route had the same effects. One piece's routes all have
 // to be added before the next piece's.
-pub fn MoveList.add(edit self, route: Route, becomes: Cell) {
-  if @moves.last()?.mover != route.mover() {
+pub fn MoveList.add(edit self, from: Place, route: Route, becomes: Tag) {
+  if @moves.last()?.from != from {
     @first_of_piece = @moves.size
     @slots.clear()
   } else {
     if @slots.size <= 2 * (@moves.size - @first_of_piece) { @grow_table() }
-    var slot = @first_slot(route.to, route.victims())
+    var slot = @first_slot(route.to, route.victims)
     while @slots[slot] is some(index) {
       if @has_effects_of(@moves[index], route, becomes) { return }
       slot = @next_slot(slot)
@@ -65,16 +66,17 @@ pub fn MoveList.add(edit self, route: Route, becomes: Cell) {
     @slots[slot] = u32(@moves.size)
   }
 
-  victims = store(edit @victims, route.victims())
+  victims = store(edit @victims, route.victims)
   via = store(edit @via, route.via())
-  @moves.push(ListedMove { mover: route.mover(), to: route.to, becomes, victims, via })
+  @moves.push(ListedMove { from, to: route.to, becomes, victims, via })
 }
 
-// Whether a move leaves the same board as a route does, in whatever order they capture.
-fn MoveList.has_effects_of(self, move: ListedMove, route: Route, becomes: Cell) -> Bool {
-  if move.to != route.to or move.mover != route.mover() or move.becomes != becomes { return false }
+// Whether a move leaves the same board as a route of the same piece does, in whatever order they
+// capture.
+fn MoveList.has_effects_of(self, move: ListedMove, route: Route, becomes: Tag) -> Bool {
+  if move.to != route.to or move.becomes != becomes { return false }
   victims = @victims_of(move)
-  victims.size == route.victims().size and route.victims().all(victim => victims.has(victim))
+  victims.size == route.victims.size and route.victims.all(victim => victims.has(victim))
 }
 
 inline fn store<T: Plain>(edit shared: List<T>, items: [T]) -> Span {
@@ -96,9 +98,9 @@ fn MoveList.grow_table(edit self) {
 }
 
 // The victims' hashes are added up, so that their order makes no difference.
-fn MoveList.first_slot(self, to: Place, victims: [Lifted]) -> Int {
+fn MoveList.first_slot(self, to: Place, victims: [Place]) -> Int {
   var hash = u32(to)
-  for victim in victims { hash = hash +% scrambled(victim.at) }
+  for victim in victims { hash = hash +% scrambled(victim) }
   Int(hash) & (@slots.size - 1)
 }
 

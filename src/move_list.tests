@@ -1,9 +1,8 @@
 import ./board { Board, Direction, Square }
 import ./bytecode { compile }
-import ./generator { Generator }
-import ./helpers { rule_of }
+import ./helpers { rule_of, set_up }
 import ./machine { Machine }
-import ./position { Position, man }
+import ./position { man }
 import ./variant { Variant }
 
 // The hash keeps most unlike moves from ever being compared, so this compares every pair.
@@ -21,14 +20,12 @@ test "a route has the effects of just one listed move" {
   ])
   variant.add_capture(man, takes_any)
   code = compile(variant)
-  start = code.layout.place(Square { file: 0, rank: 0 })
-
-  var grid = copy Generator.new(code, Position.from_fen(variant.board, "W:Wa1:Bb1-e1")).grid
+  var (setup, grid, mover) = set_up(code, "W:Wa1:Bb1-e1", Square { file: 0, rank: 0 })
   var list = MoveList.new(), machine = Machine.new()
-  machine.run(code, edit grid, 0, start, route => list.add(route, route.piece))
+  machine.run(code, setup, edit grid, 0, mover, route => list.add(mover.at, route, route.tag))
   expect list.moves.size == 15
 
-  machine.run(code, edit grid, 0, start, route => {
-    expect list.moves.count(move => list.has_effects_of(move, route, route.piece)) == 1
+  machine.run(code, setup, edit grid, 0, mover, route => {
+    expect list.moves.count(move => list.has_effects_of(move, route, route.tag)) == 1
   })
 }

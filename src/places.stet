@@ -32,6 +32,15 @@ pub inline fn Places.has(self, at: Place) -> Bool { (@words[word_of<n>(at)] & bi
 pub inline fn Places.add(edit self, at: Place) { @words[word_of<n>(at)] |= bit_of(at) }
 pub inline fn Places.remove(edit self, at: Place) { @words[word_of<n>(at)] &= ~bit_of(at) }
 
+// The same as `narrowed<n>(mask).has(at)`, without the copy.
+pub inline fn mask_has<n>(mask: Mask, at: Place) -> Bool {
+  (mask.words[word_of<n>(at)] & bit_of(at)) != 0
+}
+
+pub inline fn Places.add_if(edit self, at: Place, is_added: Bool) {
+  @words[word_of<n>(at)] |= u64(is_added) << (at & 63)
+}
+
 pub inline fn Places.both(self, other: Places<n>) -> Places<n> { @zip(other, (a, b) => a & b) }
 pub inline fn Places.either(self, other: Places<n>) -> Places<n> { @zip(other, (a, b) => a | b) }
 pub inline fn Places.without(self, other: Places<n>) -> Places<n> { @zip(other, (a, b) => a & ~b) }

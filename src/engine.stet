@@ -1,0 +1,92 @@
+// A generator of the smallest size that fits a variant. Each size is compiled separately.
+import ./board { Side }
+import ./bytecode { Code }
+import ./counting
+import ./generator { Generator }
+import ./machine { Route }
+import ./move_list { ListedMove, MoveList }
+import ./places { Place, max_words }
+import ./setup { Setup, Tag, has_room, narrowed }
+import ./verifier { Purpose }
+
+pub type Engine = small(Generator<1>) | medium(Generator<2>) | large(Generator<max_words>)
+
+pub fn Engine.new(code: Code, setup: Setup<max_words>, turn: Side) -> Engine {
+  (size, kinds) = (code.layout.size, code.pieces.size)
+  if has_room<1>(size, kinds) { return :small(Generator.new(narrowed<1>(setup), turn)) }
+  if has_room<2>(size, kinds) { return :medium(Generator.new(narrowed<2>(setup), turn)) }
+  :large(Generator.new(setup, turn))
+}
+
+pub fn Engine.turn(self) -> Side {
+  match self {
+    :small(inner) => inner.turn
+    :medium(inner) => inner.turn
+    :large(inner) => inner.turn
+  }
+}
+
+pub fn Engine.side_at(self, at: Place) -> Side? {
+  match self {
+    :small(inner) => inner.setup.side_at(at)
+    :medium(inner) => inner.setup.side_at(at)
+    :large(inner) => inner.setup.side_at(at)
+  }
+}
+
+pub fn Engine.tag_at(self, at: Place) -> Tag {
+  match self {
+    :small(inner) => inner.setup.tag_at(at)
+    :medium(inner) => inner.setup.tag_at(at)
+    :large(inner) => inner.setup.tag_at(at)
+  }
+}
+
+pub fn Engine.generate(edit self, code: Code, edit list: MoveList) {
+  match edit self {
+    :small(inner) => inner.generate(code, edit list)
+    :medium(inner) => inner.generate(code, edit list)
+    :large(inner) => inner.generate(code, edit list)
+  }
+}
+
+pub fn Engine.routes_where(
+  edit self,
+  code: Code,
+  start: Place,
+  purpose: Purpose,
+  is_lenient: Bool,
+  edit list: MoveList,
+  is_wanted: fn(Route) -> Bool,
+) {
+  match edit self {
+    :small(inner) => inner.routes_where(code, start, purpose, is_lenient, edit list, is_wanted)
+    :medium(inner) => inner.routes_where(code, start, purpose, is_lenient, edit list, is_wanted)
+    :large(inner) => inner.routes_where(code, start, purpose, is_lenient, edit list, is_wanted)
+  }
+}
+
+pub fn Engine.make(edit self, list: MoveList, move: ListedMove) {
+  match edit self {
+    :small(inner) => inner.make(list, move)
+    :medium(inner) => inner.make(list, move)
+    :large(inner) => inner.make(list, move)
+  }
+}
+
+pub fn Engine.count_positions(self, code: Code, depth: Size) -> Int {
+  match self {
+    :small(inner) => counting.count_positions(code, inner, depth)
+    :medium(inner) => counting.count_positions(code, inner, depth)
+    :large(inner) => counting.count_positions(code, inner, depth)
+  }
+}
+
+pub spec fn Engine.has_board_of(self, other: Engine) -> Bool {
+  match (self, other) {
+    (:small(a), :small(b)) => a.setup == b.setup and a.turn == b.turn
+    (:medium(a), :medium(b)) => a.setup == b.setup and a.turn == b.turn
+    (:large(a), :large(b)) => a.setup == b.setup and a.turn == b.turn
+    else => false
+  }
+}

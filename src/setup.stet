@@ -1,0 +1,61 @@
+// Where the pieces stand, as sets of places.
+import ./board { Side }
+import ./places { Place, Places, max_words }
+
+// A kind of piece, numbered from 0 within its variant.
+pub type Tag = u8
+
+// Plane k has the pieces whose tag has bit k. Five planes are enough for every letter, and a
+// smaller board has fewer, so that the usual position takes just three words.
+pub data Setup<n> { sides: [Places<n>; 2], planes: [Places<n>; min(n, 5)] }
+
+pub fn has_room<n>(places: Size, kinds: Size) -> Bool {
+  places <= 64 * n and kinds <= 1 << min(n, 5)
+}
+
+pub inline fn Setup.empty() -> Setup<n> {
+  Setup { sides: [Places<n>.empty(); 2], planes: [Places<n>.empty(); min(n, 5)] }
+}
+
+// There has to be room for the setup's places and kinds.
+pub fn narrowed<n>(wide: Setup<max_words>) -> Setup<n> {
+  var setup = Setup<n>.empty()
+  for k in 0..2 { setup.sides[k] = places.narrowed<n>(wide.sides[k]) }
+  for k in 0..setup.planes.size { setup.planes[k] = places.narrowed<n>(wide.planes[k]) }
+  setup
+}
+
+pub inline fn Setup.of_side(self, side: Side) -> Places<n> { @sides[Int(side)] }
+pub inline fn Setup.occupied(self) -> Places<n> { @sides[0].either(@sides[1]) }
+
+pub inline fn Setup.of_kind(self, side: Side, tag: Tag) -> Places<n> {
+  var pieces = @of_side(side)
+  for k, plane in @planes {
+    pieces = if has_bit(tag, k) { pieces.both(plane) } else { pieces.without(plane) }
+  }
+
+  pieces
+}
+
+pub inline fn has_bit(tag: Tag, k: Int) -> Bool { ((tag >> k) & 1) == 1 }
+
+pub inline fn Setup.side_at(self, at: Place) -> Side? {
+  if @sides[0].has(at) { :white } else if @sides[1].has(at) { :black } else { none }
+}
+
+pub inline fn Setup.tag_at(self, at: Place) -> Tag {
+  var tag: Tag = 0
+  for k, plane in @planes { tag |= u8(plane.has(at)) << k }
+  tag
+}
+
+// The place has to be empty.
+pub inline fn Setup.put(edit self, at: Place, side: Side, tag: Tag) {
+  for k in 0..2 { @sides[k].add_if(at, k == Int(side)) }
+  for k in 0..@planes.size { @planes[k].add_if(at, has_bit(tag, k)) }
+}
+
+pub inline fn Setup.clear(edit self, at: Place) {
+  for edit side in @sides { side.remove(at) }
+  for edit plane in @planes { plane.remove(at) }
+}

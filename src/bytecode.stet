@@ -1,11 +1,14 @@
 // Compiles a variant's rules to the code that the machine runs. Both sides run the same code.
 import ./board { Board, Direction, Side, Zone }
-import ./layout { Heading, Layout }
+import ./fusion { fused }
+import ./heading { Heading }
+import ./layout { Layout }
 import ./places { Mask, Place }
 import ./position { Kind }
 import ./priority { Priority, Value }
 import ./rule { Instruction, Removal, Rule }
 import ./setup { Tag }
+import ./shapes { Strike, openings_of }
 import ./variant { Flaw, Variant }
 import ./verifier { Purpose }
 
@@ -41,8 +44,13 @@ pub type Op =
   | fork(Address)
   | prefer(Address)
   | finish
+  // fusion.stet says which ops each of these stands for.
+  | strike(Strike)
+  | capture_and_land(Removal)
+  | slide
 
 // One kind of piece. `promotions` has what it becomes if it stops at each place, for each side.
+// Every capture begins with one of the `openings`, if those are known.
 pub data PieceCode {
   kind: Kind,
   promotions: List<[Tag?; 2]>,
@@ -50,6 +58,7 @@ pub data PieceCode {
   walks: List<Address> = [],
   captures: List<Address> = [],
   single_steps: List<Bearing>? = [],
+  openings: List<Strike>? = [],
 }
 
 pub fn PieceCode.entries(self, purpose: Purpose) -> [Address] {
@@ -135,7 +144,20 @@ pub fn Code.add_rule(edit self, kind: Kind, purpose: Purpose, rule: Rule) {
 
   match purpose {
     :walk => @add_walk(tag, entry)
-    :capture => @pieces[tag].captures.push(entry)
+    :capture => @add_capture(tag, entry)
+  }
+
+  faster = List.filled_by(@ops.size - entry, index => fused(@ops, entry + u32(index)))
+  @ops[entry..].copy_from(faster)
+}
+
+fn Code.add_capture(edit self, tag: Tag, entry: Address) {
+  edit piece = @pieces[tag]
+  piece.captures.push(entry)
+  if openings_of(@ops, entry) is some(more) and edit piece.openings is some(openings) {
+    openings.extend(more)
+  } else {
+    piece.openings = none
   }
 }
 

@@ -46,7 +46,9 @@ pub simd fn Generator.generate(edit self, code: Code, edit list: MoveList) {
   list.clear()
   @set_up_grid(code)
   for tag in code.army {
-    @setup.of_kind(@turn, tag).for_each(at => {
+    movers = @setup.of_kind(@turn, tag)
+    if movers.is_empty() { continue }
+    @screened(code, movers, tag).for_each(at => {
       @add_captures(code, Mover { at, side: @turn, tag }, edit list)
     })
   }
@@ -66,6 +68,21 @@ pub simd fn Generator.generate(edit self, code: Code, edit list: MoveList) {
 inline fn Generator.set_up_grid(edit self, code: Code) {
   empty = narrowed<n>(code.layout.playable).without(@setup.occupied())
   @grid.set_up(empty, @setup.of_side(@turn.opponent()))
+}
+
+// Rules out at once the pieces that can't begin a capture. The few that fly are left to the
+// machine.
+inline fn Generator.screened(self, code: Code, movers: Places<n>, tag: Tag) -> Places<n> {
+  var hopeful = Places<n>.empty()
+  for strike in code.pieces[tag].openings else return movers {
+    if strike.flies { return movers }
+    for bearing in code.fan(strike.fan) {
+      heading = code.headings[seen_by(bearing, @turn)]
+      hopeful = hopeful.either(heading.strikers(@grid.prey, @grid.empty, strike.needs_room))
+    }
+  }
+
+  movers.both(hopeful)
 }
 
 // All the pieces take a single step at once, which leaves the machine nothing to do.

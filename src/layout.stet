@@ -3,6 +3,7 @@
 // The rows lie end to end, so a direction is one offset from every square that it can leave. A
 // checkered board keeps only its own color. Most boards then fit in one word.
 import ./board { Board, Direction, Square }
+import ./heading { Heading }
 import ./places { Mask, Place }
 
 // `size` is the number of places, of which some may be holes or gaps between rows. `in_order` has
@@ -17,9 +18,6 @@ pub type Layout {
 }
 
 data Site { file: u8 = 0, rank: u8 = 0 }
-
-// A direction as White sees it. `sources` has the squares from which it leads to another.
-pub data Heading { direction: Direction, offset: Int, sources: Mask }
 
 pub fn Layout.new(board: Board) -> Layout {
   // An odd stride makes the colors alternate across the ends of rows too.
@@ -52,7 +50,7 @@ pub fn Layout.heading(self, board: Board, direction: Direction) -> Heading {
     board.has(Square { file: square.file + right, rank: square.rank + forward })
   })
 
-  Heading { direction, offset: (forward * @stride + right) / @squares_per_place, sources }
+  Heading.new(direction, (forward * @stride + right) / @squares_per_place, sources)
 }
 
 pub fn Layout.places_where(self, passes: fn(Square) -> Bool) -> Mask {

@@ -2,8 +2,9 @@
 import ./board { Side }
 import ./bytecode { Address, Bearing, Code, Content, opposite, seen_by }
 import ./grid { Grid, are_distinct }
-import ./places { Place }
+import ./places { Place, mask_has }
 import ./setup { Setup, Tag }
+import ./shapes { Strike }
 
 // The piece whose routes are explored, as it stands before its move.
 pub data Mover { at: Place, side: Side, tag: Tag }
@@ -114,9 +115,54 @@ inline fn Machine.execute<n>(
       @fruitful = @choices.size
       return false
     }
+    :strike(strike) => {
+      @save_strikes(code, grid, strike, mover.side, now)
+      return false
+    }
+    :capture_and_land(removal) => {
+      if not grid.prey.has(now.at) { return false }
+      grid.capture(now.at, removal)
+      if not (now.step<n>(code) and grid.empty.has(now.at)) { return false }
+      @landings.push(now.at)
+      now.address += 3
+    }
+    :slide => {
+      if not (now.step<n>(code) and grid.empty.has(now.at)) { return false }
+      goes_on = code.headings[now.bearing].meets(now.at, grid.empty, grid.empty, needs_room: false)
+      @save_if(goes_on, grid, Registers { ..now, address: now.address - 1 })
+      now.address += 2
+    }
   }
 
   true
+}
+
+// Saves a choice for each direction in which a strike meets an enemy, with the cursor on that
+// enemy.
+inline fn Machine.save_strikes<n>(
+  edit self,
+  code: Code,
+  grid: Grid<n>,
+  strike: Strike,
+  side: Side,
+  now: Registers,
+) {
+  for choice in reverse code.fan(strike.fan) {
+    bearing = seen_by(choice, side)
+    heading = code.headings[bearing]
+    near = if strike.flies { heading.end_of_slide(now.at, grid.empty) } else { now.at }
+    meets = heading.meets(near, grid.prey, grid.empty, strike.needs_room)
+      & ((not strike.is_turn) | (bearing != opposite(now.bearing)))
+    at = u16(near + Int(meets) * heading.offset)
+    @save_if(meets, grid, Registers { address: strike.next, at, bearing, tag: now.tag })
+  }
+}
+
+// This has no branch, since the processor could seldom guess it.
+inline fn Machine.save_if<n>(edit self, is_saved: Bool, grid: Grid<n>, registers: Registers) {
+  size = @choices.size
+  @save(grid, registers)
+  @choices.truncate(size + Int(is_saved))
 }
 
 inline fn content_at<n>(at: Place, setup: Setup<n>, grid: Grid<n>, side: Side) -> Content {
@@ -128,7 +174,7 @@ inline fn content_at<n>(at: Place, setup: Setup<n>, grid: Grid<n>, side: Side) -
 // Returns false if the step would leave the board.
 inline fn Registers.step<n>(edit self, code: Code) -> Bool {
   heading = code.headings[@bearing]
-  if not places.mask_has<n>(heading.sources, @at) { return false }
+  if not mask_has<n>(heading.sources, @at) { return false }
   @at = u16(@at + heading.offset)
   true
 }

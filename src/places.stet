@@ -58,7 +58,8 @@ pub inline fn Places.is_empty(self) -> Bool {
   any == 0
 }
 
-// Adds an offset to each place. None of them may leave the set's range.
+// Adds an offset to each place. One that leaves the set's range may come in at the other end, so
+// the set has to be masked before or after.
 pub inline fn Places.shifted(self, offset: Int) -> Places<n> {
   if n == 1 {
     return Places { words: [@words[0].rotate_left(offset & 63); n] }

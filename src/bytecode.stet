@@ -9,6 +9,7 @@ import ./priority { Priority, Value }
 import ./rule { Instruction, Removal, Rule }
 import ./setup { Tag }
 import ./shapes { Strike, openings_of }
+import ./strides { Stride, with_strides_of }
 import ./variant { Flaw, Variant }
 import ./verifier { Purpose }
 
@@ -50,14 +51,16 @@ pub type Op =
   | slide
 
 // One kind of piece. `promotions` has what it becomes if it stops at each place, for each side.
-// Every capture begins with one of the `openings`, if those are known.
+// Where they're known, `strides` are just its walks, and every capture begins with one of
+// `openings`.
 pub data PieceCode {
   kind: Kind,
   promotions: List<[Tag?; 2]>,
   value: Value = 1,
   walks: List<Address> = [],
   captures: List<Address> = [],
-  single_steps: List<Bearing>? = [],
+  strides: List<Stride>? = [],
+  only_steps: Bool = true,
   openings: List<Strike>? = [],
 }
 
@@ -162,14 +165,16 @@ fn Code.add_capture(edit self, tag: Tag, entry: Address) {
 }
 
 fn Code.add_walk(edit self, tag: Tag, entry: Address) {
+  strides = if @pieces[tag].strides is some(known) {
+    with_strides_of(self, entry, known)
+  } else {
+    none
+  }
+
   edit piece = @pieces[tag]
   piece.walks.push(entry)
-  if @ops[entry..] is [:choose(fan), :step, :finish, ..]
-      and edit piece.single_steps is some(steps) {
-    for bearing in @bearings[fan.start..fan.end] { steps.push_unique(bearing) }
-  } else {
-    piece.single_steps = none
-  }
+  piece.strides = strides
+  if @ops[entry..] is not [:choose(_), :step, :finish, ..] { piece.only_steps = false }
 }
 
 fn Code.translate(edit self, instruction: Instruction, labels: Map<Text, Address>) -> Op? {

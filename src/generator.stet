@@ -1,13 +1,14 @@
 // Runs the machine for each piece of the side to move, and keeps what the variant's priorities
 // allow.
 import ./board { Side }
-import ./bytecode { Bearing, Code, seen_by }
+import ./bytecode { Code, seen_by }
 import ./grid { Grid }
 import ./machine { Machine, Mover, Route }
 import ./move_list { ListedMove, MoveList }
 import ./places { Place, Places, narrowed }
 import ./priority { Haul }
 import ./setup { Setup, Tag }
+import ./strides { Stride }
 import ./verifier { Purpose }
 
 pub type Generator<n> {
@@ -57,10 +58,12 @@ pub simd fn Generator.generate(edit self, code: Code, edit list: MoveList) {
   for tag in code.army {
     movers = @setup.of_kind(@turn, tag)
     if movers.is_empty() { continue }
-    if code.pieces[tag].single_steps is some(steps) {
-      for band in code.bands { @add_steps(code, movers.inside(band), tag, steps, edit list) }
-    } else {
-      movers.for_each(at => @add_walks(code, Mover { at, side: @turn, tag }, edit list))
+    match code.pieces[tag].strides {
+      some(steps) if code.pieces[tag].only_steps => for band in code.bands {
+        @add_steps(code, movers.inside(band), tag, steps, edit list)
+      }
+      some(strides) => movers.for_each(at => @add_strides(code, at, tag, strides, edit list))
+      none => movers.for_each(at => @add_walks(code, Mover { at, side: @turn, tag }, edit list))
     }
   }
 }
@@ -91,14 +94,45 @@ inline fn Generator.add_steps(
   code: Code,
   movers: Places<n>,
   tag: Tag,
-  steps: [Bearing],
+  steps: [Stride],
   edit list: MoveList,
 ) {
-  for bearing in steps {
-    heading = code.headings[seen_by(bearing, @turn)]
-    movers.inside(heading.sources).shifted(heading.offset).both(@grid.empty).for_each(to => {
+  for step in steps {
+    heading = code.headings[seen_by(step.bearing, @turn)]
+    heading.advance(movers).both(@grid.empty).for_each(to => {
       list.add_step(u16(to - heading.offset), to, code.promoted(tag, @turn, to))
     })
+  }
+}
+
+inline fn Generator.add_strides(
+  self,
+  code: Code,
+  from: Place,
+  tag: Tag,
+  strides: [Stride],
+  edit list: MoveList,
+) {
+  for Stride { bearing, gait } in strides {
+    heading = code.headings[seen_by(bearing, @turn)]
+    if gait is :slide {
+      end = heading.end_of_slide(from, @grid.empty)
+      var to = from
+      while to != end {
+        to = u16(to + heading.offset)
+        list.add_step(from, to, code.promoted(tag, @turn, to))
+      }
+    } else {
+      ahead = match gait {
+        :vault_friend => @setup.of_side(@turn)
+        :vault_enemy => @grid.prey
+        else => @grid.empty
+      }
+
+      is_free = heading.meets(from, ahead, @grid.empty, needs_room: gait.is_vault())
+      to = u16(from + Int(is_free) * (1 + Int(gait.is_vault())) * heading.offset)
+      list.add_step_if(is_free, from, to, code.promoted(tag, @turn, to))
+    }
   }
 }
 

@@ -49,6 +49,19 @@ pub inline fn MoveList.add_step(edit self, from: Place, to: Place, becomes: Tag)
   @moves.push(ListedMove { from, to, becomes })
 }
 
+// This has no branch, since the processor could seldom guess it.
+pub inline fn MoveList.add_step_if(
+  edit self,
+  is_added: Bool,
+  from: Place,
+  to: Place,
+  becomes: Tag,
+) {
+  size = @moves.size
+  @add_step(from, to, becomes)
+  @moves.truncate(size + Int(is_added))
+}
+
 // Lists a route's move, unless an earlier route had the same effects. One piece's routes all have
 // to be added before the next piece's.
 pub fn MoveList.add(edit self, from: Place, route: Route, becomes: Tag) {

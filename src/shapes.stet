@@ -1,4 +1,4 @@
-// Recognizes the usual ways to walk and to start a capture. It goes by what the ops do on each kind
+// Recognizes the usual ways to start a capture. It goes by what the ops do on each kind
 // of square, so it doesn't matter much how an organizer has written them.
 import ./bytecode { Address, Content, Fan, Op }
 
@@ -56,7 +56,7 @@ pub fn outcomes_of(ops: [Op], steps: [Address], ignores: fn(Op) -> Bool) -> Outc
 }
 
 // Returns none unless the code steps straight away, whatever square it starts on.
-fn first_outcomes(ops: [Op], start: Address, ignores: fn(Op) -> Bool) -> Outcomes? {
+pub fn first_outcomes(ops: [Op], start: Address, ignores: fn(Op) -> Bool) -> Outcomes? {
   steps = stops(ops, [start], :empty, ignores)
   if Content.all.any(content => stops(ops, [start], content, ignores) != steps) { return none }
   outcomes_of(ops, steps, ignores)

@@ -1,0 +1,56 @@
+// Recognizes the usual walks, which can be listed without running the machine.
+import ./bytecode { Address, Bearing, Code, Op }
+import ./shapes { Outcomes, first_outcomes, outcomes_of }
+
+// A vault goes over one piece, to the square behind it.
+pub type Gait = step | slide | vault_friend | vault_enemy
+
+pub fn Gait.is_vault(self) -> Bool { self is :vault_friend | :vault_enemy }
+
+pub data Stride { bearing: Bearing, gait: Gait }
+
+// Adds a walk's strides to those of a piece's other walks, in the order that the machine would find
+// their routes. Returns none if the walk is of another shape, or two strides could give one move.
+pub fn with_strides_of(code: Code, entry: Address, take strides: List<Stride>) -> List<Stride>? {
+  :choose(fan) = code.ops[entry] else return none
+  gaits = try gaits_of(code.ops, entry + 1)
+  for bearing in code.fan(fan) {
+    for gait in gaits {
+      stride = Stride { bearing, gait }
+      if strides.has(stride) { continue }
+      if strides.any(other => may_overlap(code, stride, other)) { return none }
+      strides.push(stride)
+    }
+  }
+
+  strides
+}
+
+// What's on the first square picks one of the gaits, so their order doesn't matter.
+fn gaits_of(ops: [Op], start: Address) -> List<Gait>? {
+  first = try first_outcomes(ops, start, _ => false)
+  var gaits = List<Gait>()
+  if not first.empty.is_empty() { gaits.push(try gait_over_empty(ops, first)) }
+  for (steps, gait) in [(first.friend, Gait.vault_friend), (first.enemy, Gait.vault_enemy)] {
+    if steps.is_empty() { continue }
+    behind = try outcomes_of(ops, steps, _ => false)
+    if not (behind.need_empty() and behind.empty is [end] and ops[end] is :finish) { return none }
+    gaits.push(gait)
+  }
+
+  gaits
+}
+
+fn gait_over_empty(ops: [Op], first: Outcomes) -> Gait? {
+  if ops[first.empty[0]] is not :finish { return none }
+  if first.empty.size == 1 { return :step }
+  later = try outcomes_of(ops, first.empty[1..], _ => false)
+  if later.need_empty() and later.empty == first.empty { :slide } else { none }
+}
+
+fn may_overlap(code: Code, a: Stride, b: Stride) -> Bool {
+  if a.bearing == b.bearing { return not a.gait.is_vault() and not b.gait.is_vault() }
+  (one, other) = (code.headings[a.bearing].direction, code.headings[b.bearing].direction)
+  one.right * other.forward == one.forward * other.right
+    and one.right * other.right + one.forward * other.forward > 0
+}

@@ -1,0 +1,28 @@
+import ./board { Board, Direction }
+import ./helpers { rule_of, up_right }
+import ./position { man }
+import ./rule { Instruction }
+
+const face: Instruction = :choose([up_right])
+const step: List<Instruction> = [face, :step, :finish]
+const vault: List<Instruction> = [face, :step, :test(:friend), :step, :finish]
+const slide: List<Instruction> = [face, :label("a"), :step, :test(:empty), :fork("a"), :finish]
+
+fn gaits(walks: [List<Instruction>]) -> List<Gait>? {
+  var code = Code.new(Board { files: 8, ranks: 8 })
+  for walk in walks { code.add_rule(man, :walk, rule_of(walk)) }
+  (try code.pieces[0].strides).map(stride => stride.gait)
+}
+
+expect gaits([step, vault, step]) == [:step, :vault_friend]
+expect gaits([slide, vault]) == [:slide, :vault_friend]
+
+test "walks that can give the same move are left to the machine" {
+  leap: Instruction = :choose([Direction { right: 2, forward: 2 }])
+  expect gaits([step, slide]) is none
+  expect gaits([vault, [leap, :step, :finish]]) is none
+}
+
+test "a slide that has to go all the way is left to the machine" {
+  expect gaits([[face, :label("a"), :step, :test(:empty), :prefer("a"), :finish]]) is none
+}

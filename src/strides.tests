@@ -5,6 +5,7 @@ import ./rule { Instruction }
 
 const face: Instruction = :choose([up_right])
 const step: List<Instruction> = [face, :step, :finish]
+const leap: List<Instruction> = [:choose([Direction { right: 2, forward: 2 }]), :step, :finish]
 const vault: List<Instruction> = [face, :step, :test(:friend), :step, :finish]
 const slide: List<Instruction> = [face, :label("a"), :step, :test(:empty), :fork("a"), :finish]
 
@@ -15,12 +16,12 @@ fn gaits(walks: [List<Instruction>]) -> List<Gait>? {
 }
 
 expect gaits([step, vault, step]) == [:step, :vault_friend]
+expect gaits([step, leap]) == [:step, :step]
 expect gaits([slide, vault]) == [:slide, :vault_friend]
 
 test "walks that can give the same move are left to the machine" {
-  leap: Instruction = :choose([Direction { right: 2, forward: 2 }])
   expect gaits([step, slide]) is none
-  expect gaits([vault, [leap, :step, :finish]]) is none
+  expect gaits([vault, leap]) is none
 }
 
 test "a slide that has to go all the way is left to the machine" {

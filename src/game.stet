@@ -1,25 +1,31 @@
 // A position under one variant's rules.
-import ./board { Board }
+import ./board { Board, Side }
 import ./bytecode { Code, compile }
 import ./engine { Engine }
-import ./places { Place, max_words }
-import ./setup { Setup }
 import ./move { Move }
 import ./move_list { ListedMove, MoveList }
-import ./position { BadPosition, Kind, Piece, Position }
-import ./referee { Rejection, Written, overruled }
+import ./notation { Written, unpack, unpack_all }
+import ./places { Place, max_words }
+import ./position { BadPosition, Kind, Piece, Position, man }
+import ./referee { Rejection, impossibility, obstacle, overruled }
+import ./setup { Setup }
 import ./variant { Flaw, Variant }
 
-// `names` has the name of each square, by its place.
-pub type Game { variant: Variant, code: Code, engine: Engine, names: Map<Place, Text> }
+// While `is_listed` is true, `legal` has this position's moves. `readings` has the routes that the
+// latest text could mean, and is here to reuse its memory.
+pub type Game {
+  code: Code,
+  engine: Engine,
+  is_listed: Bool = false,
+  legal: MoveList = MoveList.new(),
+  readings: MoveList = MoveList.new(),
+}
 
 // Checks and compiles a variant's rules, and sets up its starting position.
 pub fn Game.new(variant: Variant) -> Game fails Flaw {
   code = compile(variant)
   engine = engine_at(code, variant.start())
-  board = variant.board
-  names = Map.of(board.squares(), square => (code.layout.place(square), board.name(square)))
-  Game { variant, code, engine, names }
+  Game { code, engine }
 }
 
 fn engine_at(code: Code, position: Position) -> Engine {
@@ -54,13 +60,30 @@ pub fn Game.set_position(edit self, position: Position) fails BadPosition {
       fail :no_such_square("at file {square.file}, rank {square.rank}")
     }
 
-    if not @variant.powers.has(piece.kind) { fail :unknown_kind(piece.kind) }
+    if @code.find_tag(piece.kind) is none { fail :unknown_kind(piece.kind) }
   }
 
   @engine = engine_at(@code, position)
+  @is_listed = false
 }
 
-pub fn Game.fen(self) -> Text { @position().fen(@board()) }
+pub fn Game.fen(self) -> Text {
+  var letters = List<Ascii>()
+  letters.reserve(64)
+  letters.push(@engine.turn().title[0])
+  for side in Side.all {
+    letters.extend([':', side.title[0]])
+    for at in @code.layout.in_order {
+      if @engine.side_at(at) != side { continue }
+      if @kind_at(at) != man { letters.push(@kind_at(at)) }
+      @code.layout.add_name(at, ',', edit letters)
+    }
+
+    if letters.last() == ',' { letters.pop() }
+  }
+
+  Text.of(letters)
+}
 
 // Sets up a position from text such as "W:W31-35,K50:B1,2".
 pub fn Game.set_fen(edit self, fen: Str) fails BadPosition {
@@ -71,9 +94,13 @@ pub fn Game.set_fen(edit self, fen: Str) fails BadPosition {
 pub fn Game.legal_moves(edit self) -> List<Move> {
   tested claim @has_board_of(old self)
 
-  var list = MoveList.new()
-  @engine.generate(@code, edit list)
-  @unpack_all(list)
+  @list_legal()
+  unpack_all(@code, @legal)
+}
+
+inline fn Game.list_legal(edit self) {
+  if not @is_listed { @engine.generate(@code, edit @legal) }
+  @is_listed = true
 }
 
 // Counts the positions that are exactly `depth` moves away, once for each line of play that leads
@@ -85,23 +112,15 @@ pub fn Game.count_positions(edit self, depth: Size) -> Int { @engine.count_posit
 pub fn Game.check(edit self, text: Str) -> Move fails Rejection {
   tested claim @has_board_of(old self)
 
-  written = Written.parse(@board(), text)
-  legal = @legal_moves()
-  allowed = Set.of(legal.map(move => move.effects()))
-  readings = @readings(written, is_lenient: false).filter(move => allowed.has(move.effects()))
-  match readings {
-    [] => fail @explain(written, legal, _ => true)
-    [move] => move
-    else => fail :ambiguous(readings)
-  }
+  @judge(text).0
 }
 
 // Checks a written move and plays it. If it's rejected, the game stays as it was.
 pub fn Game.play(edit self, text: Str) -> Move fails Rejection {
   tested claim if fails { @has_board_of(old self) }
 
-  move = @check(text)
-  @apply(move)
+  (move, listed) = @judge(text)
+  @make(listed)
   move
 }
 
@@ -110,80 +129,113 @@ pub fn Game.play(edit self, text: Str) -> Move fails Rejection {
 pub fn Game.play_move(edit self, move: Move) fails Rejection {
   tested claim if fails { @has_board_of(old self) }
 
-  legal = @legal_moves()
-  effects = move.effects()
-  if not legal.any(other => other.effects() == effects) {
-    written = Written.parse(@board(), move.notation)
-    fail @explain(written, legal, reading => reading.effects() == effects)
+  @list_legal()
+  listed = @legal.moves.first_where(other => has_effects_of(move, @code, @legal, other))
+    else fail @explain(Written.parse(@code, move.notation), move)
+  @make(listed)
+}
+
+fn Game.make(edit self, move: ListedMove) {
+  @engine.make(@legal, move)
+  @is_listed = false
+}
+
+// Returns the route that a text means, and the legal move that has its effects.
+inline fn Game.judge(edit self, text: Str) -> (Move, ListedMove) fails Rejection {
+  written = Written.parse(@code, text)
+  @list_legal()
+
+  var count = 0, last = 0
+  for index, move in @legal.moves {
+    has_ends = (move.from == written.from) & (move.to == written.to)
+    count += Int(has_ends)
+    last = max(last, index * Int(has_ends))
   }
 
-  @apply(move)
+  if count == 0 { fail @explain(written) }
+  move = @legal.moves[last]
+  if count == 1 and @is_listed_as(move, written) { return (unpack(@code, @legal, move), move) }
+  @judge_routes(written)
 }
 
-fn Game.apply(edit self, move: Move) {
-  var position = @position()
-  for square in move.captured + [move.from] { _ = position.pieces.swap_remove(square) }
-  position.pieces[move.to] = Piece { side: position.turn, kind: move.becomes }
-  position.turn = position.turn.opponent()
-  @engine = engine_at(@code, position)
+// Whether the route that's listed for a move is also the first that's written this way. Under
+// `strongest_first`, an earlier one that takes the same pieces may have ranked lower.
+inline fn Game.is_listed_as(self, move: ListedMove, written: Written) -> Bool {
+  if move.is_plain_walk() { return written.purpose is :walk and written.via.is_empty() }
+  move.is_capture() == (written.purpose is :capture)
+    and @legal.via_of(move) == written.via
+    and (@legal.victims_of(move).size < 2 or not @code.priorities.has(:strongest_first))
 }
 
-// `is_meant` picks out the player's move, if several are written the same.
-fn Game.explain(
-  edit self,
-  written: Written,
-  legal: [Move],
-  is_meant: fn(Move) -> Bool,
-) -> Rejection {
-  position = @position()
-  if legal.is_empty() { return :game_over(position.turn) }
-  if written.obstacle(@board(), position) is some(rejection) { return rejection }
-
-  attempts = @readings(written, is_lenient: true).filter(is_meant)
-  if attempts.max_by(move => move.captured.size) is some(attempt) {
-    if overruled(attempt, legal, @variant, position) is some(rejection) { return rejection }
+// Judges a text that's short, or takes another route than the listed one, or may mean several
+// moves.
+fn Game.judge_routes(edit self, written: Written) -> (Move, ListedMove) fails Rejection {
+  @find_readings(written, is_lenient: false)
+  var found = List<(Int, ListedMove)>()
+  for move in @legal.moves {
+    if move.from != written.from { continue }
+    if @readings.find(move.to, @legal.victims_of(move), move.becomes) is some(index) {
+      found.push((index, move))
+    }
   }
 
-  written.impossibility(legal, @board(), position)
+  if found is [(index, move)] {
+    return (unpack(@code, @readings, @readings.moves[index]), move)
+  }
+
+  if found.is_empty() { fail @explain(written) }
+  indexes = found.map(pair => pair.0).sorted()
+  fail :ambiguous(indexes.map(index => unpack(@code, @readings, @readings.moves[index])))
 }
 
-// The moves that a text could mean. Two squares are short for a longer route only if the piece
-// can't go straight between them, or else a jump that's too small could pass for a larger capture.
-fn Game.readings(edit self, written: Written, is_lenient: Bool) -> List<Move> {
-  is_short =
-    written.via.is_empty() and @routes_like(written, is_lenient: true, is_short: false).is_empty()
-  @routes_like(written, is_lenient, is_short)
-}
+// `meant` picks out the player's move, if several are written the same.
+fn Game.explain(edit self, written: Written, meant: Move? = none) -> Rejection {
+  if @legal.moves.is_empty() { return :game_over(@engine.turn()) }
+  if obstacle(written, @code, @engine) is some(rejection) { return rejection }
 
-fn Game.routes_like(edit self, written: Written, is_lenient: Bool, is_short: Bool) -> List<Move> {
-  layout = @code.layout
-  (start, to) = (layout.place(written.from), layout.place(written.to))
-  via = written.via.map(square => layout.place(square))
-  if @engine.side_at(start) != @engine.turn() { return [] }
-  var list = MoveList.new()
-  @engine.routes_where(@code, start, written.purpose, is_lenient, edit list, route => {
-    route.to == to and (is_short or route.via() == via)
+  @find_readings(written, is_lenient: true)
+  attempts = @readings.moves.filter(reading => {
+    has_effects_of(meant else return true, @code, @readings, reading)
   })
 
-  @unpack_all(list)
-}
-
-fn Game.unpack_all(self, list: MoveList) -> List<Move> {
-  list.moves.map(move => @unpack(list, move))
-}
-
-fn Game.unpack(self, list: MoveList, move: ListedMove) -> Move {
-  layout = @code.layout
-  path = [move.from] + list.via_of(move) + [move.to]
-  names = path.map(at => @names.get(at) else panic("every square has a name"))
-  Move {
-    from: layout.square(move.from),
-    via: list.via_of(move).map(at => layout.square(at)),
-    to: layout.square(move.to),
-    captured: list.victims_of(move).map(victim => layout.square(victim)),
-    becomes: @code.pieces[move.becomes].kind,
-    notation: names.join(if list.victims_of(move).is_empty() { "-" } else { "x" }),
+  if attempts.max_by(move => @readings.victims_of(move).size) is some(longest) {
+    attempt = unpack(@code, @readings, longest)
+    legal = unpack_all(@code, @legal)
+    if overruled(attempt, legal, @code, @engine) is some(rejection) { return rejection }
   }
+
+  impossibility(written, @legal, @code, @engine)
+}
+
+// Lists the moves that a text could mean, if it starts from a piece of the side to move. Two
+// squares are short for a longer route only if the piece can't go straight between them, or else a
+// jump that's too small could pass for a larger capture.
+fn Game.find_readings(edit self, written: Written, is_lenient: Bool) {
+  Written { purpose, from, via, to } = written
+  var is_short = false
+  if via.is_empty() {
+    var arrives = false
+    @engine.routes_where(@code, from, purpose, true, edit @readings, route => {
+      arrives |= route.to == to
+      route.to == to and route.via().is_empty()
+    })
+
+    is_short = arrives and @readings.moves.is_empty()
+    if is_lenient and not is_short { return }
+  }
+
+  @engine.routes_where(@code, from, purpose, is_lenient, edit @readings, route => {
+    route.to == to and (is_short or route.via() == via)
+  })
+}
+
+fn has_effects_of(move: Move, code: Code, list: MoveList, listed: ListedMove) -> Bool {
+  layout = code.layout
+  layout.square(listed.to) == move.to
+    and layout.square(listed.from) == move.from
+    and code.pieces[listed.becomes].kind == move.becomes
+    and list.victims_of(listed).size == move.captured.size
+    and list.victims_of(listed).all(at => move.captured.has(layout.square(at)))
 }
 
 spec fn Game.has_board_of(self, other: Game) -> Bool { @engine.has_board_of(other.engine) }

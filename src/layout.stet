@@ -2,7 +2,7 @@
 //
 // The rows lie end to end, so a direction is one offset from every square that it can leave. A
 // checkered board keeps only its own color. Most boards then fit in one word.
-import ./board { Board, Direction, Square }
+import ./board { Board, Direction, Naming, Square }
 import ./heading { Heading }
 import ./places { Mask, Place }
 
@@ -13,11 +13,28 @@ pub type Layout {
   pub readonly in_order: List<Place> = [],
   pub readonly playable: Mask = Mask.empty(),
   stride: Int,
-  squares_per_place: Int,
+  squares_per_place: Int where 1 <= it <= 2,
   sites: List<Site>,
 }
 
-data Site { file: u8 = 0, rank: u8 = 0 }
+// A name is padded, so that it can be copied without a loop.
+data Site { name: [Ascii; 4] = [0; 4], name_size: u8 where it <= 3 = 0, file: u8 = 0, rank: u8 = 0 }
+
+fn Site.new(square: Square, naming: Naming, number: Int) -> Site {
+  var site = Site { file: u8(square.file), rank: u8(square.rank) }
+  if naming is :coordinates { site.add_letter('a' + square.file) }
+  shown = if naming is :coordinates { square.rank + 1 } else { number }
+  for unit in [100, 10, 1] {
+    if shown >= unit { site.add_letter('0' + shown / unit % 10) }
+  }
+
+  site
+}
+
+fn Site.add_letter(edit self, letter: Int) {
+  @name[@name_size] = u8(letter)
+  @name_size += 1
+}
 
 pub fn Layout.new(board: Board) -> Layout {
   // An odd stride makes the colors alternate across the ends of rows too.
@@ -30,14 +47,41 @@ pub fn Layout.new(board: Board) -> Layout {
     at = layout.place(square)
     layout.in_order.push(at)
     layout.playable.add(at)
-    layout.sites[at] = Site { file: u8(square.file), rank: u8(square.rank) }
+    layout.sites[at] = Site.new(square, board.naming, layout.in_order.size)
   }
 
   layout
 }
 
 pub fn Layout.place(self, square: Square) -> Place {
-  u16((square.rank * @stride + square.file) / @squares_per_place)
+  u16((square.rank * @stride + square.file) >> (@squares_per_place - 1))
+}
+
+// The place of a square that's within the board's edges, if it's played on.
+pub inline fn Layout.find(self, square: Square) -> Place? {
+  at = @place(square)
+  if @playable.has(at) and @square(at) == square { at } else { none }
+}
+
+pub fn Layout.name(self, at: Place) -> Text { Text.of(@sites[at].name[..@sites[at].name_size]) }
+
+// Adds a square's name, and a sign after it.
+pub inline fn Layout.add_name(self, at: Place, sign: Ascii, edit letters: List<Ascii>) {
+  size = letters.size + @sites[at].name_size
+  letters.extend(@sites[at].name)
+  letters[size] = sign
+  letters.truncate(size + 1)
+}
+
+pub inline fn Layout.join_names(self, from: Place, sign: Ascii, to: Place) -> Text {
+  first = @sites[from]
+  second = @sites[to]
+  var letters = List<Ascii>.filled(8, 0)
+  letters[..4].copy_from(first.name)
+  letters[first.name_size] = sign
+  letters[first.name_size + 1..][..4].copy_from(second.name)
+  letters.truncate(first.name_size + 1 + second.name_size)
+  Text.of(letters)
 }
 
 pub fn Layout.square(self, at: Place) -> Square {

@@ -14,6 +14,16 @@ pub type ListedMove {
   via: Span = Span {},
 }
 
+pub fn ListedMove.is_capture(self) -> Bool { @victims.end > @victims.start }
+
+// Whether the move has neither victims nor landings to write.
+pub fn ListedMove.is_plain_walk(self) -> Bool {
+  (@victims.end == @victims.start) & (@via.end == @via.start)
+}
+
+// A piece with no more moves than this has no hash table.
+const few_moves = 8
+
 // Only moves of the same piece can be alike, so `slots` is a hash table of just the latest piece's,
 // which begin at `first_of_piece`. A slot holds an index into `moves`.
 pub type MoveList {
@@ -30,6 +40,7 @@ pub fn MoveList.clear(edit self) {
   @moves.clear()
   @victims.clear()
   @via.clear()
+  @slots.clear()
 }
 
 pub fn MoveList.victims_of(self, move: ListedMove) -> [Place] {
@@ -68,28 +79,49 @@ pub fn MoveList.add(edit self, from: Place, route: Route, becomes: Tag) {
   if @moves.last()?.from != from {
     @first_of_piece = @moves.size
     @slots.clear()
-  } else {
-    if @slots.size <= 2 * (@moves.size - @first_of_piece) { @grow_table() }
-    var slot = @first_slot(route.to, route.victims)
-    while @slots[slot] is some(index) {
-      if @has_effects_of(@moves[index], route, becomes) { return }
-      slot = @next_slot(slot)
-    }
-
-    @slots[slot] = u32(@moves.size)
+  } else if @find(route.to, route.victims, becomes) is not none {
+    return
   }
 
   victims = store(edit @victims, route.victims)
   via = store(edit @via, route.via())
   @moves.push(ListedMove { from, to: route.to, becomes, victims, via })
+
+  count = @moves.size - @first_of_piece
+  if count <= few_moves { return }
+  if @slots.size < 2 * count { @grow_table() } else { @add_to_table(@moves.size - 1) }
 }
 
-// Whether a move leaves the same board as a route of the same piece does, in whatever order they
-// capture.
-fn MoveList.has_effects_of(self, move: ListedMove, route: Route, becomes: Tag) -> Bool {
-  if move.to != route.to or move.becomes != becomes { return false }
-  victims = @victims_of(move)
-  victims.size == route.victims.size and route.victims.all(victim => victims.has(victim))
+// Finds the move that has these effects, among those of the piece whose route was added last.
+pub fn MoveList.find(self, to: Place, victims: [Place], becomes: Tag) -> Int? {
+  if @slots.is_empty() {
+    for index in @first_of_piece..@moves.size {
+      if @has_effects(@moves[index], to, victims, becomes) { return index }
+    }
+
+    return none
+  }
+
+  var slot = @first_slot(to, victims)
+  while @slots[slot] is some(index) {
+    if @has_effects(@moves[index], to, victims, becomes) { return index }
+    slot = @next_slot(slot)
+  }
+
+  none
+}
+
+// The order of the victims makes no difference.
+inline fn MoveList.has_effects(
+  self,
+  move: ListedMove,
+  to: Place,
+  victims: [Place],
+  becomes: Tag,
+) -> Bool {
+  if move.to != to or move.becomes != becomes { return false }
+  listed = @victims_of(move)
+  listed.size == victims.size and victims.all(victim => listed.has(victim))
 }
 
 inline fn store<T: Plain>(edit shared: List<T>, items: [T]) -> Span {
@@ -103,11 +135,13 @@ fn MoveList.grow_table(edit self) {
   size = max(32, 2 * @slots.size)
   @slots.clear()
   @slots.grow_to(size, none)
-  for index in @first_of_piece..@moves.size {
-    var slot = @first_slot(@moves[index].to, @victims_of(@moves[index]))
-    while @slots[slot] is not none { slot = @next_slot(slot) }
-    @slots[slot] = u32(index)
-  }
+  for index in @first_of_piece..@moves.size { @add_to_table(index) }
+}
+
+fn MoveList.add_to_table(edit self, index: Int) {
+  var slot = @first_slot(@moves[index].to, @victims_of(@moves[index]))
+  while @slots[slot] is not none { slot = @next_slot(slot) }
+  @slots[slot] = u32(index)
 }
 
 // The victims' hashes are added up, so that their order makes no difference.

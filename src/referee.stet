@@ -1,10 +1,11 @@
-// Reads a written move, and says why one is rejected.
-import ./board { Board, Side, Square }
+// Says why a move is rejected.
+import ./board { Side, Square }
+import ./bytecode { Code }
+import ./engine { Engine }
 import ./move { Move }
-import ./position { Position }
+import ./move_list { MoveList }
+import ./notation { Written, unpack, unpack_all }
 import ./priority { Haul, Priority, Value }
-import ./variant { Variant }
-import ./verifier { Purpose }
 
 // Every Move that a rejection holds is a legal one.
 pub type Rejection =
@@ -39,45 +40,28 @@ pub Rejection is Shown {
   }
 }
 
-fn alternatives(moves: [Move]) -> Text { moves.map(move => move.notation).join(" or ") }
-
-pub data Written { purpose: Purpose, from: Square, via: List<Square>, to: Square }
-
-const digits = ascii_set("0123456789")
-
-// Squares are joined by "-" in a walk, and by "x" or ":" in a capture. An x can be a file too, so a
-// name runs to the end of its digits, and not to the next x.
-pub fn Written.parse(board: Board, text: Str) -> Written fails Rejection {
-  var squares = List<Square>(), purposes = Set<Purpose>(), rest = text.trim()
-  loop {
-    name = rest[..rest.skip(rest.find_in(digits) else fail :unreadable(text), digits)]
-    squares.push(board.square(name) else fail :no_such_square(name))
-    rest = rest[name.size..].trim_start()
-    match rest.get(0) else break {
-      '-' => purposes.add(:walk)
-      'x' | ':' => purposes.add(:capture)
-      else => fail :unreadable(text)
-    }
-
-    rest = rest[1..].trim_start()
+fn alternatives(moves: [Move]) -> Text {
+  var text = ""
+  text.reserve(10 * moves.size)
+  for index, move in moves {
+    if index > 0 { text.add(" or ") }
+    text.add(move.notation)
   }
 
-  [purpose] = purposes.keys() else fail :unreadable(text)
-  last = squares.size - 1
-  Written { purpose, from: squares[0], via: squares[1..last], to: squares[last] }
+  text
 }
 
 // The reason that's plain from the board, without asking how the piece moves.
-pub fn Written.obstacle(self, board: Board, position: Position) -> Rejection? {
-  piece = position.pieces.get(@from) else return :no_piece(board.name(@from))
-  if piece.side != position.turn { return :not_your_turn(position.turn) }
+pub fn obstacle(written: Written, code: Code, engine: Engine) -> Rejection? {
+  side = engine.side_at(written.from) else return :no_piece(code.layout.name(written.from))
+  if side != engine.turn() { return :not_your_turn(engine.turn()) }
   none
 }
 
 // Why a piece may not make a move that's within its powers, if a legal move takes precedence.
-pub fn overruled(attempt: Move, legal: [Move], variant: Variant, position: Position) -> Rejection? {
+pub fn overruled(attempt: Move, legal: [Move], code: Code, engine: Engine) -> Rejection? {
   // Where the largest capture is required, a smaller one is rejected with a larger one shown.
-  claim if variant.priorities.first() == :most_pieces
+  tested claim if code.priorities.first() == :most_pieces
       and attempt.is_capture()
       and legal.any(move => move.captured.size > attempt.captured.size) {
     result is some(:outranked(:most_pieces, larger))
@@ -85,7 +69,7 @@ pub fn overruled(attempt: Move, legal: [Move], variant: Variant, position: Posit
   }
 
   // A player who plays the move that's shown won't be rejected again.
-  claim if result is some(:must_capture(shown) | :outranked(_, shown) | :unfinished(shown)) {
+  tested claim if result is some(:must_capture(shown) | :outranked(_, shown) | :unfinished(shown)) {
     legal.has(shown)
   }
 
@@ -93,28 +77,32 @@ pub fn overruled(attempt: Move, legal: [Move], variant: Variant, position: Posit
   shown = try legal.max_by(move => (move.captured.size, move.goes_beyond(attempt)))
   if not shown.is_capture() { return none }
   if not attempt.is_capture() {
-    return if variant.must_capture { :must_capture(shown) } else { none }
+    return if code.must_capture { :must_capture(shown) } else { none }
   }
 
-  standing = haul_of(attempt, variant, position)
-    .against(haul_of(shown, variant, position), variant.priorities)
+  standing = haul_of(attempt, code, engine).against(haul_of(shown, code, engine), code.priorities)
   if standing is :below(priority) { return :outranked(priority, shown) }
   :unfinished(try legal.first_where(move => move.goes_beyond(attempt)))
 }
 
-fn haul_of(move: Move, variant: Variant, position: Position) -> Haul {
-  victims = move.captured.map(square => value_on(square, variant, position))
-  Haul { capturer: value_on(move.from, variant, position), victims }
+fn haul_of(move: Move, code: Code, engine: Engine) -> Haul {
+  victims = move.captured.map(square => value_on(square, code, engine))
+  Haul { capturer: value_on(move.from, code, engine), victims }
 }
 
-fn value_on(square: Square, variant: Variant, position: Position) -> Value {
-  piece = position.pieces.get(square) else panic("a move's pieces are on the board")
-  variant.powers.get(piece.kind)?.value else panic("a game has only its variant's pieces")
+fn value_on(square: Square, code: Code, engine: Engine) -> Value {
+  code.pieces[engine.tag_at(code.layout.place(square))].value
 }
 
 // Why a move is beyond its piece's powers.
-pub fn Written.impossibility(self, legal: [Move], board: Board, position: Position) -> Rejection {
-  if @to != @from and position.pieces.has(@to) { return :occupied(board.name(@to)) }
-  own = legal.filter(move => move.from == @from)
-  :no_such_move(if own.is_empty() { copy legal } else { own })
+pub fn impossibility(written: Written, legal: MoveList, code: Code, engine: Engine) -> Rejection {
+  if written.to != written.from and engine.side_at(written.to) is not none {
+    return :occupied(code.layout.name(written.to))
+  }
+
+  own = legal.moves.filter_map(move => {
+    if move.from == written.from { some(unpack(code, legal, move)) } else { none }
+  })
+
+  :no_such_move(if own.is_empty() { unpack_all(code, legal) } else { own })
 }

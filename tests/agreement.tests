@@ -27,7 +27,7 @@ fn expect_agreement(edit game: Game, variant: Variant, position: Position) {
   game.set_position(position)
   expect game.legal_moves().map(effects_of).sorted() == legal.keys().sorted()
   expect game.count_positions(1) == legal.size
-  expect game.position() == position
+  expect game.position() == position and game.fen() == position.fen(variant.board)
 
   // Up to a dozen of the routes are played, spread over all of them.
   for index in 0..trips.size by 1 + trips.size / 12 {

@@ -1,0 +1,113 @@
+// Reads a written move, and writes out a listed one.
+import ./board { Square }
+import ./bytecode { Code }
+import ./layout { Layout }
+import ./move { Move }
+import ./move_list { ListedMove, MoveList }
+import ./places { Place }
+import ./referee { Rejection }
+import ./verifier { Purpose }
+
+pub data Written { purpose: Purpose, from: Place, via: List<Place>, to: Place }
+
+// Squares are joined by "-" in a walk, and by "x" or ":" in a capture.
+pub inline fn Written.parse(code: Code, text: Str) -> Written fails Rejection {
+  var at: Size = 0
+  from = read_square(code, text, edit at)
+  var via = List<Place>(), walks = false, captures = false
+  loop {
+    match text.get(at) else fail :unreadable(text) {
+      '-' => walks = true
+      'x' | ':' => captures = true
+      else => fail :unreadable(text)
+    }
+
+    at += 1
+    to = read_square(code, text, edit at)
+    if at == text.size {
+      if walks and captures { fail :unreadable(text) }
+      return Written { purpose: if walks { :walk } else { :capture }, from, via, to }
+    }
+
+    via.push(to)
+  }
+}
+
+// Reads a name and the spaces around it. An x can be a file too, so a name runs to the end of its
+// digits, and not to the next x.
+inline fn read_square(code: Code, text: Str, edit at: Size) -> Place fails Rejection {
+  skip_while(text, edit at, byte => byte.is_space())
+  start = at
+  skip_while(text, edit at, byte => not byte.is_digit())
+  if at == text.size { fail :unreadable(text) }
+
+  letters = text.bytes[start..at]
+  var number = 0
+  while at < text.size and text[at].is_digit() {
+    // A number that's already too large for any square stays too large.
+    if number <= 26 * 26 { number = 10 * number + (text[at] - '0') }
+    at += 1
+  }
+
+  place = find_place(code, letters, number) else fail :no_such_square(text[start..at])
+  skip_while(text, edit at, byte => byte.is_space())
+  place
+}
+
+inline fn skip_while(text: Str, edit at: Size, passes: fn(u8) -> Bool) {
+  while at < text.size and passes(text[at]) { at += 1 }
+}
+
+inline fn find_place(code: Code, letters: [u8], number: Int) -> Place? {
+  board = code.board
+  layout = code.layout
+  match letters {
+    [] if board.naming is not :coordinates => layout.in_order.get(number - 1)
+    [letter] if 0 <= Int(letter) - 'a' < board.files and 1 <= number <= board.ranks => {
+      layout.find(Square { file: letter - 'a', rank: number - 1 })
+    }
+    else => none
+  }
+}
+
+pub inline fn unpack(code: Code, list: MoveList, move: ListedMove) -> Move {
+  if not move.is_plain_walk() { return unpack_route(code, list, move) }
+  Move {
+    from: code.layout.square(move.from),
+    via: [],
+    to: code.layout.square(move.to),
+    captured: [],
+    becomes: code.pieces[move.becomes].kind,
+    notation: code.layout.join_names(move.from, '-', move.to),
+  }
+}
+
+fn unpack_route(code: Code, list: MoveList, move: ListedMove) -> Move {
+  layout = code.layout
+  via = list.via_of(move)
+  Move {
+    from: layout.square(move.from),
+    via: via.map(at => layout.square(at)),
+    to: layout.square(move.to),
+    captured: list.victims_of(move).map(at => layout.square(at)),
+    becomes: code.pieces[move.becomes].kind,
+    notation: notation_of(layout, move, via),
+  }
+}
+
+inline fn notation_of(layout: Layout, move: ListedMove, via: [Place]) -> Text {
+  sign: Ascii = if move.is_capture() { 'x' } else { '-' }
+  if via.is_empty() { return layout.join_names(move.from, sign, move.to) }
+
+  var letters = List<Ascii>()
+  letters.reserve(4 * (via.size + 2))
+  layout.add_name(move.from, sign, edit letters)
+  for at in via { layout.add_name(at, sign, edit letters) }
+  layout.add_name(move.to, sign, edit letters)
+  letters.pop()
+  Text.of(letters)
+}
+
+pub fn unpack_all(code: Code, list: MoveList) -> List<Move> {
+  list.moves.map(move => unpack(code, list, move))
+}

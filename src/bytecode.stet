@@ -3,14 +3,13 @@ import ./board { Board, Direction, Side, Zone }
 import ./fusion { fused }
 import ./heading { Heading }
 import ./layout { Layout }
-import ./places { Mask, Place }
+import ./places { Mask, Place, max_words }
 import ./position { Kind }
 import ./priority { Priority, Value }
 import ./rule { Instruction, Removal, Rule }
-import ./setup { Tag }
+import ./setup { Setup, Tag }
 import ./shapes { Strike, openings_of }
 import ./strides { Stride, with_strides_of }
-import ./variant { Flaw, Variant }
 import ./verifier { Purpose }
 
 // An index into Code.ops.
@@ -80,25 +79,11 @@ pub type Code {
   pub readonly bands: List<Mask> = [],
   pub readonly pieces: List<PieceCode> = [],
   pub readonly army: List<Tag> = [],
+  pub readonly start: Setup<max_words> = Setup<max_words>.empty(),
+  pub first_turn: Side = :white,
   pub priorities: List<Priority> = [],
   pub must_capture: Bool = true,
   reach: Int = 0,
-}
-
-pub fn compile(variant: Variant) -> Code fails Flaw {
-  variant.check_rules()
-  var code = Code.new(variant.board)
-  code.priorities = variant.priorities
-  code.must_capture = variant.must_capture
-  for kind, powers in variant.powers {
-    code.set_value(kind, powers.value)
-    for promotion in powers.promotions { code.add_promotion(kind, promotion.zone, promotion.kind) }
-    for purpose in Purpose.all {
-      for rule in powers.rules(purpose) { code.add_rule(kind, purpose, rule) }
-    }
-  }
-
-  code
 }
 
 pub fn Code.new(board: Board) -> Code { Code { board, layout: Layout.new(board) } }
@@ -116,6 +101,20 @@ pub inline fn Code.promoted(self, tag: Tag, side: Side, at: Place) -> Tag {
 
 pub fn Code.find_tag(self, kind: Kind) -> Tag? {
   u8(try @pieces.find_where(piece => piece.kind == kind))
+}
+
+// Whether every kind that's named has a rule, a promotion or a value.
+pub fn Code.knows_its_kinds(self) -> Bool { @army.size == @pieces.size }
+
+// Returns false if a square gets two pieces.
+pub fn Code.place(edit self, kind: Kind, zone: Zone) -> Bool {
+  (tag, masks) = (@tag_of(kind), @masks_of(zone))
+  for side in Side.all {
+    if not masks[Int(side)].both(@start.occupied()).is_empty() { return false }
+    masks[Int(side)].for_each(at => @start.put(at, side, tag))
+  }
+
+  true
 }
 
 pub fn Code.set_value(edit self, kind: Kind, value: Value) {

@@ -1,6 +1,6 @@
 // A position under one variant's rules.
 import ./board { Board, Side }
-import ./bytecode { Code, compile }
+import ./bytecode { Code }
 import ./engine { Engine }
 import ./move { Move }
 import ./move_list { ListedMove, MoveList }
@@ -9,7 +9,7 @@ import ./places { Place, max_words }
 import ./position { BadPosition, Kind, Piece, Position, man }
 import ./referee { Rejection, impossibility, obstacle, overruled }
 import ./setup { Setup }
-import ./variant { Flaw, Variant }
+import ./variant { Flaw, Variant, code_of }
 
 // While `is_listed` is true, `legal` has this position's moves. `readings` has the routes that the
 // latest text could mean, and is here to reuse its memory.
@@ -21,10 +21,10 @@ pub type Game {
   readings: MoveList = MoveList.new(),
 }
 
-// Checks and compiles a variant's rules, and sets up its starting position.
+// Sets up a variant's starting position, unless the variant has a flaw.
 pub fn Game.new(variant: Variant) -> Game fails Flaw {
-  code = compile(variant)
-  engine = engine_at(code, variant.start())
+  code = code_of(variant)
+  engine = Engine.new(code, code.start, code.first_turn)
   Game { code, engine }
 }
 

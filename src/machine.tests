@@ -1,9 +1,8 @@
 import ./board { Board, Direction, Square }
-import ./bytecode { compile }
 import ./helpers { rule_of, set_up }
 import ./position { king, man }
 import ./rule { Instruction, Removal }
-import ./variant { Variant }
+import ./variant { Variant, code_of }
 
 const left = Direction { right: -1, forward: 0 }
 const right = Direction { right: 1, forward: 0 }
@@ -21,7 +20,7 @@ fn routes(fen: Str, instructions: [Instruction]) -> List<Text> {
     variant.add_walk(man, rule_of(instructions))
   }
 
-  code = compile(variant)
+  code = code_of(variant)
   var (setup, grid, mover) = set_up(code, fen, Square { file: 3, rank: 0 })
   var machine = Machine.new(), found = List<Text>()
   before = (grid.empty, grid.prey)

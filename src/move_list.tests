@@ -1,9 +1,8 @@
 import ./board { Board, Direction, Square }
-import ./bytecode { compile }
 import ./helpers { rule_of, set_up }
 import ./machine { Machine }
 import ./position { man }
-import ./variant { Variant }
+import ./variant { Variant, code_of }
 
 // The hash keeps most unlike moves from ever being compared, so this compares every pair.
 test "a route has the effects of just one listed move" {
@@ -19,7 +18,7 @@ test "a route has the effects of just one listed move" {
     :finish,
   ])
   variant.add_capture(man, takes_any)
-  code = compile(variant)
+  code = code_of(variant)
   var (setup, grid, mover) = set_up(code, "W:Wa1:Bb1-e1", Square { file: 0, rank: 0 })
   var list = MoveList.new(), machine = Machine.new()
   machine.run(code, setup, edit grid, 0, mover, route => list.add(mover.at, route, route.tag))

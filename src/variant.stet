@@ -1,5 +1,6 @@
 // A variant, as an organizer puts it together.
 import ./board { Board, Direction, Side, Zone }
+import ./bytecode { Code }
 import ./position { Kind, Piece, Position }
 import ./priority { Priority, Value }
 import ./rule { Instruction, Rule }
@@ -20,48 +21,74 @@ pub fn Powers.rules(self, purpose: Purpose) -> [Rule] {
   if purpose is :walk { @walks } else { @captures }
 }
 
+// Each part is checked and compiled as it's added, so that a new game only has to copy the code. A
+// part with a flaw is left out of it. The code isn't a Frozen, since a variant may be a constant.
 pub type Variant {
   pub readonly board: Board,
   pub readonly powers: Map<Kind, Powers> = Map(),
   pub readonly priorities: List<Priority> = [],
   pub readonly must_capture: Bool = true,
-  first_turn: Side = :white,
   placements: List<(Kind, Zone)> = [],
+  code: Code,
+  has_flaw: Bool = false,
 }
 
 // Starts a variant with no pieces, in which White moves first and a player who can capture must.
-pub fn Variant.new(take board: Board) -> Variant { Variant { board } }
+pub fn Variant.new(take board: Board) -> Variant { Variant { code: Code.new(board), board } }
 
 // Gives a kind of piece one more way to move without capturing.
 pub fn Variant.add_walk(edit self, kind: Kind, take rule: Rule) {
+  @compile_rule(kind, :walk, rule)
   @powers.get_or_insert(kind, Powers {}).walks.push(rule)
 }
 
 // Gives a kind of piece one more way to capture.
 pub fn Variant.add_capture(edit self, kind: Kind, take rule: Rule) {
+  @compile_rule(kind, :capture, rule)
   @powers.get_or_insert(kind, Powers {}).captures.push(rule)
+}
+
+fn Variant.compile_rule(edit self, kind: Kind, purpose: Purpose, rule: Rule) {
+  {
+    verify(rule, purpose)
+    for instruction in rule.instructions { @check_fits_board(instruction) }
+    @code.add_rule(kind, purpose, rule)
+  } catch _ {
+    @has_flaw = true
+  }
 }
 
 // Promotes a piece that ends its move in a zone. Where zones overlap, the first one added applies.
 pub fn Variant.add_promotion(edit self, kind: Kind, take zone: Zone, becomes: Kind) {
+  if @board.has_zone(zone) { @code.add_promotion(kind, zone, becomes) } else { @has_flaw = true }
   @powers.get_or_insert(kind, Powers {}).promotions.push(Promotion { zone, kind: becomes })
 }
 
 // Sets what a kind of piece is worth to the priorities, which is otherwise 1.
 pub fn Variant.set_value(edit self, kind: Kind, value: Value) {
+  @code.set_value(kind, value)
   @powers.get_or_insert(kind, Powers {}).value = value
 }
 
 // Allows only the captures that are best by the first priority, then by the second, and so on.
-pub fn Variant.set_priorities(edit self, priorities: [Priority]) { @priorities = priorities }
+pub fn Variant.set_priorities(edit self, priorities: [Priority]) {
+  @priorities = priorities
+  @code.priorities = priorities
+}
 
 // If a player needn't capture, the priorities still apply to one who does.
-pub fn Variant.set_must_capture(edit self, must_capture: Bool) { @must_capture = must_capture }
+pub fn Variant.set_must_capture(edit self, must_capture: Bool) {
+  @must_capture = must_capture
+  @code.must_capture = must_capture
+}
 
-pub fn Variant.set_first_turn(edit self, side: Side) { @first_turn = side }
+pub fn Variant.set_first_turn(edit self, side: Side) { @code.first_turn = side }
 
 // Fills each side's zone with pieces of one kind, at the start of a game.
-pub fn Variant.place(edit self, kind: Kind, take zone: Zone) { @placements.push((kind, zone)) }
+pub fn Variant.place(edit self, kind: Kind, take zone: Zone) {
+  if not (@board.has_zone(zone) and @code.place(kind, zone)) { @has_flaw = true }
+  @placements.push((kind, zone))
+}
 
 pub type Flaw =
   | bad_rule(Kind, Purpose, RuleFlaw)
@@ -83,8 +110,16 @@ pub Flaw is Shown {
   }
 }
 
+// The variant's code, or else its first flaw.
+pub fn code_of(variant: Variant) -> Code fails Flaw {
+  if not variant.has_flaw and variant.code.knows_its_kinds() { return variant.code }
+  variant.check_rules()
+  _ = variant.start()
+  panic("one of those checks finds any flaw")
+}
+
 pub fn Variant.start(self) -> Position fails Flaw {
-  var position = Position { turn: @first_turn }
+  var position = Position { turn: @code.first_turn }
   for (kind, zone) in @placements {
     @check_kind(kind)
     @check_zone(zone)
@@ -117,11 +152,15 @@ pub fn Variant.check_rules(self) fails Flaw {
 }
 
 fn Variant.check_instruction(self, instruction: Instruction) fails Flaw {
+  if instruction is :become(kind) | :test(:enemy_of_kind(kind)) { @check_kind(kind) }
+  @check_fits_board(instruction)
+}
+
+fn Variant.check_fits_board(self, instruction: Instruction) fails Flaw {
   match instruction {
     :choose(directions) | :turn(directions) => for direction in directions {
       if not @board.has_direction(direction) { fail :impossible_direction(direction) }
     }
-    :become(kind) | :test(:enemy_of_kind(kind)) => @check_kind(kind)
     :test(:inside(zone)) | :test(:outside(zone)) => @check_zone(zone)
     else => {}
   }

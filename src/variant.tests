@@ -42,3 +42,28 @@ test "promotions and placements can only name what the variant has" {
   expect variant.check_rules() fails :zone_off_the_board
   expect variant.start() fails :zone_off_the_board
 }
+
+test "each kind of flaw keeps a variant from being played" {
+  var variant = with_walk([:finish])
+  match each(0..10) {
+    0 => variant.add_capture(man, rule_of([:finish]))
+    1 => variant.add_walk(man, rule_of([:choose([Direction { right: 1, forward: 0 }]), :finish]))
+    2 => variant.add_walk(man, rule_of([:test(:outside(:rows(4, 5))), :finish]))
+    3 => variant.add_walk(man, rule_of([:become(king), :finish]))
+    4 => variant.add_walk(man, rule_of([:test(:enemy_of_kind(king)), :finish]))
+    5 => variant.add_promotion(man, :far_row, king)
+    6 => variant.add_promotion(man, :rows(4, 5), man)
+    7 => variant.place(king, :rows(1, 1))
+    8 => variant.place(man, :rows(5, 5))
+    else => variant.place(man, :rows(1, 3))
+  }
+
+  expect code_of(variant) fails _
+}
+
+test "a kind may be named before it has any powers" {
+  var variant = with_walk([:become(king), :finish])
+  variant.place(king, :rows(1, 1))
+  variant.set_value(king, 2)
+  _ = code_of(variant)
+}

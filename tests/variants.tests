@@ -61,3 +61,10 @@ test "in Friesland a king is worth more than one man and less than two" {
 test "where a king lands between two captures on one line makes no difference" {
   expect moves(international(), "W:WKa1:Bb2,i9") == ["a1xc3xj10 K"]
 }
+
+const opening = Game.new(english())
+
+test "a game can be a constant" {
+  var game = copy opening
+  expect game.legal_moves().size == 7
+}

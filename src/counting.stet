@@ -1,25 +1,159 @@
-// Counts lines of play.
+// Counts lines of play a turn at a time. Lines that reach the same position are followed together
+// from there, and the positions of a turn are shared among the processor's cores.
+import parallel
+import ./board { Side }
 import ./bytecode { Code }
-import ./generator { Generator }
-import ./move_list { MoveList }
+import ./expander { Expander }
+import ./frontier { Entry, Merger, Shard }
+import ./setup { Setup }
+
+// None of these changes a count.
+pub data Tuning {
+  // A level has a group for so many entries of the level before it.
+  group_size: Size = 128,
+  // So many entries are expanded at once.
+  chunk_size: Size = 1024,
+  // A level is advanced in parts if the next might have more entries than this, for each word.
+  level_size: Size = 4_000_000,
+}
+
+const max_jobs = 16
+
+// The positions of the last turns are counted as they're found, and never stored.
+const streamed_turns = 3
+
+// The positions that have `turns_left` to go. The groups before `done` have been counted.
+type Level<n> { shards: List<Shard<n>>, groups: Size, turn: Side, turns_left: Size, done: Size = 0 }
+
+fn Level.size(self) -> Int { @shards.sum(shard => shard.count()) }
 
 // This keeps its own stack, since a line of forced moves can be followed to any depth.
-pub fn count_positions<n>(code: Code, start: Generator<n>, depth: Size) -> Int {
+pub fn count_positions<n>(
+  code: Code,
+  setup: Setup<n>,
+  turn: Side,
+  depth: Size,
+  tuning: Tuning = Tuning {},
+) -> Int {
   if depth == 0 { return 1 }
 
-  var generator = Generator.new(start.setup, start.turn), list = MoveList.new(), total = 0
-  var waiting = [(start.setup, start.turn, Int(depth))].list()
-  while waiting.pop() is some((setup, turn, left)) {
-    (generator.setup, generator.turn) = (setup, turn)
-    generator.generate(code, edit list)
-    if left == 1 {
-      total += list.moves.size
-    } else {
-      for move in list.moves {
-        waiting.push((generator.after(list, move), turn.opponent(), left - 1))
-      }
+  root = [Entry { setup, lines: 1 }]
+  if depth <= streamed_turns {
+    var worker = Worker<n>.new()
+    return worker.count(code, root, turn, depth)
+  }
+
+  first = Level { shards: [Shard.of(root, turn.opponent(), 1)], groups: 1, turn, turns_left: depth }
+  var waiting: List<Level<n>> = [first], total = 0, growth = 1
+  while waiting.pop() is some(level) {
+    if level.turns_left == streamed_turns {
+      total += level.finish(code, tuning)
+      continue
     }
+
+    per_group = level.size().ceil_div(level.groups)
+    end = min(level.groups, level.done + 1 + tuning.level_size / (n * growth * per_group))
+    parents = per_group * (end - level.done)
+    next = level.advance(code, end, parents.ceil_div(tuning.group_size), tuning)
+    growth = max(growth, next.size() / parents)
+    if end < level.groups { waiting.push(Level { ..level, done: end }) }
+    if next.size() > 0 { waiting.push(next) }
   }
 
   total
+}
+
+// The level that follows from the groups between `done` and `end`.
+fn Level.advance(self, code: Code, end: Size, groups: Size, tuning: Tuning) -> Level<n> {
+  jobs = min(end - @done, max_jobs)
+  shards = parallel.filled_by(jobs, job => {
+    var worker = Worker<n>.new(), found = List<Entry<n>>()
+    @for_each_chunk(@done + job, end, jobs, tuning, parents => {
+      worker.find_children(code, parents, @turn)
+      found.extend(worker.children)
+    })
+
+    Shard.of(found, @turn, groups)
+  })
+
+  Level { shards, groups, turn: @turn.opponent(), turns_left: @turns_left - 1 }
+}
+
+fn Level.finish(self, code: Code, tuning: Tuning) -> Int {
+  jobs = min(@groups, 4 * max_jobs)
+  counts = parallel.filled_by(jobs, job => {
+    var worker = Worker<n>.new(), count = 0
+    @for_each_chunk(job, @groups, jobs, tuning, entries => {
+      count += worker.count(code, entries, @turn, @turns_left)
+    })
+
+    count
+  })
+
+  counts.sum()
+}
+
+// Visits the entries of every so many groups. Captures from different groups can lead to the same
+// position, so a group is merged again here.
+fn Level.for_each_chunk(
+  self,
+  start: Int,
+  end: Int,
+  stride: Int,
+  tuning: Tuning,
+  visit: fn([Entry<n>]),
+) {
+  var entries = List<Entry<n>>(), merger = Merger.new()
+  for group in start..end by stride {
+    entries.clear()
+    for shard in @shards { entries.extend(shard.group(group)) }
+    merger.merge(edit entries)
+    for chunk in entries.chunks(tuning.chunk_size.ceil_div(n)) { visit(chunk) }
+  }
+}
+
+// One job's scratch space.
+type Worker<n> {
+  expander: Expander<n>,
+  merger: Merger,
+  children: List<Entry<n>>,
+  leaves: List<Entry<n>>,
+}
+
+fn Worker.new() -> Worker<n> {
+  Worker { expander: Expander<n>.new(), merger: Merger.new(), children: [], leaves: [] }
+}
+
+fn Worker.find_children(edit self, code: Code, parents: [Entry<n>], turn: Side) {
+  @expander.expand(code, parents, turn, edit @children)
+  @merger.merge(edit @children)
+}
+
+fn Worker.count(edit self, code: Code, entries: [Entry<n>], turn: Side, turns: Size) -> Int {
+  require 1 <= turns <= streamed_turns
+
+  if turns == 1 { return @expander.count(code, entries, turn) }
+  if turns == 2 {
+    return count_two_turns(code, edit @expander, entries, turn, edit @leaves)
+  }
+
+  @find_children(code, entries, turn)
+  count_two_turns(code, edit @expander, @children, turn.opponent(), edit @leaves)
+}
+
+// Merging the leaves would cost more than counting their moves.
+fn count_two_turns<n>(
+  code: Code,
+  edit expander: Expander<n>,
+  entries: [Entry<n>],
+  turn: Side,
+  edit leaves: List<Entry<n>>,
+) -> Int {
+  var count = 0
+  for chunk in entries.chunks(64) {
+    expander.expand(code, chunk, turn, edit leaves)
+    count += expander.count(code, leaves, turn.opponent())
+  }
+
+  count
 }

@@ -76,9 +76,9 @@ pub fn Engine.make(edit self, list: MoveList, move: ListedMove) {
 
 pub fn Engine.count_positions(self, code: Code, depth: Size) -> Int {
   match self {
-    :small(inner) => counting.count_positions(code, inner, depth)
-    :medium(inner) => counting.count_positions(code, inner, depth)
-    :large(inner) => counting.count_positions(code, inner, depth)
+    :small(inner) => counting.count_positions(code, inner.setup, inner.turn, depth)
+    :medium(inner) => counting.count_positions(code, inner.setup, inner.turn, depth)
+    :large(inner) => counting.count_positions(code, inner.setup, inner.turn, depth)
   }
 }
 

@@ -1,6 +1,11 @@
-// The perft counts that authors of other draughts programs compare their own with.
+// The perft counts that authors of other draughts programs compare their own with, and those
+// that come from playing every line.
 import draughts { Board, Game, Square, Variant }
+import random
+import ../bench/day/club
 import ../variants
+import ./house_rules { random_position, random_variant }
+import ./spellings { usual_variant }
 
 fn expect_counts(variant: Variant, counts: [Int], fen: Str? = none) {
   var game = Game.new(variant)
@@ -65,4 +70,51 @@ test "a line of forced moves can be very long" {
   var game = Game.new(variants.international_on(two_islands, 1))
   game.set_fen("W:WKa1:BKa5")
   expect game.count_positions(100_000) == 1
+}
+
+fn plain_count(take game: Game, depth: Int) -> Int {
+  moves = game.legal_moves()
+  if depth == 1 { return moves.size }
+  moves.sum(move => {
+    var next = copy game
+    next.play_move(move)
+    plain_count(next, depth - 1)
+  })
+}
+
+// Goes a turn deeper each time, until there are too many lines to play.
+fn expect_plain_counts(edit rng: random.Rng, variant: Variant, max_lines: Int) {
+  var game = Game.new(variant)
+  for chance in [10, 25, 70] {
+    game.set_position(random_position(edit rng, variant, chance))
+    for depth in 1..=6 {
+      count = plain_count(game, depth)
+      expect game.count_positions(depth) == count
+      if count > max_lines { break }
+    }
+  }
+}
+
+test "well-known variants are counted as if every line were played" {
+  variant = each(
+    variants.international(),
+    variants.canadian(),
+    variants.russian(),
+    variants.spanish(),
+    variants.english(),
+    variants.italian(),
+    variants.frisian(),
+    variants.turkish(),
+    club.variant(),
+  )
+
+  var rng = random.new(u64(each(0..4)))
+  expect_plain_counts(edit rng, variant, 300)
+}
+
+test "made-up variants are counted as if every line were played" {
+  seed = each(0..200)
+  var rng = random.new(u64(seed))
+  variant = if seed % 4 == 0 { random_variant(edit rng) } else { usual_variant(edit rng) }
+  expect_plain_counts(edit rng, variant, 60)
 }

@@ -1,0 +1,14 @@
+import ../variants
+import ./setup { narrowed }
+import ./variant { code_of }
+
+test "a count is the same however its work is divided" {
+  code = code_of(variants.russian())
+  tuning = Tuning {
+    group_size: each(1, 20),
+    chunk_size: each(3, 1024),
+    level_size: each(0, 300, 100_000),
+  }
+
+  expect count_positions(code, narrowed<1>(code.start), :white, 7, tuning) == 190_146
+}

@@ -1,5 +1,6 @@
 // Compiles a variant's rules to the code that the machine runs. Both sides run the same code.
 import ./board { Board, Direction, Side, Zone }
+import ./chains { Chain, chain_of }
 import ./fusion { fused }
 import ./heading { Heading }
 import ./layout { Layout }
@@ -61,6 +62,7 @@ pub data PieceCode {
   strides: List<Stride>? = [],
   only_steps: Bool = true,
   openings: List<Strike>? = [],
+  chain: Chain? = none,
 }
 
 pub fn PieceCode.entries(self, purpose: Purpose) -> [Address] {
@@ -154,8 +156,10 @@ pub fn Code.add_rule(edit self, kind: Kind, purpose: Purpose, rule: Rule) {
 }
 
 fn Code.add_capture(edit self, tag: Tag, entry: Address) {
+  chain = if @pieces[tag].captures.is_empty() { chain_of(self, entry) } else { none }
   edit piece = @pieces[tag]
   piece.captures.push(entry)
+  piece.chain = chain
   if openings_of(@ops, entry) is some(more) and edit piece.openings is some(openings) {
     openings.extend(more)
   } else {

@@ -56,6 +56,7 @@ pub type Op =
 pub data PieceCode {
   kind: Kind,
   promotions: List<[Tag?; 2]>,
+  changes_on: [Mask; 2] = [Mask.empty(); 2],
   value: Value = 1,
   walks: List<Address> = [],
   captures: List<Address> = [],
@@ -128,8 +129,10 @@ pub fn Code.add_promotion(edit self, kind: Kind, zone: Zone, becomes: Kind) {
   (tag, new_tag) = (@enlist(kind), @tag_of(becomes))
   for side, mask in @masks_of(zone) {
     mask.for_each(at => {
-      edit promotion = @pieces[tag].promotions[at][side]
-      if promotion is none { promotion = new_tag }
+      edit piece = @pieces[tag]
+      if piece.promotions[at][side] is not none { return }
+      piece.promotions[at][side] = new_tag
+      piece.changes_on[side].add_if(at, new_tag != tag)
     })
   }
 }

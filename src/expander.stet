@@ -1,9 +1,12 @@
 // Plays or counts all the moves of many positions, which have the same side to move.
+import cpu/simd512
+import ./batch { Batch, Family }
 import ./board { Side }
 import ./bytecode { Code }
 import ./frontier { Entry }
 import ./generator { Generator }
 import ./move_list { MoveList }
+import ./row { Row, for_each_lane, lanes }
 import ./setup { Setup }
 
 pub type Expander<n> { generator: Generator<n>, list: MoveList }
@@ -21,12 +24,98 @@ pub fn Expander.expand(
   edit children: List<Entry<n>>,
 ) {
   children.clear()
+  if n == 1 { return @expand_batches(code, parents, turn, edit children) }
   for parent in parents { @expand_one(code, parent, turn, edit children) }
 }
 
 // The number of lines that go one move beyond these positions.
 pub fn Expander.count(edit self, code: Code, entries: [Entry<n>], turn: Side) -> Int {
+  if n == 1 { return @count_batches(code, entries, turn) }
   entries.sum(entry => @count_one(code, entry, turn))
+}
+
+simd fn Expander.count_batches(edit self, code: Code, entries: [Entry<n>], turn: Side) -> Int {
+  simd512.enable()
+  var total = 0
+  for chunk in entries.chunks(lanes) {
+    batch = Batch.of(code, chunk, turn)
+    captures = batch.captures(code)
+    var counts = captures.count.unless(captures.unsure)
+    batch.for_each_walk(
+      code,
+      captures.unsure,
+      captures,
+      (_, ends) => counts = counts.plus_sizes(ends),
+    )
+
+    for lane, entry in chunk { total += entry.lines * Int(counts.words[lane]) }
+    for_each_lane(
+      captures.unsure.used_lanes(),
+      lane => total += @count_one(code, chunk[lane], turn),
+    )
+  }
+
+  total
+}
+
+simd fn Expander.expand_batches(
+  edit self,
+  code: Code,
+  parents: [Entry<n>],
+  turn: Side,
+  edit children: List<Entry<n>>,
+) {
+  simd512.enable()
+  for chunk in parents.chunks(lanes) {
+    batch = Batch.of(code, chunk, turn)
+    captures = batch.captures(code)
+    skipped = captures.unsure.either(captures.going_on)
+    batch.for_each_jump(
+      code,
+      skipped,
+      (family, ends) => add_children(code, batch, chunk, family, ends, edit children),
+    )
+    batch.for_each_walk(
+      code,
+      skipped,
+      captures,
+      (family, ends) => add_children(code, batch, chunk, family, ends, edit children),
+    )
+    for_each_lane(skipped.used_lanes(), lane => @expand_one(code, chunk[lane], turn, edit children))
+  }
+}
+
+// Each pass plays one of the family's moves in every lane that still has one.
+inline fn add_children<n>(
+  code: Code,
+  batch: Batch,
+  parents: [Entry<n>],
+  family: Family,
+  ends: Row,
+  edit children: List<Entry<n>>,
+) {
+  side = Int(batch.turn)
+  changes_on = code.pieces[family.tag].changes_on[side].words[0]
+  ends_as_second = Row.of(if family.tag == 0 { changes_on } else { ~changes_on })
+  taken = Row.of(if family.is_jump { u64.max_value() } else { 0 })
+
+  var left = ends
+  while not left.is_empty() {
+    to = left.map(word => word & (0 -% word))
+    cleared = to.shifted(-family.offset).either(to.shifted(-family.offset / 2).both(taken))
+    (own, enemy) = (batch.own.without(cleared).either(to), batch.enemy.without(cleared))
+    second = batch.second.without(cleared).either(to.both(ends_as_second))
+    (white, black) = if side == 0 { (own, enemy) } else { (enemy, own) }
+    for_each_lane(left.used_lanes(), lane => {
+      var setup = Setup<n>.empty()
+      setup.sides[0].words[0] = white.words[lane]
+      setup.sides[1].words[0] = black.words[lane]
+      setup.planes[0].words[0] = second.words[lane]
+      children.push(Entry { setup, lines: parents[lane].lines })
+    })
+
+    left = left.without(to)
+  }
 }
 
 fn Expander.expand_one(

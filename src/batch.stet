@@ -1,7 +1,7 @@
 // Screens many positions side by side, on a board of one word with up to two kinds. That finds all
 // the moves of most positions, and says which others need the machine.
 import ./board { Side }
-import ./bytecode { Code, opposite, seen_by }
+import ./bytecode { Code, opposite }
 import ./chains { Chain }
 import ./frontier { Entry }
 import ./heading { Heading }
@@ -67,7 +67,7 @@ inline fn Batch.threats(self, code: Code, movers: Row, tag: Tag) -> Row {
   var found = Row.of(0)
   for strike in code.pieces[tag].openings else return movers {
     for bearing in code.fan(strike.fan) {
-      heading = code.headings[seen_by(bearing, @turn)]
+      heading = code.heading(bearing, @turn)
       var ahead = movers.advance(heading), reached = ahead
       while strike.flies and not ahead.both(@empty).is_empty() {
         ahead = ahead.both(@empty).advance(heading)
@@ -93,7 +93,7 @@ inline fn Batch.jumps_from(self, code: Code, chain: Chain, from: Row, prey: Row)
   var shared = none_yet
   var count = none_yet
   for bearing in code.fan(chain.fan) {
-    heading = code.headings[seen_by(bearing, @turn)]
+    heading = code.heading(bearing, @turn)
     reached = jumped(from, heading, prey, @empty)
     starts = starts.either(reached.shifted(-2 * heading.offset))
     victims = victims.either(reached.shifted(-heading.offset))
@@ -153,7 +153,7 @@ inline fn Batch.third_jumps(
   var open = @empty.either(first.starts), found = Row.of(0)
   if chain.removal is :at_once { open = open.either(first.victims).either(second.victims) }
   for bearing in code.fan(chain.fan) {
-    reached = jumped(second.landings, code.headings[seen_by(bearing, @turn)], prey, open)
+    reached = jumped(second.landings, code.heading(bearing, @turn), prey, open)
     may_go_back = code.fan(chain.fan).has(opposite(bearing))
     found = found.either(if may_go_back { reached.without(first.landings) } else { reached })
   }
@@ -177,7 +177,7 @@ pub inline fn Batch.for_each_walk(
     movers = @of_kind(walkers, tag)
     if movers.is_empty() { continue }
     for stride in code.pieces[tag].strides else panic("such a piece needs the machine") {
-      heading = code.headings[seen_by(stride.bearing, @turn)]
+      heading = code.heading(stride.bearing, @turn)
       var ends = movers, offset = 0
       if stride.gait.is_vault() {
         ends = ends.advance(heading).both(if stride.gait is :vault_friend { @own } else { @enemy })
@@ -200,7 +200,7 @@ pub inline fn Batch.for_each_jump(self, code: Code, skipped: Row, visit: fn(Fami
   chain = code.pieces[tag].chain else panic("a jumper has a chain")
   (movers, prey) = (@of_kind(@own, tag).unless(skipped), @prey_of(chain))
   for bearing in code.fan(chain.fan) {
-    heading = code.headings[seen_by(bearing, @turn)]
+    heading = code.heading(bearing, @turn)
     visit(
       Family { tag, offset: 2 * heading.offset, is_jump: true },
       jumped(movers, heading, prey, @empty),

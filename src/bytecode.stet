@@ -97,6 +97,11 @@ pub inline fn Code.fan(self, fan: Fan) -> [Bearing] {
   @bearings[fan.start..fan.end]
 }
 
+// The heading that a rule's bearing stands for, when a side runs it.
+pub inline fn Code.heading(self, bearing: Bearing, side: Side) -> read Heading {
+  @headings[seen_by(bearing, side)]
+}
+
 // What a piece is once its move has ended at a place.
 pub inline fn Code.promoted(self, tag: Tag, side: Side, at: Place) -> Tag {
   @pieces[tag].promotions[at][Int(side)] else tag

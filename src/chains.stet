@@ -21,10 +21,10 @@ pub fn chain_of(code: Code, entry: Address) -> Chain? {
   :capture(removal) = ops[taking] else return none
   if ops[taking + 1] is not :step { return none }
 
-  [branch] = stops_outside_zones(ops, taking + 2) else return none
+  [branch] = stops_after_landing(ops, taking + 2) else return none
   :prefer(label) = ops[branch] else return none
   [end] = stops_outside_zones(ops, branch + 1) else return none
-  [again] = stops_outside_zones(ops, label) else return none
+  [again] = stops_after_landing(ops, label) else return none
   later = try strike_at(ops, again)
   if ops[end] is not :finish or later.flies or later.next != first.next { return none }
   if code.fan(later.fan) != code.fan(first.fan) or not is_plain(code, first.fan, removal) {
@@ -36,8 +36,14 @@ pub fn chain_of(code: Code, entry: Address) -> Chain? {
 
 // Where the machine stops on an empty square that's in no zone.
 fn stops_outside_zones(ops: [Op], start: Address) -> List<Address> {
-  stops(ops, [start], :empty, op => op is :land | :test_zone(_, false))
+  stops(ops, [start], :empty, op => op is :test_zone(_, false))
     .filter(at => ops[at] is not :test_zone(_, true))
+}
+
+// This looks past one `land`. A second would have the square written twice.
+fn stops_after_landing(ops: [Op], start: Address) -> List<Address> {
+  found = stops_outside_zones(ops, start)
+  if found is [at] and ops[at] is :land { stops_outside_zones(ops, at + 1) } else { found }
 }
 
 // No direction may come twice, and no second jump may land where the first victim was.

@@ -6,7 +6,8 @@ import ./bytecode { Code }
 import ./frontier { Entry }
 import ./generator { Generator }
 import ./move_list { MoveList }
-import ./row { Row, for_each_lane, lanes }
+import ./places { for_each_bit }
+import ./row { Row, lanes }
 import ./setup { Setup }
 
 pub type Expander<n> { generator: Generator<n>, list: MoveList }
@@ -49,10 +50,7 @@ simd fn Expander.count_batches(edit self, code: Code, entries: [Entry<n>], turn:
     )
 
     for lane, entry in chunk { total += entry.lines * Int(counts.words[lane]) }
-    for_each_lane(
-      captures.unsure.used_lanes(),
-      lane => total += @count_one(code, chunk[lane], turn),
-    )
+    for_each_bit(captures.unsure.used_lanes(), lane => total += @count_one(code, chunk[lane], turn))
   }
 
   total
@@ -81,7 +79,7 @@ simd fn Expander.expand_batches(
       captures,
       (family, ends) => add_children(code, batch, chunk, family, ends, edit children),
     )
-    for_each_lane(skipped.used_lanes(), lane => @expand_one(code, chunk[lane], turn, edit children))
+    for_each_bit(skipped.used_lanes(), lane => @expand_one(code, chunk[lane], turn, edit children))
   }
 }
 
@@ -106,7 +104,7 @@ inline fn add_children<n>(
     (own, enemy) = (batch.own.without(cleared).either(to), batch.enemy.without(cleared))
     second = batch.second.without(cleared).either(to.both(ends_as_second))
     (white, black) = if side == 0 { (own, enemy) } else { (enemy, own) }
-    for_each_lane(left.used_lanes(), lane => {
+    for_each_bit(left.used_lanes(), lane => {
       var setup = Setup<n>.empty()
       setup.sides[0].words[0] = white.words[lane]
       setup.sides[1].words[0] = black.words[lane]

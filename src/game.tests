@@ -39,6 +39,13 @@ test "the priorities choose among captures, whether or not a player has to captu
   expect moves(variant, "{fen}:Wh6") == ["a1xc3xa5", "h6-g7"]
 }
 
+test "a square that's landed on twice is written twice" {
+  var variant = Variant.new(Board { files: 8, ranks: 8 })
+  jump: List<Instruction> = [:label("a"), :choose([up_right]), :step, :capture(:after_move), :step]
+  variant.add_capture(man, rule_of(jump + [:test(:empty), :land, :land, :prefer("a"), :finish]))
+  expect moves(variant, "W:Wa1:Bb2") == ["a1xc3xc3"]
+}
+
 test "going round a ring either way is one move" {
   expect moves(jumpers(), "W:Wc1:Bb2,d2,b4,d4") == ["c1xa3xc5xe3xc1"]
 }

@@ -1,12 +1,12 @@
 // Runs the machine for each piece of the side to move, and keeps what the variant's priorities
 // allow.
 import ./board { Side }
-import ./bytecode { Code, seen_by }
+import ./bytecode { Code }
 import ./grid { Grid }
-import ./machine { Machine, Mover, Route }
+import ./machine { Machine, Mover, Route, jumps_at }
 import ./move_list { ListedMove, MoveList }
-import ./places { Place, Places, narrowed }
-import ./priority { Haul }
+import ./places { Place, Places, for_each_bit, narrowed }
+import ./ranking { Ranking }
 import ./setup { Setup, Tag }
 import ./strides { Stride }
 import ./verifier { Purpose }
@@ -16,9 +16,7 @@ pub type Generator<n> {
   pub turn: Side,
   grid: Grid<n>,
   machine: Machine = Machine.new(),
-  // The hauls of the best capture so far and of the latest. They're here to reuse their memory.
-  best: Haul = Haul {},
-  latest: Haul = Haul {},
+  ranking: Ranking = Ranking.new(),
 }
 
 // The pieces have to be of the code's kinds, and on its squares. Every call takes the same code.
@@ -49,8 +47,12 @@ pub simd fn Generator.generate(edit self, code: Code, edit list: MoveList) {
   for tag in code.army {
     movers = @setup.of_kind(@turn, tag)
     if movers.is_empty() { continue }
-    @screened(code, movers, tag).for_each(at => {
-      @add_captures(code, Mover { at, side: @turn, tag }, edit list)
+    hopeful = @openings(code, tag)
+    movers.both(hopeful).for_each(at => {
+      mover = Mover { at, side: @turn, tag }
+      if not @add_single_jumps(code, mover, hopeful, edit list) {
+        @add_captures(code, mover, edit list)
+      }
     })
   }
 
@@ -73,19 +75,51 @@ inline fn Generator.set_up_grid(edit self, code: Code) {
   @grid.set_up(empty, @setup.of_side(@turn.opponent()))
 }
 
-// Rules out at once the pieces that can't begin a capture. The few that fly are left to the
+// The squares from which a kind of piece might begin a capture. One that flies is left to the
 // machine.
-inline fn Generator.screened(self, code: Code, movers: Places<n>, tag: Tag) -> Places<n> {
+inline fn Generator.openings(self, code: Code, tag: Tag) -> Places<n> {
+  anywhere = narrowed<n>(code.layout.playable)
   var hopeful = Places<n>.empty()
-  for strike in code.pieces[tag].openings else return movers {
-    if strike.flies { return movers }
+  for strike in code.pieces[tag].openings else return anywhere {
+    if strike.flies { return anywhere }
     for bearing in code.fan(strike.fan) {
-      heading = code.headings[seen_by(bearing, @turn)]
+      heading = code.heading(bearing, @turn)
       hopeful = hopeful.either(heading.strikers(@grid.prey, @grid.empty, strike.needs_room))
     }
   }
 
-  movers.both(hopeful)
+  hopeful
+}
+
+// If a chain can't go on from any of its first landings, the screen has left the machine nothing to
+// explore. Returns false, having listed nothing, unless that's so.
+inline fn Generator.add_single_jumps(
+  edit self,
+  code: Code,
+  mover: Mover,
+  hopeful: Places<n>,
+  edit list: MoveList,
+) -> Bool {
+  chain = code.pieces[mover.tag].chain else return false
+  fan = code.fan(chain.fan)
+  open = jumps_at(code, fan, mover.side, mover.at, @grid)
+  unsure = hopeful.either(narrowed<n>(chain.zones[Int(mover.side)]))
+  var is_plain = true
+  for_each_bit(open, index => {
+    offset = code.heading(fan[index], mover.side).offset
+    is_plain &= not unsure.has(u16(mover.at + 2 * offset))
+    if chain.victim is some(tag) { is_plain &= @setup.tag_at(u16(mover.at + offset)) == tag }
+  })
+
+  if not is_plain { return false }
+  for_each_bit(open, index => {
+    offset = code.heading(fan[index], mover.side).offset
+    victims = [u16(mover.at + offset)]
+    route = Route.single_jump(victims, u16(mover.at + 2 * offset), mover.tag)
+    @ranking.add(code, @setup, mover, route, edit list)
+  })
+
+  true
 }
 
 // All the pieces take a single step at once, which leaves the machine nothing to do.
@@ -98,7 +132,7 @@ inline fn Generator.add_steps(
   edit list: MoveList,
 ) {
   for step in steps {
-    heading = code.headings[seen_by(step.bearing, @turn)]
+    heading = code.heading(step.bearing, @turn)
     heading.advance(movers).both(@grid.empty).for_each(to => {
       list.add_step(u16(to - heading.offset), to, code.promoted(tag, @turn, to))
     })
@@ -114,7 +148,7 @@ inline fn Generator.add_strides(
   edit list: MoveList,
 ) {
   for Stride { bearing, gait } in strides {
-    heading = code.headings[seen_by(bearing, @turn)]
+    heading = code.heading(bearing, @turn)
     if gait is :slide {
       end = heading.end_of_slide(from, @grid.empty)
       var to = from
@@ -136,21 +170,10 @@ inline fn Generator.add_strides(
   }
 }
 
-// Each capture is ranked as it's found, since there can be far more routes than best ones. The list
-// has no walks yet.
 simd fn Generator.add_captures(edit self, code: Code, mover: Mover, edit list: MoveList) {
   for entry in code.pieces[mover.tag].captures {
     @machine.run(code, @setup, edit @grid, entry, mover, route => {
-      weigh(code, @setup, mover.at, route.victims, edit @latest)
-      standing = @latest.against(@best, code.priorities)
-      if list.moves.is_empty() or standing is :above(_) {
-        list.clear()
-        swap(edit @best, edit @latest)
-      } else if standing is :below(_) {
-        return
-      }
-
-      list.add(mover.at, route, code.promoted(route.tag, mover.side, route.to))
+      @ranking.add(code, @setup, mover, route, edit list)
     })
   }
 }
@@ -195,13 +218,4 @@ fn Generator.add_routes(
       }
     })
   }
-}
-
-// Replaces a haul with that of a capture.
-pub fn weigh<n>(code: Code, setup: Setup<n>, from: Place, victims: [Place], edit haul: Haul) {
-  tested claim haul.victims.size == victims.size
-
-  haul.capturer = code.pieces[setup.tag_at(from)].value
-  haul.victims.clear()
-  for victim in victims { haul.victims.push(code.pieces[setup.tag_at(victim)].value) }
 }

@@ -2,6 +2,7 @@
 import ./board { Side }
 import ./bytecode { Address, Bearing, Code, Content, opposite, seen_by }
 import ./grid { Grid, are_distinct }
+import ./heading { Heading }
 import ./places { Place, mask_has }
 import ./setup { Setup, Tag }
 import ./shapes { Strike }
@@ -19,6 +20,12 @@ pub type Route {
 }
   // No piece is captured twice.
   tested claim are_distinct(@victims)
+
+pub inline fn Route.single_jump(victims: [Place], to: Place, tag: Tag) -> Route {
+  require victims.size == 1
+
+  Route { victims, landings: [], to, tag }
+}
 
 // The landings that are written between the first square and the last.
 pub fn Route.via(self) -> [Place] {
@@ -147,15 +154,47 @@ inline fn Machine.save_strikes<n>(
   side: Side,
   now: Registers,
 ) {
-  for choice in reverse code.fan(strike.fan) {
-    bearing = seen_by(choice, side)
-    heading = code.headings[bearing]
-    near = if strike.flies { heading.end_of_slide(now.at, grid.empty) } else { now.at }
-    meets = heading.meets(near, grid.prey, grid.empty, strike.needs_room)
-      & ((not strike.is_turn) | (bearing != opposite(now.bearing)))
-    at = u16(near + Int(meets) * heading.offset)
-    @save_if(meets, grid, Registers { address: strike.next, at, bearing, tag: now.tag })
+  fan = code.fan(strike.fan)
+  var open = if strike.needs_room and not strike.flies {
+    jumps_at(code, fan, side, now.at, grid)
+  } else {
+    passing(code, fan, side, heading => {
+      heading.meets(
+        approach(strike, heading, now.at, grid),
+        grid.prey,
+        grid.empty,
+        strike.needs_room,
+      )
+    })
   }
+
+  while open != 0 {
+    index = open.bit_width() - 1
+    open ^= u64(1) << index
+    bearing = seen_by(fan[index], side)
+    if strike.is_turn and bearing == opposite(now.bearing) { continue }
+    at = u16(approach(strike, code.headings[bearing], now.at, grid) + code.headings[bearing].offset)
+    @save(grid, Registers { address: strike.next, at, bearing, tag: now.tag })
+  }
+}
+
+// The square from which a strike's last step is taken.
+inline fn approach<n>(strike: Strike, heading: Heading, from: Place, grid: Grid<n>) -> Place {
+  if strike.flies { heading.end_of_slide(from, grid.empty) } else { from }
+}
+
+// Has a bit for each of a fan's directions in which a neighbor can be jumped.
+pub inline fn jumps_at<n>(code: Code, fan: [Bearing], side: Side, at: Place, grid: Grid<n>) -> u64 {
+  passing(code, fan, side, heading => heading.meets(at, grid.prey, grid.empty, needs_room: true))
+}
+
+inline fn passing(code: Code, fan: [Bearing], side: Side, passes: fn(Heading) -> Bool) -> u64 {
+  var bits: u64 = 0
+  for bearing in reverse fan {
+    bits = bits.rotate_left(1) | u64(passes(code.heading(bearing, side)))
+  }
+
+  bits
 }
 
 // This has no branch, since the processor could seldom guess it.

@@ -34,7 +34,11 @@ pub type MoveList {
   slots: List<u32?> = [],
 }
 
-pub fn MoveList.new() -> MoveList { MoveList {} }
+pub fn MoveList.new() -> MoveList {
+  var list = MoveList {}
+  list.moves.reserve(32)
+  list
+}
 
 pub fn MoveList.clear(edit self) {
   @moves.clear()

@@ -70,32 +70,34 @@ inline fn find_place(code: Code, letters: [u8], number: Int) -> Place? {
   }
 }
 
+// Building the record in one place lets the compiler write it straight into a list.
 pub inline fn unpack(code: Code, list: MoveList, move: ListedMove) -> Move {
-  if not move.is_plain_walk() { return unpack_route(code, list, move) }
-  Move {
-    from: code.layout.square(move.from),
-    via: [],
-    to: code.layout.square(move.to),
-    captured: [],
-    becomes: code.pieces[move.becomes].kind,
-    notation: code.layout.join_names(move.from, '-', move.to),
-  }
-}
-
-fn unpack_route(code: Code, list: MoveList, move: ListedMove) -> Move {
   layout = code.layout
-  via = list.via_of(move)
+  var via = List<Square>(), captured = List<Square>(), notation = ""
+  if move.is_plain_walk() {
+    notation = layout.join_names(move.from, '-', move.to)
+  } else {
+    via = squares_of(layout, list.via_of(move))
+    captured = squares_of(layout, list.victims_of(move))
+    notation = notation_of(layout, move, list.via_of(move))
+  }
+
+  becomes = code.pieces[move.becomes].kind
   Move {
     from: layout.square(move.from),
-    via: via.map(at => layout.square(at)),
+    via,
     to: layout.square(move.to),
-    captured: list.victims_of(move).map(at => layout.square(at)),
-    becomes: code.pieces[move.becomes].kind,
-    notation: notation_of(layout, move, via),
+    captured,
+    becomes,
+    notation,
   }
 }
 
-inline fn notation_of(layout: Layout, move: ListedMove, via: [Place]) -> Text {
+fn squares_of(layout: Layout, places: [Place]) -> List<Square> {
+  places.map(at => layout.square(at))
+}
+
+fn notation_of(layout: Layout, move: ListedMove, via: [Place]) -> Text {
   sign: Ascii = if move.is_capture() { 'x' } else { '-' }
   if via.is_empty() { return layout.join_names(move.from, sign, move.to) }
 

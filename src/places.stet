@@ -1,4 +1,5 @@
 // Sets of squares, with one bit for each.
+import arrays
 import masks
 
 // The index of a square's bit. layout.stet says which square that is.
@@ -16,6 +17,7 @@ pub type Mask = Places<max_words>
 pub inline fn Places.empty() -> Places<n> { Places { words: [0; n] } }
 
 pub inline fn narrowed<n>(mask: Mask) -> Places<n> {
+  if n == 1 { return Places { words: [mask.words[0]; n] } }
   var places = Places<n>.empty()
   for k in 0..n { places.words[k] = mask.words[k] }
   places
@@ -47,6 +49,10 @@ pub inline fn Places.without(self, other: Places<n>) -> Places<n> { @zip(other, 
 pub inline fn Places.inside(self, mask: Mask) -> Places<n> { @both(narrowed<n>(mask)) }
 
 inline fn Places.zip(self, other: Places<n>, join: fn(u64, u64) -> u64) -> Places<n> {
+  if n == 1 {
+    return Places { words: [join(@words[0], other.words[0]); n] }
+  }
+
   var joined = Places<n>.empty()
   for k in 0..n { joined.words[k] = join(@words[k], other.words[k]) }
   joined
@@ -65,6 +71,16 @@ pub inline fn Places.shifted(self, offset: Int) -> Places<n> {
     return Places { words: [@words[0].rotate_left(offset & 63); n] }
   }
 
+  if n == 2 and -64 < offset < 64 {
+    // Both words are rotated, and then trade the bits that went round.
+    (low, high) = (@words[0].rotate_left(offset & 63), @words[1].rotate_left(offset & 63))
+    went_round = ~(u64.max_value() <<% (offset & 63)) ^ u64.wrap(offset >> 63)
+    traded = (low ^ high) & went_round
+    return Places {
+      words: arrays.filled_by<n, u64>(k => (if k == 0 { low } else { high }) ^ traded),
+    }
+  }
+
   (whole, part) = (offset >> 6, offset & 63)
   var moved = Places<n>.empty()
   for k in 0..n {
@@ -77,11 +93,14 @@ pub inline fn Places.shifted(self, offset: Int) -> Places<n> {
 
 // Visits the places from the lowest up.
 pub inline fn Places.for_each(self, visit: fn(Place)) {
-  for k in 0..n {
-    var left = @words[k]
-    while left != 0 {
-      visit(u16(64 * k + masks.first_set_bit(left)))
-      left = masks.clear_first_set_bit(left)
-    }
+  if n == 1 { return for_each_bit(@words[0], bit => visit(u16(bit))) }
+  for k in 0..n { for_each_bit(@words[k], bit => visit(u16(64 * k + bit))) }
+}
+
+pub inline fn for_each_bit(word: u64, visit: fn(Int)) {
+  var left = word
+  while left != 0 {
+    visit(masks.first_set_bit(left))
+    left = masks.clear_first_set_bit(left)
   }
 }

@@ -54,11 +54,3 @@ pub inline fn Row.used_lanes(self) -> Lanes {
 }
 
 pub inline fn Row.is_empty(self) -> Bool { @used_lanes() == 0 }
-
-pub inline fn for_each_lane(chosen: Lanes, visit: fn(Int)) {
-  var left = chosen
-  while left != 0 {
-    visit(left.trailing_zeros())
-    left &= left - 1
-  }
-}

@@ -69,6 +69,7 @@ pub data Strike { fan: Fan, is_turn: Bool, flies: Bool, needs_room: Bool, next: 
 
 pub fn strike_at(ops: [Op], address: Address) -> Strike? {
   :choose(fan) | :turn(fan) = ops[address] else return none
+  if fan.end - fan.start > 64 { return none }  // The machine keeps a bit for each direction.
 
   // The ways that survive all reach the same op on the same square, so a `prefer` among them only
   // saves the machine from finding their routes twice.

@@ -145,26 +145,24 @@ inline fn Game.judge(edit self, text: Str) -> (Move, ListedMove) fails Rejection
   written = Written.parse(@code, text)
   @list_legal()
 
-  var count = 0, last = 0
-  for index, move in @legal.moves {
-    has_ends = (move.from == written.from) & (move.to == written.to)
-    count += Int(has_ends)
-    last = max(last, index * Int(has_ends))
-  }
-
-  if count == 0 { fail @explain(written) }
-  move = @legal.moves[last]
-  if count == 1 and @is_listed_as(move, written) { return (unpack(@code, @legal, move), move) }
-  @judge_routes(written)
+  index = @legal.moves.find_where(move => (move.from == written.from) & (move.to == written.to))
+    else fail @explain(written)
+  if not @is_only_reading(index, written) { return @judge_routes(written) }
+  move = @legal.moves[index]
+  (unpack(@code, @legal, move), move)
 }
 
-// Whether the route that's listed for a move is also the first that's written this way. Under
-// `strongest_first`, an earlier one that takes the same pieces may have ranked lower.
-inline fn Game.is_listed_as(self, move: ListedMove, written: Written) -> Bool {
+// Whether a text is sure to mean just the first legal move between its squares, by the route that's
+// listed. Under `strongest_first`, an earlier route that's written the same may have ranked lower.
+inline fn Game.is_only_reading(self, index: Int, written: Written) -> Bool {
+  move = @legal.moves[index]
   if move.is_plain_walk() { return written.purpose is :walk and written.via.is_empty() }
-  move.is_capture() == (written.purpose is :capture)
+  move.is_capture == (written.purpose is :capture)
     and @legal.via_of(move) == written.via
-    and (@legal.victims_of(move).size < 2 or not @code.priorities.has(:strongest_first))
+    and not (@code.priorities.has(:strongest_first) and @legal.victims_of(move).size > 1)
+    and not @legal.moves[index + 1..].any(
+      other => (other.from == move.from) & (other.to == move.to)
+    )
 }
 
 // Judges a text that's short, or takes another route than the listed one, or may mean several

@@ -18,7 +18,12 @@ pub type Layout {
 }
 
 // A name is padded, so that it can be copied without a loop.
-data Site { name: [Ascii; 4] = [0; 4], name_size: u8 where it <= 3 = 0, file: u8 = 0, rank: u8 = 0 }
+data Site {
+  name: [Ascii; 4] = [0; 4],
+  name_size: u16 where it <= 3 = 0,
+  file: u8 = 0,
+  rank: u8 = 0,
+}
 
 fn Site.new(square: Square, naming: Naming, number: Int) -> Site {
   var site = Site { file: u8(square.file), rank: u8(square.rank) }
@@ -74,9 +79,9 @@ pub inline fn Layout.add_name(self, at: Place, sign: Ascii, edit letters: List<A
 }
 
 pub inline fn Layout.join_names(self, from: Place, sign: Ascii, to: Place) -> Text {
+  var letters = List<Ascii>.filled(8, 0)
   first = @sites[from]
   second = @sites[to]
-  var letters = List<Ascii>.filled(8, 0)
   letters[..4].copy_from(first.name)
   letters[first.name_size] = sign
   letters[first.name_size + 1..][..4].copy_from(second.name)

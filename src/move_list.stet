@@ -3,23 +3,22 @@ import ./machine { Route }
 import ./places { Place }
 import ./setup { Tag }
 
-// A run of items in one of a MoveList's shared lists.
-type Span { start: u32 = 0, end: u32 = 0 }
-
+// `route` is an index into its list's routes, or else no_route.
 pub type ListedMove {
   pub readonly from: Place,
   pub readonly to: Place,
   pub readonly becomes: Tag,
-  victims: Span = Span {},
-  via: Span = Span {},
+  pub readonly is_capture: Bool = false,
+  route: u32 = no_route,
 }
 
-pub fn ListedMove.is_capture(self) -> Bool { @victims.end > @victims.start }
+const no_route = u32.max_value()
 
-// Whether the move has neither victims nor landings to write.
-pub fn ListedMove.is_plain_walk(self) -> Bool {
-  (@victims.end == @victims.start) & (@via.end == @via.start)
-}
+// Whether this is a walk with no landings to write, and the only walk between its squares.
+pub fn ListedMove.is_plain_walk(self) -> Bool { @route == no_route }
+
+// Where a route's victims are in its list's places, and the landings that follow them.
+type Span { start: u32, via: u32, end: u32 }
 
 // A piece with no more moves than this has no hash table.
 const few_moves = 8
@@ -28,8 +27,8 @@ const few_moves = 8
 // which begin at `first_of_piece`. A slot holds an index into `moves`.
 pub type MoveList {
   pub readonly moves: List<ListedMove> = [],
-  victims: List<Place> = [],
-  via: List<Place> = [],
+  routes: List<Span> = [],
+  places: List<Place> = [],
   first_of_piece: Size = 0,
   slots: List<u32?> = [],
 }
@@ -37,27 +36,37 @@ pub type MoveList {
 pub fn MoveList.new() -> MoveList {
   var list = MoveList {}
   list.moves.reserve(32)
+  list.routes.reserve(8)
+  list.places.reserve(32)
   list
 }
 
 pub fn MoveList.clear(edit self) {
   @moves.clear()
-  @victims.clear()
-  @via.clear()
+  @routes.clear()
+  @places.clear()
   @slots.clear()
 }
 
 pub fn MoveList.victims_of(self, move: ListedMove) -> [Place] {
   from self
 
-  @victims[move.victims.start..move.victims.end]
+  span = @span_of(move)
+  @places[span.start..span.via]
 }
 
 pub fn MoveList.via_of(self, move: ListedMove) -> [Place] {
   from self
 
-  @via[move.via.start..move.via.end]
+  span = @span_of(move)
+  @places[span.via..span.end]
 }
+
+inline fn MoveList.span_of(self, move: ListedMove) -> Span {
+  if move.is_plain_walk() { Span { start: 0, via: 0, end: 0 } } else { @routes[move.route] }
+}
+
+pub fn MoveList.has_only_plain_walks(self) -> Bool { @routes.is_empty() }
 
 // Lists a walk that's known to differ from all the others.
 pub inline fn MoveList.add_step(edit self, from: Place, to: Place, becomes: Tag) {
@@ -87,9 +96,18 @@ pub fn MoveList.add(edit self, from: Place, route: Route, becomes: Tag) {
     return
   }
 
-  victims = store(edit @victims, route.victims)
-  via = store(edit @via, route.via())
-  @moves.push(ListedMove { from, to: route.to, becomes, victims, via })
+  @moves.push(ListedMove {
+    from,
+    to: route.to,
+    becomes,
+    is_capture: not route.victims.is_empty(),
+    route: u32(@routes.size),
+  })
+
+  start = u32(@places.size)
+  via = @store(route.victims)
+  end = @store(route.via())
+  @routes.push(Span { start, via, end })
 
   count = @moves.size - @first_of_piece
   if count <= few_moves { return }
@@ -128,10 +146,10 @@ inline fn MoveList.has_effects(
   listed.size == victims.size and victims.all(victim => listed.has(victim))
 }
 
-inline fn store<T: Plain>(edit shared: List<T>, items: [T]) -> Span {
-  start = u32(shared.size)
-  for item in items { shared.push(item) }
-  Span { start, end: u32(shared.size) }
+// Returns where they end.
+inline fn MoveList.store(edit self, places: [Place]) -> u32 {
+  for at in places { @places.push(at) }
+  u32(@places.size)
 }
 
 // The table's size is always a power of two.

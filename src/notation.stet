@@ -70,24 +70,27 @@ inline fn find_place(code: Code, letters: [u8], number: Int) -> Place? {
   }
 }
 
-// Building the record in one place lets the compiler write it straight into a list.
 pub inline fn unpack(code: Code, list: MoveList, move: ListedMove) -> Move {
   layout = code.layout
-  var via = List<Square>(), captured = List<Square>(), notation = ""
-  if move.is_plain_walk() {
-    notation = layout.join_names(move.from, '-', move.to)
-  } else {
-    via = squares_of(layout, list.via_of(move))
-    captured = squares_of(layout, list.victims_of(move))
-    notation = notation_of(layout, move, list.via_of(move))
+  Move {
+    from: layout.square(move.from),
+    via: squares_of(layout, list.via_of(move)),
+    to: layout.square(move.to),
+    captured: squares_of(layout, list.victims_of(move)),
+    becomes: code.pieces[move.becomes].kind,
+    notation: notation_of(layout, move, list.via_of(move)),
   }
+}
 
+pub inline fn unpack_plain_walk(code: Code, move: ListedMove) -> Move {
+  layout = code.layout
+  notation = layout.join_names(move.from, '-', move.to)
   becomes = code.pieces[move.becomes].kind
   Move {
     from: layout.square(move.from),
-    via,
+    via: [],
     to: layout.square(move.to),
-    captured,
+    captured: [],
     becomes,
     notation,
   }
@@ -98,7 +101,7 @@ fn squares_of(layout: Layout, places: [Place]) -> List<Square> {
 }
 
 fn notation_of(layout: Layout, move: ListedMove, via: [Place]) -> Text {
-  sign: Ascii = if move.is_capture() { 'x' } else { '-' }
+  sign: Ascii = if move.is_capture { 'x' } else { '-' }
   if via.is_empty() { return layout.join_names(move.from, sign, move.to) }
 
   var letters = List<Ascii>()
@@ -111,5 +114,6 @@ fn notation_of(layout: Layout, move: ListedMove, via: [Place]) -> Text {
 }
 
 pub fn unpack_all(code: Code, list: MoveList) -> List<Move> {
+  if list.has_only_plain_walks() { return list.moves.map(move => unpack_plain_walk(code, move)) }
   list.moves.map(move => unpack(code, list, move))
 }

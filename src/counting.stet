@@ -10,14 +10,14 @@ import ./setup { Setup }
 // None of these changes a count.
 pub data Tuning {
   // A level has a group for so many entries of the level before it.
-  group_size: Size = 128,
+  group_size: Size = 64,
   // So many entries are expanded at once.
-  chunk_size: Size = 1024,
+  chunk_size: Size = 512,
   // A level is advanced in parts if the next might have more entries than this, for each word.
   level_size: Size = 4_000_000,
 }
 
-const max_jobs = 16
+const max_jobs = 32
 
 // The positions of the last turns are counted as they're found, and never stored.
 const streamed_turns = 3
@@ -80,7 +80,7 @@ fn Level.advance(self, code: Code, end: Size, groups: Size, tuning: Tuning) -> L
 }
 
 fn Level.finish(self, code: Code, tuning: Tuning) -> Int {
-  jobs = min(@groups, 4 * max_jobs)
+  jobs = min(@groups, 2 * max_jobs)
   counts = parallel.filled_by(jobs, job => {
     var worker = Worker<n>.new(), count = 0
     @for_each_chunk(job, @groups, jobs, tuning, entries => {

@@ -105,11 +105,11 @@ inline fn add_children<n>(
     second = batch.second.without(cleared).either(to.both(ends_as_second))
     (white, black) = if side == 0 { (own, enemy) } else { (enemy, own) }
     for_each_bit(left.used_lanes(), lane => {
-      var setup = Setup<n>.empty()
-      setup.sides[0].words[0] = white.words[lane]
-      setup.sides[1].words[0] = black.words[lane]
-      setup.planes[0].words[0] = second.words[lane]
-      children.push(Entry { setup, lines: parents[lane].lines })
+      lines = parents[lane].lines
+      children.push(Entry {
+        setup: Setup<n>.of_words(white.words[lane], black.words[lane], second.words[lane]),
+        lines,
+      })
     })
 
     left = left.without(to)

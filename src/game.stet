@@ -4,7 +4,7 @@ import ./bytecode { Code }
 import ./engine { Engine }
 import ./move { Move }
 import ./move_list { ListedMove, MoveList }
-import ./notation { Written, unpack, unpack_all }
+import ./notation { Written, unpack, unpack_all, unpack_plain_walk }
 import ./places { Place, max_words }
 import ./position { BadPosition, Kind, Piece, Position, man }
 import ./referee { Rejection, impossibility, obstacle, overruled }
@@ -149,6 +149,7 @@ inline fn Game.judge(edit self, text: Str) -> (Move, ListedMove) fails Rejection
     else fail @explain(written)
   if not @is_only_reading(index, written) { return @judge_routes(written) }
   move = @legal.moves[index]
+  if move.is_plain_walk() { return (unpack_plain_walk(@code, move), move) }
   (unpack(@code, @legal, move), move)
 }
 

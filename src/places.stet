@@ -31,8 +31,8 @@ inline fn word_of<n>(at: Place) -> Int {
 inline fn bit_of(at: Place) -> u64 { u64(1) << (at & 63) }
 
 pub inline fn Places.has(self, at: Place) -> Bool { (@words[word_of<n>(at)] & bit_of(at)) != 0 }
-pub inline fn Places.add(edit self, at: Place) { @words[word_of<n>(at)] |= bit_of(at) }
-pub inline fn Places.remove(edit self, at: Place) { @words[word_of<n>(at)] &= ~bit_of(at) }
+pub inline fn Places.add(edit self, at: Place) { @change(at, word => word | bit_of(at)) }
+pub inline fn Places.remove(edit self, at: Place) { @change(at, word => word & ~bit_of(at)) }
 
 // The same as `narrowed<n>(mask).has(at)`, without the copy.
 pub inline fn mask_has<n>(mask: Mask, at: Place) -> Bool {
@@ -40,7 +40,11 @@ pub inline fn mask_has<n>(mask: Mask, at: Place) -> Bool {
 }
 
 pub inline fn Places.add_if(edit self, at: Place, is_added: Bool) {
-  @words[word_of<n>(at)] |= u64(is_added) << (at & 63)
+  @change(at, word => word | (u64(is_added) << (at & 63)))
+}
+
+inline fn Places.change(edit self, at: Place, changed: fn(u64) -> u64) {
+  if n == 1 { @words = [changed(@words[0]); n] } else { @words[at >> 6] = changed(@words[at >> 6]) }
 }
 
 pub inline fn Places.both(self, other: Places<n>) -> Places<n> { @zip(other, (a, b) => a & b) }

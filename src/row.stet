@@ -1,7 +1,7 @@
 // One word for each of several positions, which vector instructions work on side by side.
 import ./heading { Heading }
 
-pub const lanes = 32
+pub const lanes = 16
 
 // A bit for each lane.
 pub type Lanes = u32

@@ -17,6 +17,15 @@ pub inline fn Setup.empty() -> Setup<n> {
   Setup { sides: [Places<n>.empty(); 2], planes: [Places<n>.empty(); min(n, 5)] }
 }
 
+pub inline fn Setup.of_words(white: u64, black: u64, plane: u64) -> Setup<n> {
+  require n == 1
+
+  Setup {
+    sides: [Places { words: [white; n] }, Places { words: [black; n] }],
+    planes: [Places { words: [plane; n] }; min(n, 5)],
+  }
+}
+
 // There has to be room for the setup's places and kinds.
 pub fn narrowed<n>(wide: Setup<max_words>) -> Setup<n> {
   var setup = Setup<n>.empty()

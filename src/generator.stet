@@ -61,9 +61,7 @@ pub simd fn Generator.generate(edit self, code: Code, edit list: MoveList) {
     movers = @setup.of_kind(@turn, tag)
     if movers.is_empty() { continue }
     match code.pieces[tag].strides {
-      some(steps) if code.pieces[tag].only_steps => for band in code.bands {
-        @add_steps(code, movers.inside(band), tag, steps, edit list)
-      }
+      some(steps) if code.pieces[tag].only_steps => @add_steps(code, movers, tag, steps, edit list)
       some(strides) => movers.for_each(at => @add_strides(code, at, tag, strides, edit list))
       none => movers.for_each(at => @add_walks(code, Mover { at, side: @turn, tag }, edit list))
     }
@@ -131,11 +129,24 @@ inline fn Generator.add_steps(
   steps: [Stride],
   edit list: MoveList,
 ) {
-  for step in steps {
-    heading = code.heading(step.bearing, @turn)
-    heading.advance(movers).both(@grid.empty).for_each(to => {
-      list.add_step(u16(to - heading.offset), to, code.promoted(tag, @turn, to))
-    })
+  // On a large board, most bands have no piece that can move.
+  var free = movers
+  if n > 2 {
+    free = Places<n>.empty()
+    for step in steps {
+      free = free.either(movers.both(code.heading(step.bearing, @turn).before(@grid.empty)))
+    }
+  }
+
+  for band in code.bands {
+    in_band = free.inside(band)
+    if in_band.is_empty() { continue }
+    for step in steps {
+      heading = code.heading(step.bearing, @turn)
+      heading.advance(in_band).both(@grid.empty).for_each(to => {
+        list.add_step(u16(to - heading.offset), to, code.promoted(tag, @turn, to))
+      })
+    }
   }
 }
 

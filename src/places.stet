@@ -85,11 +85,11 @@ pub inline fn Places.shifted(self, offset: Int) -> Places<n> {
     }
   }
 
-  (whole, part) = (offset >> 6, offset & 63)
-  var moved = Places<n>.empty()
+  var padded = [u64(0); 3 * n + 1], moved = Places<n>.empty()
+  padded[n + 1..][..n].copy_from(@words)
+  (window, part) = (padded[n - (offset >> 6)..][..n + 1], offset & 63)
   for k in 0..n {
-    (high, low) = (@words.get(k - whole) else 0, @words.get(k - whole - 1) else 0)
-    moved.words[k] = (high <<% part) | (low >> 1 >> (63 - part))
+    moved.words[k] = (window[k + 1] <<% part) | (window[k] >> 1 >> (63 - part))
   }
 
   moved

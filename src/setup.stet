@@ -7,14 +7,14 @@ pub type Tag = u8
 
 // Plane k has the pieces whose tag has bit k. Five planes are enough for every letter, and a
 // smaller board has fewer, so that the usual position takes just three words.
-pub data Setup<n> { sides: [Places<n>; 2], planes: [Places<n>; min(n, 5)] }
+pub data Setup<n> { sides: [Places<n>; 2], planes: [Places<n>; min(2 * n - 1, 5)] }
 
 pub fn has_room<n>(places: Size, kinds: Size) -> Bool {
-  places <= 64 * n and kinds <= 1 << min(n, 5)
+  places <= 64 * n and kinds <= 1 << min(2 * n - 1, 5)
 }
 
 pub inline fn Setup.empty() -> Setup<n> {
-  Setup { sides: [Places<n>.empty(); 2], planes: [Places<n>.empty(); min(n, 5)] }
+  Setup { sides: [Places<n>.empty(); 2], planes: [Places<n>.empty(); min(2 * n - 1, 5)] }
 }
 
 pub inline fn Setup.of_words(white: u64, black: u64, plane: u64) -> Setup<n> {
@@ -22,7 +22,7 @@ pub inline fn Setup.of_words(white: u64, black: u64, plane: u64) -> Setup<n> {
 
   Setup {
     sides: [Places { words: [white; n] }, Places { words: [black; n] }],
-    planes: [Places { words: [plane; n] }; min(n, 5)],
+    planes: [Places { words: [plane; n] }; min(2 * n - 1, 5)],
   }
 }
 

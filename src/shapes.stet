@@ -23,12 +23,17 @@ pub fn stops(
       _ if ignores(ops[at]) => waiting.push(at + 1)
       :test(wanted) => if wanted == content { waiting.push(at + 1) }
       :test_kind(_) | :capture(_) => if content is :enemy { found.push(at) }
-      :finish => if content is :empty { found.push(at) }
+      _ if finishes_at(ops, at) => if content is :empty { found.push(at) }
       else => found.push(at)
     }
   }
 
   found
+}
+
+// A route's last square is written whether or not the rule lands there.
+pub fn finishes_at(ops: [Op], at: Address) -> Bool {
+  ops[at..] is [:finish, ..] | [:land, :finish, ..]
 }
 
 // Where the machine stops after a step, for each content that the step may reach.

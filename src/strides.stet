@@ -1,6 +1,6 @@
 // Recognizes the usual walks, which can be listed without running the machine.
 import ./bytecode { Address, Bearing, Code, Op }
-import ./shapes { Outcomes, first_outcomes, outcomes_of }
+import ./shapes { Outcomes, finishes_at, first_outcomes, outcomes_of }
 
 // A vault goes over one piece, to the square behind it.
 pub type Gait = step | slide | vault_friend | vault_enemy
@@ -34,7 +34,7 @@ fn gaits_of(ops: [Op], start: Address) -> List<Gait>? {
   for (steps, gait) in [(first.friend, Gait.vault_friend), (first.enemy, Gait.vault_enemy)] {
     if steps.is_empty() { continue }
     behind = try outcomes_of(ops, steps, _ => false)
-    if not (behind.need_empty() and behind.empty is [end] and ops[end] is :finish) { return none }
+    if not (behind.need_empty() and behind.empty is [end] and finishes_at(ops, end)) { return none }
     gaits.push(gait)
   }
 
@@ -42,7 +42,7 @@ fn gaits_of(ops: [Op], start: Address) -> List<Gait>? {
 }
 
 fn gait_over_empty(ops: [Op], first: Outcomes) -> Gait? {
-  if ops[first.empty[0]] is not :finish { return none }
+  if not finishes_at(ops, first.empty[0]) { return none }
   if first.empty.size == 1 { return :step }
   later = try outcomes_of(ops, first.empty[1..], _ => false)
   if later.need_empty() and later.empty == first.empty { :slide } else { none }

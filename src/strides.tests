@@ -16,6 +16,8 @@ fn gaits(walks: [List<Instruction>]) -> List<Gait>? {
 }
 
 expect gaits([step, vault, step]) == [:step, :vault_friend]
+expect gaits([[face, :step, :land, :finish]]) == [:step]
+expect gaits([[face, :step, :land, :land, :finish]]) is none
 expect gaits([step, leap]) == [:step, :step]
 expect gaits([slide, vault]) == [:slide, :vault_friend]
 

@@ -6,13 +6,30 @@ import ./draughts { Board, Length, Rule, Variant, king, man }
 import ./rules { diagonals, forward_and_sideways, forward_diagonals, orthogonals, toward }
 
 const ten_by_ten = Board { files: 10, ranks: 10, naming: :numbers_from_black }
+const twelve_by_twelve = Board { files: 12, ranks: 12, naming: :numbers_from_black }
 
-pub fn international() -> Variant { international_on(ten_by_ten, 4) }
-pub fn brazilian() -> Variant { international_on(Board { files: 8, ranks: 8 }, 3) }
+// Each is compiled along with the program, so a caller only pays for a copy.
+const international_variant = international_on(ten_by_ten, 4)
+const brazilian_variant = international_on(Board { files: 8, ranks: 8 }, 3)
+const canadian_variant = international_on(twelve_by_twelve, 5)
+const russian_variant = build_russian()
+const spanish_variant = build_spanish()
+const english_variant = build_english()
+const italian_variant = build_italian()
+const frisian_variant = build_frisian()
+const turkish_variant = build_turkish()
 
-pub fn canadian() -> Variant {
-  international_on(Board { files: 12, ranks: 12, naming: :numbers_from_black }, 5)
-}
+pub fn international() -> Variant { international_variant }
+pub fn brazilian() -> Variant { brazilian_variant }
+pub fn canadian() -> Variant { canadian_variant }
+pub fn russian() -> Variant { russian_variant }
+pub fn spanish() -> Variant { spanish_variant }
+pub fn english() -> Variant { english_variant }
+pub fn italian() -> Variant { italian_variant }
+pub fn turkish() -> Variant { turkish_variant }
+
+// This leaves out the limit of three walks in a row by one king, which depends on earlier moves.
+pub fn frisian() -> Variant { frisian_variant }
 
 // The international rules on any board, with so many rows of men for each side.
 pub fn international_on(board: Board, rows: Length) -> Variant {
@@ -22,13 +39,13 @@ pub fn international_on(board: Board, rows: Length) -> Variant {
   variant
 }
 
-pub fn russian() -> Variant {
+fn build_russian() -> Variant {
   var variant = with_men(Board { files: 8, ranks: 8 }, 3, rules.crowning_jump(diagonals))
   add_flying_kings(edit variant)
   variant
 }
 
-pub fn spanish() -> Variant {
+fn build_spanish() -> Variant {
   board = Board { files: 8, ranks: 8, pattern: :like_b1, naming: :numbers_from_white }
   var variant = with_men(board, 3, rules.jump(forward_diagonals))
   add_flying_kings(edit variant)
@@ -36,7 +53,7 @@ pub fn spanish() -> Variant {
   variant
 }
 
-pub fn english() -> Variant {
+fn build_english() -> Variant {
   board = Board { files: 8, ranks: 8, naming: :numbers_from_black }
   var variant = with_men(board, 3, rules.jump(forward_diagonals))
   add_short_kings(edit variant)
@@ -44,7 +61,7 @@ pub fn english() -> Variant {
   variant
 }
 
-pub fn italian() -> Variant {
+fn build_italian() -> Variant {
   board = Board { files: 8, ranks: 8, pattern: :like_b1, naming: :numbers_from_black }
   var variant = with_men(board, 3, rules.jump(forward_diagonals, victim: :enemy_of_kind(man)))
   add_short_kings(edit variant)
@@ -52,8 +69,7 @@ pub fn italian() -> Variant {
   variant
 }
 
-// This leaves out the limit of three walks in a row by one king, which depends on earlier moves.
-pub fn frisian() -> Variant {
+fn build_frisian() -> Variant {
   lines = diagonals + [toward(0, 2), toward(-2, 0), toward(2, 0), toward(0, -2)]
   var variant = with_men(ten_by_ten, 4, rules.jump(lines))
   variant.add_walk(king, rules.slide(diagonals))
@@ -66,7 +82,7 @@ pub fn frisian() -> Variant {
   variant
 }
 
-pub fn turkish() -> Variant {
+fn build_turkish() -> Variant {
   var variant = Variant.new(Board { files: 8, ranks: 8, pattern: :all_squares })
   variant.place(man, :rows(2, 3))
   variant.add_walk(man, rules.walk(forward_and_sideways))

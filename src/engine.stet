@@ -43,6 +43,8 @@ pub fn Engine.tag_at(self, at: Place) -> Tag {
 }
 
 pub fn Engine.generate(edit self, code: Code, edit list: MoveList) {
+  claim @has_board_of(old self)
+
   match edit self {
     :small(inner) => inner.generate(code, edit list)
     :medium(inner) => inner.generate(code, edit list)
@@ -59,6 +61,8 @@ pub fn Engine.routes_where(
   edit list: MoveList,
   is_wanted: fn(Route) -> Bool,
 ) {
+  claim @has_board_of(old self)
+
   match edit self {
     :small(inner) => inner.routes_where(code, start, purpose, is_lenient, edit list, is_wanted)
     :medium(inner) => inner.routes_where(code, start, purpose, is_lenient, edit list, is_wanted)

@@ -92,7 +92,7 @@ pub fn Game.set_fen(edit self, fen: Str) fails BadPosition {
 
 // Lists the legal moves. The machine works on the game's own board, and leaves it as it was.
 pub fn Game.legal_moves(edit self) -> List<Move> {
-  tested claim @has_board_of(old self)
+  claim @has_board_of(old self)
 
   @list_legal()
   unpack_all(@code, @legal)
@@ -105,19 +105,23 @@ inline fn Game.list_legal(edit self) {
 
 // Counts the positions that are exactly `depth` moves away, once for each line of play that leads
 // to them. This is the count that's known as perft.
-pub fn Game.count_positions(edit self, depth: Size) -> Int { @engine.count_positions(@code, depth) }
+pub fn Game.count_positions(edit self, depth: Size) -> Int {
+  claim @has_board_of(old self)
+
+  @engine.count_positions(@code, depth)
+}
 
 // Returns the legal move that's written as "32-28", "28x19x10" or just "28x10", or says why there's
 // none.
 pub fn Game.check(edit self, text: Str) -> Move fails Rejection {
-  tested claim @has_board_of(old self)
+  claim @has_board_of(old self)
 
   @judge(text).0
 }
 
 // Checks a written move and plays it. If it's rejected, the game stays as it was.
 pub fn Game.play(edit self, text: Str) -> Move fails Rejection {
-  tested claim if fails { @has_board_of(old self) }
+  claim if fails { @has_board_of(old self) }
 
   (move, listed) = @judge(text)
   @make(listed)
@@ -127,7 +131,7 @@ pub fn Game.play(edit self, text: Str) -> Move fails Rejection {
 // Plays one of the moves that `legal_moves` or a rejection gave, even if another is written the
 // same.
 pub fn Game.play_move(edit self, move: Move) fails Rejection {
-  tested claim if fails { @has_board_of(old self) }
+  claim if fails { @has_board_of(old self) }
 
   @list_legal()
   listed = @legal.moves.first_where(other => has_effects_of(move, @code, @legal, other))
@@ -142,6 +146,8 @@ fn Game.make(edit self, move: ListedMove) {
 
 // Returns the route that a text means, and the legal move that has its effects.
 inline fn Game.judge(edit self, text: Str) -> (Move, ListedMove) fails Rejection {
+  claim @has_board_of(old self)
+
   written = Written.parse(@code, text)
   @list_legal()
 
@@ -169,6 +175,8 @@ inline fn Game.is_only_reading(self, index: Int, written: Written) -> Bool {
 // Judges a text that's short, or takes another route than the listed one, or may mean several
 // moves.
 fn Game.judge_routes(edit self, written: Written) -> (Move, ListedMove) fails Rejection {
+  claim @has_board_of(old self)
+
   @find_readings(written, is_lenient: false)
   var found = List<(Int, ListedMove)>()
   for move in @legal.moves {
@@ -189,6 +197,8 @@ fn Game.judge_routes(edit self, written: Written) -> (Move, ListedMove) fails Re
 
 // `meant` picks out the player's move, if several are written the same.
 fn Game.explain(edit self, written: Written, meant: Move? = none) -> Rejection {
+  claim @has_board_of(old self)
+
   if @legal.moves.is_empty() { return :game_over(@engine.turn()) }
   if obstacle(written, @code, @engine) is some(rejection) { return rejection }
 

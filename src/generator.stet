@@ -40,7 +40,7 @@ pub fn Generator.make(edit self, list: MoveList, move: ListedMove) {
 
 // Replaces the list's moves with the legal ones.
 pub simd fn Generator.generate(edit self, code: Code, edit list: MoveList) {
-  tested claim @setup == old @setup and @turn == old @turn
+  claim @setup == old @setup and @turn == old @turn
 
   list.clear()
   @set_up_grid(code)
@@ -204,7 +204,7 @@ pub fn Generator.routes_where(
   edit list: MoveList,
   is_wanted: fn(Route) -> Bool,
 ) {
-  tested claim @setup == old @setup and @turn == old @turn
+  claim @setup == old @setup and @turn == old @turn
 
   list.clear()
   @set_up_grid(code)

@@ -10,8 +10,8 @@ pub type Grid<n> {
   pub readonly trail: List<Place>,
 }
   // A piece that's on the trail is no longer prey, and so can't be captured again.
-  tested claim every at in @trail { not @prey.has(at) }
-  tested claim are_distinct(@trail)
+  claim every at in @trail { at < 64 * n and not @prey.holds(at) }
+  claim are_distinct(@trail)
 
 pub fn Grid.new() -> Grid<n> {
   Grid { empty: Places<n>.empty(), prey: Places<n>.empty(), trail: [] }
@@ -29,7 +29,8 @@ pub inline fn Grid.put_back(edit self, at: Place) { @empty.remove(at) }
 
 // Moves an enemy from the board to the trail.
 pub inline fn Grid.capture(edit self, at: Place, removal: Removal) {
-  require @prey.has(at)
+  require at < 64 * n, @prey.has(at), not @empty.has(at)
+  claim @undoes_to_same(old self)
 
   @prey.remove(at)
   @empty.add_if(at, removal is :at_once)
@@ -38,14 +39,27 @@ pub inline fn Grid.capture(edit self, at: Place, removal: Removal) {
 
 // Puts back all but the first `size` pieces of the trail.
 pub inline fn Grid.rewind(edit self, size: Size) {
-  tested claim @trail.size == min(size, old @trail.size)
+  claim @undoes_to_same(old self)
+  claim @trail.size == min(size, old @trail.size)
 
   while @trail.size > size {
+    invariant @undoes_to_same(old self)
+
     at = @trail.pop() else panic("the trail isn't empty")
     @prey.add(at)
     @empty.remove(at)
   }
 }
+
+// Whether two grids would be the same with their whole trails undone.
+pub spec fn Grid.undoes_to_same(self, other: Grid<n>) -> Bool {
+  every at: Place {
+    @was_prey(at) == other.was_prey(at) and @was_empty(at) == other.was_empty(at)
+  }
+}
+
+spec fn Grid.was_prey(self, at: Place) -> Bool { @prey.holds(at) or @trail.has(at) }
+spec fn Grid.was_empty(self, at: Place) -> Bool { @empty.holds(at) and not @trail.has(at) }
 
 pub spec fn are_distinct(pieces: [Place]) -> Bool {
   every i in 0..pieces.size {

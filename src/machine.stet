@@ -19,7 +19,7 @@ pub type Route {
   pub readonly tag: Tag,
 }
   // No piece is captured twice.
-  tested claim are_distinct(@victims)
+  claim are_distinct(@victims)
 
 pub inline fn Route.single_jump(victims: [Place], to: Place, tag: Tag) -> Route {
   require victims.size == 1
@@ -59,14 +59,16 @@ pub inline fn Machine.run<n>(
   mover: Mover,
   visit: fn(Route),
 ) {
-  require grid.trail.is_empty(), not grid.empty.has(mover.at)
-  require grid.empty.both(grid.prey).is_empty()
-  tested claim grid == old grid
+  require grid.trail.is_empty(), mover.at < 64 * n, not grid.empty.has(mover.at)
+  claim grid.undoes_to_same(old grid) and grid.trail.is_empty()
 
   var now = Registers { address: entry, at: mover.at, bearing: 0, tag: mover.tag }
   @landings.clear()
   grid.lift(mover.at)
+  spec lifted = grid
   loop {
+    invariant grid.undoes_to_same(lifted)
+
     if @execute(code, setup, edit grid, mover, edit now, visit) { continue }
     choice = @next_choice() else break
     now = copy choice.registers

@@ -1,5 +1,4 @@
 // Sets of squares, with one bit for each.
-import arrays
 import masks
 
 // The index of a square's bit. layout.stet says which square that is.
@@ -30,9 +29,27 @@ inline fn word_of<n>(at: Place) -> Int {
 
 inline fn bit_of(at: Place) -> u64 { u64(1) << (at & 63) }
 
+pub spec fn Places.holds(self, at: Place) -> Bool {
+  at < 64 * n and (@words[word_of<n>(at)] & bit_of(at)) != 0
+}
+
 pub inline fn Places.has(self, at: Place) -> Bool { (@words[word_of<n>(at)] & bit_of(at)) != 0 }
-pub inline fn Places.add(edit self, at: Place) { @change(at, word => word | bit_of(at)) }
-pub inline fn Places.remove(edit self, at: Place) { @change(at, word => word & ~bit_of(at)) }
+
+pub inline fn Places.add(edit self, at: Place) {
+  claim if at < 64 * n {
+    every other: Place { @holds(other) == (other == at or (old self).holds(other)) }
+  }
+
+  @change(at, word => word | bit_of(at))
+}
+
+pub inline fn Places.remove(edit self, at: Place) {
+  claim if at < 64 * n {
+    every other: Place { @holds(other) == (other != at and (old self).holds(other)) }
+  }
+
+  @change(at, word => word & ~bit_of(at))
+}
 
 // The same as `narrowed<n>(mask).has(at)`, without the copy.
 pub inline fn mask_has<n>(mask: Mask, at: Place) -> Bool {
@@ -80,9 +97,9 @@ pub inline fn Places.shifted(self, offset: Int) -> Places<n> {
     (low, high) = (@words[0].rotate_left(offset & 63), @words[1].rotate_left(offset & 63))
     went_round = ~(u64.max_value() <<% (offset & 63)) ^ u64.wrap(offset >> 63)
     traded = (low ^ high) & went_round
-    return Places {
-      words: arrays.filled_by<n, u64>(k => (if k == 0 { low } else { high }) ^ traded),
-    }
+    var both = Places<n>.empty()
+    (both.words[0], both.words[1]) = (low ^ traded, high ^ traded)
+    return both
   }
 
   var padded = [u64(0); 3 * n + 1], moved = Places<n>.empty()

@@ -36,7 +36,7 @@ pub inline fn Ranking.add<n>(
 
 // Replaces a haul with that of a capture.
 fn weigh<n>(code: Code, setup: Setup<n>, from: Place, victims: [Place], edit haul: Haul) {
-  tested claim haul.victims.size == victims.size
+  claim haul.victims.size == victims.size
 
   haul.capturer = code.pieces[setup.tag_at(from)].value
   haul.victims.clear()

@@ -61,7 +61,7 @@ pub fn obstacle(written: Written, code: Code, engine: Engine) -> Rejection? {
 // Why a piece may not make a move that's within its powers, if a legal move takes precedence.
 pub fn overruled(attempt: Move, legal: [Move], code: Code, engine: Engine) -> Rejection? {
   // Where the largest capture is required, a smaller one is rejected with a larger one shown.
-  tested claim if code.priorities.first() == :most_pieces
+  claim if code.priorities.first() == :most_pieces
       and attempt.is_capture()
       and legal.any(move => move.captured.size > attempt.captured.size) {
     result is some(:outranked(:most_pieces, larger))
@@ -69,7 +69,7 @@ pub fn overruled(attempt: Move, legal: [Move], code: Code, engine: Engine) -> Re
   }
 
   // A player who plays the move that's shown won't be rejected again.
-  tested claim if result is some(:must_capture(shown) | :outranked(_, shown) | :unfinished(shown)) {
+  claim if result is some(:must_capture(shown) | :outranked(_, shown) | :unfinished(shown)) {
     legal.has(shown)
   }
 

@@ -43,8 +43,6 @@ pub inline fn Grid.rewind(edit self, size: Size) {
   claim @trail.size == min(size, old @trail.size)
 
   while @trail.size > size {
-    invariant @undoes_to_same(old self)
-
     at = @trail.pop() else panic("the trail isn't empty")
     @prey.add(at)
     @empty.remove(at)

@@ -140,8 +140,7 @@ inline fn Batch.jumps(self, code: Code, movers: Row, chain: Chain) -> Captures {
   Captures { unsure, landings: first.landings, going_on: second.starts, count }
 }
 
-// Has something in each lane where there may be a third jump. That can land on a square that the
-// move has cleared.
+// Has something in each lane where there may be a third jump. That can land where the move began.
 inline fn Batch.third_jumps(
   self,
   code: Code,
@@ -150,8 +149,8 @@ inline fn Batch.third_jumps(
   second: Jumps,
   prey: Row,
 ) -> Row {
-  var open = @empty.either(first.starts), found = Row.of(0)
-  if chain.removal is :at_once { open = open.either(first.victims).either(second.victims) }
+  open = @empty.either(first.starts)
+  var found = Row.of(0)
   for bearing in code.fan(chain.fan) {
     reached = jumped(second.landings, code.heading(bearing, @turn), prey, open)
     may_go_back = code.fan(chain.fan).has(opposite(bearing))

@@ -50,9 +50,10 @@ pub type Op =
   | capture_and_land(Removal)
   | slide
 
-// One kind of piece. `promotions` has what it becomes if it stops at each place, for each side.
-// Where they're known, `strides` are just its walks, and every capture begins with one of
-// `openings`.
+// One kind of piece. For each side, `promotions` has what it becomes if it stops at each place, and
+// `changes_on` has the places where that's another kind. The last four fields describe its rules,
+// if they have the usual shapes: `strides` are just its walks, every capture begins with one of
+// `openings`, and `chain` is its only way to capture.
 pub data PieceCode {
   kind: Kind,
   promotions: List<[Tag?; 2]>,

@@ -46,7 +46,8 @@ fn stops_after_landing(ops: [Op], start: Address) -> List<Address> {
   if found is [at] and ops[at] is :land { stops_outside_zones(ops, at + 1) } else { found }
 }
 
-// No direction may come twice, and no second jump may land where the first victim was.
+// No direction may come twice, and no jump may land where a victim was, which takes a step that's
+// even in both files and ranks.
 fn is_plain(code: Code, fan: Fan, removal: Removal) -> Bool {
   code.fan(fan).all(bearing => {
     direction = code.headings[bearing].direction

@@ -1,6 +1,7 @@
 // Compares the package with the plain model: what's listed, what's accepted, and what it does.
 import draughts { Board, Game, Move, Pattern, Position, Variant }
 import random
+import ../rules
 import ../variants
 import ./house_rules { random_position, random_variant }
 import ./model { Trip, all_trips, legal_trips }
@@ -122,6 +123,22 @@ test "the largest boards agree with the model" {
   var game = Game.new(variant), rng = random.new(1)
   expect_agreement(edit game, variant, variant.start())
   expect_agreement(edit game, variant, random_position(edit rng, variant, 40))
+}
+
+test "a variant with every letter for a kind agrees with the model" {
+  var variant = variants.brazilian(), rng = random.new(1)
+  for kind in u8('A')..='Z' {
+    variant.set_value(kind, kind)
+    variant.add_walk(kind, rules.walk(rules.diagonals))
+    variant.add_capture(kind, rules.jump(rules.diagonals))
+    variant.add_promotion(kind, :far_row, 'Z')
+  }
+
+  variant.set_priorities([:most_value])
+  var game = Game.new(variant)
+  for chance in 20..40 {
+    expect_agreement(edit game, variant, random_position(edit rng, variant, chance))
+  }
 }
 
 test "a king with over a hundred moves, each by many routes, agrees with the model" {

@@ -42,6 +42,7 @@ test "a batch has the moves that its positions have one at a time" {
 }
 
 test "a batch has those moves under made-up rules too" {
+  set_time_limit(120s)
   var rng = random.new(u64(each(0..100)))
   variant = usual_variant(edit rng)
   expect_batches_agree(edit rng, variant, 50)

@@ -93,6 +93,7 @@ pub fn Game.set_fen(edit self, fen: Str) fails BadPosition {
 // Lists the legal moves. The machine works on the game's own board, and leaves it as it was.
 pub fn Game.legal_moves(edit self) -> List<Move> {
   claim @has_board_of(old self)
+  claim every move in result { move.takes_each_once() }
 
   @list_legal()
   unpack_all(@code, @legal)
@@ -115,6 +116,7 @@ pub fn Game.count_positions(edit self, depth: Size) -> Int {
 // none.
 pub fn Game.check(edit self, text: Str) -> Move fails Rejection {
   claim @has_board_of(old self)
+  claim if succeeds { result.takes_each_once() }
 
   @judge(text).0
 }
@@ -122,6 +124,7 @@ pub fn Game.check(edit self, text: Str) -> Move fails Rejection {
 // Checks a written move and plays it. If it's rejected, the game stays as it was.
 pub fn Game.play(edit self, text: Str) -> Move fails Rejection {
   claim if fails { @has_board_of(old self) }
+  claim if succeeds { result.takes_each_once() }
 
   (move, listed) = @judge(text)
   @make(listed)
@@ -147,6 +150,7 @@ fn Game.make(edit self, move: ListedMove) {
 // Returns the route that a text means, and the legal move that has its effects.
 inline fn Game.judge(edit self, text: Str) -> (Move, ListedMove) fails Rejection {
   claim @has_board_of(old self)
+  claim if succeeds { result.0.takes_each_once() }
 
   written = Written.parse(@code, text)
   @list_legal()
@@ -176,6 +180,7 @@ inline fn Game.is_only_reading(self, index: Int, written: Written) -> Bool {
 // moves.
 fn Game.judge_routes(edit self, written: Written) -> (Move, ListedMove) fails Rejection {
   claim @has_board_of(old self)
+  claim if succeeds { result.0.takes_each_once() }
 
   @find_readings(written, is_lenient: false)
   var found = List<(Int, ListedMove)>()

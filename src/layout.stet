@@ -16,6 +16,10 @@ pub type Layout {
   squares_per_place: Int where 1 <= it <= 2,
   sites: List<Site>,
 }
+  // No two places stand for one square.
+  claim every at, site in @sites {
+    (Int(site.rank) * @stride + site.file) >> (@squares_per_place - 1) == at
+  }
 
 // A name is padded, so that it can be copied without a loop.
 data Site {
@@ -47,7 +51,12 @@ pub fn Layout.new(board: Board) -> Layout {
   stride = if squares_per_place == 1 { board.files } else { board.files | 1 }
   size = ((board.ranks - 1) * stride + board.files).ceil_div(squares_per_place)
 
-  var layout = Layout { size, stride, squares_per_place, sites: List.filled(size, Site {}) }
+  // A hole or a gap has coordinates, but no name.
+  sites = List.filled_by(size, at => {
+    Site { file: u8(at * squares_per_place % stride), rank: u8(at * squares_per_place / stride) }
+  })
+
+  var layout = Layout { size, stride, squares_per_place, sites }
   for square in board.squares() {
     at = layout.place(square)
     layout.in_order.push(at)
@@ -90,7 +99,21 @@ pub inline fn Layout.join_names(self, from: Place, sign: Ascii, to: Place) -> Te
 }
 
 pub fn Layout.square(self, at: Place) -> Square {
+  claim @is_square_of(at, result)
+
   Square { file: @sites[at].file, rank: @sites[at].rank }
+}
+
+pub spec fn Layout.is_square_of(self, at: Place, square: Square) -> Bool {
+  at < @sites.size and square.file == @sites[at].file and square.rank == @sites[at].rank
+}
+
+// Each place has its own square.
+pub proof fn squares_differ(layout: Layout, a: Place, b: Place, one: Square, other: Square) {
+  about layout.is_square_of(a, one), layout.is_square_of(b, other)
+  claim if layout.is_square_of(a, one) and layout.is_square_of(b, other) {
+    (a == b) == (one == other)
+  }
 }
 
 pub fn Layout.heading(self, board: Board, direction: Direction) -> Heading {

@@ -33,3 +33,5 @@ pub fn Move.goes_beyond(self, other: Move) -> Bool {
     and @captured.size > other.captured.size
     and other.captured.all(square => @captured.has(square))
 }
+
+pub spec fn Move.takes_each_once(self) -> Bool { @captured.all_distinct(square => square) }

@@ -1,4 +1,5 @@
 // The moves of one position, each listed once. A list is reused, so that it soon stops allocating.
+import ./grid { are_distinct }
 import ./machine { Route }
 import ./places { Place }
 import ./setup { Tag }
@@ -32,6 +33,11 @@ pub type MoveList {
   first_of_piece: Size = 0,
   slots: List<u32?> = [],
 }
+  // No piece is captured twice.
+  claim every span in @routes {
+    span.start <= span.via <= span.end <= @places.size
+      and are_distinct(@places[span.start..span.via])
+  }
 
 pub fn MoveList.new() -> MoveList {
   var list = MoveList {}
@@ -50,6 +56,7 @@ pub fn MoveList.clear(edit self) {
 
 pub fn MoveList.victims_of(self, move: ListedMove) -> [Place] {
   from self
+  claim are_distinct(result)
 
   span = @span_of(move)
   @places[span.start..span.via]
@@ -148,6 +155,8 @@ inline fn MoveList.has_effects(
 
 // Returns where they end.
 inline fn MoveList.store(edit self, places: [Place]) -> u32 {
+  claim @places == old @places + places and result == @places.size
+
   for at in places { @places.push(at) }
   u32(@places.size)
 }

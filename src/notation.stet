@@ -71,6 +71,8 @@ inline fn find_place(code: Code, letters: [u8], number: Int) -> Place? {
 }
 
 pub inline fn unpack(code: Code, list: MoveList, move: ListedMove) -> Move {
+  claim result.takes_each_once()
+
   layout = code.layout
   Move {
     from: layout.square(move.from),
@@ -97,6 +99,9 @@ pub inline fn unpack_plain_walk(code: Code, move: ListedMove) -> Move {
 }
 
 fn squares_of(layout: Layout, places: [Place]) -> List<Square> {
+  claim result.size == places.size
+  claim every i in 0..places.size { layout.is_square_of(places[i], result[i]) }
+
   places.map(at => layout.square(at))
 }
 
@@ -114,6 +119,8 @@ fn notation_of(layout: Layout, move: ListedMove, via: [Place]) -> Text {
 }
 
 pub fn unpack_all(code: Code, list: MoveList) -> List<Move> {
+  claim every move in result { move.takes_each_once() }
+
   if list.has_only_plain_walks() { return list.moves.map(move => unpack_plain_walk(code, move)) }
   list.moves.map(move => unpack(code, list, move))
 }

@@ -186,7 +186,7 @@ fn Game.judge_routes(edit self, written: Written) -> (Move, ListedMove) fails Re
   var found = List<(Int, ListedMove)>()
   for move in @legal.moves {
     if move.from != written.from { continue }
-    if @readings.find(move.to, @legal.victims_of(move), move.becomes) is some(index) {
+    if @readings.find(move.from, move.to, @legal.victims_of(move), move.becomes) is some(index) {
       found.push((index, move))
     }
   }

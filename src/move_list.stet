@@ -1,7 +1,10 @@
 // The moves of one position, each listed once. A list is reused, so that it soon stops allocating.
+import ./effect { Effect, equal_part_is_all, same_places_are_permutation }
 import ./grid { are_distinct }
+import ./hash_index { HashIndex }
 import ./machine { Route }
 import ./places { Place }
+import ./routes { Routes, no_route }
 import ./setup { Tag }
 
 // `route` is an index into its list's routes, or else no_route.
@@ -13,67 +16,59 @@ pub type ListedMove {
   route: u32 = no_route,
 }
 
-const no_route = u32.max_value()
-
 // Whether this is a walk with no landings to write, and the only walk between its squares.
 pub fn ListedMove.is_plain_walk(self) -> Bool { @route == no_route }
-
-// Where a route's victims are in its list's places, and the landings that follow them.
-type Span { start: u32, via: u32, end: u32 }
 
 // A piece with no more moves than this has no hash table.
 const few_moves = 8
 
-// Only moves of the same piece can be alike, so `slots` is a hash table of just the latest piece's,
-// which begin at `first_of_piece`. A slot holds an index into `moves`.
+// Only moves of the same piece can be alike, so `table` has just the latest piece's, which begin at
+// `first_of_piece`.
 pub type MoveList {
   pub readonly moves: List<ListedMove> = [],
-  routes: List<Span> = [],
-  places: List<Place> = [],
+  routes: Routes = Routes.new(),
   first_of_piece: Size = 0,
-  slots: List<u32?> = [],
+  table: HashIndex = HashIndex.new(),
 }
-  // No piece is captured twice.
-  claim every span in @routes {
-    span.start <= span.via <= span.end <= @places.size
-      and are_distinct(@places[span.start..span.via])
+  claim @first_of_piece <= @moves.size
+  claim every move in @moves {
+    (move.route == no_route or move.route < @routes.size())
+      and move.is_capture == (@routes.taken(move.route).size > 0)
+  }
+  // If there's a table, it leads to each of the latest piece's routes.
+  claim every i in @first_of_piece..@moves.size {
+    @table.slots.is_empty()
+      or @moves[i].route == no_route
+      or @table.leads_to(hash_for(@moves[i].to, @routes.taken(@moves[i].route)), i)
   }
 
 pub fn MoveList.new() -> MoveList {
   var list = MoveList {}
   list.moves.reserve(32)
-  list.routes.reserve(8)
-  list.places.reserve(32)
   list
 }
 
 pub fn MoveList.clear(edit self) {
   @moves.clear()
   @routes.clear()
-  @places.clear()
-  @slots.clear()
+  @first_of_piece = 0
+  @table.reset(0)
 }
 
 pub fn MoveList.victims_of(self, move: ListedMove) -> [Place] {
   from self
-  claim are_distinct(result)
+  claim result == @effect_of(move).victims and are_distinct(result)
 
-  span = @span_of(move)
-  @places[span.start..span.via]
+  @routes.victims(move.route)
 }
 
 pub fn MoveList.via_of(self, move: ListedMove) -> [Place] {
   from self
 
-  span = @span_of(move)
-  @places[span.via..span.end]
+  @routes.via(move.route)
 }
 
-inline fn MoveList.span_of(self, move: ListedMove) -> Span {
-  if move.is_plain_walk() { Span { start: 0, via: 0, end: 0 } } else { @routes[move.route] }
-}
-
-pub fn MoveList.has_only_plain_walks(self) -> Bool { @routes.is_empty() }
+pub fn MoveList.has_only_plain_walks(self) -> Bool { @routes.size() == 0 }
 
 // Lists a walk that's known to differ from all the others.
 pub inline fn MoveList.add_step(edit self, from: Place, to: Place, becomes: Tag) {
@@ -96,45 +91,80 @@ pub inline fn MoveList.add_step_if(
 // Lists a route's move, unless an earlier route had the same effects. One piece's routes all have
 // to be added before the next piece's.
 pub fn MoveList.add(edit self, from: Place, route: Route, becomes: Tag) {
+  spec effect = Effect { from, to: route.to, victims: route.victims, becomes }
+  spec is_capture = route.victims.size > 0
+
+  // No move is lost, and no other is added.
+  claim @extends(old self) and @moves.size <= old @moves.size + 1
+  claim any i in 0..@moves.size { @effect(i).is_like(effect) }
+  claim if @moves.size > old @moves.size { @effect(old @moves.size) == effect }
+  claim if (old self).has_no_repeats() and (old self).is_open_to(from, is_capture) {
+    @has_no_repeats() and @is_open_to(from, is_capture)
+  }
+
   if @moves.last()?.from != from {
     @first_of_piece = @moves.size
-    @slots.clear()
-  } else if @find(route.to, route.victims, becomes) is not none {
+    @table.reset(0)
+  } else if @find(from, route.to, route.victims, becomes) is not none {
     return
   }
 
+  index = @routes.add(route.victims, route.via())
   @moves.push(ListedMove {
     from,
     to: route.to,
     becomes,
     is_capture: not route.victims.is_empty(),
-    route: u32(@routes.size),
+    route: index,
   })
 
-  start = u32(@places.size)
-  via = @store(route.victims)
-  end = @store(route.via())
-  @routes.push(Span { start, via, end })
-
   count = @moves.size - @first_of_piece
-  if count <= few_moves { return }
-  if @slots.size < 2 * count { @grow_table() } else { @add_to_table(@moves.size - 1) }
+  if count <= few_moves and @table.slots.is_empty() { return }
+  if @table.slots.size < 2 * count {
+    grow(edit @table, @routes, @moves, @first_of_piece)
+  } else {
+    @table.add(hash_of(route.to, route.victims), u32(@moves.size - 1))
+  }
 }
 
 // Finds the move that has these effects, among those of the piece whose route was added last.
-pub fn MoveList.find(self, to: Place, victims: [Place], becomes: Tag) -> Int? {
-  if @slots.is_empty() {
+pub fn MoveList.find(self, from: Place, to: Place, victims: [Place], becomes: Tag) -> Int? {
+  spec effect = Effect { from, to, victims, becomes }
+
+  proved require are_distinct(victims)
+  claim if result is some(index) { 0 <= index < @moves.size and @effect(index).is_like(effect) }
+  claim if result is none {
+    every i in @first_of_piece..@moves.size {
+      @moves[i].route == no_route or not @effect(i).is_like(effect)
+    }
+  }
+
+  if @table.slots.is_empty() {
     for index in @first_of_piece..@moves.size {
-      if @has_effects(@moves[index], to, victims, becomes) { return index }
+      invariant every i in @first_of_piece..index { not @effect(i).is_like(effect) }
+
+      if @has_effects(@moves[index], from, to, victims, becomes) { return index }
     }
 
     return none
   }
 
-  var slot = @first_slot(to, victims)
-  while @slots[slot] is some(index) {
-    if @has_effects(@moves[index], to, victims, becomes) { return index }
-    slot = @next_slot(slot)
+  hash = hash_of(to, victims)
+  prove every i in 0..@moves.size {
+    if @effect(i).is_like(effect) {
+      hash_for(@moves[i].to, @routes.taken(@moves[i].route)) == hash
+    }
+  } by {
+    like_effects_hash_alike(@effect(i), effect)
+  }
+
+  for passed in 0..@table.slots.size {
+    invariant every k in 0..passed {
+      @table.met(hash, k) is some(i) and i < @moves.size and not @effect(i).is_like(effect)
+    }
+
+    index = try @table.probe(hash, passed)
+    if @has_effects(@moves[index], from, to, victims, becomes) { return index }
   }
 
   none
@@ -144,47 +174,85 @@ pub fn MoveList.find(self, to: Place, victims: [Place], becomes: Tag) -> Int? {
 inline fn MoveList.has_effects(
   self,
   move: ListedMove,
+  from: Place,
   to: Place,
   victims: [Place],
   becomes: Tag,
 ) -> Bool {
-  if move.to != to or move.becomes != becomes { return false }
+  proved require are_distinct(victims)
+  claim result == @effect_of(move).is_like(Effect { from, to, victims, becomes })
+
+  if move.to != to or move.from != from or move.becomes != becomes { return false }
   listed = @victims_of(move)
+  proof equal_part_is_all(listed, victims)
   listed.size == victims.size and victims.all(victim => listed.has(victim))
 }
 
-// Returns where they end.
-inline fn MoveList.store(edit self, places: [Place]) -> u32 {
-  claim @places == old @places + places and result == @places.size
+fn grow(edit table: HashIndex, routes: Routes, moves: [ListedMove], first: Size) {
+  claim every i in first..moves.size {
+    table.leads_to(hash_for(moves[i].to, routes.taken(moves[i].route)), i)
+  }
 
-  for at in places { @places.push(at) }
-  u32(@places.size)
-}
+  table.reset(max(32, 2 * table.slots.size))
+  for index in first..moves.size {
+    invariant every i in first..index {
+      table.leads_to(hash_for(moves[i].to, routes.taken(moves[i].route)), i)
+    }
 
-// The table's size is always a power of two.
-fn MoveList.grow_table(edit self) {
-  size = max(32, 2 * @slots.size)
-  @slots.clear()
-  @slots.grow_to(size, none)
-  for index in @first_of_piece..@moves.size { @add_to_table(index) }
-}
-
-fn MoveList.add_to_table(edit self, index: Int) {
-  var slot = @first_slot(@moves[index].to, @victims_of(@moves[index]))
-  while @slots[slot] is not none { slot = @next_slot(slot) }
-  @slots[slot] = u32(index)
+    table.add(hash_of(moves[index].to, routes.victims(moves[index].route)), u32(index))
+  }
 }
 
 // The victims' hashes are added up, so that their order makes no difference.
-fn MoveList.first_slot(self, to: Place, victims: [Place]) -> Int {
-  var hash = u32(to)
-  for victim in victims { hash = hash +% scrambled(victim) }
-  Int(hash) & (@slots.size - 1)
+fn hash_of(to: Place, victims: [Place]) -> Size {
+  claim result == hash_for(to, victims)
+
+  (to + victims.sum(scrambled)) & 0xffff_ffff
 }
 
-fn MoveList.next_slot(self, slot: Int) -> Int { (slot + 1) & (@slots.size - 1) }
-
-fn scrambled(at: Place) -> u32 {
+fn scrambled(at: Place) -> Int {
   product = u32(at) *% 0x9e37_79b1
   product ^ (product >> 15)
+}
+
+spec fn hash_for(to: Place, victims: [Place]) -> Int { (to + victims.sum(scrambled)) & 0xffff_ffff }
+
+proof fn like_effects_hash_alike(a: Effect, b: Effect) {
+  require are_distinct(a.victims), are_distinct(b.victims), a.is_like(b)
+  claim hash_for(a.to, a.victims) == hash_for(b.to, b.victims)
+
+  same_places_are_permutation(a.victims, b.victims)
+  permutation_sum(a.victims, b.victims, scrambled)
+}
+
+pub spec fn MoveList.effect_of(self, move: ListedMove) -> Effect {
+  Effect { from: move.from, to: move.to, victims: @routes.taken(move.route), becomes: move.becomes }
+}
+
+pub spec fn MoveList.effect(self, index: Int) -> Effect {
+  require 0 <= index < @moves.size
+
+  @effect_of(@moves[index])
+}
+
+// Whether this list begins with the other's moves.
+pub spec fn MoveList.extends(self, other: MoveList) -> Bool {
+  other.moves.size <= @moves.size and every i in 0..other.moves.size {
+    @moves[i] == other.moves[i] and @effect(i) == other.effect(i)
+  }
+}
+
+pub spec fn MoveList.has_no_repeats(self) -> Bool {
+  every i in 0..@moves.size {
+    every j in 0..i { not @effect(j).is_like(@effect(i)) }
+  }
+}
+
+// Whether `add` would compare a piece's next capture, or its next walk, with all that are listed.
+pub spec fn MoveList.is_open_to(self, from: Place, is_capture: Bool) -> Bool {
+  every i, move in @moves {
+    if move.from == from and move.is_capture == is_capture {
+      i >= @first_of_piece and move.route != no_route and @moves[@moves.size - 1].from == from
+    }
+  }
 }

@@ -25,6 +25,8 @@ test "a route has the effects of just one listed move" {
   expect list.moves.size == 15
 
   machine.run(code, setup, edit grid, 0, mover, route => {
-    expect list.moves.count(move => list.has_effects(move, route.to, route.victims, route.tag)) == 1
+    expect list.moves.count(
+      move => list.has_effects(move, mover.at, route.to, route.victims, route.tag)
+    ) == 1
   })
 }

@@ -10,7 +10,7 @@ import ./priority { Priority, Value }
 import ./rule { Instruction, Removal, Rule }
 import ./setup { Setup, Tag }
 import ./shapes { Strike, openings_of }
-import ./strides { Stride, with_strides_of }
+import ./strides { Stride, check_apart, lead_apart, with_strides_of }
 import ./verifier { Purpose }
 
 // An index into Code.ops.
@@ -89,6 +89,12 @@ pub type Code {
   pub must_capture: Bool = true,
   reach: Int = 0,
 }
+  // Each kind has one tag, and its moves are listed once.
+  claim @pieces.all_distinct(piece => piece.kind)
+  claim @army.all_distinct(tag => tag) and every tag in @army { tag < @pieces.size }
+  claim every piece in @pieces {
+    if piece.only_steps and piece.strides is some(steps) { lead_apart(@headings, steps) }
+  }
 
 pub fn Code.new(board: Board) -> Code { Code { board, layout: Layout.new(board) } }
 
@@ -183,10 +189,11 @@ fn Code.add_walk(edit self, tag: Tag, entry: Address) {
     none
   }
 
+  is_step = @ops[entry..] is [:choose(_), :step, :finish, ..]
   edit piece = @pieces[tag]
   piece.walks.push(entry)
+  piece.only_steps &= is_step and strides is some(steps) and check_apart(@headings, steps)
   piece.strides = strides
-  if @ops[entry..] is not [:choose(_), :step, :finish, ..] { piece.only_steps = false }
 }
 
 fn Code.translate(edit self, instruction: Instruction, labels: Map<Text, Address>) -> Op? {
@@ -217,6 +224,8 @@ fn address_of(label: Str, labels: Map<Text, Address>) -> Address {
 
 // A kind gets its tag when it's first named, which may be before it has any powers.
 fn Code.tag_of(edit self, kind: Kind) -> Tag {
+  claim result < @pieces.size
+
   if @find_tag(kind) is some(tag) { return tag }
   @pieces.push(PieceCode { kind, promotions: List.filled(@layout.size, [none, none]) })
   u8(@pieces.size - 1)

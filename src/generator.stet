@@ -1,14 +1,15 @@
 // Runs the machine for each piece of the side to move, and keeps what the variant's priorities
 // allow.
 import ./board { Side }
-import ./bytecode { Code }
+import ./bytecode { Code, seen_by }
 import ./grid { Grid }
+import ./heading { Heading }
 import ./machine { Machine, Mover, Route, jumps_at }
 import ./move_list { ListedMove, MoveList }
 import ./places { Place, Places, for_each_bit, narrowed }
 import ./ranking { Ranking }
-import ./setup { Setup, Tag }
-import ./strides { Stride }
+import ./setup { Setup, Tag, has_room }
+import ./strides { Stride, lead_apart_for }
 import ./verifier { Purpose }
 
 pub type Generator<n> {
@@ -40,30 +41,90 @@ pub fn Generator.make(edit self, list: MoveList, move: ListedMove) {
 
 // Replaces the list's moves with the legal ones.
 pub simd fn Generator.generate(edit self, code: Code, edit list: MoveList) {
+  require has_room<n>(code.layout.size, code.pieces.size)
   claim @setup == old @setup and @turn == old @turn
+  claim list.has_no_repeats()
 
   list.clear()
   @set_up_grid(code)
-  for tag in code.army {
-    movers = @setup.of_kind(@turn, tag)
-    if movers.is_empty() { continue }
-    hopeful = @openings(code, tag)
-    movers.both(hopeful).for_each(at => {
-      mover = Mover { at, side: @turn, tag }
-      if not @add_single_jumps(code, mover, hopeful, edit list) {
-        @add_captures(code, mover, edit list)
-      }
-    })
+  for done, tag in code.army {
+    invariant list.has_no_repeats()
+    invariant every move in list.moves {
+      move.is_capture
+        and every k in done..code.army.size { not @setup.has_tag(move.from, code.army[k]) }
+    }
+
+    @add_captures_by(code, tag, edit list)
   }
 
   if code.must_capture and not list.moves.is_empty() { return }
-  for tag in code.army {
-    movers = @setup.of_kind(@turn, tag)
-    if movers.is_empty() { continue }
-    match code.pieces[tag].strides {
-      some(steps) if code.pieces[tag].only_steps => @add_steps(code, movers, tag, steps, edit list)
-      some(strides) => movers.for_each(at => @add_strides(code, at, tag, strides, edit list))
-      none => movers.for_each(at => @add_walks(code, Mover { at, side: @turn, tag }, edit list))
+  for done, tag in code.army {
+    invariant list.has_no_repeats()
+    invariant every move in list.moves {
+      move.is_capture
+        or every k in done..code.army.size { not @setup.has_tag(move.from, code.army[k]) }
+    }
+
+    @add_walks_by(code, tag, edit list)
+  }
+}
+
+inline fn Generator.add_captures_by(edit self, code: Code, tag: Tag, edit list: MoveList) {
+  proved require list.has_no_repeats()
+  proved require every move in list.moves { not @setup.has_tag(move.from, tag) }
+  claim list.has_no_repeats()
+  claim every move in list.moves {
+    (old list.moves).has(move) or (move.is_capture and @setup.has_tag(move.from, tag))
+  }
+
+  movers = @setup.of_kind(@turn, tag)
+  if movers.is_empty() { return }
+  hopeful = @openings(code, tag)
+  var waiting = movers.both(hopeful)
+  while waiting.pop_first() is some(at) {
+    invariant list.has_no_repeats()
+    invariant every place: Place {
+      if waiting.holds(place) { movers.holds(place) }
+    }
+
+    invariant every move in list.moves {
+      not waiting.holds(move.from)
+        and ((old list.moves).has(move) or (move.is_capture and movers.holds(move.from)))
+    }
+
+    mover = Mover { at, side: @turn, tag }
+    if not @add_single_jumps(code, mover, hopeful, edit list) {
+      @add_captures(code, mover, edit list)
+    }
+  }
+}
+
+inline fn Generator.add_walks_by(edit self, code: Code, tag: Tag, edit list: MoveList) {
+  proved require list.has_no_repeats()
+  proved require every move in list.moves { move.is_capture or not @setup.has_tag(move.from, tag) }
+  claim list.has_no_repeats() and list.adds_walks_to(old list)
+  claim every i in old list.moves.size..list.moves.size { @setup.has_tag(list.moves[i].from, tag) }
+
+  movers = @setup.of_kind(@turn, tag)
+  if movers.is_empty() { return }
+  piece = code.pieces[tag]
+  if piece.only_steps and piece.strides is some(steps) {
+    return @add_steps(code, movers, tag, steps, edit list)
+  }
+
+  var waiting = copy movers
+  while waiting.pop_first() is some(at) {
+    invariant list.has_no_repeats() and list.adds_walks_to(old list)
+    invariant every place: Place {
+      if waiting.holds(place) { movers.holds(place) }
+    }
+
+    invariant every move in list.moves { move.is_capture or not waiting.holds(move.from) }
+    invariant every i in old list.moves.size..list.moves.size { movers.holds(list.moves[i].from) }
+
+    match piece.strides {
+      some(strides) => @add_strides(code, at, tag, strides, edit list)
+      none => @add_walks(code, Mover { at, side: @turn, tag }, edit list)
     }
   }
 }
@@ -98,6 +159,14 @@ inline fn Generator.add_single_jumps(
   hopeful: Places<n>,
   edit list: MoveList,
 ) -> Bool {
+  proved require list.has_no_repeats() and not list.has_move_from(mover.at, true)
+  claim list.has_no_repeats()
+  claim every move in list.moves {
+    (old list.moves).has(move) or (move.is_capture and move.from == mover.at)
+  }
+
+  claim result or list == old list
+
   chain = code.pieces[mover.tag].chain else return false
   fan = code.fan(chain.fan)
   open = jumps_at(code, fan, mover.side, mover.at, @grid)
@@ -111,6 +180,11 @@ inline fn Generator.add_single_jumps(
 
   if not is_plain { return false }
   for_each_bit(open, index => {
+    invariant list.has_no_repeats() and list.is_open_to(mover.at, true)
+    invariant every move in list.moves {
+      (old list.moves).has(move) or (move.is_capture and move.from == mover.at)
+    }
+
     offset = code.heading(fan[index], mover.side).offset
     victims = [u16(mover.at + offset)]
     route = Route.single_jump(victims, u16(mover.at + 2 * offset), mover.tag)
@@ -129,24 +203,101 @@ inline fn Generator.add_steps(
   steps: [Stride],
   edit list: MoveList,
 ) {
+  proved require lead_apart_for(@turn, code.headings, steps)
+  proved require list.has_no_repeats()
+  proved require every move in list.moves { move.is_capture or not movers.holds(move.from) }
+  claim list.has_no_repeats() and list.adds_walks_to(old list)
+  claim every i in old list.moves.size..list.moves.size { movers.holds(list.moves[i].from) }
+
   // On a large board, most bands have no piece that can move.
   var free = movers
   if n > 2 {
-    free = Places<n>.empty()
+    var open = Places<n>.empty()
     for step in steps {
-      free = free.either(movers.both(code.heading(step.bearing, @turn).before(@grid.empty)))
+      open = open.either(code.heading(step.bearing, @turn).before(@grid.empty))
     }
+
+    free = movers.both(open)
   }
 
   for band in code.bands {
+    invariant list.has_no_repeats() and list.adds_walks_to(old list)
+    invariant every place: Place {
+      if free.holds(place) { movers.holds(place) }
+    }
+
+    invariant every move in list.moves { move.is_capture or not free.holds(move.from) }
+    invariant every i in old list.moves.size..list.moves.size { movers.holds(list.moves[i].from) }
+
     in_band = free.inside(band)
     if in_band.is_empty() { continue }
-    for step in steps {
-      heading = code.heading(step.bearing, @turn)
-      heading.advance(in_band).both(@grid.empty).for_each(to => {
-        list.add_step(u16(to - heading.offset), to, code.promoted(tag, @turn, to))
-      })
+    @add_steps_in_band(code, in_band, tag, steps, edit list)
+    free = free.without(in_band)
+  }
+}
+
+inline fn Generator.add_steps_in_band(
+  self,
+  code: Code,
+  movers: Places<n>,
+  tag: Tag,
+  steps: [Stride],
+  edit list: MoveList,
+) {
+  proved require lead_apart_for(@turn, code.headings, steps)
+  proved require list.has_no_repeats()
+  proved require every move in list.moves { move.is_capture or not movers.holds(move.from) }
+  claim list.has_no_repeats() and list.adds_walks_to(old list)
+  claim every i in old list.moves.size..list.moves.size { movers.holds(list.moves[i].from) }
+
+  for done, step in steps {
+    invariant list.has_no_repeats() and list.adds_walks_to(old list)
+    invariant every i in old list.moves.size..list.moves.size { movers.holds(list.moves[i].from) }
+    invariant every move in list.moves {
+      move.is_capture or not movers.holds(move.from) or every k in done..steps.size {
+        not code.headings[seen_by(steps[k].bearing, @turn)].leads(move.from, move.to)
+      }
     }
+
+    @add_steps_toward(code, movers, tag, code.heading(step.bearing, @turn), edit list)
+  }
+}
+
+inline fn Generator.add_steps_toward(
+  self,
+  code: Code,
+  movers: Places<n>,
+  tag: Tag,
+  heading: Heading,
+  edit list: MoveList,
+) {
+  proved require list.has_no_repeats()
+  proved require every move in list.moves {
+    move.is_capture or not movers.holds(move.from) or not heading.leads(move.from, move.to)
+  }
+
+  claim list.has_no_repeats() and list.adds_walks_to(old list)
+  claim every i in old list.moves.size..list.moves.size {
+    movers.holds(list.moves[i].from) and heading.leads(list.moves[i].from, list.moves[i].to)
+  }
+
+  var waiting = movers.both(heading.before(@grid.empty))
+  while waiting.pop_first() is some(from) {
+    invariant list.has_no_repeats() and list.adds_walks_to(old list)
+    invariant every place: Place {
+      if waiting.holds(place) { movers.holds(place) and heading.sources.holds(place) }
+    }
+
+    invariant every move in list.moves {
+      move.is_capture or not waiting.holds(move.from) or not heading.leads(move.from, move.to)
+    }
+
+    invariant every i in old list.moves.size..list.moves.size {
+      movers.holds(list.moves[i].from) and heading.leads(list.moves[i].from, list.moves[i].to)
+    }
+
+    to = u16(from + heading.offset)
+    list.add_step(from, to, code.promoted(tag, @turn, to))
   }
 }
 
@@ -158,14 +309,32 @@ inline fn Generator.add_strides(
   strides: [Stride],
   edit list: MoveList,
 ) {
+  proved require list.has_no_repeats() and not list.has_move_from(from, false)
+  claim list.has_no_repeats() and list.adds_walks_to(old list)
+  claim every i in old list.moves.size..list.moves.size { list.moves[i].from == from }
+
+  // The empty squares that no stride has reached yet.
+  var open = @grid.empty
   for Stride { bearing, gait } in strides {
+    invariant list.has_no_repeats() and list.adds_walks_to(old list)
+    invariant every i in old list.moves.size..list.moves.size { list.moves[i].from == from }
+    invariant every move in list.moves {
+      move.is_capture or move.from != from or not open.holds(move.to)
+    }
+
     heading = code.heading(bearing, @turn)
     if gait is :slide {
       end = heading.end_of_slide(from, @grid.empty)
       var to = from
       while to != end {
+        invariant list.has_no_repeats() and list.adds_walks_to(old list)
+        invariant every i in old list.moves.size..list.moves.size { list.moves[i].from == from }
+        invariant every move in list.moves {
+          move.is_capture or move.from != from or not open.holds(move.to)
+        }
+
         to = u16(to + heading.offset)
-        list.add_step(from, to, code.promoted(tag, @turn, to))
+        list.add_step_if(open.take_if(to, true), from, to, code.promoted(tag, @turn, to))
       }
     } else {
       ahead = match gait {
@@ -176,21 +345,56 @@ inline fn Generator.add_strides(
 
       is_free = heading.meets(from, ahead, @grid.empty, needs_room: gait.is_vault())
       to = u16(from + Int(is_free) * (1 + Int(gait.is_vault())) * heading.offset)
-      list.add_step_if(is_free, from, to, code.promoted(tag, @turn, to))
+      list.add_step_if(open.take_if(to, is_free), from, to, code.promoted(tag, @turn, to))
     }
   }
 }
 
 simd fn Generator.add_captures(edit self, code: Code, mover: Mover, edit list: MoveList) {
+  proved require list.has_no_repeats() and not list.has_move_from(mover.at, true)
+  claim list.has_no_repeats()
+  claim every move in list.moves {
+    (old list.moves).has(move) or (move.is_capture and move.from == mover.at)
+  }
+
   for entry in code.pieces[mover.tag].captures {
+    invariant list.has_no_repeats() and list.is_open_to(mover.at, true)
+    invariant every move in list.moves {
+      (old list.moves).has(move) or (move.is_capture and move.from == mover.at)
+    }
+
     @machine.run(code, @setup, edit @grid, entry, mover, route => {
+      invariant list.has_no_repeats() and list.is_open_to(mover.at, true)
+      invariant every move in list.moves {
+        (old list.moves).has(move) or (move.is_capture and move.from == mover.at)
+      }
+
       @ranking.add(code, @setup, mover, route, edit list)
     })
   }
 }
 
 fn Generator.add_walks(edit self, code: Code, mover: Mover, edit list: MoveList) {
-  @add_routes(code, mover, :walk, edit list, _ => true)
+  proved require list.has_no_repeats() and not list.has_move_from(mover.at, false)
+  claim list.has_no_repeats() and list.adds_walks_to(old list)
+  claim every i in old list.moves.size..list.moves.size { list.moves[i].from == mover.at }
+
+  for entry in code.pieces[mover.tag].walks {
+    invariant list.has_no_repeats()
+      and list.adds_walks_to(old list)
+      and list.is_open_to(mover.at, false)
+    invariant every i in old list.moves.size..list.moves.size { list.moves[i].from == mover.at }
+
+    @machine.run(code, @setup, edit @grid, entry, mover, route => {
+      invariant list.has_no_repeats()
+        and list.adds_walks_to(old list)
+        and list.is_open_to(mover.at, false)
+      invariant every i in old list.moves.size..list.moves.size { list.moves[i].from == mover.at }
+
+      if not route.victims.is_empty() { panic("the verifier refuses a walk that captures") }
+      list.add(mover.at, route, code.promoted(route.tag, mover.side, route.to))
+    })
+  }
 }
 
 // Replaces the list's moves with some of one piece's routes, whatever the priorities say of them.

@@ -69,3 +69,19 @@ pub inline fn Heading.strikers<n>(
 ) -> Places<n> {
   @before(if needs_room { prey.both(@before(empty)) } else { prey })
 }
+
+// On a narrow board, two directions can have one offset, but not from the same square.
+pub fn Heading.may_meet(self, other: Heading) -> Bool {
+  claim result or @leads_apart(other)
+
+  @offset == other.offset and not @sources.both(other.sources).is_empty()
+}
+
+pub spec fn Heading.leads_apart(self, other: Heading) -> Bool {
+  @offset != other.offset
+    or every at: Place { not (@sources.holds(at) and other.sources.holds(at)) }
+}
+
+pub spec fn Heading.leads(self, from: Place, to: Place) -> Bool {
+  @sources.holds(from) and to == from + @offset
+}

@@ -49,6 +49,8 @@ pub fn MoveList.new() -> MoveList {
 }
 
 pub fn MoveList.clear(edit self) {
+  claim @moves.is_empty()
+
   @moves.clear()
   @routes.clear()
   @first_of_piece = 0
@@ -72,7 +74,7 @@ pub fn MoveList.has_only_plain_walks(self) -> Bool { @routes.size() == 0 }
 
 // Lists a walk that's known to differ from all the others.
 pub inline fn MoveList.add_step(edit self, from: Place, to: Place, becomes: Tag) {
-  @moves.push(ListedMove { from, to, becomes })
+  @add_step_if(true, from, to, becomes)
 }
 
 // This has no branch, since the processor could seldom guess it.
@@ -83,8 +85,14 @@ pub inline fn MoveList.add_step_if(
   to: Place,
   becomes: Tag,
 ) {
+  claim @extends(old self) and @moves.size == old @moves.size + Int(is_added)
+  claim if is_added and @moves.last() is some(step) { step.is_walk(from, to) }
+  claim if (old self).has_no_repeats() and not (is_added and (old self).has_walk(from, to)) {
+    @has_no_repeats()
+  }
+
   size = @moves.size
-  @add_step(from, to, becomes)
+  @moves.push(ListedMove { from, to, becomes })
   @moves.truncate(size + Int(is_added))
 }
 
@@ -97,7 +105,10 @@ pub fn MoveList.add(edit self, from: Place, route: Route, becomes: Tag) {
   // No move is lost, and no other is added.
   claim @extends(old self) and @moves.size <= old @moves.size + 1
   claim any i in 0..@moves.size { @effect(i).is_like(effect) }
-  claim if @moves.size > old @moves.size { @effect(old @moves.size) == effect }
+  claim every i in old @moves.size..@moves.size {
+    @effect(i) == effect and @moves[i].is_capture == is_capture
+  }
+
   claim if (old self).has_no_repeats() and (old self).is_open_to(from, is_capture) {
     @has_no_repeats() and @is_open_to(from, is_capture)
   }
@@ -243,6 +254,10 @@ pub spec fn MoveList.extends(self, other: MoveList) -> Bool {
 }
 
 pub spec fn MoveList.has_no_repeats(self) -> Bool {
+  opaque
+
+  claim if @moves.is_empty() { result }
+
   every i in 0..@moves.size {
     every j in 0..i { not @effect(j).is_like(@effect(i)) }
   }
@@ -255,4 +270,21 @@ pub spec fn MoveList.is_open_to(self, from: Place, is_capture: Bool) -> Bool {
       i >= @first_of_piece and move.route != no_route and @moves[@moves.size - 1].from == from
     }
   }
+}
+
+pub spec fn ListedMove.is_walk(self, from: Place, to: Place) -> Bool {
+  not @is_capture and @from == from and @to == to
+}
+
+pub spec fn MoveList.has_walk(self, from: Place, to: Place) -> Bool {
+  any move in @moves { move.is_walk(from, to) }
+}
+
+pub spec fn MoveList.has_move_from(self, from: Place, is_capture: Bool) -> Bool {
+  any move in @moves { move.from == from and move.is_capture == is_capture }
+}
+
+// Whether this list is an earlier one with some walks added.
+pub spec fn MoveList.adds_walks_to(self, earlier: MoveList) -> Bool {
+  @extends(earlier) and every i in earlier.moves.size..@moves.size { not @moves[i].is_capture }
 }

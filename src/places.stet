@@ -16,6 +16,8 @@ pub type Mask = Places<max_words>
 pub inline fn Places.empty() -> Places<n> { Places { words: [0; n] } }
 
 pub inline fn narrowed<n>(mask: Mask) -> Places<n> {
+  claim every at: Place { result.holds(at) == (at < 64 * n and mask.holds(at)) }
+
   if n == 1 { return Places { words: [mask.words[0]; n] } }
   var places = Places<n>.empty()
   for k in 0..n { places.words[k] = mask.words[k] }
@@ -64,9 +66,24 @@ inline fn Places.change(edit self, at: Place, changed: fn(u64) -> u64) {
   if n == 1 { @words = [changed(@words[0]); n] } else { @words[at >> 6] = changed(@words[at >> 6]) }
 }
 
-pub inline fn Places.both(self, other: Places<n>) -> Places<n> { @zip(other, (a, b) => a & b) }
-pub inline fn Places.either(self, other: Places<n>) -> Places<n> { @zip(other, (a, b) => a | b) }
-pub inline fn Places.without(self, other: Places<n>) -> Places<n> { @zip(other, (a, b) => a & ~b) }
+pub inline fn Places.both(self, other: Places<n>) -> Places<n> {
+  claim every at: Place { result.holds(at) == (@holds(at) and other.holds(at)) }
+
+  @zip(other, (a, b) => a & b)
+}
+
+pub inline fn Places.either(self, other: Places<n>) -> Places<n> {
+  claim every at: Place { result.holds(at) == (@holds(at) or other.holds(at)) }
+
+  @zip(other, (a, b) => a | b)
+}
+
+pub inline fn Places.without(self, other: Places<n>) -> Places<n> {
+  claim every at: Place { result.holds(at) == (@holds(at) and not other.holds(at)) }
+
+  @zip(other, (a, b) => a & ~b)
+}
+
 pub inline fn Places.inside(self, mask: Mask) -> Places<n> { @both(narrowed<n>(mask)) }
 
 inline fn Places.zip(self, other: Places<n>, join: fn(u64, u64) -> u64) -> Places<n> {
@@ -80,8 +97,19 @@ inline fn Places.zip(self, other: Places<n>, join: fn(u64, u64) -> u64) -> Place
 }
 
 pub inline fn Places.is_empty(self) -> Bool {
+  claim if result {
+    every at: Place { not @holds(at) }
+  }
+
   var any: u64 = 0
-  for k in 0..n { any |= @words[k] }
+  for k in 0..n {
+    invariant if any == 0 {
+      every j in 0..k { @words[j] == 0 }
+    }
+
+    any |= @words[k]
+  }
+
   any == 0
 }
 
@@ -110,6 +138,34 @@ pub inline fn Places.shifted(self, offset: Int) -> Places<n> {
   }
 
   moved
+}
+
+// Removes a place if it's wanted and there, and says whether it did.
+pub inline fn Places.take_if(edit self, at: Place, is_wanted: Bool) -> Bool {
+  require at < 64 * n
+  claim result == (is_wanted and (old self).holds(at))
+  claim every other: Place {
+    @holds(other) == ((old self).holds(other) and not (result and other == at))
+  }
+
+  is_taken = is_wanted & @has(at)
+  @change(at, word => word & ~(u64(is_wanted) << (at & 63)))
+  is_taken
+}
+
+// Removes the lowest place.
+pub inline fn Places.pop_first(edit self) -> Place? {
+  claim if result is some(first) { (old self).holds(first) }
+  claim every at: Place { @holds(at) == ((old self).holds(at) and result != at) }
+
+  for k in 0..n {
+    word = @words[k]
+    if word == 0 { continue }
+    @words[k] = masks.clear_first_set_bit(word)
+    return u16(64 * k + masks.first_set_bit(word))
+  }
+
+  none
 }
 
 // Visits the places from the lowest up.

@@ -26,6 +26,10 @@ fn expect_like_lists<n>(some_picks: [u16], other_picks: [u16], shift: i16) {
   second.for_each(at => rest.remove(at))
   expect rest == first.without(second)
 
+  var left = copy first
+  for at in a { expect left.pop_first() == u16(at) }
+  expect left.pop_first() is none
+
   offset = shift % all.size
   staying = a.filter(at => 0 <= at + offset < all.size)
   expect set_of<n>(staying).shifted(offset).list() == staying.map(at => at + offset)

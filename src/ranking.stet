@@ -21,6 +21,15 @@ pub inline fn Ranking.add<n>(
   route: Route,
   edit list: MoveList,
 ) {
+  require not route.victims.is_empty()
+  claim if (old list).has_no_repeats() and (old list).is_open_to(mover.at, true) {
+    list.has_no_repeats() and list.is_open_to(mover.at, true)
+  }
+
+  claim every move in list.moves {
+    (old list.moves).has(move) or (move.is_capture and move.from == mover.at)
+  }
+
   if not code.priorities.is_empty() and list.moves.first() is some(first) {
     weigh(code, setup, first.from, list.victims_of(first), edit @best)
     weigh(code, setup, mover.at, route.victims, edit @latest)

@@ -38,8 +38,18 @@ pub inline fn Setup.of_side(self, side: Side) -> Places<n> { @sides[Int(side)] }
 pub inline fn Setup.occupied(self) -> Places<n> { @sides[0].either(@sides[1]) }
 
 pub inline fn Setup.of_kind(self, side: Side, tag: Tag) -> Places<n> {
+  claim every at: Place {
+    result.holds(at) == (@of_side(side).holds(at) and @has_tag(at, tag))
+  }
+
   var pieces = @of_side(side)
   for k, plane in @planes {
+    invariant every at: Place {
+      pieces.holds(at)
+        == (@of_side(side).holds(at)
+          and every j in 0..k { @planes[j].holds(at) == has_bit(tag, j) })
+    }
+
     pieces = if has_bit(tag, k) { pieces.both(plane) } else { pieces.without(plane) }
   }
 
@@ -67,4 +77,20 @@ pub inline fn Setup.put(edit self, at: Place, side: Side, tag: Tag) {
 pub inline fn Setup.clear(edit self, at: Place) {
   for edit side in @sides { side.remove(at) }
   for edit plane in @planes { plane.remove(at) }
+}
+
+pub spec fn Setup.has_tag(self, at: Place, tag: Tag) -> Bool {
+  every k in 0..@planes.size { @planes[k].holds(at) == has_bit(tag, k) }
+}
+
+pub proof fn has_one_tag<n>(setup: Setup<n>, at: Place, a: Tag, b: Tag) {
+  about setup.has_tag(at, a), setup.has_tag(at, b)
+  claim if setup.has_tag(at, a) and setup.has_tag(at, b) and max(a, b) < 1 << setup.planes.size {
+    a == b
+  } by {
+    prove has_bit(a, 0) == has_bit(b, 0)
+      and has_bit(a, 1) == has_bit(b, 1)
+      and has_bit(a, 2) == has_bit(b, 2)
+    prove has_bit(a, 3) == has_bit(b, 3) and has_bit(a, 4) == has_bit(b, 4)
+  }
 }

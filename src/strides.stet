@@ -1,5 +1,7 @@
 // Recognizes the usual walks, which can be listed without running the machine.
-import ./bytecode { Address, Bearing, Code, Op }
+import ./board { Side }
+import ./bytecode { Address, Bearing, Code, Op, seen_by }
+import ./heading { Heading }
 import ./shapes { Outcomes, finishes_at, first_outcomes, outcomes_of }
 
 // A vault goes over one piece, to the square behind it.
@@ -54,4 +56,46 @@ fn may_overlap(code: Code, a: Stride, b: Stride) -> Bool {
   (one, other) = (code.headings[a.bearing].direction, code.headings[b.bearing].direction)
   one.right * other.forward == one.forward * other.right
     and one.right * other.right + one.forward * other.forward > 0
+}
+
+// Confirms that single steps can be listed without being compared.
+pub fn check_apart(headings: [Heading], steps: [Stride]) -> Bool {
+  claim if result { lead_apart(headings, steps) }
+
+  check_apart_for(:white, headings, steps) and check_apart_for(:black, headings, steps)
+}
+
+fn check_apart_for(side: Side, headings: [Heading], steps: [Stride]) -> Bool {
+  claim if result { lead_apart_for(side, headings, steps) }
+
+  for i, step in steps {
+    invariant lead_apart_for(side, headings, steps[..i])
+
+    heading = headings[seen_by(step.bearing, side)]
+    for j in 0..i {
+      invariant every k in 0..j {
+        heading.leads_apart(headings[seen_by(steps[k].bearing, side)])
+      }
+
+      if heading.may_meet(headings[seen_by(steps[j].bearing, side)]) { return false }
+    }
+  }
+
+  true
+}
+
+// Whether no two of the steps go between the same squares.
+pub spec fn lead_apart(headings: [Heading], steps: [Stride]) -> Bool {
+  lead_apart_for(:white, headings, steps) and lead_apart_for(:black, headings, steps)
+}
+
+pub spec fn lead_apart_for(side: Side, headings: [Heading], steps: [Stride]) -> Bool {
+  (every step in steps { seen_by(step.bearing, side) < headings.size })
+    and every i in 0..steps.size {
+      every j in 0..i {
+        headings[seen_by(steps[i].bearing, side)].leads_apart(
+          headings[seen_by(steps[j].bearing, side)]
+        )
+      }
+    }
 }

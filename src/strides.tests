@@ -29,3 +29,14 @@ test "walks that can give the same move are left to the machine" {
 test "a slide that has to go all the way is left to the machine" {
   expect gaits([[face, :label("a"), :step, :test(:empty), :prefer("a"), :finish]]) is none
 }
+
+test "steps are listed without being compared, unless they can be the same move" {
+  // On three files, these two have one offset.
+  directions = [Direction { right: 2, forward: 0 }, Direction { right: -1, forward: 1 }]
+  var code = Code.new(Board { files: 3, ranks: 3, pattern: :all_squares })
+  code.add_rule(man, :walk, rule_of([:choose(directions), :step, :finish]))
+  expect code.pieces[0].only_steps
+
+  steps = try code.pieces[0].strides
+  expect not check_apart(code.headings, steps + [steps[0]])
+}

@@ -12,6 +12,8 @@ import ./verifier { Purpose }
 pub type Engine = small(Generator<1>) | medium(Generator<2>) | large(Generator<max_words>)
 
 pub fn Engine.new(code: Code, setup: Setup<max_words>, turn: Side) -> Engine {
+  claim result.is_tidy()
+
   (size, kinds) = (code.layout.size, code.pieces.size)
   if has_room<1>(size, kinds) { return :small(Generator.new(narrowed<1>(setup), turn)) }
   if has_room<2>(size, kinds) { return :medium(Generator.new(narrowed<2>(setup), turn)) }
@@ -44,12 +46,28 @@ pub fn Engine.tag_at(self, at: Place) -> Tag {
 
 pub fn Engine.generate(edit self, code: Code, edit list: MoveList) {
   claim @has_board_of(old self)
+  claim if (old self).is_tidy() { identical(self, old self) }
+  claim list.has_no_repeats()
 
   match edit self {
-    :small(inner) => inner.generate(code, edit list)
-    :medium(inner) => inner.generate(code, edit list)
-    :large(inner) => inner.generate(code, edit list)
+    :small(inner) => generate_and_tidy(edit inner, code, edit list)
+    :medium(inner) => generate_and_tidy(edit inner, code, edit list)
+    :large(inner) => generate_and_tidy(edit inner, code, edit list)
   }
+}
+
+inline fn generate_and_tidy<n>(edit generator: Generator<n>, code: Code, edit list: MoveList) {
+  generator.generate(code, edit list)
+  generator.tidy()
+}
+
+// The legal moves, worked out from nothing. Claims compare a game's own list with this.
+pub fn Engine.fresh_list(self, code: Code) -> MoveList {
+  claim result.has_no_repeats()
+
+  var engine = copy self, list = MoveList.new()
+  engine.generate(code, edit list)
+  list
 }
 
 pub fn Engine.routes_where(
@@ -62,6 +80,7 @@ pub fn Engine.routes_where(
   is_wanted: fn(Route) -> Bool,
 ) {
   claim @has_board_of(old self)
+  claim if (old self).is_tidy() { identical(self, old self) }
 
   match edit self {
     :small(inner) => inner.routes_where(code, start, purpose, is_lenient, edit list, is_wanted)
@@ -71,6 +90,8 @@ pub fn Engine.routes_where(
 }
 
 pub fn Engine.make(edit self, list: MoveList, move: ListedMove) {
+  claim if (old self).is_tidy() { @is_tidy() }
+
   match edit self {
     :small(inner) => inner.make(list, move)
     :medium(inner) => inner.make(list, move)
@@ -92,5 +113,14 @@ pub spec fn Engine.has_board_of(self, other: Engine) -> Bool {
     (:medium(a), :medium(b)) => a.setup == b.setup and a.turn == b.turn
     (:large(a), :large(b)) => a.setup == b.setup and a.turn == b.turn
     else => false
+  }
+}
+
+// Whether it holds nothing but the position.
+pub spec fn Engine.is_tidy(self) -> Bool {
+  match self {
+    :small(inner) => inner.is_tidy()
+    :medium(inner) => inner.is_tidy()
+    :large(inner) => inner.is_tidy()
   }
 }

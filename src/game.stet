@@ -2,7 +2,7 @@
 import ./board { Board, Side }
 import ./bytecode { Code }
 import ./engine { Engine }
-import ./move { Move }
+import ./move { Move, all_differ }
 import ./move_list { ListedMove, MoveList }
 import ./notation { Written, unpack, unpack_all, unpack_plain_walk }
 import ./places { Place, max_words }
@@ -20,6 +20,10 @@ pub type Game {
   legal: MoveList = MoveList.new(),
   readings: MoveList = MoveList.new(),
 }
+  // The list is never out of date, and nothing but the position decides what's in it.
+  claim @engine.is_tidy()
+  claim if @is_listed { identical(@legal, @engine.fresh_list(@code)) }
+  claim if @is_listed { @legal.has_no_repeats() }
 
 // Sets up a variant's starting position, unless the variant has a flaw.
 pub fn Game.new(variant: Variant) -> Game fails Flaw {
@@ -93,14 +97,20 @@ pub fn Game.set_fen(edit self, fen: Str) fails BadPosition {
 // Lists the legal moves. The machine works on the game's own board, and leaves it as it was.
 pub fn Game.legal_moves(edit self) -> List<Move> {
   claim @has_board_of(old self)
+  claim if @fresh_moves() returns legal { result == legal }
   claim every move in result { move.takes_each_once() }
+  claim all_differ(result)
 
   @list_legal()
   unpack_all(@code, @legal)
 }
 
 inline fn Game.list_legal(edit self) {
-  if not @is_listed { @engine.generate(@code, edit @legal) }
+  claim @has_board_of(old self) and @is_listed
+
+  if @is_listed { return }
+  @legal.clear()
+  @engine.generate(@code, edit @legal)
   @is_listed = true
 }
 
@@ -252,4 +262,9 @@ fn has_effects_of(move: Move, code: Code, list: MoveList, listed: ListedMove) ->
     and list.victims_of(listed).all(at => move.captured.has(layout.square(at)))
 }
 
-spec fn Game.has_board_of(self, other: Game) -> Bool { @engine.has_board_of(other.engine) }
+spec fn Game.has_board_of(self, other: Game) -> Bool {
+  identical(@engine, other.engine) and identical(@code, other.code)
+}
+
+// The legal moves, worked out without the game's own list.
+fn Game.fresh_moves(self) -> List<Move> { unpack_all(@code, @engine.fresh_list(@code)) }

@@ -116,3 +116,15 @@ test "a smaller capture is shown a larger one, even if they're written the same"
   strict.set_position(free.position())
   expect strict.play_move(smaller) fails :outranked(:most_pieces, Move { captured: [_, _], .. })
 }
+
+test "the moves are listed anew after a move or a new position" {
+  var game = Game.new(jumpers())
+  game.set_fen("W:Wa1:Bh8")
+  expect game.legal_moves().map(move => move.notation) == ["a1-b2"]
+
+  game.set_fen("W:Wh2:Bh8")
+  expect game.check("a1-b2") fails :no_piece(_)
+  expect game.set_fen("W:WTa1") fails :unknown_kind(_)
+  _ = game.play("h2-g3")
+  expect game.legal_moves().map(move => move.notation) == ["h8-g7"]
+}

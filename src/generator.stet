@@ -25,6 +25,17 @@ pub fn Generator.new(setup: Setup<n>, turn: Side) -> Generator<n> {
   Generator { setup, turn, grid: Grid<n>.new() }
 }
 
+// Empties the scratch space and keeps its memory, so that one call can't affect the next.
+pub inline fn Generator.tidy(edit self) {
+  claim identical(self, Generator.new(old @setup, old @turn))
+
+  @grid.set_up(Places<n>.empty(), Places<n>.empty())
+  @machine.reset()
+  @ranking.reset()
+}
+
+pub spec fn Generator.is_tidy(self) -> Bool { identical(self, Generator.new(@setup, @turn)) }
+
 // The setup after a move that was listed for this one.
 pub inline fn Generator.after(self, list: MoveList, move: ListedMove) -> Setup<n> {
   var next = @setup
@@ -408,24 +419,12 @@ pub fn Generator.routes_where(
   edit list: MoveList,
   is_wanted: fn(Route) -> Bool,
 ) {
-  claim @setup == old @setup and @turn == old @turn
+  claim identical(self, Generator.new(old @setup, old @turn))
 
   list.clear()
   @set_up_grid(code)
   mover = Mover { at: start, side: @turn, tag: @setup.tag_at(start) }
   @machine.is_lenient = is_lenient
-  @add_routes(code, mover, purpose, edit list, is_wanted)
-  @machine.is_lenient = false
-}
-
-fn Generator.add_routes(
-  edit self,
-  code: Code,
-  mover: Mover,
-  purpose: Purpose,
-  edit list: MoveList,
-  is_wanted: fn(Route) -> Bool,
-) {
   for entry in code.pieces[mover.tag].entries(purpose) {
     @machine.run(code, @setup, edit @grid, entry, mover, route => {
       if is_wanted(route) {
@@ -433,4 +432,6 @@ fn Generator.add_routes(
       }
     })
   }
+
+  @tidy()
 }

@@ -48,6 +48,15 @@ pub type Machine {
 
 pub fn Machine.new() -> Machine { Machine {} }
 
+pub inline fn Machine.reset(edit self) {
+  claim identical(self, Machine.new())
+
+  @is_lenient = false
+  @choices.clear()
+  @landings.clear()
+  @fruitful = 0
+}
+
 // Calls `visit` with each route that the rule at `entry` gives the mover. The grid has to show the
 // setup as the mover's side sees it.
 pub inline fn Machine.run<n>(

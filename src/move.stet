@@ -1,5 +1,6 @@
 // A move as players see it and write it.
 import ./board { Square }
+import ./effect { has_all }
 import ./position { Kind }
 
 // `via` has the squares that the piece lands on along the way, and `becomes` is its kind afterward.
@@ -35,3 +36,19 @@ pub fn Move.goes_beyond(self, other: Move) -> Bool {
 }
 
 pub spec fn Move.takes_each_once(self) -> Bool { @captured.all_distinct(square => square) }
+
+// Whether two moves have identical effects.
+pub spec fn Move.is_like(self, other: Move) -> Bool {
+  @from == other.from
+    and @to == other.to
+    and @becomes == other.becomes
+    and @captured.size == other.captured.size
+    and has_all(@captured, other.captured)
+    and has_all(other.captured, @captured)
+}
+
+pub spec fn all_differ(moves: [Move]) -> Bool {
+  every i in 0..moves.size {
+    every j in 0..i { not moves[j].is_like(moves[i]) }
+  }
+}

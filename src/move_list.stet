@@ -49,6 +49,7 @@ pub fn MoveList.new() -> MoveList {
 }
 
 pub fn MoveList.clear(edit self) {
+  claim identical(self, MoveList.new())
   claim @moves.is_empty()
 
   @moves.clear()

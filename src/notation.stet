@@ -1,8 +1,9 @@
 // Reads a written move, and writes out a listed one.
 import ./board { Square }
 import ./bytecode { Code }
+import ./effect { Effect, has_all }
 import ./layout { Layout }
-import ./move { Move }
+import ./move { Move, all_differ }
 import ./move_list { ListedMove, MoveList }
 import ./places { Place }
 import ./referee { Rejection }
@@ -71,6 +72,7 @@ inline fn find_place(code: Code, letters: [u8], number: Int) -> Place? {
 }
 
 pub inline fn unpack(code: Code, list: MoveList, move: ListedMove) -> Move {
+  claim is_unpacked(result, list.effect_of(move), code)
   claim result.takes_each_once()
 
   layout = code.layout
@@ -99,8 +101,7 @@ pub inline fn unpack_plain_walk(code: Code, move: ListedMove) -> Move {
 }
 
 fn squares_of(layout: Layout, places: [Place]) -> List<Square> {
-  claim result.size == places.size
-  claim every i in 0..places.size { layout.is_square_of(places[i], result[i]) }
+  claim are_squares_of(layout, places, result)
 
   places.map(at => layout.square(at))
 }
@@ -119,8 +120,35 @@ fn notation_of(layout: Layout, move: ListedMove, via: [Place]) -> Text {
 }
 
 pub fn unpack_all(code: Code, list: MoveList) -> List<Move> {
+  claim result.size == list.moves.size
+  claim every i in 0..result.size { is_unpacked(result[i], list.effect(i), code) }
   claim every move in result { move.takes_each_once() }
+  claim if list.has_no_repeats() { all_differ(result) }
 
   if list.has_only_plain_walks() { return list.moves.map(move => unpack_plain_walk(code, move)) }
   list.moves.map(move => unpack(code, list, move))
+}
+
+// Whether a move has an effect, with squares for its places and a kind for its tag.
+pub spec fn is_unpacked(move: Move, effect: Effect, code: Code) -> Bool {
+  code.layout.is_square_of(effect.from, move.from)
+    and code.layout.is_square_of(effect.to, move.to)
+    and are_squares_of(code.layout, effect.victims, move.captured)
+    and effect.becomes < code.pieces.size
+    and code.pieces[effect.becomes].kind == move.becomes
+}
+
+spec fn are_squares_of(layout: Layout, places: [Place], squares: [Square]) -> Bool {
+  squares.size == places.size
+    and every i in 0..places.size { layout.is_square_of(places[i], squares[i]) }
+}
+
+pub proof fn unpacking_keeps_likeness(one: Move, other: Move, a: Effect, b: Effect, code: Code) {
+  about is_unpacked(one, a, code), is_unpacked(other, b, code)
+  claim if is_unpacked(one, a, code) and is_unpacked(other, b, code) {
+    one.is_like(other) == a.is_like(b)
+  } by {
+    prove has_all(one.captured, other.captured) == has_all(a.victims, b.victims)
+    prove has_all(other.captured, one.captured) == has_all(b.victims, a.victims)
+  }
 }

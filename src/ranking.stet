@@ -12,6 +12,14 @@ pub type Ranking { best: Haul = Haul {}, latest: Haul = Haul {} }
 
 pub fn Ranking.new() -> Ranking { Ranking {} }
 
+pub inline fn Ranking.reset(edit self) {
+  claim identical(self, Ranking.new())
+
+  (@best.capturer, @latest.capturer) = (0, 0)
+  @best.victims.clear()
+  @latest.victims.clear()
+}
+
 // The list has to hold only captures, which all rank the same.
 pub inline fn Ranking.add<n>(
   edit self,

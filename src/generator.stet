@@ -55,11 +55,27 @@ pub simd fn Generator.generate(edit self, code: Code, edit list: MoveList) {
   require has_room<n>(code.layout.size, code.pieces.size)
   claim @setup == old @setup and @turn == old @turn
   claim list.has_no_repeats()
+  claim @ranking.has_kept_best(list, code, @setup)
+
+  // Where the largest capture is required, none that was found is larger than a listed one.
+  claim if code.priorities.first() == :most_pieces {
+    every i in 0..list.moves.size {
+      every found in @ranking.found {
+        if list.moves[i].is_capture { found.victims.size <= list.effect(i).victims.size }
+      }
+    }
+  }
+
+  // A player who must capture, and can, has no walk.
+  claim if code.must_capture and not @ranking.found.is_empty() {
+    every move in list.moves { move.is_capture }
+  }
 
   list.clear()
+  @ranking.reset()
   @set_up_grid(code)
   for done, tag in code.army {
-    invariant list.has_no_repeats()
+    invariant list.has_no_repeats() and @ranking.has_kept_best(list, code, @setup)
     invariant every move in list.moves {
       move.is_capture
         and every k in done..code.army.size { not @setup.has_tag(move.from, code.army[k]) }
@@ -70,7 +86,7 @@ pub simd fn Generator.generate(edit self, code: Code, edit list: MoveList) {
 
   if code.must_capture and not list.moves.is_empty() { return }
   for done, tag in code.army {
-    invariant list.has_no_repeats()
+    invariant list.has_no_repeats() and @ranking.has_kept_best(list, code, @setup)
     invariant every move in list.moves {
       move.is_capture
         or every k in done..code.army.size { not @setup.has_tag(move.from, code.army[k]) }
@@ -83,7 +99,8 @@ pub simd fn Generator.generate(edit self, code: Code, edit list: MoveList) {
 inline fn Generator.add_captures_by(edit self, code: Code, tag: Tag, edit list: MoveList) {
   proved require list.has_no_repeats()
   proved require every move in list.moves { not @setup.has_tag(move.from, tag) }
-  claim list.has_no_repeats()
+  proved require @ranking.has_only_best(list, code, @setup)
+  claim list.has_no_repeats() and @ranking.has_only_best(list, code, @setup)
   claim every move in list.moves {
     (old list.moves).has(move) or (move.is_capture and @setup.has_tag(move.from, tag))
   }
@@ -93,7 +110,7 @@ inline fn Generator.add_captures_by(edit self, code: Code, tag: Tag, edit list: 
   hopeful = @openings(code, tag)
   var waiting = movers.both(hopeful)
   while waiting.pop_first() is some(at) {
-    invariant list.has_no_repeats()
+    invariant list.has_no_repeats() and @ranking.has_only_best(list, code, @setup)
     invariant every place: Place {
       if waiting.holds(place) { movers.holds(place) }
     }
@@ -171,7 +188,8 @@ inline fn Generator.add_single_jumps(
   edit list: MoveList,
 ) -> Bool {
   proved require list.has_no_repeats() and not list.has_move_from(mover.at, true)
-  claim list.has_no_repeats()
+  proved require @ranking.has_only_best(list, code, @setup)
+  claim list.has_no_repeats() and @ranking.has_only_best(list, code, @setup)
   claim every move in list.moves {
     (old list.moves).has(move) or (move.is_capture and move.from == mover.at)
   }
@@ -192,6 +210,7 @@ inline fn Generator.add_single_jumps(
   if not is_plain { return false }
   for_each_bit(open, index => {
     invariant list.has_no_repeats() and list.is_open_to(mover.at, true)
+    invariant @ranking.has_only_best(list, code, @setup)
     invariant every move in list.moves {
       (old list.moves).has(move) or (move.is_capture and move.from == mover.at)
     }
@@ -363,19 +382,22 @@ inline fn Generator.add_strides(
 
 simd fn Generator.add_captures(edit self, code: Code, mover: Mover, edit list: MoveList) {
   proved require list.has_no_repeats() and not list.has_move_from(mover.at, true)
-  claim list.has_no_repeats()
+  proved require @ranking.has_only_best(list, code, @setup)
+  claim list.has_no_repeats() and @ranking.has_only_best(list, code, @setup)
   claim every move in list.moves {
     (old list.moves).has(move) or (move.is_capture and move.from == mover.at)
   }
 
   for entry in code.pieces[mover.tag].captures {
     invariant list.has_no_repeats() and list.is_open_to(mover.at, true)
+    invariant @ranking.has_only_best(list, code, @setup)
     invariant every move in list.moves {
       (old list.moves).has(move) or (move.is_capture and move.from == mover.at)
     }
 
     @machine.run(code, @setup, edit @grid, entry, mover, route => {
       invariant list.has_no_repeats() and list.is_open_to(mover.at, true)
+      invariant @ranking.has_only_best(list, code, @setup)
       invariant every move in list.moves {
         (old list.moves).has(move) or (move.is_capture and move.from == mover.at)
       }

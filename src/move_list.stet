@@ -105,7 +105,7 @@ pub fn MoveList.add(edit self, from: Place, route: Route, becomes: Tag) {
 
   // No move is lost, and no other is added.
   claim @extends(old self) and @moves.size <= old @moves.size + 1
-  claim any i in 0..@moves.size { @effect(i).is_like(effect) }
+  claim @has_like(effect)
   claim every i in old @moves.size..@moves.size {
     @effect(i) == effect and @moves[i].is_capture == is_capture
   }
@@ -245,6 +245,10 @@ pub spec fn MoveList.effect(self, index: Int) -> Effect {
   require 0 <= index < @moves.size
 
   @effect_of(@moves[index])
+}
+
+pub spec fn MoveList.has_like(self, effect: Effect) -> Bool {
+  any i in 0..@moves.size { @effect(i).is_like(effect) }
 }
 
 // Whether this list begins with the other's moves.

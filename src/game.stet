@@ -222,9 +222,12 @@ fn Game.explain(edit self, written: Written, meant: Move? = none) -> Rejection {
     has_effects_of(meant else return true, @code, @readings, reading)
   })
 
-  if attempts.max_by(move => @readings.victims_of(move).size) is some(longest) {
-    attempt = unpack(@code, @readings, longest)
-    legal = unpack_all(@code, @legal)
+  if attempts.is_empty() { return impossibility(written, @legal, @code, @engine) }
+
+  // The longest may be a route that its own rule forbids, and that no legal move overrules.
+  legal = unpack_all(@code, @legal)
+  for reading in attempts.sorted_by(move => -@readings.victims_of(move).size) {
+    attempt = unpack(@code, @readings, reading)
     if overruled(attempt, legal, @code, @engine) is some(rejection) { return rejection }
   }
 

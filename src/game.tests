@@ -128,3 +128,19 @@ test "the moves are listed anew after a move or a new position" {
   _ = game.play("h2-g3")
   expect game.legal_moves().map(move => move.notation) == ["h8-g7"]
 }
+
+test "a smaller capture is shown a larger one, even if a forbidden route is written the same" {
+  east: Instruction = :choose([Direction { right: 1, forward: 0 }])
+  mow: List<Instruction> = [:step, :capture(:at_once)]
+  var variant = Variant.new(Board { files: 4, ranks: 1, pattern: :all_squares })
+  variant.set_priorities([:most_pieces])
+  variant.add_capture(man, rule_of([east, :step, :step] + mow + [:finish]))
+
+  // This would take three pieces, but only if it couldn't take two.
+  (two, three) = (mow + mow + [:finish], mow + mow + mow + [:finish])
+  variant.add_capture(man, rule_of([east, :prefer("two")] + three + [:label("two")] + two))
+
+  var game = Game.new(variant)
+  game.set_fen("W:Wa1:Bb1-d1")
+  expect game.check("a1xd1") fails :outranked(:most_pieces, Move { notation: "a1xc1", .. })
+}

@@ -2,6 +2,7 @@
 import ./board { Side }
 import ./bytecode { Code }
 import ./counting
+import ./effect { Effect }
 import ./generator { Generator }
 import ./machine { Route }
 import ./move_list { ListedMove, MoveList }
@@ -91,6 +92,7 @@ pub fn Engine.routes_where(
 
 pub fn Engine.make(edit self, list: MoveList, move: ListedMove) {
   claim if (old self).is_tidy() { @is_tidy() }
+  claim @follows(old self, list.effect_of(move))
 
   match edit self {
     :small(inner) => inner.make(list, move)
@@ -122,5 +124,14 @@ pub spec fn Engine.is_tidy(self) -> Bool {
     :small(inner) => inner.is_tidy()
     :medium(inner) => inner.is_tidy()
     :large(inner) => inner.is_tidy()
+  }
+}
+
+pub spec fn Engine.follows(self, before: Engine, effect: Effect) -> Bool {
+  match (self, before) {
+    (:small(a), :small(b)) => a.follows(b, effect)
+    (:medium(a), :medium(b)) => a.follows(b, effect)
+    (:large(a), :large(b)) => a.follows(b, effect)
+    else => false
   }
 }

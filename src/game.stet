@@ -4,10 +4,12 @@ import ./bytecode { Code }
 import ./engine { Engine }
 import ./move { Move, all_differ }
 import ./move_list { ListedMove, MoveList }
-import ./notation { Written, unpack, unpack_all, unpack_plain_walk }
+import ./notation {
+  Written, has_effect, has_effects_of, is_listed_in, unpack, unpack_all, unpack_plain_walk,
+}
 import ./places { Place, max_words }
 import ./position { BadPosition, Kind, Piece, Position, man }
-import ./referee { Rejection, impossibility, obstacle, overruled }
+import ./referee { Rejection, impossibility, obstacle, overruled, shows_only }
 import ./setup { Setup }
 import ./variant { Flaw, Variant, code_of }
 
@@ -127,6 +129,13 @@ pub fn Game.count_positions(edit self, depth: Size) -> Int {
 pub fn Game.check(edit self, text: Str) -> Move fails Rejection {
   claim @has_board_of(old self)
   claim if succeeds { result.takes_each_once() }
+  claim if (old self).fresh_moves() returns legal {
+    if succeeds { result.is_among(legal) }
+  }
+
+  claim if (old self).fresh_moves() returns legal and fails rejection {
+    every shown in rejection.shown() { shown.is_among(legal) and shown.takes_each_once() }
+  }
 
   @judge(text).0
 }
@@ -135,6 +144,15 @@ pub fn Game.check(edit self, text: Str) -> Move fails Rejection {
 pub fn Game.play(edit self, text: Str) -> Move fails Rejection {
   claim if fails { @has_board_of(old self) }
   claim if succeeds { result.takes_each_once() }
+  claim if (old self).fresh_moves() returns legal {
+    if succeeds { result.is_among(legal) }
+  }
+
+  claim if (old self).fresh_moves() returns legal and fails rejection {
+    every shown in rejection.shown() { shown.is_among(legal) and shown.takes_each_once() }
+  }
+
+  claim if succeeds { @follows(old self, result) }
 
   (move, listed) = @judge(text)
   @make(listed)
@@ -145,8 +163,20 @@ pub fn Game.play(edit self, text: Str) -> Move fails Rejection {
 // same.
 pub fn Game.play_move(edit self, move: Move) fails Rejection {
   claim if fails { @has_board_of(old self) }
+  claim if (old self).fresh_moves() returns legal { succeeds == move.is_among(legal) }
+  claim if (old self).fresh_moves() returns legal and fails rejection {
+    every shown in rejection.shown() { shown.is_among(legal) and shown.takes_each_once() }
+  }
+
+  claim if succeeds { @follows(old self, move) }
 
   @list_legal()
+  prove if @fresh_moves() returns legal {
+    every i in 0..legal.size {
+      has_effect(move, @legal.effect(i), @code) == move.is_like(legal[i])
+    }
+  }
+
   listed = @legal.moves.first_where(other => has_effects_of(move, @code, @legal, other))
     else fail @explain(Written.parse(@code, move.notation), move)
   @make(listed)
@@ -160,7 +190,10 @@ fn Game.make(edit self, move: ListedMove) {
 // Returns the route that a text means, and the legal move that has its effects.
 inline fn Game.judge(edit self, text: Str) -> (Move, ListedMove) fails Rejection {
   claim @has_board_of(old self)
-  claim if succeeds { result.0.takes_each_once() }
+  claim if succeeds { @is_verdict(result.0, result.1) }
+  claim if fails rejection {
+    rejection.shown().is_empty() or (@is_listed and shows_only(rejection, @legal, @code))
+  }
 
   written = Written.parse(@code, text)
   @list_legal()
@@ -189,12 +222,20 @@ inline fn Game.is_only_reading(self, index: Int, written: Written) -> Bool {
 // Judges a text that's short, or takes another route than the listed one, or may mean several
 // moves.
 fn Game.judge_routes(edit self, written: Written) -> (Move, ListedMove) fails Rejection {
-  claim @has_board_of(old self)
-  claim if succeeds { result.0.takes_each_once() }
+  proved require @is_listed
+  claim @has_board_of(old self) and @is_listed
+  claim if succeeds { @is_verdict(result.0, result.1) }
+  claim if fails rejection { shows_only(rejection, @legal, @code) }
 
   @find_readings(written, is_lenient: false)
   var found = List<(Int, ListedMove)>()
   for move in @legal.moves {
+    invariant every pair in found {
+      0 <= pair.0 < @readings.moves.size
+        and @legal.moves.has(pair.1)
+        and @readings.effect(pair.0).is_like(@legal.effect_of(pair.1))
+    }
+
     if move.from != written.from { continue }
     if @readings.find(move.from, move.to, @legal.victims_of(move), move.becomes) is some(index) {
       found.push((index, move))
@@ -213,6 +254,7 @@ fn Game.judge_routes(edit self, written: Written) -> (Move, ListedMove) fails Re
 // `meant` picks out the player's move, if several are written the same.
 fn Game.explain(edit self, written: Written, meant: Move? = none) -> Rejection {
   claim @has_board_of(old self)
+  claim shows_only(result, @legal, @code)
 
   if @legal.moves.is_empty() { return :game_over(@engine.turn()) }
   if obstacle(written, @code, @engine) is some(rejection) { return rejection }
@@ -256,18 +298,24 @@ fn Game.find_readings(edit self, written: Written, is_lenient: Bool) {
   })
 }
 
-fn has_effects_of(move: Move, code: Code, list: MoveList, listed: ListedMove) -> Bool {
-  layout = code.layout
-  layout.square(listed.to) == move.to
-    and layout.square(listed.from) == move.from
-    and code.pieces[listed.becomes].kind == move.becomes
-    and list.victims_of(listed).size == move.captured.size
-    and list.victims_of(listed).all(at => move.captured.has(layout.square(at)))
-}
-
 spec fn Game.has_board_of(self, other: Game) -> Bool {
   identical(@engine, other.engine) and identical(@code, other.code)
 }
 
 // The legal moves, worked out without the game's own list.
 fn Game.fresh_moves(self) -> List<Move> { unpack_all(@code, @engine.fresh_list(@code)) }
+
+spec fn Game.is_verdict(self, move: Move, listed: ListedMove) -> Bool {
+  @is_listed
+    and @legal.moves.has(listed)
+    and move.takes_each_once()
+    and has_effect(move, @legal.effect_of(listed), @code)
+}
+
+// Whether this is the game that a move leaves.
+spec fn Game.follows(self, before: Game, move: Move) -> Bool {
+  identical(@code, before.code) and any listed in @legal.moves {
+    has_effect(move, @legal.effect_of(listed), @code)
+      and @engine.follows(before.engine, @legal.effect_of(listed))
+  }
+}

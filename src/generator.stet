@@ -2,6 +2,7 @@
 // allow.
 import ./board { Side }
 import ./bytecode { Code, seen_by }
+import ./effect { Effect }
 import ./grid { Grid }
 import ./heading { Heading }
 import ./machine { Machine, Mover, Route, jumps_at }
@@ -40,12 +41,26 @@ pub spec fn Generator.is_tidy(self) -> Bool { identical(self, Generator.new(@set
 pub inline fn Generator.after(self, list: MoveList, move: ListedMove) -> Setup<n> {
   var next = @setup
   next.clear(move.from)
-  for victim in list.victims_of(move) { next.clear(victim) }
+  victims = list.victims_of(move)
+  for done, victim in victims {
+    invariant every at: Place {
+      if at == move.from or victims[..done].has(at) {
+        next.is_clear(at)
+      } else {
+        next.agrees(@setup, at)
+      }
+    }
+
+    next.clear(victim)
+  }
+
   next.put(move.to, @turn, move.becomes)
   next
 }
 
 pub fn Generator.make(edit self, list: MoveList, move: ListedMove) {
+  claim @follows(old self, list.effect_of(move))
+
   @setup = @after(list, move)
   @turn = @turn.opponent()
 }
@@ -456,4 +471,17 @@ pub fn Generator.routes_where(
   }
 
   @tidy()
+}
+
+// Whether the piece has moved, its victims are gone, the turn has passed and nothing else changed.
+pub spec fn Generator.follows(self, before: Generator<n>, effect: Effect) -> Bool {
+  @turn != before.turn and every at: Place {
+    if at == effect.to {
+      @setup.of_side(before.turn).holds(at)
+    } else if at == effect.from or effect.victims.has(at) {
+      @setup.is_clear(at)
+    } else {
+      @setup.agrees(before.setup, at)
+    }
+  }
 }

@@ -52,3 +52,7 @@ pub spec fn all_differ(moves: [Move]) -> Bool {
     every j in 0..i { not moves[j].is_like(moves[i]) }
   }
 }
+
+pub spec fn Move.is_among(self, moves: [Move]) -> Bool {
+  any move in moves { @is_like(move) }
+}

@@ -1,7 +1,7 @@
 // Reads a written move, and writes out a listed one.
 import ./board { Square }
 import ./bytecode { Code }
-import ./effect { Effect, has_all }
+import ./effect { Effect, equal_part_is_all, has_all }
 import ./layout { Layout }
 import ./move { Move, all_differ }
 import ./move_list { ListedMove, MoveList }
@@ -13,6 +13,8 @@ pub data Written { purpose: Purpose, from: Place, via: List<Place>, to: Place }
 
 // Squares are joined by "-" in a walk, and by "x" or ":" in a capture.
 pub inline fn Written.parse(code: Code, text: Str) -> Written fails Rejection {
+  claim if fails rejection { rejection is :unreadable(_) | :no_such_square(_) }
+
   var at: Size = 0
   from = read_square(code, text, edit at)
   var via = List<Place>(), walks = false, captures = false
@@ -120,8 +122,7 @@ fn notation_of(layout: Layout, move: ListedMove, via: [Place]) -> Text {
 }
 
 pub fn unpack_all(code: Code, list: MoveList) -> List<Move> {
-  claim result.size == list.moves.size
-  claim every i in 0..result.size { is_unpacked(result[i], list.effect(i), code) }
+  claim are_unpacked(result, list, code)
   claim every move in result { move.takes_each_once() }
   claim if list.has_no_repeats() { all_differ(result) }
 
@@ -129,7 +130,39 @@ pub fn unpack_all(code: Code, list: MoveList) -> List<Move> {
   list.moves.map(move => unpack(code, list, move))
 }
 
-// Whether a move has an effect, with squares for its places and a kind for its tag.
+pub fn has_effects_of(move: Move, code: Code, list: MoveList, listed: ListedMove) -> Bool {
+  claim result == has_effect(move, list.effect_of(listed), code)
+
+  layout = code.layout
+  layout.square(listed.to) == move.to
+    and layout.square(listed.from) == move.from
+    and code.pieces[listed.becomes].kind == move.becomes
+    and list.victims_of(listed).size == move.captured.size
+    and list.victims_of(listed).all(at => move.captured.has(layout.square(at)))
+}
+
+// Whether a move has an effect, by whatever route.
+pub spec fn has_effect(move: Move, effect: Effect, code: Code) -> Bool {
+  code.layout.is_square_of(effect.from, move.from)
+    and code.layout.is_square_of(effect.to, move.to)
+    and effect.becomes < code.pieces.size
+    and code.pieces[effect.becomes].kind == move.becomes
+    and move.captured.size == effect.victims.size
+    and every at in effect.victims {
+      any square in move.captured { code.layout.is_square_of(at, square) }
+    }
+}
+
+pub spec fn is_listed_in(move: Move, list: MoveList, code: Code) -> Bool {
+  move.takes_each_once() and any i in 0..list.moves.size { has_effect(move, list.effect(i), code) }
+}
+
+pub spec fn are_unpacked(moves: [Move], list: MoveList, code: Code) -> Bool {
+  moves.size == list.moves.size
+    and every i in 0..moves.size { is_unpacked(moves[i], list.effect(i), code) }
+}
+
+// Whether a move is an effect, with squares for its places and a kind for its tag.
 pub spec fn is_unpacked(move: Move, effect: Effect, code: Code) -> Bool {
   code.layout.is_square_of(effect.from, move.from)
     and code.layout.is_square_of(effect.to, move.to)
@@ -150,5 +183,30 @@ pub proof fn unpacking_keeps_likeness(one: Move, other: Move, a: Effect, b: Effe
   } by {
     prove has_all(one.captured, other.captured) == has_all(a.victims, b.victims)
     prove has_all(other.captured, one.captured) == has_all(b.victims, a.victims)
+  }
+}
+
+pub proof fn has_effect_of_its_like(move: Move, listed: Move, effect: Effect, code: Code) {
+  about has_effect(move, effect, code), is_unpacked(listed, effect, code)
+  claim if is_unpacked(listed, effect, code) and listed.takes_each_once() {
+    has_effect(move, effect, code) == move.is_like(listed)
+      and (not move.is_like(listed) or move.takes_each_once())
+  } by {
+    equal_part_is_all(move.captured, listed.captured)
+  }
+}
+
+pub proof fn listed_is_among(move: Move, moves: [Move], list: MoveList, code: Code) {
+  about is_listed_in(move, list, code), are_unpacked(moves, list, code)
+  claim if are_unpacked(moves, list, code) {
+    is_listed_in(move, list, code) == move.is_among(moves)
+  } by {
+    prove every i in 0..moves.size { moves[i].takes_each_once() }
+    prove every i in 0..moves.size {
+      has_effect(move, list.effect(i), code) == move.is_like(moves[i])
+        and (not move.is_like(moves[i]) or move.takes_each_once())
+    } by {
+      has_effect_of_its_like(move, moves[i], list.effect(i), code)
+    }
   }
 }

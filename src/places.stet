@@ -59,6 +59,12 @@ pub inline fn mask_has<n>(mask: Mask, at: Place) -> Bool {
 }
 
 pub inline fn Places.add_if(edit self, at: Place, is_added: Bool) {
+  claim if at < 64 * n {
+    every other: Place {
+      @holds(other) == ((is_added and other == at) or (old self).holds(other))
+    }
+  }
+
   @change(at, word => word | (u64(is_added) << (at & 63)))
 }
 

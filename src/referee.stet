@@ -4,7 +4,7 @@ import ./bytecode { Code }
 import ./engine { Engine }
 import ./move { Move }
 import ./move_list { MoveList }
-import ./notation { Written, unpack, unpack_all }
+import ./notation { Written, is_listed_in, unpack, unpack_all }
 import ./priority { Haul, Priority, Value }
 
 // Every Move that a rejection holds is a legal one.
@@ -40,6 +40,19 @@ pub Rejection is Shown {
   }
 }
 
+pub spec fn Rejection.shown(self) -> [Move] {
+  match self {
+    :must_capture(move) | :outranked(_, move) | :unfinished(move) => [move]
+    :ambiguous(moves) | :no_such_move(moves) => moves
+    :unreadable(_) | :no_such_square(_) | :game_over(_) => []
+    :no_piece(_) | :not_your_turn(_) | :occupied(_) => []
+  }
+}
+
+pub spec fn shows_only(rejection: Rejection, legal: MoveList, code: Code) -> Bool {
+  every move in rejection.shown() { is_listed_in(move, legal, code) }
+}
+
 fn alternatives(moves: [Move]) -> Text {
   var text = ""
   text.reserve(10 * moves.size)
@@ -69,8 +82,8 @@ pub fn overruled(attempt: Move, legal: [Move], code: Code, engine: Engine) -> Re
   }
 
   // A player who plays the move that's shown won't be rejected again.
-  claim if result is some(:must_capture(shown) | :outranked(_, shown) | :unfinished(shown)) {
-    legal.has(shown)
+  claim if result is some(rejection) {
+    rejection.shown() is [shown] and legal.has(shown) and shown.is_capture()
   }
 
   // Of the largest captures, one that carries on from the attempt is the most help.
@@ -96,6 +109,8 @@ fn value_on(square: Square, code: Code, engine: Engine) -> Value {
 
 // Why a move is beyond its piece's powers.
 pub fn impossibility(written: Written, legal: MoveList, code: Code, engine: Engine) -> Rejection {
+  claim shows_only(result, legal, code)
+
   if written.to != written.from and engine.side_at(written.to) is not none {
     return :occupied(code.layout.name(written.to))
   }

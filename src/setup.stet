@@ -70,13 +70,28 @@ pub inline fn Setup.tag_at(self, at: Place) -> Tag {
 
 // The place has to be empty.
 pub inline fn Setup.put(edit self, at: Place, side: Side, tag: Tag) {
+  require at < 64 * n
+  claim @of_side(side).holds(at) and every other: Place { other == at or @agrees(old self, other) }
+
   for k in 0..2 { @sides[k].add_if(at, k == Int(side)) }
   for k in 0..@planes.size { @planes[k].add_if(at, has_bit(tag, k)) }
 }
 
 pub inline fn Setup.clear(edit self, at: Place) {
+  require at < 64 * n
+  claim @is_clear(at) and every other: Place { other == at or @agrees(old self, other) }
+
   for edit side in @sides { side.remove(at) }
   for edit plane in @planes { plane.remove(at) }
+}
+
+pub spec fn Setup.is_clear(self, at: Place) -> Bool {
+  (every side in @sides { not side.holds(at) }) and every plane in @planes { not plane.holds(at) }
+}
+
+pub spec fn Setup.agrees(self, other: Setup<n>, at: Place) -> Bool {
+  (every k in 0..2 { @sides[k].holds(at) == other.sides[k].holds(at) })
+    and every k in 0..@planes.size { @planes[k].holds(at) == other.planes[k].holds(at) }
 }
 
 pub spec fn Setup.has_tag(self, at: Place, tag: Tag) -> Bool {

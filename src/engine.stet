@@ -48,7 +48,7 @@ pub fn Engine.tag_at(self, at: Place) -> Tag {
 pub fn Engine.generate(edit self, code: Code, edit list: MoveList) {
   claim @has_board_of(old self)
   claim if (old self).is_tidy() { identical(self, old self) }
-  claim list.has_no_repeats()
+  claim is_legal_list(list, code)
 
   match edit self {
     :small(inner) => generate_and_tidy(edit inner, code, edit list)
@@ -64,7 +64,7 @@ inline fn generate_and_tidy<n>(edit generator: Generator<n>, code: Code, edit li
 
 // The legal moves, worked out from nothing. Claims compare a game's own list with this.
 pub fn Engine.fresh_list(self, code: Code) -> MoveList {
-  claim result.has_no_repeats()
+  claim is_legal_list(result, code)
 
   var engine = copy self, list = MoveList.new()
   engine.generate(code, edit list)
@@ -133,5 +133,14 @@ pub spec fn Engine.follows(self, before: Engine, effect: Effect) -> Bool {
     (:medium(a), :medium(b)) => a.follows(b, effect)
     (:large(a), :large(b)) => a.follows(b, effect)
     else => false
+  }
+}
+
+pub spec fn is_legal_list(list: MoveList, code: Code) -> Bool {
+  list.has_no_repeats() and every i in 0..list.moves.size {
+    every j in 0..list.moves.size {
+      code.priorities.first() != :most_pieces
+        or not (0 < list.effect(i).victims.size < list.effect(j).victims.size)
+    }
   }
 }

@@ -1,7 +1,8 @@
 // A position under one variant's rules.
 import ./board { Board, Side }
 import ./bytecode { Code }
-import ./engine { Engine }
+import ./effect { Effect }
+import ./engine { Engine, is_legal_list }
 import ./move { Move, all_differ }
 import ./move_list { ListedMove, MoveList }
 import ./notation {
@@ -9,6 +10,7 @@ import ./notation {
 }
 import ./places { Place, max_words }
 import ./position { BadPosition, Kind, Piece, Position, man }
+import ./readings { attempts_at, find_readings }
 import ./referee { Rejection, impossibility, obstacle, overruled, shows_only }
 import ./setup { Setup }
 import ./variant { Flaw, Variant, code_of }
@@ -25,10 +27,14 @@ pub type Game {
   // The list is never out of date, and nothing but the position decides what's in it.
   claim @engine.is_tidy()
   claim if @is_listed { identical(@legal, @engine.fresh_list(@code)) }
-  claim if @is_listed { @legal.has_no_repeats() }
+  claim if @is_listed { is_legal_list(@legal, @code) }
 
 // Sets up a variant's starting position, unless the variant has a flaw.
 pub fn Game.new(variant: Variant) -> Game fails Flaw {
+  claim if succeeds {
+    result.needs_largest() == (variant.priorities.first() == :most_pieces)
+  }
+
   code = code_of(variant)
   engine = Engine.new(code, code.start, code.first_turn)
   Game { code, engine }
@@ -102,6 +108,9 @@ pub fn Game.legal_moves(edit self) -> List<Move> {
   claim if @fresh_moves() returns legal { result == legal }
   claim every move in result { move.takes_each_once() }
   claim all_differ(result)
+  claim if @needs_largest() {
+    every move in result { not move.is_smaller_capture(result) }
+  }
 
   @list_legal()
   unpack_all(@code, @legal)
@@ -128,13 +137,23 @@ pub fn Game.count_positions(edit self, depth: Size) -> Int {
 // none.
 pub fn Game.check(edit self, text: Str) -> Move fails Rejection {
   claim @has_board_of(old self)
-  claim if succeeds { result.takes_each_once() }
-  claim if (old self).fresh_moves() returns legal {
-    if succeeds { result.is_among(legal) }
+  claim if (old self).fresh_moves() returns legal and succeeds {
+    result.is_among(legal)
+      and result.takes_each_once()
+      and not (@needs_largest() and result.is_smaller_capture(legal))
   }
 
   claim if (old self).fresh_moves() returns legal and fails rejection {
     every shown in rejection.shown() { shown.is_among(legal) and shown.takes_each_once() }
+  }
+
+  claim if (old self).fresh_moves() returns legal
+      and (old self).attempts(text) returns attempts
+      and fails rejection
+      and @needs_largest() {
+    every attempt in attempts {
+      if attempt.is_smaller_capture(legal) { rejection.shows_more_than(attempt.captured.size) }
+    }
   }
 
   @judge(text).0
@@ -143,13 +162,23 @@ pub fn Game.check(edit self, text: Str) -> Move fails Rejection {
 // Checks a written move and plays it. If it's rejected, the game stays as it was.
 pub fn Game.play(edit self, text: Str) -> Move fails Rejection {
   claim if fails { @has_board_of(old self) }
-  claim if succeeds { result.takes_each_once() }
-  claim if (old self).fresh_moves() returns legal {
-    if succeeds { result.is_among(legal) }
+  claim if (old self).fresh_moves() returns legal and succeeds {
+    result.is_among(legal)
+      and result.takes_each_once()
+      and not (@needs_largest() and result.is_smaller_capture(legal))
   }
 
   claim if (old self).fresh_moves() returns legal and fails rejection {
     every shown in rejection.shown() { shown.is_among(legal) and shown.takes_each_once() }
+  }
+
+  claim if (old self).fresh_moves() returns legal
+      and (old self).attempts(text) returns attempts
+      and fails rejection
+      and @needs_largest() {
+    every attempt in attempts {
+      if attempt.is_smaller_capture(legal) { rejection.shows_more_than(attempt.captured.size) }
+    }
   }
 
   claim if succeeds { @follows(old self, result) }
@@ -166,6 +195,20 @@ pub fn Game.play_move(edit self, move: Move) fails Rejection {
   claim if (old self).fresh_moves() returns legal { succeeds == move.is_among(legal) }
   claim if (old self).fresh_moves() returns legal and fails rejection {
     every shown in rejection.shown() { shown.is_among(legal) and shown.takes_each_once() }
+  }
+
+  claim if (old self).fresh_moves() returns legal
+      and @needs_largest()
+      and move.is_smaller_capture(legal) {
+    fails
+  }
+
+  claim if (old self).fresh_moves() returns legal
+      and (old self).attempts(move.notation) returns attempts
+      and @needs_largest()
+      and move.is_smaller_capture(legal)
+      and move.is_among(attempts) {
+    fails :outranked(:most_pieces, larger) and larger.captured.size > move.captured.size
   }
 
   claim if succeeds { @follows(old self, move) }
@@ -193,6 +236,10 @@ inline fn Game.judge(edit self, text: Str) -> (Move, ListedMove) fails Rejection
   claim if succeeds { @is_verdict(result.0, result.1) }
   claim if fails rejection {
     rejection.shown().is_empty() or (@is_listed and shows_only(rejection, @legal, @code))
+  }
+
+  claim if Written.parse(@code, text) returns parsed and fails rejection {
+    @is_listed and @answers_smaller(rejection, parsed, none)
   }
 
   written = Written.parse(@code, text)
@@ -225,9 +272,11 @@ fn Game.judge_routes(edit self, written: Written) -> (Move, ListedMove) fails Re
   proved require @is_listed
   claim @has_board_of(old self) and @is_listed
   claim if succeeds { @is_verdict(result.0, result.1) }
-  claim if fails rejection { shows_only(rejection, @legal, @code) }
+  claim if fails rejection {
+    shows_only(rejection, @legal, @code) and @answers_smaller(rejection, written, none)
+  }
 
-  @find_readings(written, is_lenient: false)
+  find_readings(@code, edit @engine, written, is_lenient: false, readings: edit @readings)
   var found = List<(Int, ListedMove)>()
   for move in @legal.moves {
     invariant every pair in found {
@@ -253,13 +302,15 @@ fn Game.judge_routes(edit self, written: Written) -> (Move, ListedMove) fails Re
 
 // `meant` picks out the player's move, if several are written the same.
 fn Game.explain(edit self, written: Written, meant: Move? = none) -> Rejection {
+  proved require @is_listed
   claim @has_board_of(old self)
-  claim shows_only(result, @legal, @code)
+  claim shows_only(result, @legal, @code) and @answers_smaller(result, written, meant)
 
   if @legal.moves.is_empty() { return :game_over(@engine.turn()) }
   if obstacle(written, @code, @engine) is some(rejection) { return rejection }
 
-  @find_readings(written, is_lenient: true)
+  @readings.clear()
+  find_readings(@code, edit @engine, written, is_lenient: true, readings: edit @readings)
   attempts = @readings.moves.filter(reading => {
     has_effects_of(meant else return true, @code, @readings, reading)
   })
@@ -268,34 +319,15 @@ fn Game.explain(edit self, written: Written, meant: Move? = none) -> Rejection {
 
   // The longest may be a route that its own rule forbids, and that no legal move overrules.
   legal = unpack_all(@code, @legal)
-  for reading in attempts.sorted_by(move => -@readings.victims_of(move).size) {
+  longest_first = attempts.sorted_by(move => -@readings.victims_of(move).size)
+  for done, reading in longest_first {
+    invariant every k in 0..done { not @is_too_small(@readings.effect_of(longest_first[k])) }
+
     attempt = unpack(@code, @readings, reading)
     if overruled(attempt, legal, @code, @engine) is some(rejection) { return rejection }
   }
 
   impossibility(written, @legal, @code, @engine)
-}
-
-// Lists the moves that a text could mean, if it starts from a piece of the side to move. Two
-// squares are short for a longer route only if the piece can't go straight between them, or else a
-// jump that's too small could pass for a larger capture.
-fn Game.find_readings(edit self, written: Written, is_lenient: Bool) {
-  Written { purpose, from, via, to } = written
-  var is_short = false
-  if via.is_empty() {
-    var arrives = false
-    @engine.routes_where(@code, from, purpose, true, edit @readings, route => {
-      arrives |= route.to == to
-      route.to == to and route.via().is_empty()
-    })
-
-    is_short = arrives and @readings.moves.is_empty()
-    if is_lenient and not is_short { return }
-  }
-
-  @engine.routes_where(@code, from, purpose, is_lenient, edit @readings, route => {
-    route.to == to and (is_short or route.via() == via)
-  })
 }
 
 spec fn Game.has_board_of(self, other: Game) -> Bool {
@@ -317,5 +349,36 @@ spec fn Game.follows(self, before: Game, move: Move) -> Bool {
   identical(@code, before.code) and any listed in @legal.moves {
     has_effect(move, @legal.effect_of(listed), @code)
       and @engine.follows(before.engine, @legal.effect_of(listed))
+  }
+}
+
+// The moves that a text could mean, whether or not they're legal.
+fn Game.attempts(self, text: Str) -> List<Move> {
+  written = Written.parse(@code, text) catch _ { return [] }
+  if @engine.side_at(written.from) != @engine.turn() { return [] }
+  unpack_all(@code, attempts_at(@code, @engine, written))
+}
+
+spec fn Game.needs_largest(self) -> Bool { @code.priorities.first() == :most_pieces }
+
+spec fn Game.is_too_small(self, attempt: Effect) -> Bool {
+  @needs_largest()
+    and any i in 0..@legal.moves.size { 0 < attempt.victims.size < @legal.effect(i).victims.size }
+}
+
+// Whether a rejection shows a larger capture than each smaller one that the player may have meant.
+spec fn Game.answers_smaller(self, rejection: Rejection, written: Written, meant: Move?) -> Bool {
+  if @engine.side_at(written.from) != @engine.turn() { return true }
+  attempts = attempts_at(@code, @engine, written)
+  every i in 0..attempts.moves.size {
+    attempt = attempts.effect(i)
+    if @is_too_small(attempt) {
+      match meant {
+        none => rejection.shows_more_than(attempt.victims.size)
+        some(move) => not has_effect(move, attempt, @code)
+          or (rejection is :outranked(:most_pieces, _)
+            and rejection.shows_more_than(attempt.victims.size))
+      }
+    }
   }
 }

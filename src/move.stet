@@ -56,3 +56,7 @@ pub spec fn all_differ(moves: [Move]) -> Bool {
 pub spec fn Move.is_among(self, moves: [Move]) -> Bool {
   any move in moves { @is_like(move) }
 }
+
+pub spec fn Move.is_smaller_capture(self, legal: [Move]) -> Bool {
+  any larger in legal { 0 < @captured.size < larger.captured.size }
+}

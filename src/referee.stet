@@ -49,6 +49,11 @@ pub spec fn Rejection.shown(self) -> [Move] {
   }
 }
 
+// A text that also fits several legal moves is just told which those are.
+pub spec fn Rejection.shows_more_than(self, pieces: Int) -> Bool {
+  self is :ambiguous([_, _, ..]) or (@shown() is [move] and move.captured.size > pieces)
+}
+
 pub spec fn shows_only(rejection: Rejection, legal: MoveList, code: Code) -> Bool {
   every move in rejection.shown() { is_listed_in(move, legal, code) }
 }

@@ -32,6 +32,7 @@ pub type Variant {
   code: Code,
   has_flaw: Bool = false,
 }
+  claim @code.priorities == @priorities and @code.must_capture == @must_capture
 
 // Starts a variant with no pieces, in which White moves first and a player who can capture must.
 pub fn Variant.new(take board: Board) -> Variant { Variant { code: Code.new(board), board } }

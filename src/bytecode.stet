@@ -7,13 +7,14 @@ import ./layout { Layout }
 import ./places { Mask, Place, max_words }
 import ./position { Kind }
 import ./priority { Priority, Value }
+import ./program { Program }
 import ./rule { Instruction, Removal, Rule }
 import ./setup { Setup, Tag }
 import ./shapes { Strike, openings_of }
 import ./strides { Stride, check_apart, lead_apart, with_strides_of }
 import ./verifier { Purpose }
 
-// An index into Code.ops.
+// An index into a program's ops.
 pub type Address = u32
 
 // An index into Code.headings, which holds each heading next to its opposite.
@@ -76,7 +77,7 @@ pub fn PieceCode.entries(self, purpose: Purpose) -> [Address] {
 pub type Code {
   pub readonly board: Board,
   pub readonly layout: Layout,
-  pub readonly ops: List<Op> = [],
+  pub readonly program: Program = Program.empty(),
   pub readonly bearings: List<Bearing> = [],
   pub readonly headings: List<Heading> = [],
   pub readonly zones: List<[Mask; 2]> = [],
@@ -151,45 +152,47 @@ pub fn Code.add_promotion(edit self, kind: Kind, zone: Zone, becomes: Kind) {
 
 // The rule has to be one that the verifier accepts, with directions that the board has.
 pub fn Code.add_rule(edit self, kind: Kind, purpose: Purpose, rule: Rule) {
-  (tag, entry) = (@enlist(kind), u32(@ops.size))
+  var ops = copy @program.ops
+  (tag, entry) = (@enlist(kind), u32(ops.size))
   var labels = Map<Text, Address>(), address = entry
   for instruction in rule.instructions {
     if instruction is :label(name) { labels[name] = address } else { address += 1 }
   }
 
   for instruction in rule.instructions {
-    if @translate(instruction, labels) is some(op) { @ops.push(op) }
+    if @translate(instruction, labels) is some(op) { ops.push(op) }
   }
 
   match purpose {
-    :walk => @add_walk(tag, entry)
-    :capture => @add_capture(tag, entry)
+    :walk => @add_walk(tag, ops, entry)
+    :capture => @add_capture(tag, ops, entry)
   }
 
-  faster = List.filled_by(@ops.size - entry, index => fused(@ops, entry + u32(index)))
-  @ops[entry..].copy_from(faster)
+  faster = List.filled_by(ops.size - entry, index => fused(ops, entry + u32(index)))
+  ops[entry..].copy_from(faster)
+  @program = Program.of(ops) else panic("the verifier refuses a rule that could loop forever")
 }
 
-fn Code.add_capture(edit self, tag: Tag, entry: Address) {
-  chain = if @pieces[tag].captures.is_empty() { chain_of(self, entry) } else { none }
+fn Code.add_capture(edit self, tag: Tag, ops: [Op], entry: Address) {
+  chain = if @pieces[tag].captures.is_empty() { chain_of(self, ops, entry) } else { none }
   edit piece = @pieces[tag]
   piece.captures.push(entry)
   piece.chain = chain
-  if openings_of(@ops, entry) is some(more) and edit piece.openings is some(openings) {
+  if openings_of(ops, entry) is some(more) and edit piece.openings is some(openings) {
     openings.extend(more)
   } else {
     piece.openings = none
   }
 }
 
-fn Code.add_walk(edit self, tag: Tag, entry: Address) {
+fn Code.add_walk(edit self, tag: Tag, ops: [Op], entry: Address) {
   strides = if @pieces[tag].strides is some(known) {
-    with_strides_of(self, entry, known)
+    with_strides_of(self, ops, entry, known)
   } else {
     none
   }
 
-  is_step = @ops[entry..] is [:choose(_), :step, :finish, ..]
+  is_step = ops[entry..] is [:choose(_), :step, :finish, ..]
   edit piece = @pieces[tag]
   piece.walks.push(entry)
   piece.only_steps &= is_step and strides is some(steps) and check_apart(@headings, steps)

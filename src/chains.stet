@@ -9,9 +9,8 @@ import ./shapes { stops, strike_at }
 // one of `zones`, which has a mask for each side.
 pub data Chain { fan: Fan, victim: Tag?, removal: Removal, zones: [Mask; 2] }
 
-// The rule has to be the last in the code.
-pub fn chain_of(code: Code, entry: Address) -> Chain? {
-  ops = code.ops[..]
+// The rule has to be the last in the ops.
+pub fn chain_of(code: Code, ops: [Op], entry: Address) -> Chain? {
   [start] = stops(ops, [entry], :empty, _ => false) else return none
   first = try strike_at(ops, start)
   if first.flies or not first.needs_room { return none }

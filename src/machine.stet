@@ -99,7 +99,7 @@ inline fn Machine.execute<n>(
   edit now: Registers,
   visit: fn(Route),
 ) -> Bool {
-  op = code.ops[now.address]
+  op = code.program.ops[now.address]
   now.address += 1
   match op {
     :choose(fan) | :turn(fan) => {

@@ -13,9 +13,14 @@ pub data Stride { bearing: Bearing, gait: Gait }
 
 // Adds a walk's strides to those of a piece's other walks, in the order that the machine would find
 // their routes. Returns none if the walk is of another shape, or two strides could give one move.
-pub fn with_strides_of(code: Code, entry: Address, take strides: List<Stride>) -> List<Stride>? {
-  :choose(fan) = code.ops[entry] else return none
-  gaits = try gaits_of(code.ops, entry + 1)
+pub fn with_strides_of(
+  code: Code,
+  ops: [Op],
+  entry: Address,
+  take strides: List<Stride>,
+) -> List<Stride>? {
+  :choose(fan) = ops[entry] else return none
+  gaits = try gaits_of(ops, entry + 1)
   for bearing in code.fan(fan) {
     for gait in gaits {
       stride = Stride { bearing, gait }

@@ -77,7 +77,7 @@ pub fn PieceCode.entries(self, purpose: Purpose) -> [Address] {
 pub type Code {
   pub readonly board: Board,
   pub readonly layout: Layout,
-  pub readonly program: Program = Program.empty(),
+  pub readonly program: Program,
   pub readonly bearings: List<Bearing> = [],
   pub readonly headings: List<Heading> = [],
   pub readonly zones: List<[Mask; 2]> = [],
@@ -97,7 +97,9 @@ pub type Code {
     if piece.only_steps and piece.strides is some(steps) { lead_apart(@headings, steps) }
   }
 
-pub fn Code.new(board: Board) -> Code { Code { board, layout: Layout.new(board) } }
+pub fn Code.new(board: Board) -> Code {
+  Code { board, layout: Layout.new(board), program: Program.empty() }
+}
 
 pub inline fn Code.fan(self, fan: Fan) -> [Bearing] {
   from self

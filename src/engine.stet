@@ -64,6 +64,7 @@ inline fn generate_and_tidy<n>(edit generator: Generator<n>, code: Code, edit li
 
 // The legal moves, worked out from nothing. Claims compare a game's own list with this.
 pub fn Engine.fresh_list(self, code: Code) -> MoveList {
+  claim terminates
   claim is_legal_list(result, code)
 
   var engine = copy self, list = MoveList.new()

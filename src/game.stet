@@ -104,6 +104,7 @@ pub fn Game.set_fen(edit self, fen: Str) fails BadPosition {
 
 // Lists the legal moves. The machine works on the game's own board, and leaves it as it was.
 pub fn Game.legal_moves(edit self) -> List<Move> {
+  claim terminates
   claim @has_board_of(old self)
   claim if @fresh_moves() returns legal { result == legal }
   claim every move in result { move.takes_each_once() }
@@ -136,6 +137,7 @@ pub fn Game.count_positions(edit self, depth: Size) -> Int {
 // Returns the legal move that's written as "32-28", "28x19x10" or just "28x10", or says why there's
 // none.
 pub fn Game.check(edit self, text: Str) -> Move fails Rejection {
+  claim terminates
   claim @has_board_of(old self)
   claim if (old self).fresh_moves() returns legal and succeeds {
     result.is_among(legal)
@@ -161,6 +163,7 @@ pub fn Game.check(edit self, text: Str) -> Move fails Rejection {
 
 // Checks a written move and plays it. If it's rejected, the game stays as it was.
 pub fn Game.play(edit self, text: Str) -> Move fails Rejection {
+  claim terminates
   claim if fails { @has_board_of(old self) }
   claim if (old self).fresh_moves() returns legal and succeeds {
     result.is_among(legal)
@@ -191,6 +194,7 @@ pub fn Game.play(edit self, text: Str) -> Move fails Rejection {
 // Plays one of the moves that `legal_moves` or a rejection gave, even if another is written the
 // same.
 pub fn Game.play_move(edit self, move: Move) fails Rejection {
+  claim terminates
   claim if fails { @has_board_of(old self) }
   claim if (old self).fresh_moves() returns legal { succeeds == move.is_among(legal) }
   claim if (old self).fresh_moves() returns legal and fails rejection {

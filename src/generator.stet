@@ -125,6 +125,7 @@ inline fn Generator.add_captures_by(edit self, code: Code, tag: Tag, edit list: 
   hopeful = @openings(code, tag)
   var waiting = movers.both(hopeful)
   while waiting.pop_first() is some(at) {
+    decreases waiting.words.sum()
     invariant list.has_no_repeats() and @ranking.has_only_best(list, code, @setup)
     invariant every place: Place {
       if waiting.holds(place) { movers.holds(place) }
@@ -157,6 +158,7 @@ inline fn Generator.add_walks_by(edit self, code: Code, tag: Tag, edit list: Mov
 
   var waiting = copy movers
   while waiting.pop_first() is some(at) {
+    decreases waiting.words.sum()
     invariant list.has_no_repeats() and list.adds_walks_to(old list)
     invariant every place: Place {
       if waiting.holds(place) { movers.holds(place) }
@@ -328,6 +330,7 @@ inline fn Generator.add_steps_toward(
 
   var waiting = movers.both(heading.before(@grid.empty))
   while waiting.pop_first() is some(from) {
+    decreases waiting.words.sum()
     invariant list.has_no_repeats() and list.adds_walks_to(old list)
     invariant every place: Place {
       if waiting.holds(place) { movers.holds(place) and heading.sources.holds(place) }
@@ -372,6 +375,7 @@ inline fn Generator.add_strides(
       end = heading.end_of_slide(from, @grid.empty)
       var to = from
       while to != end {
+        decreases heading.room_ahead(to)
         invariant list.has_no_repeats() and list.adds_walks_to(old list)
         invariant every i in old list.moves.size..list.moves.size { list.moves[i].from == from }
         invariant every move in list.moves {

@@ -64,3 +64,9 @@ pub spec fn are_distinct(pieces: [Place]) -> Bool {
     every j in 0..i { pieces[i] != pieces[j] }
   }
 }
+
+pub proof fn trail_is_limited<n>(grid: Grid<n>) {
+  claim grid.trail.size <= 0x1_0000
+
+  pigeonhole_in_range(grid.trail, at => Int(at), 0, 0x1_0000)
+}

@@ -2,8 +2,8 @@
 import ./board { Direction }
 import ./places { Mask, Place, Places, mask_has }
 
-// No step is longer than the largest board.
-pub type Offset = Int where -26 * 26 < it < 26 * 26
+// A step goes somewhere, and no farther than the largest board.
+pub type Offset = Int where -26 * 26 < it < 26 * 26 and it != 0
 
 // A direction as White sees it. `sources` has the squares from which it leads to another. On a
 // board of one word, `line` has every place that's a whole number of steps from the end that they
@@ -35,7 +35,12 @@ pub inline fn Heading.before<n>(self, to: Places<n>) -> Places<n> {
 pub inline fn Heading.end_of_slide<n>(self, from: Place, empty: Places<n>) -> Place {
   if n > 1 {
     var at = from
-    while mask_has<n>(@sources, at) and empty.has(u16(at + @offset)) { at = u16(at + @offset) }
+    while mask_has<n>(@sources, at) and empty.has(u16(at + @offset)) {
+      decreases @room_ahead(at)
+
+      at = u16(at + @offset)
+    }
+
     return at
   }
 
@@ -84,4 +89,9 @@ pub spec fn Heading.leads_apart(self, other: Heading) -> Bool {
 
 pub spec fn Heading.leads(self, from: Place, to: Place) -> Bool {
   @sources.holds(from) and to == from + @offset
+}
+
+// Each step from a place makes this smaller.
+pub spec fn Heading.room_ahead(self, at: Place) -> Int {
+  if @offset > 0 { 0xffff - Int(at) } else { at }
 }

@@ -1,9 +1,12 @@
 // Runs one rule for one piece, and tries every choice on the same board by backtracking.
+part proofs/machine
+
 import ./board { Side }
 import ./bytecode { Address, Bearing, Code, Content, opposite, seen_by }
-import ./grid { Grid, are_distinct }
+import ./grid { Grid, are_distinct, trail_is_limited }
 import ./heading { Heading }
 import ./places { Place, mask_has }
+import ./program { slack_at }
 import ./setup { Setup, Tag }
 import ./shapes { Strike }
 
@@ -69,6 +72,8 @@ pub inline fn Machine.run<n>(
   visit: fn(Route),
 ) {
   require grid.trail.is_empty(), mover.at < 64 * n, not grid.empty.has(mover.at)
+  require @choices.is_empty()
+  claim terminates
   claim grid.undoes_to_same(old grid) and grid.trail.is_empty()
 
   var now = Registers { address: entry, at: mover.at, bearing: 0, tag: mover.tag }
@@ -77,12 +82,28 @@ pub inline fn Machine.run<n>(
   spec lifted = grid
   loop {
     invariant grid.undoes_to_same(lifted)
+    invariant are_nested(@choices, grid.trail.size)
+    decreases work_of(code, @choices) + work_from(height(code, now, grid.trail.size))
 
-    if @execute(code, setup, edit grid, mover, edit now, visit) { continue }
+    spec earlier = @choices
+    spec captured = grid.trail.size
+    spec level = height(code, now, captured)
+    proof trail_is_limited(grid)
+    goes_on = @execute(code, setup, edit grid, mover, edit now, visit)
+    proof branching_is_less_work(code, @choices, earlier, level, captured)
+
+    prove if goes_on {
+      work_from(height(code, now, grid.trail.size)) <= work_from(level - 1)
+    }
+
+    if goes_on { continue }
+    spec saved = @choices
     choice = @next_choice() else break
     now = copy choice.registers
     grid.rewind(choice.trail_size)
     @landings.truncate(choice.landing_count)
+    prove grid.trail.size == choice.trail_size
+    proof backtracking_is_no_more_work(code, saved, @choices, choice)
   }
 
   grid.rewind(0)
@@ -99,11 +120,20 @@ inline fn Machine.execute<n>(
   edit now: Registers,
   visit: fn(Route),
 ) -> Bool {
+  spec captured = old grid.trail.size
+  spec level = height(code, old now, captured)
+
+  claim adds_below(code, @choices, old @choices, level, captured)
+  claim grid.trail.size >= captured
+  claim if result { height(code, now, grid.trail.size) < level }
+
   op = code.program.ops[now.address]
   now.address += 1
   match op {
     :choose(fan) | :turn(fan) => {
       for choice in reverse code.fan(fan) {
+        invariant adds_below(code, @choices, old @choices, level, captured)
+
         bearing = seen_by(choice, mover.side)
         if op is :turn(_) and bearing == opposite(now.bearing) { continue }
         @save(grid, Registers { ..now, bearing })
@@ -165,6 +195,11 @@ inline fn Machine.save_strikes<n>(
   side: Side,
   now: Registers,
 ) {
+  spec level = height(code, Registers { ..now, address: now.address -% 1 }, grid.trail.size)
+
+  proved require code.program.ops.get(now.address -% 1) == :strike(strike)
+  claim adds_below(code, @choices, old @choices, level, grid.trail.size)
+
   fan = code.fan(strike.fan)
   var open = if strike.needs_room and not strike.flies {
     jumps_at(code, fan, side, now.at, grid)
@@ -180,6 +215,9 @@ inline fn Machine.save_strikes<n>(
   }
 
   while open != 0 {
+    invariant adds_below(code, @choices, old @choices, level, grid.trail.size)
+    decreases open
+
     index = open.bit_width() - 1
     open ^= u64(1) << index
     bearing = seen_by(fan[index], side)
@@ -241,6 +279,8 @@ inline fn Machine.save<n>(
 
 // Takes the latest choice, and passes over a fallback whose preferred way has finished a route.
 inline fn Machine.next_choice(edit self) -> Choice? {
+  claim if result is some(choice) { (@choices + [choice]).is_prefix_of(old @choices) }
+
   while @choices.pop() is some(choice) {
     if @choices.size >= @fruitful { return choice }
     @fruitful = @choices.size

@@ -161,7 +161,7 @@ pub inline fn Places.take_if(edit self, at: Place, is_wanted: Bool) -> Bool {
 
 // Removes the lowest place.
 pub inline fn Places.pop_first(edit self) -> Place? {
-  claim if result is some(first) { (old self).holds(first) }
+  claim if result is some(first) { (old self).holds(first) and @words.sum() < old @words.sum() }
   claim every at: Place { @holds(at) == ((old self).holds(at) and result != at) }
 
   for k in 0..n {

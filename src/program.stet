@@ -8,10 +8,8 @@ import ./bytecode { Op }
 // ops between it and the next capture, choice of direction or step.
 pub data Slack { turns: u32 = 0, pauses: u32 = 0 }
 
-pub type Program {
-  pub readonly ops: List<Op> = [],
-  pub readonly slack: ProofOnly<List<Slack>> = proof_only([]),
-}
+// Only proofs read `slack`. It isn't a ProofOnly, since the prover can't follow one in a constant.
+pub type Program { pub readonly ops: List<Op> = [], pub readonly slack: List<Slack> = [] }
   claim @slack.size == @ops.size
   claim every at in 0..@ops.size { has_enough(@ops, @slack, at) }
 
@@ -24,7 +22,7 @@ pub fn Program.of(take ops: List<Op>) -> Program? {
   // Each pass settles at least one more op, unless some need more slack without end.
   var slack = List.filled(ops.size, Slack {})
   for _ in 0..=ops.size {
-    if not raise(ops, edit slack) { return Program { ops, slack: proof_only(slack) } }
+    if not raise(ops, edit slack) { return Program { ops, slack } }
   }
 
   none

@@ -13,11 +13,19 @@ pub fn Merger.new() -> Merger { Merger {} }
 
 // Makes one entry of those that have the same setup. It may miss a few, which only costs time.
 pub fn Merger.merge<n>(edit self, edit entries: List<Entry<n>>) {
+  // No line is lost, counted twice or given to another position.
+  claim every setup: Setup<n> { lines_to(setup, entries) == lines_to(setup, old entries) }
+
   bits = u64(entries.size).bit_width() + 2
   @slots.grow_to(1 << bits, 0)
 
   var kept = 0
   for index in 0..entries.size {
+    invariant 0 <= kept <= index and entries[index..] == (old entries)[index..]
+    invariant every setup: Setup<n> {
+      lines_to(setup, entries[..kept]) == lines_to(setup, (old entries)[..index])
+    }
+
     entry = copy entries[index]
     slot = Int(hash_of(entry.setup) >> (64 - bits))
     earlier = @slots[slot]
@@ -31,6 +39,10 @@ pub fn Merger.merge<n>(edit self, edit entries: List<Entry<n>>) {
   }
 
   entries.truncate(kept)
+}
+
+spec fn lines_to<n>(setup: Setup<n>, entries: [Entry<n>]) -> Int {
+  entries.sum(entry => if entry.setup == setup { entry.lines } else { 0 })
 }
 
 inline fn hash_of<n>(setup: Setup<n>) -> u64 {
@@ -55,13 +67,42 @@ inline fn mixed<n>(seed: u64, places: Places<n>) -> u64 {
 pub type Shard<n> { entries: List<Entry<n>>, starts: List<u32> }
 
 pub fn Shard.of(entries: [Entry<n>], moved: Side, groups: Size) -> Shard<n> {
-  var starts = List<u32>.filled(groups + 1, 0)
-  for entry in entries { starts[group_of(entry, moved, groups)] += 1 }
-  for group in 0..groups { starts[group + 1] += starts[group] }
+  require groups > 0
 
-  var sorted = copy entries
-  for entry in reverse entries {
+  // Each entry is in just one group.
+  claim result.starts.size == groups + 1
+  claim every group in 0..groups {
+    result.group(group) == members(entries, moved, groups, group)
+  }
+
+  var starts = group_ends(entries, moved, groups), sorted = copy entries
+  for left, entry in reverse entries {
+    invariant starts.size == groups + 1
+      and sorted.size == entries.size
+      and starts[groups] == entries.size
+    invariant every g in 0..groups {
+      starts[g]
+        == count_before(entries, moved, groups, g) + members(entries[..left], moved, groups, g).size
+    }
+
+    invariant every g in 0..groups {
+      every k, member in members(entries[left..], moved, groups, g) {
+        sorted.get(starts[g] + k) == member
+      }
+    }
+
     group = group_of(entry, moved, groups)
+    prove every g in 0..groups {
+      members(entries[..left], moved, groups, g).size
+          + members(entries[left..], moved, groups, g).size
+        == members(entries, moved, groups, g).size
+    }
+
+    prove every g in 0..groups {
+      members(entries[left..], moved, groups, g)
+        == (if g == group { [entry] } else { [] }) + members(entries[left + 1..], moved, groups, g)
+    }
+
     starts[group] -= 1
     sorted[starts[group]] = entry
   }
@@ -69,8 +110,57 @@ pub fn Shard.of(entries: [Entry<n>], moved: Side, groups: Size) -> Shard<n> {
   Shard { entries: sorted, starts }
 }
 
+// Where each group ends once the entries are sorted, and then their number.
+inline fn group_ends<n>(entries: [Entry<n>], moved: Side, groups: Size) -> List<u32> {
+  claim result.size == groups + 1
+  claim every g in 0..=groups { result[g] == count_before(entries, moved, groups, g + 1) }
+
+  var ends = List<u32>.filled(groups + 1, 0)
+  for done, entry in entries {
+    invariant every g in 0..=groups { ends[g] == members(entries[..done], moved, groups, g).size }
+
+    ends[group_of(entry, moved, groups)] += 1
+  }
+
+  for group in 0..groups {
+    invariant every g in 0..=groups {
+      ends[g]
+        == if g <= group {
+          count_before(entries, moved, groups, g + 1)
+        } else {
+          members(entries, moved, groups, g).size
+        }
+    }
+
+    ends[group + 1] += ends[group]
+  }
+
+  ends
+}
+
 inline fn group_of<n>(entry: Entry<n>, moved: Side, groups: Size) -> Int {
+  claim 0 <= result < max(groups, 1)
+
   Int(mixed(0, entry.setup.of_side(moved)).mul_high(u64(groups)))
+}
+
+spec fn members<n>(entries: [Entry<n>], moved: Side, groups: Size, group: Int) -> [Entry<n>] {
+  entries.filter(entry => group_of(entry, moved, groups) == group)
+}
+
+spec fn count_before<n>(entries: [Entry<n>], moved: Side, groups: Size, group: Int) -> Int {
+  entries.count(entry => group_of(entry, moved, groups) < group)
+}
+
+proof fn groups_lie_in_order<n>(entries: [Entry<n>], moved: Side, groups: Size, a: Int, b: Int) {
+  about count_before(entries, moved, groups, a), count_before(entries, moved, groups, b)
+  spec end = count_before(entries, moved, groups, a) + members(entries, moved, groups, a).size
+  claim if a < b { end <= count_before(entries, moved, groups, b) }
+  claim if a + 1 == b { end == count_before(entries, moved, groups, b) }
+
+  if entries.size > 0 {
+    groups_lie_in_order(entries[..entries.size - 1], moved, groups, a, b)
+  }
 }
 
 pub fn Shard.count(self) -> Size { @entries.size }

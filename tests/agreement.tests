@@ -19,6 +19,17 @@ fn effects_of(move: Move) -> Text {
   "{move.from} {move.to} {move.becomes} {move.captured.map(square => "{square}").sorted()}"
 }
 
+// Compares the moves, the route that stands for each, and their count. It plays none of them.
+pub fn expect_same_moves(edit game: Game, variant: Variant, position: Position) {
+  trips = legal_trips(variant, position, all_trips(variant, position))
+  routes = trips.map(trip => move_of(trip, variant.board))
+  game.set_position(position)
+  listed = game.legal_moves()
+  expect listed.filter(move => not routes.has(move)) == []
+  expect Set.of(listed.map(move => move.effects())) == Set.of(routes.map(move => move.effects()))
+  expect game.count_positions(1) == listed.size
+}
+
 fn expect_agreement(edit game: Game, variant: Variant, position: Position) {
   trips = all_trips(variant, position)
   legal = Set.of(

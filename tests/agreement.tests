@@ -44,8 +44,33 @@ fn expect_agreement(edit game: Game, variant: Variant, position: Position) {
   // Up to a dozen of the routes are played, spread over all of them.
   for index in 0..trips.size by 1 + trips.size / 12 {
     game.set_position(position)
+    expect_fair_reading(edit game, variant, move_of(trips[index], variant.board), legal)
     expect_fair_verdict(edit game, variant, trips[index], legal)
   }
+}
+
+// Under made-up rules, routes with different effects may be written the same.
+fn expect_fair_reading(edit game: Game, variant: Variant, move: Move, legal: Set<Text>) {
+  is_legal = legal.has(effects_of(move))
+  reading = game.check(move.notation) catch rejection {
+    match rejection {
+      :ambiguous(moves) => {
+        expect moves.size > 1 and moves.all(other => other.notation == move.notation)
+        expect moves.map(effects_of).has(effects_of(move)) == is_legal
+      }
+      :must_capture(_) => expect not is_legal and not move.is_capture()
+      :outranked(_, shown) | :unfinished(shown) => {
+        expect not is_legal and move.is_capture()
+        if variant.priorities == [:most_pieces] { expect shown.captured.size > move.captured.size }
+      }
+      else => panic("{move} has the wrong reason: {rejection}")
+    }
+
+    return
+  }
+
+  expect reading.notation == move.notation and legal.has(effects_of(reading))
+  expect (effects_of(reading) == effects_of(move)) == is_legal
 }
 
 fn expect_fair_verdict(edit game: Game, variant: Variant, trip: Trip, legal: Set<Text>) {

@@ -1,4 +1,6 @@
 // Sets of squares, with one bit for each.
+part proofs/places
+
 import masks
 
 // The index of a square's bit. layout.stet says which square that is.
@@ -122,6 +124,8 @@ pub inline fn Places.is_empty(self) -> Bool {
 // Adds an offset to each place. One that leaves the set's range may come in at the other end, so
 // the set has to be masked before or after.
 pub inline fn Places.shifted(self, offset: Int) -> Places<n> {
+  claim every from in 0..64 * n { result.has_moved(self, from, offset) }
+
   if n == 1 {
     return Places { words: [@words[0].rotate_left(offset & 63); n] }
   }
@@ -133,6 +137,15 @@ pub inline fn Places.shifted(self, offset: Int) -> Places<n> {
     traded = (low ^ high) & went_round
     var both = Places<n>.empty()
     (both.words[0], both.words[1]) = (low ^ traded, high ^ traded)
+    prove every from in max(0, -offset)..min(128, 128 - offset) {
+      both.has_moved(self, from, offset)
+    } by {
+      holds_is_bit(self, from)
+      holds_is_bit(both, from + offset)
+      rotation_moves_bit(@words[from / 64], offset, from % 64, (from + offset) % 64)
+      trade_picks_bit(low, high, went_round, (from + offset) % 64)
+    }
+
     return both
   }
 
@@ -143,7 +156,25 @@ pub inline fn Places.shifted(self, offset: Int) -> Places<n> {
     moved.words[k] = (window[k + 1] <<% part) | (window[k] >> 1 >> (63 - part))
   }
 
+  prove every from in max(0, -offset)..min(64 * n, 64 * n - offset) {
+    moved.has_moved(self, from, offset)
+  } by {
+    holds_is_bit(self, from)
+    holds_is_bit(moved, from + offset)
+    join_moves_bit(
+      window[(from + offset) / 64],
+      window[(from + offset) / 64 + 1],
+      part,
+      (from + offset) % 64,
+    )
+  }
+
   moved
+}
+
+pub spec fn Places.has_moved(self, before: Places<n>, from: Int, offset: Int) -> Bool {
+  if not (0 <= from < 64 * n and 0 <= from + offset < 64 * n) { return true }
+  @holds(u16(from + offset)) == before.holds(u16(from))
 }
 
 // Removes a place if it's wanted and there, and says whether it did.

@@ -144,3 +144,46 @@ test "a smaller capture is shown a larger one, even if a forbidden route is writ
   game.set_fen("W:Wa1:Bb1-d1")
   expect game.check("a1xd1") fails :outranked(:most_pieces, Move { notation: "a1xc1", .. })
 }
+
+test "a route that its rule forbids is rejected, even if it has a legal move's effects" {
+  var variant = Variant.new(Board { files: 8, ranks: 8 })
+  var walk: List<Instruction> = [:choose([up_right]), :prefer("a"), :step, :land, :step, :finish]
+  walk += [:label("a"), :step, :step, :finish]
+  variant.add_walk(man, rule_of(walk))
+
+  var game = Game.new(variant)
+  game.set_fen("W:Wa1")
+  expect game.check("a1-b2-c3") fails :no_such_move([Move { notation: "a1-c3", .. }])
+}
+
+test "a text is accepted by its first route, even if the listed one ranks higher" {
+  var variant = Variant.new(Board { files: 8, ranks: 8 })
+  face: Instruction = :choose([up_left, up_right, down_left, down_right])
+  jump: List<Instruction> = [:label("a"), face, :step, :capture(:after_move), :step, :test(:empty)]
+  variant.add_capture(man, rule_of(jump + [:prefer("a"), :finish]))
+  variant.set_value(king, 2)
+  variant.set_priorities([:strongest_first])
+
+  var game = Game.new(variant)
+  game.set_fen("W:Wc1:Bb2,Kd2,b4,d4")
+  expect game.legal_moves()[0].captured[0] == Square { file: 3, rank: 1 }
+  expect game.check("c1xc1").captured[0] == Square { file: 1, rank: 1 }
+}
+
+test "a rejected text is explained by its longest reading" {
+  east: Instruction = :choose([Direction { right: 1, forward: 0 }])
+  west: Instruction = :choose([Direction { right: -1, forward: 0 }])
+  mow: List<Instruction> = [:step, :capture(:at_once)]
+  var variant = Variant.new(Board { files: 5, ranks: 1, pattern: :all_squares })
+  variant.add_capture(man, rule_of([east, :step] + mow + [:finish]))
+  for face in [east, west] {
+    variant.add_capture(man, rule_of([face] + mow + mow + [:finish]))
+  }
+
+  variant.set_value(king, 2)
+  variant.set_priorities([:most_pieces, :most_value])
+
+  var game = Game.new(variant)
+  game.set_fen("W:Wc1:Ba1,Kb1,d1,e1")
+  expect game.check("c1xe1") fails :outranked(:most_value, _)
+}

@@ -118,3 +118,9 @@ test "made-up variants are counted as if every line were played" {
   variant = if seed % 4 == 0 { random_variant(edit rng) } else { usual_variant(edit rng) }
   expect_plain_counts(edit rng, variant, 60)
 }
+
+test "a king that's demoted is counted as a man from then on" {
+  var variant = variants.english(), rng = random.new(1)
+  variant.add_promotion('K', :rows(4, 5), 'M')
+  expect_plain_counts(edit rng, variant, 300)
+}

@@ -372,7 +372,7 @@ spec fn Game.is_too_small(self, attempt: Effect) -> Bool {
 
 // Whether a rejection shows a larger capture than each smaller one that the player may have meant.
 spec fn Game.answers_smaller(self, rejection: Rejection, written: Written, meant: Move?) -> Bool {
-  if @engine.side_at(written.from) != @engine.turn() { return true }
+  if @legal.moves.is_empty() or @engine.side_at(written.from) != @engine.turn() { return true }
   attempts = attempts_at(@code, @engine, written)
   every i in 0..attempts.moves.size {
     attempt = attempts.effect(i)

@@ -87,7 +87,7 @@ pub simd fn Generator.generate(edit self, code: Code, edit list: MoveList) {
   }
 
   list.clear()
-  @ranking.reset()
+  @ranking.forget_found()
   @set_up_grid(code)
   for done, tag in code.army {
     invariant list.has_no_repeats() and @ranking.has_kept_best(list, code, @setup)
@@ -383,7 +383,7 @@ inline fn Generator.add_strides(
         }
 
         to = u16(to + heading.offset)
-        list.add_step_if(open.take_if(to, true), from, to, code.promoted(tag, @turn, to))
+        if open.take_if(to, true) { list.add_step(from, to, code.promoted(tag, @turn, to)) }
       }
     } else {
       ahead = match gait {

@@ -4,7 +4,9 @@ pub type HashIndex { pub readonly slots: List<u32?> = [] }
 
 pub fn HashIndex.new() -> HashIndex { HashIndex {} }
 
-// Forgets every index. The size should be a power of two, or 0.
+pub inline fn HashIndex.clear(edit self) { @slots.clear() }
+
+// Forgets every index. The size should be a power of two.
 pub inline fn HashIndex.reset(edit self, size: Size) {
   @slots.clear()
   @slots.grow_to(size, none)

@@ -48,14 +48,14 @@ pub fn MoveList.new() -> MoveList {
   list
 }
 
-pub fn MoveList.clear(edit self) {
+pub inline fn MoveList.clear(edit self) {
   claim identical(self, MoveList.new())
   claim @moves.is_empty()
 
   @moves.clear()
   @routes.clear()
   @first_of_piece = 0
-  @table.reset(0)
+  @table.clear()
 }
 
 pub fn MoveList.victims_of(self, move: ListedMove) -> [Place] {
@@ -116,7 +116,7 @@ pub fn MoveList.add(edit self, from: Place, route: Route, becomes: Tag) {
 
   if @moves.last()?.from != from {
     @first_of_piece = @moves.size
-    @table.reset(0)
+    @table.clear()
   } else if @find(from, route.to, route.victims, becomes) is not none {
     return
   }

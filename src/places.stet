@@ -198,7 +198,7 @@ pub inline fn Places.pop_first(edit self) -> Place? {
   for k in 0..n {
     word = @words[k]
     if word == 0 { continue }
-    @words[k] = masks.clear_first_set_bit(word)
+    @change(u16(64 * k), _ => masks.clear_first_set_bit(word))
     return u16(64 * k + masks.first_set_bit(word))
   }
 

@@ -24,8 +24,10 @@ pub inline fn Ranking.reset(edit self) {
   (@best.capturer, @latest.capturer) = (0, 0)
   @best.victims.clear()
   @latest.victims.clear()
-  @found = proof_only([])
+  @forget_found()
 }
+
+pub inline fn Ranking.forget_found(edit self) { @found = proof_only([]) }
 
 // The list has to hold only captures, which all rank the same.
 pub inline fn Ranking.add<n>(

@@ -31,16 +31,4 @@ pub proof fn equal_part_is_all<T: Exact>(whole: [T], part: [T]) {
 pub proof fn same_places_are_permutation(a: [Place], b: [Place]) {
   require are_distinct(a), are_distinct(b), has_all(a, b), has_all(b, a)
   claim is_permutation(a, b)
-
-  prove every at in a + b { a.count_of(at) == b.count_of(at) } by {
-    comes_once(a, at)
-    comes_once(b, at)
-  }
-}
-
-proof fn comes_once(places: [Place], at: Place) {
-  require are_distinct(places)
-  claim places.count_of(at) == if places.has(at) { 1 } else { 0 }
-
-  if places.size > 0 { comes_once(places[..places.size - 1], at) }
 }

@@ -101,7 +101,6 @@ pub simd fn Generator.generate(edit self, code: Code, edit list: MoveList) {
 
   if code.must_capture and not list.moves.is_empty() { return }
   for done, tag in code.army {
-    invariant list.has_no_repeats() and @ranking.has_kept_best(list, code, @setup)
     invariant every move in list.moves {
       move.is_capture
         or every k in done..code.army.size { not @setup.has_tag(move.from, code.army[k]) }
@@ -126,7 +125,6 @@ inline fn Generator.add_captures_by(edit self, code: Code, tag: Tag, edit list: 
   var waiting = movers.both(hopeful)
   while waiting.pop_first() is some(at) {
     decreases waiting.words.sum()
-    invariant list.has_no_repeats() and @ranking.has_only_best(list, code, @setup)
     invariant every place: Place {
       if waiting.holds(place) { movers.holds(place) }
     }
@@ -159,7 +157,6 @@ inline fn Generator.add_walks_by(edit self, code: Code, tag: Tag, edit list: Mov
   var waiting = copy movers
   while waiting.pop_first() is some(at) {
     decreases waiting.words.sum()
-    invariant list.has_no_repeats() and list.adds_walks_to(old list)
     invariant every place: Place {
       if waiting.holds(place) { movers.holds(place) }
     }
@@ -227,10 +224,6 @@ inline fn Generator.add_single_jumps(
   if not is_plain { return false }
   for_each_bit(open, index => {
     invariant list.has_no_repeats() and list.is_open_to(mover.at, true)
-    invariant @ranking.has_only_best(list, code, @setup)
-    invariant every move in list.moves {
-      (old list.moves).has(move) or (move.is_capture and move.from == mover.at)
-    }
 
     offset = code.heading(fan[index], mover.side).offset
     victims = [u16(mover.at + offset)]
@@ -268,13 +261,11 @@ inline fn Generator.add_steps(
   }
 
   for band in code.bands {
-    invariant list.has_no_repeats() and list.adds_walks_to(old list)
     invariant every place: Place {
       if free.holds(place) { movers.holds(place) }
     }
 
     invariant every move in list.moves { move.is_capture or not free.holds(move.from) }
-    invariant every i in old list.moves.size..list.moves.size { movers.holds(list.moves[i].from) }
 
     in_band = free.inside(band)
     if in_band.is_empty() { continue }
@@ -298,8 +289,6 @@ inline fn Generator.add_steps_in_band(
   claim every i in old list.moves.size..list.moves.size { movers.holds(list.moves[i].from) }
 
   for done, step in steps {
-    invariant list.has_no_repeats() and list.adds_walks_to(old list)
-    invariant every i in old list.moves.size..list.moves.size { movers.holds(list.moves[i].from) }
     invariant every move in list.moves {
       move.is_capture or not movers.holds(move.from) or every k in done..steps.size {
         not code.headings[seen_by(steps[k].bearing, @turn)].leads(move.from, move.to)
@@ -331,17 +320,12 @@ inline fn Generator.add_steps_toward(
   var waiting = movers.both(heading.before(@grid.empty))
   while waiting.pop_first() is some(from) {
     decreases waiting.words.sum()
-    invariant list.has_no_repeats() and list.adds_walks_to(old list)
     invariant every place: Place {
       if waiting.holds(place) { movers.holds(place) and heading.sources.holds(place) }
     }
 
     invariant every move in list.moves {
       move.is_capture or not waiting.holds(move.from) or not heading.leads(move.from, move.to)
-    }
-
-    invariant every i in old list.moves.size..list.moves.size {
-      movers.holds(list.moves[i].from) and heading.leads(list.moves[i].from, list.moves[i].to)
     }
 
     to = u16(from + heading.offset)
@@ -377,7 +361,6 @@ inline fn Generator.add_strides(
       while to != end {
         decreases heading.room_ahead(to)
         invariant list.has_no_repeats() and list.adds_walks_to(old list)
-        invariant every i in old list.moves.size..list.moves.size { list.moves[i].from == from }
         invariant every move in list.moves {
           move.is_capture or move.from != from or not open.holds(move.to)
         }

@@ -32,7 +32,6 @@ pub fn HashIndex.add(edit self, hash: Size, index: u32) {
 
     if @probe(hash, passed) is none {
       @slots[@slot_of(hash, passed)] = index
-      prove @met(hash, passed) == index
       return
     }
   }

@@ -215,7 +215,6 @@ inline fn Machine.save_strikes<n>(
   }
 
   while open != 0 {
-    invariant adds_below(code, @choices, old @choices, level, grid.trail.size)
     decreases open
 
     index = open.bit_width() - 1

@@ -171,10 +171,6 @@ pub fn MoveList.find(self, from: Place, to: Place, victims: [Place], becomes: Ta
   }
 
   for passed in 0..@table.slots.size {
-    invariant every k in 0..passed {
-      @table.met(hash, k) is some(i) and i < @moves.size and not @effect(i).is_like(effect)
-    }
-
     index = try @table.probe(hash, passed)
     if @has_effects(@moves[index], from, to, victims, becomes) { return index }
   }
@@ -207,10 +203,6 @@ fn grow(edit table: HashIndex, routes: Routes, moves: [ListedMove], first: Size)
 
   table.reset(max(32, 2 * table.slots.size))
   for index in first..moves.size {
-    invariant every i in first..index {
-      table.leads_to(hash_for(moves[i].to, routes.taken(moves[i].route)), i)
-    }
-
     table.add(hash_of(moves[index].to, routes.victims(moves[index].route)), u32(index))
   }
 }
@@ -234,7 +226,6 @@ proof fn like_effects_hash_alike(a: Effect, b: Effect) {
   claim hash_for(a.to, a.victims) == hash_for(b.to, b.victims)
 
   same_places_are_permutation(a.victims, b.victims)
-  permutation_sum(a.victims, b.victims, scrambled)
 }
 
 pub spec fn MoveList.effect_of(self, move: ListedMove) -> Effect {

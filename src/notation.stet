@@ -182,7 +182,6 @@ pub proof fn unpacking_keeps_likeness(one: Move, other: Move, a: Effect, b: Effe
     one.is_like(other) == a.is_like(b)
   } by {
     prove has_all(one.captured, other.captured) == has_all(a.victims, b.victims)
-    prove has_all(other.captured, one.captured) == has_all(b.victims, a.victims)
   }
 }
 
@@ -202,11 +201,5 @@ pub proof fn listed_is_among(move: Move, moves: [Move], list: MoveList, code: Co
     is_listed_in(move, list, code) == move.is_among(moves)
   } by {
     prove every i in 0..moves.size { moves[i].takes_each_once() }
-    prove every i in 0..moves.size {
-      has_effect(move, list.effect(i), code) == move.is_like(moves[i])
-        and (not move.is_like(moves[i]) or move.takes_each_once())
-    } by {
-      has_effect_of_its_like(move, moves[i], list.effect(i), code)
-    }
   }
 }

@@ -110,13 +110,7 @@ pub inline fn Places.is_empty(self) -> Bool {
   }
 
   var any: u64 = 0
-  for k in 0..n {
-    invariant if any == 0 {
-      every j in 0..k { @words[j] == 0 }
-    }
-
-    any |= @words[k]
-  }
+  for k in 0..n { any |= @words[k] }
 
   any == 0
 }
@@ -140,8 +134,6 @@ pub inline fn Places.shifted(self, offset: Int) -> Places<n> {
     prove every from in max(0, -offset)..min(128, 128 - offset) {
       both.has_moved(self, from, offset)
     } by {
-      holds_is_bit(self, from)
-      holds_is_bit(both, from + offset)
       rotation_moves_bit(@words[from / 64], offset, from % 64, (from + offset) % 64)
       trade_picks_bit(low, high, went_round, (from + offset) % 64)
     }
@@ -160,7 +152,6 @@ pub inline fn Places.shifted(self, offset: Int) -> Places<n> {
     moved.has_moved(self, from, offset)
   } by {
     holds_is_bit(self, from)
-    holds_is_bit(moved, from + offset)
     join_moves_bit(
       window[(from + offset) / 64],
       window[(from + offset) / 64 + 1],

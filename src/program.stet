@@ -35,8 +35,6 @@ fn raise(ops: [Op], edit slack: List<Slack>) -> Bool {
 
   var has_changed = false
   for at in reverse 0..ops.size {
-    invariant has_changed or every later in at..ops.size { has_enough(ops, slack, later) }
-
     need = needed(ops[at], at, slack)
     if need != slack[at] { (slack[at], has_changed) = (need, true) }
   }

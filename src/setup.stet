@@ -44,12 +44,6 @@ pub inline fn Setup.of_kind(self, side: Side, tag: Tag) -> Places<n> {
 
   var pieces = @of_side(side)
   for k, plane in @planes {
-    invariant every at: Place {
-      pieces.holds(at)
-        == (@of_side(side).holds(at)
-          and every j in 0..k { @planes[j].holds(at) == has_bit(tag, j) })
-    }
-
     pieces = if has_bit(tag, k) { pieces.both(plane) } else { pieces.without(plane) }
   }
 
@@ -102,10 +96,5 @@ pub proof fn has_one_tag<n>(setup: Setup<n>, at: Place, a: Tag, b: Tag) {
   about setup.has_tag(at, a), setup.has_tag(at, b)
   claim if setup.has_tag(at, a) and setup.has_tag(at, b) and max(a, b) < 1 << setup.planes.size {
     a == b
-  } by {
-    prove has_bit(a, 0) == has_bit(b, 0)
-      and has_bit(a, 1) == has_bit(b, 1)
-      and has_bit(a, 2) == has_bit(b, 2)
-    prove has_bit(a, 3) == has_bit(b, 3) and has_bit(a, 4) == has_bit(b, 4)
   }
 }

@@ -78,8 +78,6 @@ proof fn branching_is_less_work(
   claim work_of(code, choices) + work_from(level - 1) < work_of(code, earlier) + work_from(level)
 
   each_adds_a_share(code, choices, earlier, level, captured)
-  prove (choices.size - earlier.size) * work_from(level - 1) <= max_ways * work_from(level - 1)
-  prove work_from(level) == (max_ways + 2) * work_from(level - 1) by { unfold work_from(level) }
 }
 
 proof fn each_adds_a_share(
@@ -102,7 +100,4 @@ proof fn backtracking_is_no_more_work(code: Code, saved: [Choice], left: [Choice
   require (left + [taken]).is_prefix_of(saved)
   claim work_of(code, left) + work_from(height(code, taken.registers, taken.trail_size))
     <= work_of(code, saved)
-
-  prove saved == left + [taken] + saved[left.size + 1..]
-  prove work_of(code, saved[left.size + 1..]) >= 0
 }

@@ -318,18 +318,23 @@ inline fn Generator.add_steps_toward(
   }
 
   var waiting = movers.both(heading.before(@grid.empty))
-  while waiting.pop_first() is some(from) {
-    decreases waiting.words.sum()
-    invariant every place: Place {
-      if waiting.holds(place) { movers.holds(place) and heading.sources.holds(place) }
-    }
 
-    invariant every move in list.moves {
-      move.is_capture or not waiting.holds(move.from) or not heading.leads(move.from, move.to)
-    }
+  // This is quicker than `pop_first`, which starts from the first word each time.
+  for k in 0..n {
+    while waiting.words[k] != 0 {
+      decreases waiting.words.sum()
+      invariant every place: Place {
+        if waiting.holds(place) { movers.holds(place) and heading.sources.holds(place) }
+      }
 
-    to = u16(from + heading.offset)
-    list.add_step(from, to, code.promoted(tag, @turn, to))
+      invariant every move in list.moves {
+        move.is_capture or not waiting.holds(move.from) or not heading.leads(move.from, move.to)
+      }
+
+      from = waiting.pop_from_word(k)
+      to = u16(from + heading.offset)
+      list.add_step(from, to, code.promoted(tag, @turn, to))
+    }
   }
 }
 

@@ -187,13 +187,23 @@ pub inline fn Places.pop_first(edit self) -> Place? {
   claim every at: Place { @holds(at) == ((old self).holds(at) and result != at) }
 
   for k in 0..n {
-    word = @words[k]
-    if word == 0 { continue }
-    @change(u16(64 * k), _ => masks.clear_first_set_bit(word))
-    return u16(64 * k + masks.first_set_bit(word))
+    invariant self == old self
+
+    if @words[k] != 0 { return @pop_from_word(k) }
   }
 
   none
+}
+
+// Removes the lowest place of one word, which mustn't be empty.
+pub inline fn Places.pop_from_word(edit self, k: Size) -> Place {
+  require k < n, @words[k] != 0
+  claim (old self).holds(result) and @words.sum() < old @words.sum()
+  claim every at: Place { @holds(at) == ((old self).holds(at) and result != at) }
+
+  word = @words[k]
+  @change(u16(64 * k), _ => masks.clear_first_set_bit(word))
+  u16(64 * k + masks.first_set_bit(word))
 }
 
 // Visits the places from the lowest up.

@@ -137,6 +137,7 @@ pub spec fn Engine.follows(self, before: Engine, effect: Effect) -> Bool {
   }
 }
 
+// No two moves are alike, and no capture is smaller than another if the largest is required.
 pub spec fn is_legal_list(list: MoveList, code: Code) -> Bool {
   list.has_no_repeats() and every i in 0..list.moves.size {
     every j in 0..list.moves.size {

@@ -32,7 +32,8 @@ pub type Game {
 // Sets up a variant's starting position, unless the variant has a flaw.
 pub fn Game.new(variant: Variant) -> Game fails Flaw {
   claim if succeeds {
-    result.needs_largest() == (variant.priorities.first() == :most_pieces)
+    result.code.priorities == variant.priorities
+      and result.code.must_capture == variant.must_capture
   }
 
   code = code_of(variant)
@@ -139,16 +140,20 @@ pub fn Game.count_positions(edit self, depth: Size) -> Int {
 pub fn Game.check(edit self, text: Str) -> Move fails Rejection {
   claim terminates
   claim @has_board_of(old self)
+
+  // Only a legal move is accepted.
   claim if (old self).fresh_moves() returns legal and succeeds {
     result.is_among(legal)
       and result.takes_each_once()
       and not (@needs_largest() and result.is_smaller_capture(legal))
   }
 
+  // A rejection shows only legal moves.
   claim if (old self).fresh_moves() returns legal and fails rejection {
     every shown in rejection.shown() { shown.is_among(legal) and shown.takes_each_once() }
   }
 
+  // A smaller capture is shown a larger one.
   claim if (old self).fresh_moves() returns legal
       and (old self).attempts(text) returns attempts
       and fails rejection
@@ -165,16 +170,20 @@ pub fn Game.check(edit self, text: Str) -> Move fails Rejection {
 pub fn Game.play(edit self, text: Str) -> Move fails Rejection {
   claim terminates
   claim if fails { @has_board_of(old self) }
+
+  // Only a legal move is accepted.
   claim if (old self).fresh_moves() returns legal and succeeds {
     result.is_among(legal)
       and result.takes_each_once()
       and not (@needs_largest() and result.is_smaller_capture(legal))
   }
 
+  // A rejection shows only legal moves.
   claim if (old self).fresh_moves() returns legal and fails rejection {
     every shown in rejection.shown() { shown.is_among(legal) and shown.takes_each_once() }
   }
 
+  // A smaller capture is shown a larger one.
   claim if (old self).fresh_moves() returns legal
       and (old self).attempts(text) returns attempts
       and fails rejection
@@ -196,11 +205,16 @@ pub fn Game.play(edit self, text: Str) -> Move fails Rejection {
 pub fn Game.play_move(edit self, move: Move) fails Rejection {
   claim terminates
   claim if fails { @has_board_of(old self) }
+
+  // Just the legal moves are accepted.
   claim if (old self).fresh_moves() returns legal { succeeds == move.is_among(legal) }
+
+  // A rejection shows only legal moves.
   claim if (old self).fresh_moves() returns legal and fails rejection {
     every shown in rejection.shown() { shown.is_among(legal) and shown.takes_each_once() }
   }
 
+  // A smaller capture is rejected. If the piece could make it, a larger one is shown.
   claim if (old self).fresh_moves() returns legal
       and @needs_largest()
       and move.is_smaller_capture(legal) {
@@ -341,6 +355,7 @@ spec fn Game.has_board_of(self, other: Game) -> Bool {
 // The legal moves, worked out without the game's own list.
 fn Game.fresh_moves(self) -> List<Move> { unpack_all(@code, @engine.fresh_list(@code)) }
 
+// Whether a move is one way to play a listed one.
 spec fn Game.is_verdict(self, move: Move, listed: ListedMove) -> Bool {
   @is_listed
     and @legal.moves.has(listed)

@@ -466,6 +466,7 @@ pub fn Generator.routes_where(
 }
 
 // Whether the piece has moved, its victims are gone, the turn has passed and nothing else changed.
+// What kind of piece ends up on the last square is only tested.
 pub spec fn Generator.follows(self, before: Generator<n>, effect: Effect) -> Bool {
   @turn != before.turn and every at: Place {
     if at == effect.to {

@@ -39,6 +39,9 @@ pub inline fn Ranking.add<n>(
   edit list: MoveList,
 ) {
   require not route.victims.is_empty()
+  claim @found.last() is some(last)
+    and last.victims == route.victims
+    and @found == old @found + [last]
   claim if (old list).has_no_repeats() and (old list).is_open_to(mover.at, true) {
     list.has_no_repeats() and list.is_open_to(mover.at, true)
   }

@@ -20,6 +20,8 @@
 - A capture is written with all of its landings or with none.
 - A capture written with `-`, or a walk written with `x`, is rejected.
 - Text that fits several legal moves is rejected as ambiguous, and `play_move` plays any of them.
+- Text that spells both a legal move and an illegal one is taken as the legal one.
+- Text that spells several illegal moves is explained by the largest of them that a legal move overrules.
 - Coordinates are accepted on a numbered board. A hole has no number.
 - A side with no legal move has every readable move rejected with "the game is over".
 - The order of the listed moves is repeatable, but means nothing.

@@ -354,7 +354,6 @@ inline fn Generator.add_strides(
   var open = @grid.empty
   for Stride { bearing, gait } in strides {
     invariant list.has_no_repeats() and list.adds_walks_to(old list)
-    invariant every i in old list.moves.size..list.moves.size { list.moves[i].from == from }
     invariant every move in list.moves {
       move.is_capture or move.from != from or not open.holds(move.to)
     }
@@ -366,9 +365,6 @@ inline fn Generator.add_strides(
       while to != end {
         decreases heading.room_ahead(to)
         invariant list.has_no_repeats() and list.adds_walks_to(old list)
-        invariant every move in list.moves {
-          move.is_capture or move.from != from or not open.holds(move.to)
-        }
 
         to = u16(to + heading.offset)
         if open.take_if(to, true) { list.add_step(from, to, code.promoted(tag, @turn, to)) }

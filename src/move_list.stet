@@ -153,8 +153,6 @@ pub fn MoveList.find(self, from: Place, to: Place, victims: [Place], becomes: Ta
 
   if @table.slots.is_empty() {
     for index in @first_of_piece..@moves.size {
-      invariant every i in @first_of_piece..index { not @effect(i).is_like(effect) }
-
       if @has_effects(@moves[index], from, to, victims, becomes) { return index }
     }
 

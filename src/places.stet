@@ -187,8 +187,6 @@ pub inline fn Places.pop_first(edit self) -> Place? {
   claim every at: Place { @holds(at) == ((old self).holds(at) and result != at) }
 
   for k in 0..n {
-    invariant self == old self
-
     if @words[k] != 0 { return @pop_from_word(k) }
   }
 

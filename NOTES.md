@@ -2,7 +2,6 @@
 
 ## Open questions
 - **Does "count positions" mean distinct positions?** A position is counted once for each line of play that reaches it (perft), since that's what other programs can be compared on. A turn is one player's move.
-- **What should a count do if it passes 2^63?** It panics, and so does one in which that many lines reach a position along the way. Two kings get there within 100 turns, and that takes only moments. Failing instead would change the signature of `count_positions` for every caller.
 - **Can moves of two different pieces have "identical effects"?** Effects are the piece that moves, where it ends, what it becomes and the set that it captures. So if two pieces can each take the same set and return to their own squares, those are two moves, though they leave the same board.
 - **What if `a1xc3` is both a single jump that's too small or unfinished, and the ends of a legal capture?** It's read as the single jump, and rejected, so that no smaller capture passes for a larger one. The larger one has to be written in full.
 - **Does checking a game include rules about earlier moves?** Only the position decides what's legal. There are no draws by repetition or move count, no huffing, and no Frisian limit on a king's walks.

@@ -6,6 +6,7 @@
 pub module
 
 import ./src/board
+import ./src/counting
 import ./src/game
 import ./src/move
 import ./src/position
@@ -50,3 +51,4 @@ pub type BadPosition = position.BadPosition
 pub type Move = move.Move
 pub type Effects = move.Effects
 pub type Rejection = referee.Rejection
+pub type TooManyPositions = counting.TooManyPositions

@@ -5,7 +5,17 @@ import ./board { Side }
 import ./bytecode { Code }
 import ./expander { Expander }
 import ./frontier { Entry, Merger, Shard }
+import ./lines { Lines }
 import ./setup { Setup }
+
+// A count doesn't fit in an Int.
+pub data TooManyPositions {}
+
+pub TooManyPositions is Shown {
+  fn text(self) -> Text {
+    "there are more than {Int.max_value().with_commas()} positions"
+  }
+}
 
 // None of these changes a count.
 pub data Tuning {
@@ -34,20 +44,20 @@ pub fn count_positions<n>(
   turn: Side,
   depth: Size,
   tuning: Tuning = Tuning {},
-) -> Int {
+) -> Int fails TooManyPositions {
   if depth == 0 { return 1 }
 
-  root = [Entry { setup, lines: 1 }]
+  root = [Entry { setup, lines: Lines.of(1) }]
   if depth <= streamed_turns {
     var worker = Worker<n>.new()
-    return worker.count(code, root, turn, depth)
+    return exactly(worker.count(code, root, turn, depth))
   }
 
   first = Level { shards: [Shard.of(root, turn.opponent(), 1)], groups: 1, turn, turns_left: depth }
   var waiting: List<Level<n>> = [first], total = 0, growth = 1
   while waiting.pop() is some(level) {
     if level.turns_left == streamed_turns {
-      total += level.finish(code, tuning)
+      total = total.checked_add(exactly(level.finish(code, tuning))) else fail TooManyPositions {}
       continue
     }
 
@@ -61,6 +71,10 @@ pub fn count_positions<n>(
   }
 
   total
+}
+
+fn exactly(lines: Lines) -> Int fails TooManyPositions {
+  Int.of(lines.count) else fail TooManyPositions {}
 }
 
 // The level that follows from the groups between `done` and `end`.
@@ -79,18 +93,20 @@ fn Level.advance(self, code: Code, end: Size, groups: Size, tuning: Tuning) -> L
   Level { shards, groups, turn: @turn.opponent(), turns_left: @turns_left - 1 }
 }
 
-fn Level.finish(self, code: Code, tuning: Tuning) -> Int {
+fn Level.finish(self, code: Code, tuning: Tuning) -> Lines {
   jobs = min(@groups, 2 * max_jobs)
   counts = parallel.filled_by(jobs, job => {
-    var worker = Worker<n>.new(), count = 0
+    var worker = Worker<n>.new(), count = Lines.of(0)
     @for_each_chunk(job, @groups, jobs, tuning, entries => {
-      count += worker.count(code, entries, @turn, @turns_left)
+      count.add(worker.count(code, entries, @turn, @turns_left))
     })
 
     count
   })
 
-  counts.sum()
+  var total = Lines.of(0)
+  for count in counts { total.add(count) }
+  total
 }
 
 // Visits the entries of every so many groups. Captures from different groups can lead to the same
@@ -129,7 +145,7 @@ fn Worker.find_children(edit self, code: Code, parents: [Entry<n>], turn: Side) 
   @merger.merge(edit @children)
 }
 
-fn Worker.count(edit self, code: Code, entries: [Entry<n>], turn: Side, turns: Size) -> Int {
+fn Worker.count(edit self, code: Code, entries: [Entry<n>], turn: Side, turns: Size) -> Lines {
   require 1 <= turns <= streamed_turns
 
   if turns == 1 { return @expander.count(code, entries, turn) }
@@ -148,11 +164,11 @@ fn count_two_turns<n>(
   entries: [Entry<n>],
   turn: Side,
   edit leaves: List<Entry<n>>,
-) -> Int {
-  var count = 0
+) -> Lines {
+  var count = Lines.of(0)
   for chunk in entries.chunks(64) {
     expander.expand(code, chunk, turn, edit leaves)
-    count += expander.count(code, leaves, turn.opponent())
+    count.add(expander.count(code, leaves, turn.opponent()))
   }
 
   count

@@ -1,7 +1,7 @@
 // A generator of the smallest size that fits a variant. Each size is compiled separately.
 import ./board { Side }
 import ./bytecode { Code }
-import ./counting
+import ./counting { TooManyPositions }
 import ./effect { Effect }
 import ./generator { Generator }
 import ./machine { Route }
@@ -102,7 +102,7 @@ pub fn Engine.make(edit self, list: MoveList, move: ListedMove) {
   }
 }
 
-pub fn Engine.count_positions(self, code: Code, depth: Size) -> Int {
+pub fn Engine.count_positions(self, code: Code, depth: Size) -> Int fails TooManyPositions {
   match self {
     :small(inner) => counting.count_positions(code, inner.setup, inner.turn, depth)
     :medium(inner) => counting.count_positions(code, inner.setup, inner.turn, depth)

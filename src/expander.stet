@@ -5,6 +5,7 @@ import ./board { Side }
 import ./bytecode { Code }
 import ./frontier { Entry }
 import ./generator { Generator }
+import ./lines { Lines }
 import ./move_list { MoveList }
 import ./places { for_each_bit }
 import ./row { Row, lanes }
@@ -30,14 +31,16 @@ pub fn Expander.expand(
 }
 
 // The number of lines that go one move beyond these positions.
-pub fn Expander.count(edit self, code: Code, entries: [Entry<n>], turn: Side) -> Int {
+pub fn Expander.count(edit self, code: Code, entries: [Entry<n>], turn: Side) -> Lines {
   if n == 1 { return @count_batches(code, entries, turn) }
-  entries.sum(entry => @count_one(code, entry, turn))
+  var total = Lines.of(0)
+  for entry in entries { total.add(@count_one(code, entry, turn)) }
+  total
 }
 
-simd fn Expander.count_batches(edit self, code: Code, entries: [Entry<n>], turn: Side) -> Int {
+simd fn Expander.count_batches(edit self, code: Code, entries: [Entry<n>], turn: Side) -> Lines {
   simd512.enable()
-  var total = 0
+  var total = Lines.of(0)
   for chunk in entries.chunks(lanes) {
     batch = Batch.of(code, chunk, turn)
     captures = batch.captures(code)
@@ -49,8 +52,11 @@ simd fn Expander.count_batches(edit self, code: Code, entries: [Entry<n>], turn:
       (_, ends) => counts = counts.plus_sizes(ends),
     )
 
-    for lane, entry in chunk { total += entry.lines * Int(counts.words[lane]) }
-    for_each_bit(captures.unsure.used_lanes(), lane => total += @count_one(code, chunk[lane], turn))
+    for lane, entry in chunk { total.add(entry.lines.times(counts.words[lane])) }
+    for_each_bit(
+      captures.unsure.used_lanes(),
+      lane => total.add(@count_one(code, chunk[lane], turn)),
+    )
   }
 
   total
@@ -129,9 +135,9 @@ fn Expander.expand_one(
   }
 }
 
-fn Expander.count_one(edit self, code: Code, entry: Entry<n>, turn: Side) -> Int {
+fn Expander.count_one(edit self, code: Code, entry: Entry<n>, turn: Side) -> Lines {
   @list_moves(code, entry.setup, turn)
-  entry.lines * @list.moves.size
+  entry.lines.times(u64(@list.moves.size))
 }
 
 fn Expander.list_moves(edit self, code: Code, setup: Setup<n>, turn: Side) {

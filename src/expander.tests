@@ -8,7 +8,7 @@ import ./variant { Variant, code_of }
 fn in_order(entries: [Entry<1>]) -> List<Entry<1>> {
   entries.sorted_by(entry => {
     Setup { sides, planes } = entry.setup
-    (entry.lines, sides[0].words[0], sides[1].words[0], planes[0].words[0])
+    (entry.lines.count, sides[0].words[0], sides[1].words[0], planes[0].words[0])
   })
 }
 
@@ -22,7 +22,7 @@ fn expect_batches_agree(edit rng: random.Rng, variant: Variant, positions: Size)
       setup.put(code.layout.place(square), piece.side, u8(rng.below(20) == 0))
     }
 
-    Entry { setup, lines: index + 1 }
+    Entry { setup, lines: Lines.of(u64(index + 1)) }
   })
 
   var expander = Expander<1>.new(), batched = List<Entry<1>>()
@@ -31,7 +31,7 @@ fn expect_batches_agree(edit rng: random.Rng, variant: Variant, positions: Size)
     for parent in parents { expander.expand_one(code, parent, turn, edit plain) }
     expander.expand(code, parents, turn, edit batched)
     expect in_order(batched) == in_order(plain)
-    expect expander.count(code, parents, turn) == plain.sum(child => child.lines)
+    expect expander.count(code, parents, turn).count == plain.sum(child => child.lines.count)
   }
 }
 

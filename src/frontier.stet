@@ -1,9 +1,10 @@
 // The positions that are some number of turns away, with the lines of play that reach each.
 import ./board { Side }
+import ./lines { Lines, ceiling }
 import ./places { Places }
 import ./setup { Setup }
 
-pub data Entry<n> { setup: Setup<n>, lines: Int }
+pub data Entry<n> { setup: Setup<n>, lines: Lines }
 
 // A slot holds the index of the latest entry with its hash. The slots needn't be cleared, since an
 // entry is compared before it's merged.
@@ -13,7 +14,7 @@ pub fn Merger.new() -> Merger { Merger {} }
 
 // Makes one entry of those that have the same setup. It may miss a few, which only costs time.
 pub fn Merger.merge<n>(edit self, edit entries: List<Entry<n>>) {
-  // No line is lost, counted twice or given to another position.
+  // Up to the ceiling, no line is lost, counted twice or given to another position.
   claim every setup: Setup<n> { lines_to(setup, entries) == lines_to(setup, old entries) }
 
   bits = u64(entries.size).bit_width() + 2
@@ -30,7 +31,7 @@ pub fn Merger.merge<n>(edit self, edit entries: List<Entry<n>>) {
     slot = Int(hash_of(entry.setup) >> (64 - bits))
     earlier = @slots[slot]
     if earlier < kept and entries[earlier].setup == entry.setup {
-      entries[earlier].lines += entry.lines
+      entries[earlier].lines.add(entry.lines)
     } else {
       @slots[slot] = u32(kept)
       entries[kept] = entry
@@ -42,7 +43,7 @@ pub fn Merger.merge<n>(edit self, edit entries: List<Entry<n>>) {
 }
 
 spec fn lines_to<n>(setup: Setup<n>, entries: [Entry<n>]) -> Int {
-  entries.sum(entry => if entry.setup == setup { entry.lines } else { 0 })
+  min(entries.sum(entry => if entry.setup == setup { entry.lines.count } else { 0 }), ceiling)
 }
 
 inline fn hash_of<n>(setup: Setup<n>) -> u64 {

@@ -3,13 +3,16 @@ type Few = u64 where it < 3
 fn entries_of(picks: [(Few, Few, Few, u8)]) -> List<Entry<1>> {
   picks.map(((white, black, plane, lines)) => {
     sides: [Places<1>; 2] = [Places { words: [white] }, Places { words: [black] }]
-    Entry<1> { setup: Setup { sides, planes: [Places { words: [plane] }] }, lines }
+    Entry<1> { setup: Setup { sides, planes: [Places { words: [plane] }] }, lines: Lines.of(lines) }
   })
 }
 
 fn totals(entries: [Entry<1>]) -> Map<Setup<1>, Int> {
   var lines = Map<Setup<1>, Int>()
-  for entry in entries { lines.get_or_insert(entry.setup, 0) += entry.lines }
+  for entry in entries {
+    lines.get_or_insert(entry.setup, 0) += Int(entry.lines.count)
+  }
+
   lines
 }
 

@@ -1,6 +1,7 @@
 // A position under one variant's rules.
 import ./board { Board, Side }
 import ./bytecode { Code }
+import ./counting { TooManyPositions }
 import ./effect { Effect }
 import ./engine { Engine, is_legal_list }
 import ./move { Move, all_differ }
@@ -128,8 +129,8 @@ inline fn Game.list_legal(edit self) {
 }
 
 // Counts the positions that are exactly `depth` moves away, once for each line of play that leads
-// to them. This is the count that's known as perft.
-pub fn Game.count_positions(edit self, depth: Size) -> Int {
+// to them. This is the count that's known as perft. It fails if that doesn't fit in an Int.
+pub fn Game.count_positions(edit self, depth: Size) -> Int fails TooManyPositions {
   claim @has_board_of(old self)
 
   @engine.count_positions(@code, depth)

@@ -1,10 +1,20 @@
 // Counts that come near the largest Int, or pass it. A few pieces get there in moments.
 import big { Integer }
-import draughts { Board, Game, Instruction, Piece, Position, Side, Square, Variant, man }
+import draughts {
+  Board, Game, Instruction, Piece, Position, Side, Square, TooManyPositions, Variant, man,
+}
 import random { Rng }
 import ../rules { toward }
 import ../src/helpers { rule_of }
+import ../variants
 import ./house_rules { pick }
+
+test "a count that's too large is refused, and the game goes on" {
+  var game = Game.new(variants.international())
+  game.set_fen("W:WK1:BK50")
+  expect game.count_positions(19) fails TooManyPositions {}
+  expect game.count_positions(18) == 1_129_466_017_814_748_126
+}
 
 test "a count is given even if too many lines have died out on the way" {
   var variant = Variant.new(Board { files: each(6, 14, 26), ranks: 9, pattern: :all_squares })
@@ -62,5 +72,7 @@ test "a count is exact, or else refused because it's too large" {
   var game = on_tracks(edit rng, board, walk)
   counts = exact_counts(game, 42).map(count => count.to_int())
   expect counts.has(none)
-  for index, count in counts { expect some(game.count_positions(index + 1)) == count }
+  for index, count in counts {
+    expect (some(game.count_positions(index + 1)) catch _ { none }) == count
+  }
 }

@@ -81,6 +81,13 @@ test "a move from an earlier position isn't played" {
   expect game.play_move(move) fails :no_piece("32")
 }
 
+test "a smaller capture from another club's game is shown a larger one" {
+  var numbered = Game.new(english()), strict = Game.new(brazilian())
+  numbered.set_fen("W:Wa1,h2:Bb2,d4,g3")
+  strict.set_position(numbered.position())
+  expect strict.play_move(numbered.check("28x19")) fails :outranked(:most_pieces, _)
+}
+
 test "any text is either played or rejected" (text: Text) {
   _ = verdict(russian(), "W:Wc3:Bh8", each("", "c3", "c3-") + text)
 }

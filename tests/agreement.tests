@@ -43,10 +43,19 @@ fn expect_agreement(edit game: Game, variant: Variant, position: Position) {
 
   // Up to a dozen of the routes are played, spread over all of them.
   for index in 0..trips.size by 1 + trips.size / 12 {
+    move = move_of(trips[index], variant.board)
     game.set_position(position)
-    expect_fair_reading(edit game, variant, move_of(trips[index], variant.board), legal)
-    expect_fair_verdict(edit game, variant, trips[index], legal)
+    expect_fair_reading(edit game, variant, move, legal)
+    for alike in [move, rewritten(move, move_of(trips[(index + 1) % trips.size], variant.board))] {
+      game.set_position(position)
+      expect_fair_verdict(edit game, variant, alike, trips[index].position, legal)
+    }
   }
+}
+
+// A move that has one's effects, with the landings and the notation of another.
+fn rewritten(move: Move, other: Move) -> Move {
+  Move { ..move, via: other.via, notation: other.notation }
 }
 
 // Under made-up rules, routes with different effects may be written the same.
@@ -73,8 +82,13 @@ fn expect_fair_reading(edit game: Game, variant: Variant, move: Move, legal: Set
   expect (effects_of(reading) == effects_of(move)) == is_legal
 }
 
-fn expect_fair_verdict(edit game: Game, variant: Variant, trip: Trip, legal: Set<Text>) {
-  move = move_of(trip, variant.board)
+fn expect_fair_verdict(
+  edit game: Game,
+  variant: Variant,
+  move: Move,
+  after: Position,
+  legal: Set<Text>,
+) {
   before = game.position()
   is_too_small = variant.priorities.first() == :most_pieces
     and move.is_capture()
@@ -96,7 +110,7 @@ fn expect_fair_verdict(edit game: Game, variant: Variant, trip: Trip, legal: Set
     return
   }
 
-  expect legal.has(effects_of(move)) and game.position() == trip.position
+  expect legal.has(effects_of(move)) and game.position() == after
 }
 
 // In these variants, a route's squares say just what it does.

@@ -15,6 +15,9 @@ pub fn Side.opponent(self) -> Side {
 // Both count from 0 at White's near left corner, which is a1.
 pub data Square { file: Int, rank: Int }
 
+// Stands in for the name of a square that a board lacks.
+pub fn whereabouts(square: Square) -> Text { "at file {square.file}, rank {square.rank}" }
+
 // Which squares are played on: all of them, those of a1's color, or those of b1's.
 pub type Pattern = all_squares | like_a1 | like_b1
 

@@ -1,5 +1,5 @@
 // A position under one variant's rules.
-import ./board { Board, Side }
+import ./board { Board, Side, whereabouts }
 import ./bytecode { Code }
 import ./counting { TooManyPositions }
 import ./effect { Effect }
@@ -11,7 +11,7 @@ import ./notation {
 }
 import ./places { Place, max_words }
 import ./position { BadPosition, Kind, Piece, Position, man }
-import ./readings { attempts_at, find_readings }
+import ./readings { attempts_at, find_readings, moves_between }
 import ./referee { Rejection, impossibility, obstacle, overruled, shows_only }
 import ./setup { Setup }
 import ./variant { Flaw, Variant, code_of }
@@ -70,10 +70,7 @@ fn Game.kind_at(self, at: Place) -> Kind { @code.pieces[@engine.tag_at(at)].kind
 // Sets up a position. If that's refused, the game stays as it was.
 pub fn Game.set_position(edit self, position: Position) fails BadPosition {
   for square, piece in position.pieces {
-    if not @board().has(square) {
-      fail :no_such_square("at file {square.file}, rank {square.rank}")
-    }
-
+    if not @board().has(square) { fail :no_such_square(whereabouts(square)) }
     if @code.find_tag(piece.kind) is none { fail :unknown_kind(piece.kind) }
   }
 
@@ -201,8 +198,8 @@ pub fn Game.play(edit self, text: Str) -> Move fails Rejection {
   move
 }
 
-// Plays one of the moves that `legal_moves` or a rejection gave, even if another is written the
-// same.
+// Plays a move such as `legal_moves` or a rejection gives, in this game or another. It's judged by
+// what it does, and not by how it's written.
 pub fn Game.play_move(edit self, move: Move) fails Rejection {
   claim terminates
   claim if fails { @has_board_of(old self) }
@@ -223,7 +220,7 @@ pub fn Game.play_move(edit self, move: Move) fails Rejection {
   }
 
   claim if (old self).fresh_moves() returns legal
-      and (old self).attempts(move.notation) returns attempts
+      and (old self).attempts_between(move) returns attempts
       and @needs_largest()
       and move.is_smaller_capture(legal)
       and move.is_among(attempts) {
@@ -240,7 +237,7 @@ pub fn Game.play_move(edit self, move: Move) fails Rejection {
   }
 
   listed = @legal.moves.first_where(other => has_effects_of(move, @code, @legal, other))
-    else fail @explain(Written.parse(@code, move.notation), move)
+    else fail @explain_move(move, Written.ends_of(@code, move))
   @make(listed)
 }
 
@@ -258,7 +255,7 @@ inline fn Game.judge(edit self, text: Str) -> (Move, ListedMove) fails Rejection
   }
 
   claim if Written.parse(@code, text) returns parsed and fails rejection {
-    @is_listed and @answers_smaller(rejection, parsed, none)
+    @is_listed and @answers_smaller(rejection, parsed)
   }
 
   written = Written.parse(@code, text)
@@ -292,7 +289,7 @@ fn Game.judge_routes(edit self, written: Written) -> (Move, ListedMove) fails Re
   claim @has_board_of(old self) and @is_listed
   claim if succeeds { @is_verdict(result.0, result.1) }
   claim if fails rejection {
-    shows_only(rejection, @legal, @code) and @answers_smaller(rejection, written, none)
+    shows_only(rejection, @legal, @code) and @answers_smaller(rejection, written)
   }
 
   find_readings(@code, edit @engine, written, is_lenient: false, readings: edit @readings)
@@ -319,26 +316,21 @@ fn Game.judge_routes(edit self, written: Written) -> (Move, ListedMove) fails Re
   fail :ambiguous(indexes.map(index => unpack(@code, @readings, @readings.moves[index])))
 }
 
-// `meant` picks out the player's move, if several are written the same.
-fn Game.explain(edit self, written: Written, meant: Move? = none) -> Rejection {
+fn Game.explain(edit self, written: Written) -> Rejection {
   proved require @is_listed
   claim @has_board_of(old self)
-  claim shows_only(result, @legal, @code) and @answers_smaller(result, written, meant)
+  claim shows_only(result, @legal, @code) and @answers_smaller(result, written)
 
   if @legal.moves.is_empty() { return :game_over(@engine.turn()) }
   if obstacle(written, @code, @engine) is some(rejection) { return rejection }
 
   @readings.clear()
   find_readings(@code, edit @engine, written, is_lenient: true, readings: edit @readings)
-  attempts = @readings.moves.filter(reading => {
-    has_effects_of(meant else return true, @code, @readings, reading)
-  })
-
-  if attempts.is_empty() { return impossibility(written, @legal, @code, @engine) }
+  if @readings.moves.is_empty() { return impossibility(written, @legal, @code, @engine) }
 
   // The longest may be a route that its own rule forbids, and that no legal move overrules.
   legal = unpack_all(@code, @legal)
-  longest_first = attempts.sorted_by(move => -@readings.victims_of(move).size)
+  longest_first = @readings.moves.sorted_by(move => -@readings.victims_of(move).size)
   for done, reading in longest_first {
     invariant every k in 0..done { not @is_too_small(@readings.effect_of(longest_first[k])) }
 
@@ -347,6 +339,22 @@ fn Game.explain(edit self, written: Written, meant: Move? = none) -> Rejection {
   }
 
   impossibility(written, @legal, @code, @engine)
+}
+
+fn Game.explain_move(self, move: Move, ends: Written) -> Rejection {
+  proved require @is_listed
+  claim shows_only(result, @legal, @code)
+
+  if @legal.moves.is_empty() { return :game_over(@engine.turn()) }
+  if obstacle(ends, @code, @engine) is some(rejection) { return rejection }
+
+  possible = moves_between(@code, @engine, ends)
+  if possible.moves.any(other => has_effects_of(move, @code, possible, other))
+      and overruled(move, unpack_all(@code, @legal), @code, @engine) is some(rejection) {
+    return rejection
+  }
+
+  impossibility(ends, @legal, @code, @engine)
 }
 
 spec fn Game.has_board_of(self, other: Game) -> Bool {
@@ -379,6 +387,13 @@ fn Game.attempts(self, text: Str) -> List<Move> {
   unpack_all(@code, attempts_at(@code, @engine, written))
 }
 
+// The moves that begin and end as this one does, whether or not they're legal.
+fn Game.attempts_between(self, move: Move) -> List<Move> {
+  ends = Written.ends_of(@code, move) catch _ { return [] }
+  if @engine.side_at(ends.from) != @engine.turn() { return [] }
+  unpack_all(@code, moves_between(@code, @engine, ends))
+}
+
 spec fn Game.needs_largest(self) -> Bool { @code.priorities.first() == :most_pieces }
 
 spec fn Game.is_too_small(self, attempt: Effect) -> Bool {
@@ -387,18 +402,11 @@ spec fn Game.is_too_small(self, attempt: Effect) -> Bool {
 }
 
 // Whether a rejection shows a larger capture than each smaller one that the player may have meant.
-spec fn Game.answers_smaller(self, rejection: Rejection, written: Written, meant: Move?) -> Bool {
+spec fn Game.answers_smaller(self, rejection: Rejection, written: Written) -> Bool {
   if @legal.moves.is_empty() or @engine.side_at(written.from) != @engine.turn() { return true }
   attempts = attempts_at(@code, @engine, written)
   every i in 0..attempts.moves.size {
     attempt = attempts.effect(i)
-    if @is_too_small(attempt) {
-      match meant {
-        none => rejection.shows_more_than(attempt.victims.size)
-        some(move) => not has_effect(move, attempt, @code)
-          or (rejection is :outranked(:most_pieces, _)
-            and rejection.shows_more_than(attempt.victims.size))
-      }
-    }
+    if @is_too_small(attempt) { rejection.shows_more_than(attempt.victims.size) }
   }
 }

@@ -1,5 +1,5 @@
 // Reads a written move, and writes out a listed one.
-import ./board { Square }
+import ./board { Square, whereabouts }
 import ./bytecode { Code }
 import ./effect { Effect, equal_part_is_all, has_all }
 import ./layout { Layout }
@@ -34,6 +34,19 @@ pub inline fn Written.parse(code: Code, text: Str) -> Written fails Rejection {
 
     via.push(to)
   }
+}
+
+// Writes a move by its ends. It may be from another game, which names the squares differently.
+pub fn Written.ends_of(code: Code, move: Move) -> Written fails Rejection {
+  claim if fails rejection { rejection is :no_such_square(_) }
+
+  purpose: Purpose = if move.is_capture() { :capture } else { :walk }
+  Written { purpose, from: place_of(code, move.from), via: [], to: place_of(code, move.to) }
+}
+
+fn place_of(code: Code, square: Square) -> Place fails Rejection {
+  if not code.board.has(square) { fail :no_such_square(whereabouts(square)) }
+  code.layout.place(square)
 }
 
 // Reads a name and the spaces around it. An x can be a file too, so a name runs to the end of its

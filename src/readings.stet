@@ -34,6 +34,14 @@ pub fn find_readings(
   })
 }
 
+// The moves between two squares by any route, if the first has a piece of the side to move.
+pub fn moves_between(code: Code, engine: Engine, ends: Written) -> MoveList {
+  var scratch = copy engine, moves = MoveList.new()
+  Written { purpose, from, to, .. } = ends
+  scratch.routes_where(code, from, purpose, true, edit moves, route => route.to == to)
+  moves
+}
+
 // The lenient readings, for claims to name.
 pub fn attempts_at(code: Code, engine: Engine, written: Written) -> MoveList {
   var scratch = copy engine, readings = MoveList.new()

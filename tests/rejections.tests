@@ -1,5 +1,5 @@
 // What a recorder is told about each move that it checks.
-import draughts { Board, Game, Variant }
+import draughts { Board, Game, Move, Square, Variant }
 import ../variants { brazilian, english, international, international_on, italian, russian }
 
 fn verdict(variant: Variant, fen: Str, text: Str) -> Text {
@@ -86,6 +86,21 @@ test "a smaller capture from another club's game is shown a larger one" {
   numbered.set_fen("W:Wa1,h2:Bb2,d4,g3")
   strict.set_position(numbered.position())
   expect strict.play_move(numbered.check("28x19")) fails :outranked(:most_pieces, _)
+}
+
+test "a move to a square that the board lacks is rejected" {
+  var game = Game.new(russian())
+  file = each(Int.min_value(), -1, 2, 9, Int.max_value())
+  move = Move { ..game.check("c3-d4"), to: Square { file, rank: 3 } }
+  expect game.play_move(move) fails :no_such_square(name) and name == "at file {file}, rank 3"
+}
+
+test "a move that claims other victims is rejected" (captured: List<Square>) {
+  var game = Game.new(brazilian())
+  game.set_fen("W:Wa1,h2:Bb2,d4,g3")
+  move = game.check("a1xe5")
+  changed = Move { ..move, captured: captured + each([move.captured[0]], [move.captured[1]]) }
+  if changed.effects() != move.effects() { expect game.play_move(changed) fails :no_such_move(_) }
 }
 
 test "any text is either played or rejected" (text: Text) {

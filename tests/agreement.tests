@@ -7,7 +7,7 @@ import ./house_rules { random_position, random_variant }
 import ./model { Trip, all_trips, legal_trips }
 import ./spellings { usual_variant }
 
-fn move_of(trip: Trip, board: Board) -> Move {
+pub fn move_of(trip: Trip, board: Board) -> Move {
   var via = copy trip.landings
   if via.last() == trip.at { _ = via.pop() }
   names = ([trip.from] + via + [trip.at]).map(square => board.name(square))

@@ -137,12 +137,14 @@ pub spec fn Engine.follows(self, before: Engine, effect: Effect) -> Bool {
   }
 }
 
-// No two moves are alike, and no capture is smaller than another if the largest is required.
+// No two moves are alike, no capture is smaller than another if the largest is required, and no
+// walk is beside a capture that has to be made.
 pub spec fn is_legal_list(list: MoveList, code: Code) -> Bool {
   list.has_no_repeats() and every i in 0..list.moves.size {
     every j in 0..list.moves.size {
-      code.priorities.first() != :most_pieces
-        or not (0 < list.effect(i).victims.size < list.effect(j).victims.size)
+      (one, other) = (list.effect(i).victims.size, list.effect(j).victims.size)
+      not (code.priorities.first() == :most_pieces and 0 < one < other)
+        and not (code.must_capture and one == 0 and other > 0)
     }
   }
 }

@@ -29,6 +29,8 @@ pub type Game {
   claim @engine.is_tidy()
   claim if @is_listed { identical(@legal, @engine.fresh_list(@code)) }
   claim if @is_listed { is_legal_list(@legal, @code) }
+  // A game keeps the rules that it began with.
+  claim every pub method { identical(@code, old @code) }
 
 // Sets up a variant's starting position, unless the variant has a flaw.
 pub fn Game.new(variant: Variant) -> Game fails Flaw {
@@ -69,6 +71,8 @@ fn Game.kind_at(self, at: Place) -> Kind { @code.pieces[@engine.tag_at(at)].kind
 
 // Sets up a position. If that's refused, the game stays as it was.
 pub fn Game.set_position(edit self, position: Position) fails BadPosition {
+  claim if fails { identical(self, old self) }
+
   for square, piece in position.pieces {
     if not @board().has(square) { fail :no_such_square(whereabouts(square)) }
     if @code.find_tag(piece.kind) is none { fail :unknown_kind(piece.kind) }
@@ -98,6 +102,8 @@ pub fn Game.fen(self) -> Text {
 
 // Sets up a position from text such as "W:W31-35,K50:B1,2".
 pub fn Game.set_fen(edit self, fen: Str) fails BadPosition {
+  claim if fails { identical(self, old self) }
+
   @set_position(Position.from_fen(@board(), fen))
 }
 
@@ -110,6 +116,10 @@ pub fn Game.legal_moves(edit self) -> List<Move> {
   claim all_differ(result)
   claim if @needs_largest() {
     every move in result { not move.is_smaller_capture(result) }
+  }
+
+  claim if @code.must_capture and result.any(move => move.is_capture()) {
+    every move in result { move.is_capture() }
   }
 
   @list_legal()

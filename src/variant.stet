@@ -73,12 +73,16 @@ pub fn Variant.set_value(edit self, kind: Kind, value: Value) {
 
 // Allows only the captures that are best by the first priority, then by the second, and so on.
 pub fn Variant.set_priorities(edit self, priorities: [Priority]) {
+  claim @priorities == priorities
+
   @priorities = priorities
   @code.priorities = priorities
 }
 
 // If a player needn't capture, the priorities still apply to one who does.
 pub fn Variant.set_must_capture(edit self, must_capture: Bool) {
+  claim @must_capture == must_capture
+
   @must_capture = must_capture
   @code.must_capture = must_capture
 }

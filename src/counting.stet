@@ -54,10 +54,11 @@ pub fn count_positions<n>(
   }
 
   first = Level { shards: [Shard.of(root, turn.opponent(), 1)], groups: 1, turn, turns_left: depth }
-  var waiting: List<Level<n>> = [first], total = 0, growth = 1
+  var waiting: List<Level<n>> = [first], total = Lines.of(0), growth = 1
   while waiting.pop() is some(level) {
     if level.turns_left == streamed_turns {
-      total = total.checked_add(exactly(level.finish(code, tuning))) else fail TooManyPositions {}
+      total.add(level.finish(code, tuning))
+      _ = exactly(total)  // The other parts could only add to a count that's too large.
       continue
     }
 
@@ -70,7 +71,7 @@ pub fn count_positions<n>(
     if next.size() > 0 { waiting.push(next) }
   }
 
-  total
+  exactly(total)
 }
 
 fn exactly(lines: Lines) -> Int fails TooManyPositions {

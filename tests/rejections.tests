@@ -88,6 +88,19 @@ test "a smaller capture from another club's game is shown a larger one" {
   expect strict.play_move(numbered.check("28x19")) fails :outranked(:most_pieces, _)
 }
 
+test "a capture that's finished in another club's game may have to go on in this one" {
+  var forward_only = Game.new(english())
+  forward_only.set_fen("W:Wa1:Bb2,d2")
+  (variant, reason) = each(
+    (russian(), "the capture must go on, as a1xc3xe1 does"),
+    (brazilian(), "you must take more pieces, as a1xc3xe1 does"),
+  )
+
+  var game = Game.new(variant)
+  game.set_position(forward_only.position())
+  expect game.play_move(forward_only.check("a1xc3")) fails rejection and "{rejection}" == reason
+}
+
 test "a move to a square that the board lacks is rejected" {
   var game = Game.new(russian())
   file = each(Int.min_value(), -1, 2, 9, Int.max_value())

@@ -62,13 +62,20 @@ inline fn generate_and_tidy<n>(edit generator: Generator<n>, code: Code, edit li
   generator.tidy()
 }
 
-// The legal moves, worked out from nothing. Claims compare a game's own list with this.
+// The legal moves, worked out from nothing. Claims compare a game's own list with this. It doesn't
+// go through `generate`, so that they tie that list to the one that the generator's claims are
+// about.
 pub fn Engine.fresh_list(self, code: Code) -> MoveList {
   claim terminates
   claim is_legal_list(result, code)
 
   var engine = copy self, list = MoveList.new()
-  engine.generate(code, edit list)
+  match edit engine {
+    :small(inner) => inner.generate(code, edit list)
+    :medium(inner) => inner.generate(code, edit list)
+    :large(inner) => inner.generate(code, edit list)
+  }
+
   list
 }
 

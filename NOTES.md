@@ -2,8 +2,10 @@
 
 ## Open questions
 - **Does "count positions" mean distinct positions?** A position is counted once for each line of play that reaches it (perft), since that's what other programs can be compared on. A turn is one player's move.
-- **Can moves of two different pieces have "identical effects"?** Effects are the piece that moves, where it ends, what it becomes and the set that it captures. So if two pieces can each take the same set and return to their own squares, those are two moves, though they leave the same board.
-- **What if `a1xc3` is both a single jump that's too small or unfinished, and the ends of a legal capture?** It's read as the single jump, and rejected, so that no smaller capture passes for a larger one. The larger one has to be written in full.
+- **Can moves of two different pieces have "identical effects"?** Effects are the piece that moves, where it ends, what it becomes and the set that it captures. So if two pieces can each take the same set and return to their own squares, those are two moves, though they leave the same board. That happens in Frisian draughts at `W:WK26,K27:B17,18,33,37`. Listing only one of them would change some counts.
+- **What if `a1xc3` is both a single jump that's too small or unfinished, and the ends of a legal capture?** It's read as the single jump, and rejected, so that no smaller capture passes for a larger one. The larger one has to be written in full. In random games, that's one capture in about 1,750 in international draughts, and one in 115 in Frisian, so a record that gives only the ends can be rejected. Reading it as the legal capture would accept those records, and also a player's illegal single jump.
+- **What if two squares are the ends of both a legal capture and a smaller one of several jumps?** They're read as the legal one. So in Brazilian draughts at `W:Wa3:Bb2,d2,d4,d6,f6,f4`, `a3xe3` takes six pieces, though the player may have stopped at two. The alternative is to ask for the move in full.
+- **Should a call give up after so much work?** There's no limit. A Frisian king among 20 well-placed men takes seconds to list, and a rule with many choices can take far longer. A limit would protect a recorder that takes rules from strangers, and refuse some honest positions.
 - **Does checking a game include rules about earlier moves?** Only the position decides what's legal. There are no draws by repetition or move count, no huffing, and no Frisian limit on a king's walks.
 
 ## Rules that must always hold
@@ -21,7 +23,8 @@
 - Text that fits several legal moves is rejected as ambiguous, and `play_move` plays any of them.
 - Text that spells both a legal move and an illegal one is taken as the legal one.
 - Text that spells several illegal moves is explained by the largest of them that a legal move overrules.
-- Coordinates are accepted on a numbered board. A hole has no number.
+- Coordinates are accepted on a numbered board. A hole has no number, and one that isn't on a playing square is ignored.
+- A range of squares in a position runs in the order of their numbers. On a board without numbers, that's from Black's side, so `f2-c1` is f2, h2, a1 and c1.
 - A side with no legal move has every readable move rejected with "the game is over".
 - The order of the listed moves is repeatable, but means nothing.
 - The priorities value a capturing piece as the kind that it starts as. Under `strongest_first`, a capture ranks below a longer one that begins with the same values.

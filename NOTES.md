@@ -3,10 +3,11 @@
 ## Open questions
 - **Does "count positions" mean distinct positions?** A position is counted once for each line of play that reaches it (perft), since that's what other programs can be compared on. A turn is one player's move.
 - **Can moves of two different pieces have "identical effects"?** Effects are the piece that moves, where it ends, what it becomes and the set that it captures. So if two pieces can each take the same set and return to their own squares, those are two moves, though they leave the same board. That happens in Frisian draughts at `W:WK26,K27:B17,18,33,37`. Listing only one of them would change some counts.
-- **What if `a1xc3` is both a single jump that's too small or unfinished, and the ends of a legal capture?** It's read as the single jump, and rejected, so that no smaller capture passes for a larger one. The larger one has to be written in full. In random games, that's one capture in about 1,750 in international draughts, and one in 115 in Frisian, so a record that gives only the ends can be rejected. Reading it as the legal capture would accept those records, and also a player's illegal single jump.
+- **What if `a1xc3` is both a single jump that's too small or unfinished, and the ends of a legal capture?** It's read as the single jump, and rejected, so that no smaller capture passes for a larger one. The larger one has to be written in full. In random games, that's one capture in about 1,750 in international draughts, and one in 115 in Frisian, so a record that gives only the ends can be rejected. A caller who says that a record writes captures by their ends gets the legal capture, which also accepts a player's illegal single jump.
 - **What if two squares are the ends of both a legal capture and a smaller one of several jumps?** They're read as the legal one. So in Brazilian draughts at `W:Wa3:Bb2,d2,d4,d6,f6,f4`, `a3xe3` takes six pieces, though the player may have stopped at two. The alternative is to ask for the move in full.
 - **Should a call give up after so much work?** There's no limit. A Frisian king among 20 well-placed men takes seconds to list, and a rule with many choices can take far longer. A limit would protect a recorder that takes rules from strangers, and refuse some honest positions.
-- **Does checking a game include rules about earlier moves?** Only the position decides what's legal. There are no draws by repetition or move count, no huffing, and no Frisian limit on a king's walks.
+- **What's the reason if the walk limit leaves a side with no move, and it tries that walk?** It's told that the game is over, as for any other move of a side that has lost. The alternative is to name the limit.
+- **Does a result have to be the last thing in a record?** Comments, tags and move numbers may follow it. Anything else is the fault, so in `32-28 2-0 19-23` that's `19-23`. The alternative is to blame the `2-0`.
 
 ## Rules that must always hold
 1. Asking for the legal moves leaves my board exactly as it was.
@@ -15,6 +16,9 @@
 4. When my variant requires the largest capture, every smaller one is rejected, and I'm shown a larger one that I may play.
 5. Every move that my variant allows is listed and accepted, and no other.
 6. A rule of mine that could loop forever is refused when the game is set up.
+7. Taking a move back leaves my game exactly as it was before that move, including its progress toward draws and walk limits.
+8. A faulty record leaves my game exactly as it was, history included.
+9. A count is what playing every line would give, if there were no draws.
 
 ## Other rules
 - A move that's listed once is accepted by any of its routes, even one that `strongest_first` ranks lower.
@@ -32,3 +36,17 @@
 - A direction that can never stay on the board, or on its color, is a flaw in the variant.
 - A loop in a rule has to capture, or step without choosing a direction. Any other is refused, even if its tests would end it.
 - A position needn't be one that play could reach, and a man that's set up on the far row stays a man.
+- Setting up a position starts a new history, with no runs of walks and no progress toward a draw.
+- The history has a move as `play` returned it, or as `legal_moves` lists it if it was given to `play_move`.
+- A piece at its walk limit may capture but not walk, while its side has a piece of another kind. Any other move by its side ends the run.
+- A walk that changes a piece's kind isn't part of any run, so a new Frisian king has three walks. For quiet play, it's a walk by the kind that the piece started as.
+- Only a walk that the piece could otherwise make is rejected for the walk limit, and "you must capture" comes first.
+- A side with no legal move loses, even where a draw would apply. Repetition comes before quiet play, and ignores runs of walks.
+- A drawn game lists no moves, and rejects every readable move with the draw as the reason. It's counted as if it were going on.
+- An N that's too low, or a limit or a draw that names a kind which the variant lacks, is a flaw in the variant. The latest setting of each is the one that counts.
+- `international_on` has no draws, on any board.
+- In a record, a comment or a tag needs no space around it, and `!` and `?` may stand apart from their move. A fault's text leaves out the move's number and those marks.
+- Comments don't nest. A tag's quoted value may hold brackets, braces and `\"`, and a tag that's still open at the next `[` is unclosed.
+- A FEN tag is written `[FEN "…"]`, in capitals. If several come before the first move, the last one stands.
+- `*` contradicts no outcome, and a result doesn't end an unfinished game.
+- `1-1` at the end of a record is a result. Earlier on it's a move, if the variant has such a walk and it's legal.

@@ -8,6 +8,7 @@ pub module
 import ./src/board
 import ./src/counting
 import ./src/game
+import ./src/history
 import ./src/move
 import ./src/position
 import ./src/priority
@@ -52,3 +53,4 @@ pub type Move = move.Move
 pub type Effects = move.Effects
 pub type Rejection = referee.Rejection
 pub type TooManyPositions = counting.TooManyPositions
+pub type NothingToTakeBack = history.NothingToTakeBack

@@ -21,6 +21,28 @@ pub fn Engine.new(code: Code, setup: Setup<max_words>, turn: Side) -> Engine {
   :large(Generator.new(setup, turn))
 }
 
+// All that an engine holds between calls. The largest is boxed, so that the others take less room.
+pub type Snapshot =
+  | small(Setup<1>, Side)
+  | medium(Setup<2>, Side)
+  | large(Box<Setup<max_words>>, Side)
+
+pub fn Engine.snapshot(self) -> Snapshot {
+  match self {
+    :small(inner) => :small(inner.setup, inner.turn)
+    :medium(inner) => :medium(inner.setup, inner.turn)
+    :large(inner) => :large(Box.of(inner.setup), inner.turn)
+  }
+}
+
+pub fn Engine.restored(snapshot: Snapshot) -> Engine {
+  match snapshot {
+    :small(setup, turn) => :small(Generator.new(setup, turn))
+    :medium(setup, turn) => :medium(Generator.new(setup, turn))
+    :large(setup, turn) => :large(Generator.new(setup.value, turn))
+  }
+}
+
 pub fn Engine.turn(self) -> Side {
   match self {
     :small(inner) => inner.turn

@@ -1,9 +1,10 @@
-// A position under one variant's rules.
+// A position under one variant's rules, and the moves that led to it.
 import ./board { Board, Side, whereabouts }
 import ./bytecode { Code }
 import ./counting { TooManyPositions }
 import ./effect { Effect }
 import ./engine { Engine, is_legal_list }
+import ./history { History, NothingToTakeBack }
 import ./move { Move, all_differ }
 import ./move_list { ListedMove, MoveList }
 import ./notation {
@@ -21,6 +22,7 @@ import ./variant { Flaw, Variant, code_of }
 pub type Game {
   code: Code,
   engine: Engine,
+  past: History = History.new(),
   is_listed: Bool = false,
   legal: MoveList = MoveList.new(),
   readings: MoveList = MoveList.new(),
@@ -69,7 +71,7 @@ pub fn Game.position(self) -> Position {
 
 fn Game.kind_at(self, at: Place) -> Kind { @code.pieces[@engine.tag_at(at)].kind }
 
-// Sets up a position. If that's refused, the game stays as it was.
+// Sets up a position, and starts a new history. If that's refused, the game stays as it was.
 pub fn Game.set_position(edit self, position: Position) fails BadPosition {
   claim if fails { identical(self, old self) }
 
@@ -79,6 +81,7 @@ pub fn Game.set_position(edit self, position: Position) fails BadPosition {
   }
 
   @engine = engine_at(@code, position)
+  @past = History.new()
   @is_listed = false
 }
 
@@ -204,7 +207,7 @@ pub fn Game.play(edit self, text: Str) -> Move fails Rejection {
   claim if succeeds { @follows(old self, result) }
 
   (move, listed) = @judge(text)
-  @make(listed)
+  @make(listed, move)
   move
 }
 
@@ -248,12 +251,24 @@ pub fn Game.play_move(edit self, move: Move) fails Rejection {
 
   listed = @legal.moves.first_where(other => has_effects_of(move, @code, @legal, other))
     else fail @explain_move(move, Written.ends_of(@code, move))
-  @make(listed)
+  @make(listed, unpack(@code, @legal, listed))
 }
 
-fn Game.make(edit self, move: ListedMove) {
-  @engine.make(@legal, move)
+fn Game.make(edit self, listed: ListedMove, take move: Move) {
+  @past.push(@engine.snapshot(), move)
+  @engine.make(@legal, listed)
   @is_listed = false
+}
+
+// The moves that have been played since the position was set up, from the first.
+pub fn Game.history(self) -> List<Move> { @past.turns.map(turn => turn.move) }
+
+// Takes back the last move, and returns it.
+pub fn Game.take_back(edit self) -> ignorable Move fails NothingToTakeBack {
+  turn = @past.pop() else fail NothingToTakeBack {}
+  @engine = Engine.restored(turn.before)
+  @is_listed = false
+  turn.move
 }
 
 // Returns the route that a text means, and the legal move that has its effects.

@@ -12,7 +12,7 @@ import ./setup { Tag }
 pub data Batch { turn: Side, own: Row, enemy: Row, second: Row, empty: Row }
 
 // The lanes that are left over have no pieces, and so no moves.
-pub inline fn Batch.of<n>(code: Code, entries: [Entry<n>], turn: Side) -> Batch {
+pub inline fn Batch.of<n, r>(code: Code, entries: [Entry<n, r>], turn: Side) -> Batch {
   require n == 1, entries.size <= lanes
 
   var batch = Batch { turn, own: Row.of(0), enemy: Row.of(0), second: Row.of(0), empty: Row.of(0) }
@@ -29,6 +29,16 @@ pub inline fn Batch.of<n>(code: Code, entries: [Entry<n>], turn: Side) -> Batch 
 inline fn Batch.of_kind(self, pieces: Row, tag: Tag) -> Row {
   flip = if tag == 0 { u64.max_value() } else { 0 }
   pieces.zip(@second, (all, second) => all & (second ^ flip))
+}
+
+// The mover's pieces whose walks are limited.
+pub inline fn Batch.limited(self, code: Code) -> Row {
+  var found = Row.of(0)
+  for tag in code.army {
+    if code.pieces[tag].walk_limit is not none { found = found.either(@of_kind(@own, tag)) }
+  }
+
+  found
 }
 
 // A lane needs the machine if it has anything in `unsure`, and its other rows then mean nothing.

@@ -60,6 +60,7 @@ pub data PieceCode {
   promotions: List<[Tag?; 2]>,
   changes_on: [Mask; 2] = [Mask.empty(); 2],
   value: Value = 1,
+  walk_limit: Int? = none,
   walks: List<Address> = [],
   captures: List<Address> = [],
   strides: List<Stride>? = [],
@@ -124,6 +125,8 @@ pub fn Code.find_tag(self, kind: Kind) -> Tag? {
 // Whether every kind that's named has a rule, a promotion or a value.
 pub fn Code.knows_its_kinds(self) -> Bool { @army.size == @pieces.size }
 
+pub fn Code.has_walk_limit(self) -> Bool { @pieces.any(piece => piece.walk_limit is not none) }
+
 // Returns false if a square gets two pieces.
 pub fn Code.place(edit self, kind: Kind, zone: Zone) -> Bool {
   (tag, masks) = (@tag_of(kind), @masks_of(zone))
@@ -138,6 +141,11 @@ pub fn Code.place(edit self, kind: Kind, zone: Zone) -> Bool {
 pub fn Code.set_value(edit self, kind: Kind, value: Value) {
   tag = @enlist(kind)
   @pieces[tag].value = value
+}
+
+pub fn Code.set_walk_limit(edit self, kind: Kind, walks: Int) {
+  tag = @tag_of(kind)
+  @pieces[tag].walk_limit = walks
 }
 
 pub fn Code.add_promotion(edit self, kind: Kind, zone: Zone, becomes: Kind) {

@@ -6,6 +6,7 @@ import ./bytecode { Code }
 import ./expander { Expander }
 import ./frontier { Entry, Merger, Shard }
 import ./lines { Lines }
+import ./runs { Runs }
 import ./setup { Setup }
 
 // A count doesn't fit in an Int.
@@ -33,28 +34,45 @@ const max_jobs = 32
 const streamed_turns = 3
 
 // The positions that have `turns_left` to go. The groups before `done` have been counted.
-type Level<n> { shards: List<Shard<n>>, groups: Size, turn: Side, turns_left: Size, done: Size = 0 }
+type Level<n, r> {
+  shards: List<Shard<n, r>>,
+  groups: Size,
+  turn: Side,
+  turns_left: Size,
+  done: Size = 0,
+}
 
 fn Level.size(self) -> Int { @shards.sum(shard => shard.count()) }
 
-// This keeps its own stack, since a line of forced moves can be followed to any depth.
 pub fn count_positions<n>(
   code: Code,
   setup: Setup<n>,
   turn: Side,
+  runs: Runs,
   depth: Size,
   tuning: Tuning = Tuning {},
 ) -> Int fails TooManyPositions {
   if depth == 0 { return 1 }
 
-  root = [Entry { setup, lines: Lines.of(1) }]
+  lines = Lines.of(1)
+  if code.has_walk_limit() {
+    count_from(code, Entry<n, 2> { setup, runs, lines }, turn, depth, tuning)
+  } else {
+    count_from(code, Entry<n, 0> { setup, runs: [], lines }, turn, depth, tuning)
+  }
+}
+
+// This keeps its own stack, since a line of forced moves can be followed to any depth.
+fn count_from<n, r>(code: Code, start: Entry<n, r>, turn: Side, depth: Size, tuning: Tuning) -> Int
+    fails TooManyPositions {
+  root = [start]
   if depth <= streamed_turns {
-    var worker = Worker<n>.new()
+    var worker = Worker<n, r>.new()
     return exactly(worker.count(code, root, turn, depth))
   }
 
   first = Level { shards: [Shard.of(root, turn.opponent(), 1)], groups: 1, turn, turns_left: depth }
-  var waiting: List<Level<n>> = [first], total = Lines.of(0), growth = 1
+  var waiting: List<Level<n, r>> = [first], total = Lines.of(0), growth = 1
   while waiting.pop() is some(level) {
     if level.turns_left == streamed_turns {
       total.add(level.finish(code, tuning))
@@ -79,10 +97,10 @@ fn exactly(lines: Lines) -> Int fails TooManyPositions {
 }
 
 // The level that follows from the groups between `done` and `end`.
-fn Level.advance(self, code: Code, end: Size, groups: Size, tuning: Tuning) -> Level<n> {
+fn Level.advance(self, code: Code, end: Size, groups: Size, tuning: Tuning) -> Level<n, r> {
   jobs = min(end - @done, max_jobs)
   shards = parallel.filled_by(jobs, job => {
-    var worker = Worker<n>.new(), found = List<Entry<n>>()
+    var worker = Worker<n, r>.new(), found = List<Entry<n, r>>()
     @for_each_chunk(@done + job, end, jobs, tuning, parents => {
       worker.find_children(code, parents, @turn)
       found.extend(worker.children)
@@ -97,7 +115,7 @@ fn Level.advance(self, code: Code, end: Size, groups: Size, tuning: Tuning) -> L
 fn Level.finish(self, code: Code, tuning: Tuning) -> Lines {
   jobs = min(@groups, 2 * max_jobs)
   counts = parallel.filled_by(jobs, job => {
-    var worker = Worker<n>.new(), count = Lines.of(0)
+    var worker = Worker<n, r>.new(), count = Lines.of(0)
     @for_each_chunk(job, @groups, jobs, tuning, entries => {
       count.add(worker.count(code, entries, @turn, @turns_left))
     })
@@ -118,9 +136,9 @@ fn Level.for_each_chunk(
   end: Int,
   stride: Int,
   tuning: Tuning,
-  visit: fn([Entry<n>]),
+  visit: fn([Entry<n, r>]),
 ) {
-  var entries = List<Entry<n>>(), merger = Merger.new()
+  var entries = List<Entry<n, r>>(), merger = Merger.new()
   for group in start..end by stride {
     entries.clear()
     for shard in @shards { entries.extend(shard.group(group)) }
@@ -130,23 +148,23 @@ fn Level.for_each_chunk(
 }
 
 // One job's scratch space.
-type Worker<n> {
-  expander: Expander<n>,
+type Worker<n, r> {
+  expander: Expander<n, r>,
   merger: Merger,
-  children: List<Entry<n>>,
-  leaves: List<Entry<n>>,
+  children: List<Entry<n, r>>,
+  leaves: List<Entry<n, r>>,
 }
 
-fn Worker.new() -> Worker<n> {
-  Worker { expander: Expander<n>.new(), merger: Merger.new(), children: [], leaves: [] }
+fn Worker.new() -> Worker<n, r> {
+  Worker { expander: Expander<n, r>.new(), merger: Merger.new(), children: [], leaves: [] }
 }
 
-fn Worker.find_children(edit self, code: Code, parents: [Entry<n>], turn: Side) {
+fn Worker.find_children(edit self, code: Code, parents: [Entry<n, r>], turn: Side) {
   @expander.expand(code, parents, turn, edit @children)
   @merger.merge(edit @children)
 }
 
-fn Worker.count(edit self, code: Code, entries: [Entry<n>], turn: Side, turns: Size) -> Lines {
+fn Worker.count(edit self, code: Code, entries: [Entry<n, r>], turn: Side, turns: Size) -> Lines {
   require 1 <= turns <= streamed_turns
 
   if turns == 1 { return @expander.count(code, entries, turn) }
@@ -159,12 +177,12 @@ fn Worker.count(edit self, code: Code, entries: [Entry<n>], turn: Side, turns: S
 }
 
 // Merging the leaves would cost more than counting their moves.
-fn count_two_turns<n>(
+fn count_two_turns<n, r>(
   code: Code,
-  edit expander: Expander<n>,
-  entries: [Entry<n>],
+  edit expander: Expander<n, r>,
+  entries: [Entry<n, r>],
   turn: Side,
-  edit leaves: List<Entry<n>>,
+  edit leaves: List<Entry<n, r>>,
 ) -> Lines {
   var count = Lines.of(0)
   for chunk in entries.chunks(64) {

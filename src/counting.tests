@@ -1,6 +1,7 @@
 import ../variants
 import ./board { Square }
 import ./helpers { set_up }
+import ./runs { no_runs }
 import ./setup { narrowed }
 import ./variant { code_of }
 
@@ -12,11 +13,11 @@ test "a count is the same however its work is divided" {
     level_size: each(0, 300, 100_000),
   }
 
-  expect count_positions(code, narrowed<1>(code.start), :white, 7, tuning) == 190_146
+  expect count_positions(code, narrowed<1>(code.start), :white, no_runs, 7, tuning) == 190_146
 }
 
 test "a count in parts stops as soon as it's too large" {
   code = code_of(variants.russian())
   (setup, _, _) = set_up(code, "W:WKc1:BKf8", Square { file: 2, rank: 0 })
-  expect count_positions(code, setup, :white, 100, Tuning { level_size: 5000 }) fails _
+  expect count_positions(code, setup, :white, no_runs, 100, Tuning { level_size: 5000 }) fails _
 }

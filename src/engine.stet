@@ -7,6 +7,7 @@ import ./generator { Generator }
 import ./machine { Route }
 import ./move_list { ListedMove, MoveList }
 import ./places { Place, max_words }
+import ./runs { Runs, no_runs }
 import ./setup { Setup, Tag, has_room, narrowed }
 import ./verifier { Purpose }
 
@@ -16,30 +17,41 @@ pub fn Engine.new(code: Code, setup: Setup<max_words>, turn: Side) -> Engine {
   claim result.is_tidy()
 
   (size, kinds) = (code.layout.size, code.pieces.size)
-  if has_room<1>(size, kinds) { return :small(Generator.new(narrowed<1>(setup), turn)) }
-  if has_room<2>(size, kinds) { return :medium(Generator.new(narrowed<2>(setup), turn)) }
-  :large(Generator.new(setup, turn))
+  if has_room<1>(size, kinds) {
+    return :small(Generator.new(narrowed<1>(setup), turn, no_runs))
+  }
+
+  if has_room<2>(size, kinds) {
+    return :medium(Generator.new(narrowed<2>(setup), turn, no_runs))
+  }
+
+  :large(Generator.new(setup, turn, no_runs))
 }
 
-// All that an engine holds between calls. The largest is boxed, so that the others take less room.
-pub type Snapshot =
-  | small(Setup<1>, Side)
-  | medium(Setup<2>, Side)
-  | large(Box<Setup<max_words>>, Side)
+// All that an engine holds between calls.
+pub data Snapshot { pieces: Pieces, turn: Side, runs: Runs }
+
+// The largest is boxed, so that the others take less room.
+pub type Pieces = small(Setup<1>) | medium(Setup<2>) | large(Box<Setup<max_words>>)
 
 pub fn Engine.snapshot(self) -> Snapshot {
   match self {
-    :small(inner) => :small(inner.setup, inner.turn)
-    :medium(inner) => :medium(inner.setup, inner.turn)
-    :large(inner) => :large(Box.of(inner.setup), inner.turn)
+    :small(inner) => Snapshot { pieces: :small(inner.setup), turn: inner.turn, runs: inner.runs }
+    :medium(inner) => Snapshot { pieces: :medium(inner.setup), turn: inner.turn, runs: inner.runs }
+    :large(inner) => Snapshot {
+      pieces: :large(Box.of(inner.setup)),
+      turn: inner.turn,
+      runs: inner.runs,
+    }
   }
 }
 
 pub fn Engine.restored(snapshot: Snapshot) -> Engine {
-  match snapshot {
-    :small(setup, turn) => :small(Generator.new(setup, turn))
-    :medium(setup, turn) => :medium(Generator.new(setup, turn))
-    :large(setup, turn) => :large(Generator.new(setup.value, turn))
+  Snapshot { pieces, turn, runs } = snapshot
+  match pieces {
+    :small(setup) => :small(Generator.new(setup, turn, runs))
+    :medium(setup) => :medium(Generator.new(setup, turn, runs))
+    :large(setup) => :large(Generator.new(setup.value, turn, runs))
   }
 }
 
@@ -64,6 +76,15 @@ pub fn Engine.tag_at(self, at: Place) -> Tag {
     :small(inner) => inner.setup.tag_at(at)
     :medium(inner) => inner.setup.tag_at(at)
     :large(inner) => inner.setup.tag_at(at)
+  }
+}
+
+// The place of the piece that the walk limit keeps from walking now.
+pub fn Engine.held(self, code: Code) -> Place? {
+  match self {
+    :small(inner) => inner.held(code)
+    :medium(inner) => inner.held(code)
+    :large(inner) => inner.held(code)
   }
 }
 
@@ -120,35 +141,35 @@ pub fn Engine.routes_where(
   }
 }
 
-pub fn Engine.make(edit self, list: MoveList, move: ListedMove) {
+pub fn Engine.make(edit self, code: Code, list: MoveList, move: ListedMove) {
   claim if (old self).is_tidy() { @is_tidy() }
   claim @follows(old self, list.effect_of(move))
 
   match edit self {
-    :small(inner) => inner.make(list, move)
-    :medium(inner) => inner.make(list, move)
-    :large(inner) => inner.make(list, move)
+    :small(inner) => inner.make(code, list, move)
+    :medium(inner) => inner.make(code, list, move)
+    :large(inner) => inner.make(code, list, move)
   }
 }
 
 pub fn Engine.count_positions(self, code: Code, depth: Size) -> Int fails TooManyPositions {
   match self {
-    :small(inner) => counting.count_positions(code, inner.setup, inner.turn, depth)
-    :medium(inner) => counting.count_positions(code, inner.setup, inner.turn, depth)
-    :large(inner) => counting.count_positions(code, inner.setup, inner.turn, depth)
+    :small(inner) => counting.count_positions(code, inner.setup, inner.turn, inner.runs, depth)
+    :medium(inner) => counting.count_positions(code, inner.setup, inner.turn, inner.runs, depth)
+    :large(inner) => counting.count_positions(code, inner.setup, inner.turn, inner.runs, depth)
   }
 }
 
 pub spec fn Engine.has_board_of(self, other: Engine) -> Bool {
   match (self, other) {
-    (:small(a), :small(b)) => a.setup == b.setup and a.turn == b.turn
-    (:medium(a), :medium(b)) => a.setup == b.setup and a.turn == b.turn
-    (:large(a), :large(b)) => a.setup == b.setup and a.turn == b.turn
+    (:small(a), :small(b)) => a.setup == b.setup and a.turn == b.turn and a.runs == b.runs
+    (:medium(a), :medium(b)) => a.setup == b.setup and a.turn == b.turn and a.runs == b.runs
+    (:large(a), :large(b)) => a.setup == b.setup and a.turn == b.turn and a.runs == b.runs
     else => false
   }
 }
 
-// Whether it holds nothing but the position.
+// Whether it holds nothing but the position and the runs.
 pub spec fn Engine.is_tidy(self) -> Bool {
   match self {
     :small(inner) => inner.is_tidy()

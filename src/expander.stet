@@ -9,21 +9,22 @@ import ./lines { Lines }
 import ./move_list { MoveList }
 import ./places { for_each_bit }
 import ./row { Row, lanes }
+import ./runs { Run, no_runs }
 import ./setup { Setup }
 
-pub type Expander<n> { generator: Generator<n>, list: MoveList }
+pub type Expander<n, r> { generator: Generator<n>, list: MoveList }
 
-pub fn Expander.new() -> Expander<n> {
-  Expander { generator: Generator.new(Setup<n>.empty(), :white), list: MoveList.new() }
+pub fn Expander.new() -> Expander<n, r> {
+  Expander { generator: Generator.new(Setup<n>.empty(), :white, no_runs), list: MoveList.new() }
 }
 
 // Replaces the children with the positions after each of the parents' moves.
 pub fn Expander.expand(
   edit self,
   code: Code,
-  parents: [Entry<n>],
+  parents: [Entry<n, r>],
   turn: Side,
-  edit children: List<Entry<n>>,
+  edit children: List<Entry<n, r>>,
 ) {
   children.clear()
   if n == 1 { return @expand_batches(code, parents, turn, edit children) }
@@ -31,32 +32,33 @@ pub fn Expander.expand(
 }
 
 // The number of lines that go one move beyond these positions.
-pub fn Expander.count(edit self, code: Code, entries: [Entry<n>], turn: Side) -> Lines {
+pub fn Expander.count(edit self, code: Code, entries: [Entry<n, r>], turn: Side) -> Lines {
   if n == 1 { return @count_batches(code, entries, turn) }
   var total = Lines.of(0)
   for entry in entries { total.add(@count_one(code, entry, turn)) }
   total
 }
 
-simd fn Expander.count_batches(edit self, code: Code, entries: [Entry<n>], turn: Side) -> Lines {
+simd fn Expander.count_batches(edit self, code: Code, entries: [Entry<n, r>], turn: Side) -> Lines {
   simd512.enable()
   var total = Lines.of(0)
   for chunk in entries.chunks(lanes) {
     batch = Batch.of(code, chunk, turn)
     captures = batch.captures(code)
-    var counts = captures.count.unless(captures.unsure)
-    batch.for_each_walk(
-      code,
-      captures.unsure,
-      captures,
-      (_, ends) => counts = counts.plus_sizes(ends),
-    )
+    var unsure = copy captures.unsure
+    if r > 0 {
+      for lane, entry in chunk {
+        if entry.runs[Int(turn)].held(code, entry.setup, turn) is not none {
+          unsure.words[lane] = 1
+        }
+      }
+    }
+
+    var counts = captures.count.unless(unsure)
+    batch.for_each_walk(code, unsure, captures, (_, ends) => counts = counts.plus_sizes(ends))
 
     for lane, entry in chunk { total.add(entry.lines.times(counts.words[lane])) }
-    for_each_bit(
-      captures.unsure.used_lanes(),
-      lane => total.add(@count_one(code, chunk[lane], turn)),
-    )
+    for_each_bit(unsure.used_lanes(), lane => total.add(@count_one(code, chunk[lane], turn)))
   }
 
   total
@@ -65,15 +67,16 @@ simd fn Expander.count_batches(edit self, code: Code, entries: [Entry<n>], turn:
 simd fn Expander.expand_batches(
   edit self,
   code: Code,
-  parents: [Entry<n>],
+  parents: [Entry<n, r>],
   turn: Side,
-  edit children: List<Entry<n>>,
+  edit children: List<Entry<n, r>>,
 ) {
   simd512.enable()
   for chunk in parents.chunks(lanes) {
     batch = Batch.of(code, chunk, turn)
     captures = batch.captures(code)
-    skipped = captures.unsure.either(captures.going_on)
+    var skipped = captures.unsure.either(captures.going_on)
+    if r > 0 { skipped = skipped.either(batch.limited(code)) }
     batch.for_each_jump(
       code,
       skipped,
@@ -89,14 +92,15 @@ simd fn Expander.expand_batches(
   }
 }
 
-// Each pass plays one of the family's moves in every lane that still has one.
-inline fn add_children<n>(
+// Each pass plays one of the family's moves in every lane that still has one. None of those
+// lanes has a limited piece to move, so the move leaves its side with no run.
+inline fn add_children<n, r>(
   code: Code,
   batch: Batch,
-  parents: [Entry<n>],
+  parents: [Entry<n, r>],
   family: Family,
   ends: Row,
-  edit children: List<Entry<n>>,
+  edit children: List<Entry<n, r>>,
 ) {
   side = Int(batch.turn)
   changes_on = code.pieces[family.tag].changes_on[side].words[0]
@@ -111,10 +115,12 @@ inline fn add_children<n>(
     second = batch.second.without(cleared).either(to.both(ends_as_second))
     (white, black) = if side == 0 { (own, enemy) } else { (enemy, own) }
     for_each_bit(left.used_lanes(), lane => {
-      lines = parents[lane].lines
+      var runs = parents[lane].runs
+      if r > 0 { runs[side] = Run {} }
       children.push(Entry {
         setup: Setup<n>.of_words(white.words[lane], black.words[lane], second.words[lane]),
-        lines,
+        runs,
+        lines: parents[lane].lines,
       })
     })
 
@@ -125,22 +131,25 @@ inline fn add_children<n>(
 fn Expander.expand_one(
   edit self,
   code: Code,
-  parent: Entry<n>,
+  parent: Entry<n, r>,
   turn: Side,
-  edit children: List<Entry<n>>,
+  edit children: List<Entry<n, r>>,
 ) {
-  @list_moves(code, parent.setup, turn)
+  @list_moves(code, parent, turn)
   for move in @list.moves {
-    children.push(Entry { setup: @generator.after(@list, move), lines: parent.lines })
+    var runs = parent.runs
+    if r > 0 { runs.copy_from(@generator.runs_after(code, move)) }
+    children.push(Entry { setup: @generator.after(@list, move), runs, lines: parent.lines })
   }
 }
 
-fn Expander.count_one(edit self, code: Code, entry: Entry<n>, turn: Side) -> Lines {
-  @list_moves(code, entry.setup, turn)
+fn Expander.count_one(edit self, code: Code, entry: Entry<n, r>, turn: Side) -> Lines {
+  @list_moves(code, entry, turn)
   entry.lines.times(u64(@list.moves.size))
 }
 
-fn Expander.list_moves(edit self, code: Code, setup: Setup<n>, turn: Side) {
-  (@generator.setup, @generator.turn) = (setup, turn)
+fn Expander.list_moves(edit self, code: Code, entry: Entry<n, r>, turn: Side) {
+  (@generator.setup, @generator.turn) = (entry.setup, turn)
+  if r > 0 { @generator.runs.copy_from(entry.runs) }
   @generator.generate(code, edit @list)
 }

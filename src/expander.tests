@@ -5,7 +5,7 @@ import ../variants
 import ./setup { has_room }
 import ./variant { Variant, code_of }
 
-fn in_order(entries: [Entry<1>]) -> List<Entry<1>> {
+fn in_order(entries: [Entry<1, 0>]) -> List<Entry<1, 0>> {
   entries.sorted_by(entry => {
     Setup { sides, planes } = entry.setup
     (entry.lines.count, sides[0].words[0], sides[1].words[0], planes[0].words[0])
@@ -22,12 +22,12 @@ fn expect_batches_agree(edit rng: random.Rng, variant: Variant, positions: Size)
       setup.put(code.layout.place(square), piece.side, u8(rng.below(20) == 0))
     }
 
-    Entry { setup, lines: Lines.of(u64(index + 1)) }
+    Entry<1, 0> { setup, runs: [], lines: Lines.of(u64(index + 1)) }
   })
 
-  var expander = Expander<1>.new(), batched = List<Entry<1>>()
+  var expander = Expander<1, 0>.new(), batched = List<Entry<1, 0>>()
   for turn in Side.all {
-    var plain = List<Entry<1>>()
+    var plain = List<Entry<1, 0>>()
     for parent in parents { expander.expand_one(code, parent, turn, edit plain) }
     expander.expand(code, parents, turn, edit batched)
     expect in_order(batched) == in_order(plain)

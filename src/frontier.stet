@@ -2,9 +2,15 @@
 import ./board { Side }
 import ./lines { Lines, ceiling }
 import ./places { Places }
+import ./runs { Run }
 import ./setup { Setup }
 
-pub data Entry<n> { setup: Setup<n>, lines: Lines }
+// `r` is 2 under a walk limit, for each side's run. Otherwise it's 0, and the runs cost nothing.
+pub data Entry<n, r> { setup: Setup<n>, runs: [Run; r], lines: Lines }
+
+inline fn Entry.is_at(self, setup: Setup<n>, runs: [Run; r]) -> Bool {
+  @setup == setup and @runs == runs
+}
 
 // A slot holds the index of the latest entry with its hash. The slots needn't be cleared, since an
 // entry is compared before it's merged.
@@ -12,10 +18,15 @@ pub type Merger { slots: List<u32> = [] }
 
 pub fn Merger.new() -> Merger { Merger {} }
 
-// Makes one entry of those that have the same setup. It may miss a few, which only costs time.
-pub fn Merger.merge<n>(edit self, edit entries: List<Entry<n>>) {
+// Makes one entry of those that have the same setup and runs. It may miss a few, which only costs
+// time.
+pub fn Merger.merge<n, r>(edit self, edit entries: List<Entry<n, r>>) {
   // Up to the ceiling, no line is lost, counted twice or given to another position.
-  claim every setup: Setup<n> { lines_to(setup, entries) == lines_to(setup, old entries) }
+  claim every setup: Setup<n> {
+    every runs: [Run; r] {
+      lines_to(setup, runs, entries) == lines_to(setup, runs, old entries)
+    }
+  }
 
   bits = u64(entries.size).bit_width() + 2
   @slots.grow_to(1 << bits, 0)
@@ -24,13 +35,15 @@ pub fn Merger.merge<n>(edit self, edit entries: List<Entry<n>>) {
   for index in 0..entries.size {
     invariant 0 <= kept <= index and entries[index..] == (old entries)[index..]
     invariant every setup: Setup<n> {
-      lines_to(setup, entries[..kept]) == lines_to(setup, (old entries)[..index])
+      every runs: [Run; r] {
+        lines_to(setup, runs, entries[..kept]) == lines_to(setup, runs, (old entries)[..index])
+      }
     }
 
     entry = copy entries[index]
-    slot = Int(hash_of(entry.setup) >> (64 - bits))
+    slot = Int(hash_of(entry) >> (64 - bits))
     earlier = @slots[slot]
-    if earlier < kept and entries[earlier].setup == entry.setup {
+    if earlier < kept and entries[earlier].is_at(entry.setup, entry.runs) {
       entries[earlier].lines.add(entry.lines)
     } else {
       @slots[slot] = u32(kept)
@@ -42,13 +55,24 @@ pub fn Merger.merge<n>(edit self, edit entries: List<Entry<n>>) {
   entries.truncate(kept)
 }
 
-spec fn lines_to<n>(setup: Setup<n>, entries: [Entry<n>]) -> Int {
-  min(entries.sum(entry => if entry.setup == setup { entry.lines.count } else { 0 }), ceiling)
+spec fn lines_to<n, r>(setup: Setup<n>, runs: [Run; r], entries: [Entry<n, r>]) -> Int {
+  min(
+    entries.sum(entry => if entry.setup == setup and entry.runs == runs {
+      entry.lines.count
+    } else {
+      0
+    }),
+    ceiling,
+  )
 }
 
-inline fn hash_of<n>(setup: Setup<n>) -> u64 {
-  var hash = mixed(mixed(0, setup.sides[0]), setup.sides[1])
-  for plane in setup.planes { hash = mixed(hash, plane) }
+inline fn hash_of<n, r>(entry: Entry<n, r>) -> u64 {
+  var hash = mixed(mixed(0, entry.setup.sides[0]), entry.setup.sides[1])
+  for plane in entry.setup.planes { hash = mixed(hash, plane) }
+  for run in entry.runs {
+    hash = mixed(hash, Places<2> { words: [run.at, u64(run.walks)] })
+  }
+
   hash
 }
 
@@ -65,9 +89,9 @@ inline fn mixed<n>(seed: u64, places: Places<n>) -> u64 {
 // Entries that are sorted into groups by the pieces of the side that has just moved. Those stay
 // where they are during the other side's walk, so only entries of one group can walk to the same
 // position. A group's moves can then be merged by themselves, in a core's own cache.
-pub type Shard<n> { entries: List<Entry<n>>, starts: List<u32> }
+pub type Shard<n, r> { entries: List<Entry<n, r>>, starts: List<u32> }
 
-pub fn Shard.of(entries: [Entry<n>], moved: Side, groups: Size) -> Shard<n> {
+pub fn Shard.of(entries: [Entry<n, r>], moved: Side, groups: Size) -> Shard<n, r> {
   require groups > 0
 
   // Each entry is in just one group.
@@ -112,7 +136,7 @@ pub fn Shard.of(entries: [Entry<n>], moved: Side, groups: Size) -> Shard<n> {
 }
 
 // Where each group ends once the entries are sorted, and then their number.
-inline fn group_ends<n>(entries: [Entry<n>], moved: Side, groups: Size) -> List<u32> {
+inline fn group_ends<n, r>(entries: [Entry<n, r>], moved: Side, groups: Size) -> List<u32> {
   claim result.size == groups + 1
   claim every g in 0..=groups { result[g] == count_before(entries, moved, groups, g + 1) }
 
@@ -139,21 +163,32 @@ inline fn group_ends<n>(entries: [Entry<n>], moved: Side, groups: Size) -> List<
   ends
 }
 
-inline fn group_of<n>(entry: Entry<n>, moved: Side, groups: Size) -> Int {
+inline fn group_of<n, r>(entry: Entry<n, r>, moved: Side, groups: Size) -> Int {
   claim 0 <= result < max(groups, 1)
 
   Int(mixed(0, entry.setup.of_side(moved)).mul_high(u64(groups)))
 }
 
-spec fn members<n>(entries: [Entry<n>], moved: Side, groups: Size, group: Int) -> [Entry<n>] {
+spec fn members<n, r>(
+  entries: [Entry<n, r>],
+  moved: Side,
+  groups: Size,
+  group: Int,
+) -> [Entry<n, r>] {
   entries.filter(entry => group_of(entry, moved, groups) == group)
 }
 
-spec fn count_before<n>(entries: [Entry<n>], moved: Side, groups: Size, group: Int) -> Int {
+spec fn count_before<n, r>(entries: [Entry<n, r>], moved: Side, groups: Size, group: Int) -> Int {
   entries.count(entry => group_of(entry, moved, groups) < group)
 }
 
-proof fn groups_lie_in_order<n>(entries: [Entry<n>], moved: Side, groups: Size, a: Int, b: Int) {
+proof fn groups_lie_in_order<n, r>(
+  entries: [Entry<n, r>],
+  moved: Side,
+  groups: Size,
+  a: Int,
+  b: Int,
+) {
   about count_before(entries, moved, groups, a), count_before(entries, moved, groups, b)
   spec end = count_before(entries, moved, groups, a) + members(entries, moved, groups, a).size
   claim if a < b { end <= count_before(entries, moved, groups, b) }
@@ -166,4 +201,6 @@ proof fn groups_lie_in_order<n>(entries: [Entry<n>], moved: Side, groups: Size, 
 
 pub fn Shard.count(self) -> Size { @entries.size }
 
-pub fn Shard.group(self, group: Int) -> [Entry<n>] { @entries[@starts[group]..@starts[group + 1]] }
+pub fn Shard.group(self, group: Int) -> [Entry<n, r>] {
+  @entries[@starts[group]..@starts[group + 1]]
+}

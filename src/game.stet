@@ -13,7 +13,7 @@ import ./notation {
 import ./places { Place, max_words }
 import ./position { BadPosition, Kind, Piece, Position, man }
 import ./readings { attempts_at, find_readings, moves_between }
-import ./referee { Rejection, impossibility, obstacle, overruled, shows_only }
+import ./referee { Rejection, impossibility, obstacle, over_limit, overruled, shows_only }
 import ./setup { Setup }
 import ./variant { Flaw, Variant, code_of }
 
@@ -27,7 +27,7 @@ pub type Game {
   legal: MoveList = MoveList.new(),
   readings: MoveList = MoveList.new(),
 }
-  // The list is never out of date, and nothing but the position decides what's in it.
+  // The list is never out of date, and nothing but the position and the runs decides what's in it.
   claim @engine.is_tidy()
   claim if @is_listed { identical(@legal, @engine.fresh_list(@code)) }
   claim if @is_listed { is_legal_list(@legal, @code) }
@@ -256,7 +256,7 @@ pub fn Game.play_move(edit self, move: Move) fails Rejection {
 
 fn Game.make(edit self, listed: ListedMove, take move: Move) {
   @past.push(@engine.snapshot(), move)
-  @engine.make(@legal, listed)
+  @engine.make(@code, @legal, listed)
   @is_listed = false
 }
 
@@ -363,7 +363,7 @@ fn Game.explain(edit self, written: Written) -> Rejection {
     if overruled(attempt, legal, @code, @engine) is some(rejection) { return rejection }
   }
 
-  impossibility(written, @legal, @code, @engine)
+  over_limit(written, @code, @engine) else impossibility(written, @legal, @code, @engine)
 }
 
 fn Game.explain_move(self, move: Move, ends: Written) -> Rejection {
@@ -374,9 +374,12 @@ fn Game.explain_move(self, move: Move, ends: Written) -> Rejection {
   if obstacle(ends, @code, @engine) is some(rejection) { return rejection }
 
   possible = moves_between(@code, @engine, ends)
-  if possible.moves.any(other => has_effects_of(move, @code, possible, other))
-      and overruled(move, unpack_all(@code, @legal), @code, @engine) is some(rejection) {
-    return rejection
+  if possible.moves.any(other => has_effects_of(move, @code, possible, other)) {
+    if overruled(move, unpack_all(@code, @legal), @code, @engine) is some(rejection) {
+      return rejection
+    }
+
+    if over_limit(ends, @code, @engine) is some(rejection) { return rejection }
   }
 
   impossibility(ends, @legal, @code, @engine)

@@ -9,6 +9,7 @@ import ./machine { Machine, Mover, Route, jumps_at }
 import ./move_list { ListedMove, MoveList }
 import ./places { Place, Places, for_each_bit, narrowed }
 import ./ranking { Ranking }
+import ./runs { Runs }
 import ./setup { Setup, Tag, has_room }
 import ./strides { Stride, lead_apart_for }
 import ./verifier { Purpose }
@@ -16,26 +17,27 @@ import ./verifier { Purpose }
 pub type Generator<n> {
   pub setup: Setup<n>,
   pub turn: Side,
+  pub runs: Runs,
   grid: Grid<n>,
   machine: Machine = Machine.new(),
   ranking: Ranking = Ranking.new(),
 }
 
 // The pieces have to be of the code's kinds, and on its squares. Every call takes the same code.
-pub fn Generator.new(setup: Setup<n>, turn: Side) -> Generator<n> {
-  Generator { setup, turn, grid: Grid<n>.new() }
+pub fn Generator.new(setup: Setup<n>, turn: Side, runs: Runs) -> Generator<n> {
+  Generator { setup, turn, runs, grid: Grid<n>.new() }
 }
 
 // Empties the scratch space and keeps its memory, so that one call can't affect the next.
 pub inline fn Generator.tidy(edit self) {
-  claim identical(self, Generator.new(old @setup, old @turn))
+  claim identical(self, Generator.new(old @setup, old @turn, old @runs))
 
   @grid.set_up(Places<n>.empty(), Places<n>.empty())
   @machine.reset()
   @ranking.reset()
 }
 
-pub spec fn Generator.is_tidy(self) -> Bool { identical(self, Generator.new(@setup, @turn)) }
+pub spec fn Generator.is_tidy(self) -> Bool { identical(self, Generator.new(@setup, @turn, @runs)) }
 
 // The setup after a move that was listed for this one.
 pub inline fn Generator.after(self, list: MoveList, move: ListedMove) -> Setup<n> {
@@ -58,9 +60,22 @@ pub inline fn Generator.after(self, list: MoveList, move: ListedMove) -> Setup<n
   next
 }
 
-pub fn Generator.make(edit self, list: MoveList, move: ListedMove) {
+// The runs after such a move.
+pub inline fn Generator.runs_after(self, code: Code, move: ListedMove) -> Runs {
+  var next = @runs
+  next[Int(@turn)] = @runs[Int(@turn)].after(code, @setup.tag_at(move.from), move)
+  next
+}
+
+// The place of the piece that the walk limit keeps from walking now.
+pub inline fn Generator.held(self, code: Code) -> Place? {
+  @runs[Int(@turn)].held(code, @setup, @turn)
+}
+
+pub fn Generator.make(edit self, code: Code, list: MoveList, move: ListedMove) {
   claim @follows(old self, list.effect_of(move))
 
+  @runs = @runs_after(code, move)
   @setup = @after(list, move)
   @turn = @turn.opponent()
 }
@@ -68,7 +83,7 @@ pub fn Generator.make(edit self, list: MoveList, move: ListedMove) {
 // Replaces the list's moves with the legal ones.
 pub simd fn Generator.generate(edit self, code: Code, edit list: MoveList) {
   require has_room<n>(code.layout.size, code.pieces.size)
-  claim @setup == old @setup and @turn == old @turn
+  claim @setup == old @setup and @turn == old @turn and @runs == old @runs
   claim list.has_no_repeats()
   claim @ranking.has_kept_best(list, code, @setup)
 
@@ -147,7 +162,8 @@ inline fn Generator.add_walks_by(edit self, code: Code, tag: Tag, edit list: Mov
   claim list.has_no_repeats() and list.adds_walks_to(old list)
   claim every i in old list.moves.size..list.moves.size { @setup.has_tag(list.moves[i].from, tag) }
 
-  movers = @setup.of_kind(@turn, tag)
+  var movers = @setup.of_kind(@turn, tag)
+  if @held(code) is some(at) { movers.remove(at) }
   if movers.is_empty() { return }
   piece = code.pieces[tag]
   if piece.only_steps and piece.strides is some(steps) {
@@ -444,7 +460,7 @@ pub fn Generator.routes_where(
   edit list: MoveList,
   is_wanted: fn(Route) -> Bool,
 ) {
-  claim identical(self, Generator.new(old @setup, old @turn))
+  claim identical(self, Generator.new(old @setup, old @turn, old @runs))
 
   list.clear()
   @set_up_grid(code)

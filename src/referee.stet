@@ -18,6 +18,7 @@ pub type Rejection =
   | must_capture(Move)
   | outranked(Priority, Move)
   | unfinished(Move)
+  | walk_limit(Int)  // The piece has walked this many times in a row.
   | ambiguous(List<Move>)
   | no_such_move(List<Move>)  // The moves that this piece has, or else those of the others.
 
@@ -33,6 +34,8 @@ pub Rejection is Shown {
       :must_capture(move) => "you must capture, as {move} does"
       :outranked(priority, move) => "you must {priority.demand}, as {move} does"
       :unfinished(move) => "the capture must go on, as {move} does"
+      :walk_limit(walks) =>
+        "that piece has reached its limit of {walks.with_noun("walk", "walks")} in a row"
       :ambiguous(moves) => "that could be {alternatives(moves)}"
       :no_such_move(moves) =>
         "that piece can't move that way, but you can play {alternatives(moves)}"
@@ -45,7 +48,7 @@ pub spec fn Rejection.shown(self) -> [Move] {
     :must_capture(move) | :outranked(_, move) | :unfinished(move) => [move]
     :ambiguous(moves) | :no_such_move(moves) => moves
     :unreadable(_) | :no_such_square(_) | :game_over(_) => []
-    :no_piece(_) | :not_your_turn(_) | :occupied(_) => []
+    :no_piece(_) | :not_your_turn(_) | :occupied(_) | :walk_limit(_) => []
   }
 }
 
@@ -101,6 +104,12 @@ pub fn overruled(attempt: Move, legal: [Move], code: Code, engine: Engine) -> Re
   standing = haul_of(attempt, code, engine).against(haul_of(shown, code, engine), code.priorities)
   if standing is :below(priority) { return :outranked(priority, shown) }
   :unfinished(try legal.first_where(move => move.goes_beyond(attempt)))
+}
+
+// Why a piece may not make a walk that's within its powers, if it has walked too often.
+pub fn over_limit(written: Written, code: Code, engine: Engine) -> Rejection? {
+  if written.purpose is :capture or engine.held(code) != written.from { return none }
+  :walk_limit(code.pieces[engine.tag_at(written.from)].walk_limit else panic("it's at its limit"))
 }
 
 fn haul_of(move: Move, code: Code, engine: Engine) -> Haul {

@@ -28,6 +28,7 @@ pub type Variant {
   pub readonly powers: Map<Kind, Powers> = Map(),
   pub readonly priorities: List<Priority> = [],
   pub readonly must_capture: Bool = true,
+  pub readonly walk_limits: Map<Kind, Int> = Map(),
   placements: List<(Kind, Zone)> = [],
   code: Code,
   has_flaw: Bool = false,
@@ -87,6 +88,13 @@ pub fn Variant.set_must_capture(edit self, must_capture: Bool) {
   @code.must_capture = must_capture
 }
 
+// Lets a piece of this kind walk only so many times in a row, while its side has a piece of another
+// kind. Any other move by its side ends the run, and so does a change of kind.
+pub fn Variant.set_walk_limit(edit self, kind: Kind, walks: Int) {
+  @walk_limits[kind] = walks
+  @code.set_walk_limit(kind, walks)
+}
+
 pub fn Variant.set_first_turn(edit self, side: Side) { @code.first_turn = side }
 
 // Fills each side's zone with pieces of one kind, at the start of a game.
@@ -101,6 +109,7 @@ pub type Flaw =
   | impossible_direction(Direction)
   | zone_off_the_board
   | placed_twice(Text)
+  | walk_limit_too_low(Kind)
 
 pub Flaw is Shown {
   fn text(self) -> Text {
@@ -111,12 +120,14 @@ pub Flaw is Shown {
         "this board has no step of {step.right} right and {step.forward} forward"
       :zone_off_the_board => "a zone names rows or squares that this board doesn't have"
       :placed_twice(name) => "two pieces start on {name}"
+      :walk_limit_too_low(kind) => "piece {Char(kind)} has to be allowed at least 1 walk in a row"
     }
   }
 }
 
 // The variant's code, or else its first flaw.
 pub fn code_of(variant: Variant) -> Code fails Flaw {
+  variant.check_limits()
   if not variant.has_flaw and variant.code.knows_its_kinds() { return variant.code }
   variant.check_rules()
   _ = variant.start()
@@ -153,6 +164,14 @@ pub fn Variant.check_rules(self) fails Flaw {
         for instruction in rule.instructions { @check_instruction(instruction) }
       }
     }
+  }
+}
+
+// A limit can be set again, so only the last one is checked.
+fn Variant.check_limits(self) fails Flaw {
+  for kind, walks in @walk_limits {
+    @check_kind(kind)
+    if walks < 1 { fail :walk_limit_too_low(kind) }
   }
 }
 

@@ -67,3 +67,15 @@ test "a kind may be named before it has any powers" {
   variant.set_value(king, 2)
   _ = code_of(variant)
 }
+
+test "a walk limit is at least 1, and of a kind that the variant has" {
+  var variant = with_walk([:finish])
+  variant.set_walk_limit(man, each(0, -1, Int.min_value()))
+  expect code_of(variant) fails :walk_limit_too_low('M')
+
+  variant.set_walk_limit(man, each(1, Int.max_value()))
+  _ = code_of(variant)
+
+  variant.set_walk_limit(king, 3)
+  expect code_of(variant) fails :undefined_kind('K')
+}

@@ -72,7 +72,7 @@ test "a line of forced moves can be very long" {
   expect game.count_positions(100_000) == 1
 }
 
-fn plain_count(take game: Game, depth: Int) -> Int {
+pub fn plain_count(take game: Game, depth: Int) -> Int {
   moves = game.legal_moves()
   if depth == 1 { return moves.size }
   moves.sum(move => {

@@ -145,3 +145,39 @@ fn finished(variant: Variant, take trip: Trip) -> Trip {
   trip.position.turn = if trip.position.turn is :white { :black } else { :white }
   trip
 }
+
+// A game, as the position that was set up and the trips since. It keeps no running totals.
+pub data Sheet { start: Position, trips: List<Trip> = [] }
+
+pub fn Sheet.position(self) -> Position { @before(@trips.size) }
+
+fn Sheet.before(self, turn: Int) -> Position {
+  if turn == 0 { @start } else { @trips[turn - 1].position }
+}
+
+fn Sheet.mover(self, turn: Int) -> Kind { @before(turn).pieces[@trips[turn].from].kind }
+
+// Whether a trip is a walk by a piece that has reached its limit.
+pub fn Sheet.is_over_limit(self, variant: Variant, trip: Trip) -> Bool {
+  position = @position()
+  piece = position.pieces[trip.from]
+  limit = variant.walk_limits.get(piece.kind) else return false
+  var walks = 0, square = trip.from, turn = @trips.size - 2
+  while turn >= 0
+      and @trips[turn].at == square
+      and @trips[turn].captured.is_empty()
+      and @mover(turn) == piece.kind {
+    (walks, square, turn) = (walks + 1, @trips[turn].from, turn - 2)
+  }
+
+  trip.captured.is_empty()
+    and walks >= limit
+    and position.pieces.any((_, other) => other.side == piece.side and other.kind != piece.kind)
+}
+
+// The legal routes, if there were no draws.
+pub fn Sheet.open_trips(self, variant: Variant) -> List<Trip> {
+  position = @position()
+  legal_trips(variant, position, all_trips(variant, position))
+    .filter(trip => not @is_over_limit(variant, trip))
+}

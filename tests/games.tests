@@ -1,0 +1,95 @@
+// Plays random games beside the model, under rules that depend on the earlier moves.
+import draughts { Board, Game, Variant }
+import random { Rng }
+import ../variants
+import ./agreement { move_of }
+import ./counts { plain_count }
+import ./house_rules { pick, random_position, random_variant }
+import ./model { Sheet, Trip, all_trips }
+import ./spellings { usual_variant }
+
+// The boards take one word, two or more, and most of the kinds get a low limit.
+fn limited_variant(edit rng: Rng, seed: Int) -> Variant {
+  var variant = match seed % 8 {
+    0 => variants.english()
+    1 => variants.frisian()
+    2 => variants.international_on(Board { files: 26, ranks: pick(edit rng, [5, 10]) }, 1)
+    3 | 4 => random_variant(edit rng)
+    else => usual_variant(edit rng)
+  }
+
+  for kind in variant.powers.keys() {
+    if rng.below(4) > 0 { variant.set_walk_limit(kind, 1 + rng.below(3)) }
+  }
+
+  variant
+}
+
+fn sparse_sheet(edit rng: Rng, variant: Variant) -> Sheet {
+  Sheet { start: random_position(edit rng, variant, 2 + 700 / variant.board.squares().size) }
+}
+
+// Mostly goes on with the piece that the side moved last, so that runs get long.
+fn next_trip(edit rng: Rng, sheet: Sheet, trips: [Trip]) -> Trip? {
+  same = trips.filter(trip => trip.from == sheet.trips.get(sheet.trips.size - 2)?.at)
+  rng.choice(if same.is_empty() or rng.below(4) == 0 { trips } else { same })
+}
+
+fn expect_same_game(edit game: Game, variant: Variant, sheet: Sheet) {
+  board = variant.board
+  open = Set.of(sheet.open_trips(variant).map(trip => move_of(trip, board).effects()))
+  expect game.position() == sheet.position()
+  expect game.history().map(move => move.effects())
+    == sheet.trips.map(trip => move_of(trip, board).effects())
+  expect game.count_positions(1) == open.size
+  expect Set.of(game.legal_moves().map(move => move.effects())) == open
+
+  is_forced = variant.must_capture and open.any(effects => not effects.captured.is_empty())
+  for trip in all_trips(variant, sheet.position()) {
+    if not sheet.is_over_limit(variant, trip) { continue }
+    move = move_of(trip, board)
+    expect game.check(move.notation) fails by_text and match by_text {
+      :game_over(_) => open.is_empty()
+      :must_capture(_) => is_forced
+      :walk_limit(_) => not open.is_empty() and not is_forced
+      else => false
+    }
+  }
+}
+
+test "games agree with the model, as their moves are played and taken back" {
+  seed = each(0..120)
+  var rng = random.new(u64(seed))
+  variant = limited_variant(edit rng, seed)
+  var game = Game.new(variant), sheet = sparse_sheet(edit rng, variant)
+  game.set_position(sheet.start)
+  for _ in 0..30 {
+    if rng.below(6) > 0 and next_trip(edit rng, sheet, sheet.open_trips(variant)) is some(trip) {
+      game.play_move(move_of(trip, variant.board))
+      sheet.trips.push(trip)
+    } else if sheet.trips.pop() is not none {
+      game.take_back()
+    }
+
+    expect_same_game(edit game, variant, sheet)
+  }
+}
+
+test "a count under a walk limit is what playing every line gives, with runs under way" {
+  seed = each(0..120)
+  var rng = random.new(u64(seed))
+  variant = limited_variant(edit rng, seed)
+  var game = Game.new(variant), sheet = sparse_sheet(edit rng, variant)
+  game.set_position(sheet.start)
+  for _ in 0..rng.below(6) {
+    trip = next_trip(edit rng, sheet, sheet.open_trips(variant)) else break
+    game.play_move(move_of(trip, variant.board))
+    sheet.trips.push(trip)
+  }
+
+  for depth in 1..=8 {
+    count = plain_count(game, depth)
+    expect game.count_positions(depth) == count
+    if count > 1000 { break }
+  }
+}

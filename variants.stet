@@ -26,10 +26,8 @@ pub fn russian() -> Variant { russian_variant }
 pub fn spanish() -> Variant { spanish_variant }
 pub fn english() -> Variant { english_variant }
 pub fn italian() -> Variant { italian_variant }
-pub fn turkish() -> Variant { turkish_variant }
-
-// This leaves out the limit of three walks in a row by one king, which depends on earlier moves.
 pub fn frisian() -> Variant { frisian_variant }
+pub fn turkish() -> Variant { turkish_variant }
 
 // The international rules on any board, with so many rows of men for each side.
 pub fn international_on(board: Board, rows: Length) -> Variant {
@@ -74,6 +72,7 @@ fn build_frisian() -> Variant {
   var variant = with_men(ten_by_ten, 4, rules.jump(lines))
   variant.add_walk(king, rules.slide(diagonals))
   variant.add_capture(king, rules.flying_jump(lines))
+  variant.set_walk_limit(king, 3)
 
   // Any number of kings is worth less than twice as many men, but more than one man fewer.
   variant.set_value(man, 100)

@@ -1,6 +1,6 @@
 // A limit on one piece's walks in a row, on positions worked out by hand.
 import draughts { Game, Variant, king, man }
-import ../variants { international }
+import ../variants { frisian, international }
 import ./history { game_after, written }
 
 fn limited(walks: Int) -> Variant {
@@ -79,4 +79,32 @@ test "taking a move back restores the run" {
   var game = game_after(limited(1), "W:WK47,45:B4", "47-42 4-9 45-40")
   game.take_back()
   expect game.check("42-48") fails :walk_limit(1)
+}
+
+const three_walks = "47-42 4-9 42-48 5-10 48-43 10-14"
+
+test "a Frisian king may walk three times in a row" {
+  var game = game_after(frisian(), "W:WK47,45:B4,5", three_walks)
+  expect written(game.legal_moves()) == "45-40"
+  expect game.check("43-49") fails :walk_limit(3)
+  expect game.count_positions(3) == 28
+
+  for text in ["45-40", "14-19"] { _ = game.play(text) }
+  expect game.legal_moves().size == 13 and verdict(edit game, "43-49") == "43-49"
+}
+
+test "a position that's set up has no run under way" {
+  var game = game_after(frisian(), "W:WK47,45:B4,5", three_walks)
+  game.set_fen("W:WK43,45:B9,14")
+  expect game.legal_moves().size == 12 and game.count_positions(3) == 293
+}
+
+test "a Frisian count leaves out each fourth walk" {
+  var game = game_after(frisian(), "W:WK47,45:B4,5", "")
+  expect game.count_positions(6) == 20348 and game.count_positions(7) == 70212
+}
+
+test "a Frisian king with no man may go on walking" {
+  var game = game_after(frisian(), "W:WK47:B4,5", three_walks)
+  expect game.legal_moves().size == 11
 }

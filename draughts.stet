@@ -10,6 +10,7 @@ import ./src/counting
 import ./src/game
 import ./src/history
 import ./src/move
+import ./src/outcome
 import ./src/position
 import ./src/priority
 import ./src/referee
@@ -41,6 +42,7 @@ pub type Variant = variant.Variant
 pub type Powers = variant.Powers
 pub type Promotion = variant.Promotion
 pub type Priority = priority.Priority
+pub type Draws = outcome.Draws
 pub type Flaw = variant.Flaw
 pub type RuleFlaw = verifier.RuleFlaw
 pub type Purpose = verifier.Purpose
@@ -54,3 +56,5 @@ pub type Effects = move.Effects
 pub type Rejection = referee.Rejection
 pub type TooManyPositions = counting.TooManyPositions
 pub type NothingToTakeBack = history.NothingToTakeBack
+pub type Outcome = outcome.Outcome
+pub type Draw = outcome.Draw

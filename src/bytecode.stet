@@ -4,6 +4,7 @@ import ./chains { Chain, chain_of }
 import ./fusion { fused }
 import ./heading { Heading }
 import ./layout { Layout }
+import ./outcome { Draws }
 import ./places { Mask, Place, max_words }
 import ./position { Kind }
 import ./priority { Priority, Value }
@@ -89,6 +90,7 @@ pub type Code {
   pub first_turn: Side = :white,
   pub priorities: List<Priority> = [],
   pub must_capture: Bool = true,
+  pub draws: Draws = Draws {},
   reach: Int = 0,
 }
   // Each kind has one tag, and its moves are listed once.

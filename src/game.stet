@@ -10,6 +10,7 @@ import ./move_list { ListedMove, MoveList }
 import ./notation {
   Written, has_effect, has_effects_of, is_listed_in, unpack, unpack_all, unpack_plain_walk,
 }
+import ./outcome { Draw, Outcome }
 import ./places { Place, max_words }
 import ./position { BadPosition, Kind, Piece, Position, man }
 import ./readings { attempts_at, find_readings, moves_between }
@@ -27,9 +28,9 @@ pub type Game {
   legal: MoveList = MoveList.new(),
   readings: MoveList = MoveList.new(),
 }
-  // The list is never out of date, and nothing but the position and the runs decides what's in it.
+  // The list is never out of date. Only the position, the runs and a draw decide what's in it.
   claim @engine.is_tidy()
-  claim if @is_listed { identical(@legal, @engine.fresh_list(@code)) }
+  claim if @is_listed { identical(@legal, fresh_list(@code, @engine, @past.draw())) }
   claim if @is_listed { is_legal_list(@legal, @code) }
   // A game keeps the rules that it began with.
   claim every pub method { identical(@code, old @code) }
@@ -110,7 +111,8 @@ pub fn Game.set_fen(edit self, fen: Str) fails BadPosition {
   @set_position(Position.from_fen(@board(), fen))
 }
 
-// Lists the legal moves. The machine works on the game's own board, and leaves it as it was.
+// Lists the legal moves, of which a drawn game has none. The machine works on the game's own board,
+// and leaves it as it was.
 pub fn Game.legal_moves(edit self) -> List<Move> {
   claim terminates
   claim @has_board_of(old self)
@@ -134,12 +136,31 @@ inline fn Game.list_legal(edit self) {
 
   if @is_listed { return }
   @legal.clear()
-  @engine.generate(@code, edit @legal)
+  if @past.draw() is none { @engine.generate(@code, edit @legal) }
   @is_listed = true
 }
 
+// Says whether the game is going on, who won, or why it's drawn.
+pub fn Game.outcome(edit self) -> Outcome {
+  @list_legal()
+  if not @legal.moves.is_empty() { return :going_on }
+  if @draw() is some(draw) { :drawn(draw) } else { :won(@engine.turn().opponent()) }
+}
+
+// A side with no move loses, even where a draw would apply.
+fn Game.draw(self) -> Draw? {
+  draw = try @past.draw()
+  if @engine.fresh_list(@code).moves.is_empty() { none } else { draw }
+}
+
+// Why no move is legal.
+fn Game.ending(self) -> Rejection {
+  if @draw() is some(draw) { :drawn(draw) } else { :game_over(@engine.turn()) }
+}
+
 // Counts the positions that are exactly `depth` moves away, once for each line of play that leads
-// to them. This is the count that's known as perft. It fails if that doesn't fit in an Int.
+// to them. This is the count that's known as perft. It obeys the walk limits, and ignores draws. It
+// fails if that doesn't fit in an Int.
 pub fn Game.count_positions(edit self, depth: Size) -> Int fails TooManyPositions {
   claim @has_board_of(old self)
 
@@ -255,8 +276,9 @@ pub fn Game.play_move(edit self, move: Move) fails Rejection {
 }
 
 fn Game.make(edit self, listed: ListedMove, take move: Move) {
-  @past.push(@engine.snapshot(), move)
+  (before, mover) = (@engine.snapshot(), @kind_at(listed.from))
   @engine.make(@code, @legal, listed)
+  @past.push(@code.draws, before, move, mover, @engine.snapshot())
   @is_listed = false
 }
 
@@ -346,7 +368,7 @@ fn Game.explain(edit self, written: Written) -> Rejection {
   claim @has_board_of(old self)
   claim shows_only(result, @legal, @code) and @answers_smaller(result, written)
 
-  if @legal.moves.is_empty() { return :game_over(@engine.turn()) }
+  if @legal.moves.is_empty() { return @ending() }
   if obstacle(written, @code, @engine) is some(rejection) { return rejection }
 
   @readings.clear()
@@ -370,7 +392,7 @@ fn Game.explain_move(self, move: Move, ends: Written) -> Rejection {
   proved require @is_listed
   claim shows_only(result, @legal, @code)
 
-  if @legal.moves.is_empty() { return :game_over(@engine.turn()) }
+  if @legal.moves.is_empty() { return @ending() }
   if obstacle(ends, @code, @engine) is some(rejection) { return rejection }
 
   possible = moves_between(@code, @engine, ends)
@@ -390,7 +412,13 @@ spec fn Game.has_board_of(self, other: Game) -> Bool {
 }
 
 // The legal moves, worked out without the game's own list.
-fn Game.fresh_moves(self) -> List<Move> { unpack_all(@code, @engine.fresh_list(@code)) }
+fn Game.fresh_moves(self) -> List<Move> {
+  unpack_all(@code, fresh_list(@code, @engine, @past.draw()))
+}
+
+fn fresh_list(code: Code, engine: Engine, draw: Draw?) -> MoveList {
+  if draw is none { engine.fresh_list(code) } else { MoveList.new() }
+}
 
 // Whether a move is one way to play a listed one.
 spec fn Game.is_verdict(self, move: Move, listed: ListedMove) -> Bool {

@@ -1,6 +1,9 @@
-// The moves of a game since its position was set up.
-import ./engine { Snapshot }
+// The moves of a game since its position was set up, and how near they have come to a draw.
+import ./board { Side }
+import ./engine { Pieces, Snapshot }
 import ./move { Move }
+import ./outcome { Draw, Draws }
+import ./position { Kind }
 
 pub data NothingToTakeBack {}
 
@@ -8,14 +11,44 @@ pub NothingToTakeBack is Shown {
   fn text(self) -> Text { "there's no move to take back" }
 }
 
-pub data Turn { before: Snapshot, move: Move }
+// `quiet_turns` and `draw` are as the move left them, so they go when it's taken back.
+pub data Turn { before: Snapshot, move: Move, quiet_turns: Int, draw: Draw? }
 
-pub type History { pub readonly turns: List<Turn> = [] }
+// `visits` has the number of turns that began in each position, if repetition draws.
+pub type History { pub readonly turns: List<Turn> = [], visits: Map<(Pieces, Side), Int> = Map() }
 
 pub fn History.new() -> History { History {} }
 
-pub fn History.push(edit self, take before: Snapshot, take move: Move) {
-  @turns.push(Turn { before, move })
+// The draw that applies, unless the side to move has lost.
+pub fn History.draw(self) -> Draw? { (try @turns.last()).draw }
+
+// Adds a move by a piece that started it as the kind `mover`.
+pub fn History.push(
+  edit self,
+  draws: Draws,
+  take before: Snapshot,
+  take move: Move,
+  mover: Kind,
+  after: Snapshot,
+) {
+  is_quiet = not move.is_capture() and draws.quiet_kinds.has(mover)
+  quiet_turns = if is_quiet { (@turns.last()?.quiet_turns else 0) + 1 } else { 0 }
+  var draw: Draw? = none
+  if draws.quiet_turns is some(limit) and quiet_turns >= limit { draw = :quiet_play }
+  if draws.occurrences is some(limit) {
+    @visits.increment((before.pieces, before.turn))
+    if (@visits.get((after.pieces, after.turn)) else 0) + 1 >= limit { draw = :repetition }
+  }
+
+  @turns.push(Turn { before, move, quiet_turns, draw })
 }
 
-pub fn History.pop(edit self) -> Turn? { @turns.pop() }
+pub fn History.pop(edit self) -> Turn? {
+  turn = try @turns.pop()
+  position = (turn.before.pieces, turn.before.turn)
+  if @visits.get(position) is some(visits) {
+    if visits == 1 { @visits.swap_remove(position) } else { @visits[position] = visits - 1 }
+  }
+
+  turn
+}

@@ -5,6 +5,7 @@ import ./engine { Engine }
 import ./move { Move }
 import ./move_list { MoveList }
 import ./notation { Written, is_listed_in, unpack, unpack_all }
+import ./outcome { Draw, Outcome }
 import ./priority { Haul, Priority, Value }
 
 // Every Move that a rejection holds is a legal one.
@@ -12,6 +13,7 @@ pub type Rejection =
   | unreadable(Text)
   | no_such_square(Text)
   | game_over(Side)  // This side is to move, and can't.
+  | drawn(Draw)
   | no_piece(Text)
   | not_your_turn(Side)  // This side is to move.
   | occupied(Text)
@@ -28,6 +30,7 @@ pub Rejection is Shown {
       :unreadable(text) => "\"{text}\" isn't written like 32-28 or c3xe5xg7"
       :no_such_square(name) => "the board has no square {name}"
       :game_over(side) => "the game is over, since {side.title} has no move"
+      :drawn(draw) => "{Outcome.drawn(draw)}"
       :no_piece(name) => "there's no piece on {name}"
       :not_your_turn(side) => "it's {side.title}'s turn"
       :occupied(name) => "there's already a piece on {name}"
@@ -47,7 +50,7 @@ pub spec fn Rejection.shown(self) -> [Move] {
   match self {
     :must_capture(move) | :outranked(_, move) | :unfinished(move) => [move]
     :ambiguous(moves) | :no_such_move(moves) => moves
-    :unreadable(_) | :no_such_square(_) | :game_over(_) => []
+    :unreadable(_) | :no_such_square(_) | :game_over(_) | :drawn(_) => []
     :no_piece(_) | :not_your_turn(_) | :occupied(_) | :walk_limit(_) => []
   }
 }

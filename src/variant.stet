@@ -1,6 +1,7 @@
 // A variant, as an organizer puts it together.
 import ./board { Board, Direction, Side, Zone }
 import ./bytecode { Code }
+import ./outcome { Draws }
 import ./position { Kind, Piece, Position }
 import ./priority { Priority, Value }
 import ./rule { Instruction, Rule }
@@ -95,6 +96,20 @@ pub fn Variant.set_walk_limit(edit self, kind: Kind, walks: Int) {
   @code.set_walk_limit(kind, walks)
 }
 
+// Draws a game when the same pieces and side to move have occurred so many times, counting the
+// position that was set up.
+pub fn Variant.set_repetition_draw(edit self, occurrences: Int) {
+  @code.draws.occurrences = occurrences
+}
+
+// Draws a game when so many turns in a row, counting both sides', are walks by these kinds.
+pub fn Variant.set_quiet_draw(edit self, turns: Int, kinds: [Kind]) {
+  @code.draws.quiet_turns = turns
+  @code.draws.quiet_kinds = kinds
+}
+
+pub fn Variant.draws(self) -> read Draws { @code.draws }
+
 pub fn Variant.set_first_turn(edit self, side: Side) { @code.first_turn = side }
 
 // Fills each side's zone with pieces of one kind, at the start of a game.
@@ -110,6 +125,8 @@ pub type Flaw =
   | zone_off_the_board
   | placed_twice(Text)
   | walk_limit_too_low(Kind)
+  | too_few_occurrences
+  | too_few_quiet_turns
 
 pub Flaw is Shown {
   fn text(self) -> Text {
@@ -121,6 +138,8 @@ pub Flaw is Shown {
       :zone_off_the_board => "a zone names rows or squares that this board doesn't have"
       :placed_twice(name) => "two pieces start on {name}"
       :walk_limit_too_low(kind) => "piece {Char(kind)} has to be allowed at least 1 walk in a row"
+      :too_few_occurrences => "a draw by repetition takes at least 2 occurrences"
+      :too_few_quiet_turns => "a draw by quiet play takes at least 1 turn"
     }
   }
 }
@@ -167,12 +186,16 @@ pub fn Variant.check_rules(self) fails Flaw {
   }
 }
 
-// A limit can be set again, so only the last one is checked.
+// A limit or a draw can be set again, so only the last one is checked.
 fn Variant.check_limits(self) fails Flaw {
   for kind, walks in @walk_limits {
     @check_kind(kind)
     if walks < 1 { fail :walk_limit_too_low(kind) }
   }
+
+  if @draws().occurrences is some(occurrences) and occurrences < 2 { fail :too_few_occurrences }
+  if @draws().quiet_turns is some(turns) and turns < 1 { fail :too_few_quiet_turns }
+  for kind in @draws().quiet_kinds { @check_kind(kind) }
 }
 
 fn Variant.check_instruction(self, instruction: Instruction) fails Flaw {

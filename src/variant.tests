@@ -79,3 +79,19 @@ test "a walk limit is at least 1, and of a kind that the variant has" {
   variant.set_walk_limit(king, 3)
   expect code_of(variant) fails :undefined_kind('K')
 }
+
+test "a draw takes at least 2 occurrences or 1 turn, of kinds that the variant has" {
+  var variant = with_walk([:finish])
+  variant.set_repetition_draw(each(1, 0, Int.min_value()))
+  expect code_of(variant) fails :too_few_occurrences
+
+  variant.set_repetition_draw(2)
+  variant.set_quiet_draw(each(0, Int.min_value()), [man])
+  expect code_of(variant) fails :too_few_quiet_turns
+
+  variant.set_quiet_draw(1, [man, king])
+  expect code_of(variant) fails :undefined_kind('K')
+
+  variant.set_quiet_draw(1, [man])
+  _ = code_of(variant)
+}

@@ -29,9 +29,15 @@ fn sparse_sheet(edit rng: Rng, variant: Variant) -> Sheet {
   Sheet { start: random_position(edit rng, variant, 2 + 700 / variant.board.squares().size) }
 }
 
-// Mostly goes on with the piece that the side moved last, so that runs get long.
+// Mostly goes on with the piece that the side moved last, and often straight back, so that runs get
+// long and positions recur.
 fn next_trip(edit rng: Rng, sheet: Sheet, trips: [Trip]) -> Trip? {
-  same = trips.filter(trip => trip.from == sheet.trips.get(sheet.trips.size - 2)?.at)
+  last = sheet.trips.get(sheet.trips.size - 2)
+  same = trips.filter(trip => trip.from == last?.at)
+  if rng.below(2) == 0 and same.first_where(trip => trip.at == last?.from) is some(back) {
+    return back
+  }
+
   rng.choice(if same.is_empty() or rng.below(4) == 0 { trips } else { same })
 }
 
@@ -42,6 +48,17 @@ fn expect_same_game(edit game: Game, variant: Variant, sheet: Sheet) {
   expect game.history().map(move => move.effects())
     == sheet.trips.map(trip => move_of(trip, board).effects())
   expect game.count_positions(1) == open.size
+  outcome = sheet.outcome(variant)
+  expect game.outcome() == outcome
+  if outcome is :drawn(draw) {
+    expect game.legal_moves() == []
+    for trip in all_trips(variant, sheet.position()).first_items(3) {
+      expect game.play_move(move_of(trip, board)) fails :drawn(reason) and reason == draw
+    }
+
+    return
+  }
+
   expect Set.of(game.legal_moves().map(move => move.effects())) == open
 
   is_forced = variant.must_capture and open.any(effects => not effects.captured.is_empty())
@@ -60,11 +77,18 @@ fn expect_same_game(edit game: Game, variant: Variant, sheet: Sheet) {
 test "games agree with the model, as their moves are played and taken back" {
   seed = each(0..120)
   var rng = random.new(u64(seed))
-  variant = limited_variant(edit rng, seed)
+  var variant = limited_variant(edit rng, seed)
+  if rng.below(3) > 0 { variant.set_repetition_draw(2 + rng.below(2)) }
+  if rng.below(2) > 0 {
+    variant.set_quiet_draw(1 + rng.below(8), variant.powers.keys().filter(_ => rng.below(3) > 0))
+  }
+
   var game = Game.new(variant), sheet = sparse_sheet(edit rng, variant)
   game.set_position(sheet.start)
   for _ in 0..30 {
-    if rng.below(6) > 0 and next_trip(edit rng, sheet, sheet.open_trips(variant)) is some(trip) {
+    if rng.below(6) > 0
+        and sheet.outcome(variant) is :going_on
+        and next_trip(edit rng, sheet, sheet.open_trips(variant)) is some(trip) {
       game.play_move(move_of(trip, variant.board))
       sheet.trips.push(trip)
     } else if sheet.trips.pop() is not none {

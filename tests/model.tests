@@ -1,7 +1,8 @@
 // A plain reading of the rules, to compare the machine with. It follows a variant's instructions by
 // recursion, copies the board at each step, and shares no logic with the package.
 import draughts {
-  Board, Condition, Direction, Instruction, Kind, Piece, Position, Square, Variant, Zone,
+  Board, Condition, Direction, Draws, Instruction, Kind, Outcome, Piece, Position, Square, Variant,
+  Zone,
 }
 
 // A route, and the board as it has left it so far.
@@ -180,4 +181,26 @@ pub fn Sheet.open_trips(self, variant: Variant) -> List<Trip> {
   position = @position()
   legal_trips(variant, position, all_trips(variant, position))
     .filter(trip => not @is_over_limit(variant, trip))
+}
+
+pub fn Sheet.outcome(self, variant: Variant) -> Outcome {
+  now = @position()
+  if @open_trips(variant).is_empty() {
+    return :won(if now.turn is :white { :black } else { :white })
+  }
+
+  Draws { occurrences, quiet_turns, quiet_kinds } = variant.draws()
+  positions = [@start] + @trips.map(trip => trip.position)
+  if positions.count(position => position == now) == occurrences { return :drawn(:repetition) }
+
+  are_quiet = List.filled_by(
+    @trips.size,
+    turn => @trips[turn].captured.is_empty() and quiet_kinds.has(@mover(turn)),
+  )
+  if quiet_turns is some(turns)
+      and are_quiet.last_items(turns).count(is_quiet => is_quiet) == turns {
+    return :drawn(:quiet_play)
+  }
+
+  :going_on
 }

@@ -9,12 +9,12 @@ const ten_by_ten = Board { files: 10, ranks: 10, naming: :numbers_from_black }
 const twelve_by_twelve = Board { files: 12, ranks: 12, naming: :numbers_from_black }
 
 // Each is compiled along with the program, so a caller only pays for a copy.
-const international_variant = international_on(ten_by_ten, 4)
+const international_variant = with_draws(international_on(ten_by_ten, 4), 50)
 const brazilian_variant = international_on(Board { files: 8, ranks: 8 }, 3)
-const canadian_variant = international_on(twelve_by_twelve, 5)
-const russian_variant = build_russian()
+const canadian_variant = with_draws(international_on(twelve_by_twelve, 5), 50)
+const russian_variant = with_draws(build_russian(), 30)
 const spanish_variant = build_spanish()
-const english_variant = build_english()
+const english_variant = with_draws(build_english(), 80)
 const italian_variant = build_italian()
 const frisian_variant = build_frisian()
 const turkish_variant = build_turkish()
@@ -29,7 +29,7 @@ pub fn italian() -> Variant { italian_variant }
 pub fn frisian() -> Variant { frisian_variant }
 pub fn turkish() -> Variant { turkish_variant }
 
-// The international rules on any board, with so many rows of men for each side.
+// The international rules on any board, with so many rows of men for each side, and no draws.
 pub fn international_on(board: Board, rows: Length) -> Variant {
   var variant = with_men(board, rows, rules.jump(diagonals))
   add_flying_kings(edit variant)
@@ -101,6 +101,12 @@ fn with_men(board: Board, rows: Length, capture: Rule) -> Variant {
   variant.add_capture(man, capture)
   variant.add_promotion(man, :far_row, king)
   variant.set_value(king, 2)
+  variant
+}
+
+fn with_draws(take variant: Variant, quiet_turns: Int) -> Variant {
+  variant.set_repetition_draw(3)
+  variant.set_quiet_draw(quiet_turns, [king])
   variant
 }
 

@@ -11,5 +11,5 @@ Frisian, 10 deep: 85,817,725
 Turkish, 8 deep: 123,285,642
 Flying kings, 8 deep: 86,724,219
 Club, 8 deep: 112,148,405
-Season: Totals { listed: 14100121, played: 1840637, rejected: 189932, letters: 8925441 }
+Season: Totals { listed: 14099817, played: 1839063, rejected: 190328, letters: 8944477 }
 END

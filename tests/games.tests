@@ -8,10 +8,10 @@ import ./house_rules { pick, random_position, random_variant }
 import ./model { Sheet, Trip, all_trips }
 import ./spellings { usual_variant }
 
-// The boards take one word, two or more, and most of the kinds get a low limit.
+// The boards take one word, two or more, and most of the kinds get a low limit. None has a draw.
 fn limited_variant(edit rng: Rng, seed: Int) -> Variant {
   var variant = match seed % 8 {
-    0 => variants.english()
+    0 => variants.italian()
     1 => variants.frisian()
     2 => variants.international_on(Board { files: 26, ranks: pick(edit rng, [5, 10]) }, 1)
     3 | 4 => random_variant(edit rng)

@@ -1,5 +1,6 @@
 // How games end, on positions worked out by hand.
-import draughts { Board, Game, Variant, king, man }
+import draughts { Board, Draws, Game, Variant, king, man }
+import random
 import ../variants { international, international_on }
 import ./history { game_after }
 
@@ -23,7 +24,7 @@ test "a side with no move has lost" {
 }
 
 test "a drawn game has no moves, but is still counted" {
-  var game = game_after(with_draws(3, 50), "W:WK47:BK4", "{there_and_back} {there_and_back}")
+  var game = game_after(international(), "W:WK47:BK4", "{there_and_back} {there_and_back}")
   expect game.outcome() == :drawn(:repetition) and game.legal_moves() == []
   expect game.play(each("47-42", "1-6", "4x9")) fails rejection
     and "{rejection}" == "the game is drawn by repetition"
@@ -82,4 +83,61 @@ test "a side with no move loses even where a draw would apply, and even through 
   var game = game_after(variant, "W:WK47,15:B4,10,1", "47-42 1-6")
   expect game.outcome() == :won(:black)
   expect game.check("42-48") fails :game_over(:white)
+}
+
+// Walks kings about until the game is over, offering no capture and reaching no position three
+// times.
+fn quiet_turns_allowed(variant: Variant, at_most: Int) -> Int {
+  squares = variant.board.squares()
+  (first, last) = (variant.board.name(squares[0]), variant.board.name(squares[squares.size - 1]))
+  var game = game_after(variant, "W:WK{first}:BK{last}", ""), seen: List<Text> = [game.fen()]
+  var rng = random.new(1)
+  while game.history().size < at_most and game.outcome() is :going_on {
+    safe = game.legal_moves().filter(move => {
+      var next = game_after(variant, game.fen(), move.notation)
+      seen.count(fen => fen == next.fen()) < 2
+        and not next.legal_moves().any(reply => reply.is_capture())
+    })
+
+    if rng.choice(safe) is some(move) {
+      game.play_move(move)
+      seen.push(game.fen())
+    } else {
+      // A king has been cornered.
+      game.take_back()
+      seen.pop()
+    }
+  }
+
+  game.history().size
+}
+
+test "four of the well-known variants have draws" {
+  (variant, turns) = each(
+    (international(), 50),
+    (variants.canadian(), 50),
+    (variants.russian(), 30),
+    (variants.english(), 80),
+  )
+
+  expect variant.draws() == Draws { occurrences: 3, quiet_turns: turns, quiet_kinds: [king] }
+  expect quiet_turns_allowed(variant, 100) == turns
+}
+
+test "the others have none" {
+  variant = each(
+    variants.brazilian(),
+    variants.spanish(),
+    variants.italian(),
+    variants.frisian(),
+    variants.turkish(),
+    international_on(Board { files: 10, ranks: 10 }, 4),
+  )
+
+  expect variant.draws() == Draws {}
+}
+
+test "without draws, a game goes on however often it repeats itself" {
+  var game = game_after(variants.frisian(), "W:WK47:BK4", "{there_and_back} ".repeat(50))
+  expect game.outcome() == :going_on
 }

@@ -34,6 +34,22 @@ pub data Snapshot { pieces: Pieces, turn: Side, runs: Runs }
 // The largest is boxed, so that the others take less room.
 pub type Pieces = small(Setup<1>) | medium(Setup<2>) | large(Box<Setup<max_words>>)
 
+// Whether the same pieces stand on the same squares, with the same side to move.
+pub fn Snapshot.repeats(self, other: Snapshot) -> Bool {
+  @turn == other.turn and @pieces == other.pieces
+}
+
+// Snapshots that repeat each other have the same hash.
+pub fn Snapshot.hash(self) -> u64 {
+  hash = match @pieces {
+    :small(setup) => setup.hash()
+    :medium(setup) => setup.hash()
+    :large(setup) => setup.hash()
+  }
+
+  hash ^ u64(Int(@turn))
+}
+
 pub fn Engine.snapshot(self) -> Snapshot {
   match self {
     :small(inner) => Snapshot { pieces: :small(inner.setup), turn: inner.turn, runs: inner.runs }

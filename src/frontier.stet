@@ -1,7 +1,7 @@
 // The positions that are some number of turns away, with the lines of play that reach each.
 import ./board { Side }
 import ./lines { Lines, ceiling }
-import ./places { Places }
+import ./places { Places, mixed }
 import ./runs { Run }
 import ./setup { Setup }
 
@@ -67,20 +67,9 @@ spec fn lines_to<n, r>(setup: Setup<n>, runs: [Run; r], entries: [Entry<n, r>]) 
 }
 
 inline fn hash_of<n, r>(entry: Entry<n, r>) -> u64 {
-  var hash = mixed(mixed(0, entry.setup.sides[0]), entry.setup.sides[1])
-  for plane in entry.setup.planes { hash = mixed(hash, plane) }
+  var hash = entry.setup.hash()
   for run in entry.runs {
     hash = mixed(hash, Places<2> { words: [run.at, u64(run.walks)] })
-  }
-
-  hash
-}
-
-// The high bits are the best.
-inline fn mixed<n>(seed: u64, places: Places<n>) -> u64 {
-  var hash = seed
-  for word in places.words {
-    hash = (hash.rotate_left(29) ^ word) *% 0x9e37_79b9_7f4a_7c15
   }
 
   hash

@@ -1,6 +1,5 @@
 // The moves of a game since its position was set up, and how near they have come to a draw.
-import ./board { Side }
-import ./engine { Pieces, Snapshot }
+import ./engine { Snapshot }
 import ./move { Move }
 import ./outcome { Draw, Draws }
 import ./position { Kind }
@@ -14,8 +13,9 @@ pub NothingToTakeBack is Shown {
 // `quiet_turns` and `draw` are as the move left them, so they go when it's taken back.
 pub data Turn { before: Snapshot, move: Move, quiet_turns: Int, draw: Draw? }
 
-// `visits` has the number of turns that began in each position, if repetition draws.
-pub type History { pub readonly turns: List<Turn> = [], visits: Map<(Pieces, Side), Int> = Map() }
+// `visits` has the number of turns that began with each hash, if repetition draws. It saves going
+// through the turns unless a position has very likely occurred often enough.
+pub type History { pub readonly turns: List<Turn> = [], visits: Map<u64, Int> = Map() }
 
 pub fn History.new() -> History { History {} }
 
@@ -36,8 +36,11 @@ pub fn History.push(
   var draw: Draw? = none
   if draws.quiet_turns is some(limit) and quiet_turns >= limit { draw = :quiet_play }
   if draws.occurrences is some(limit) {
-    @visits.increment((before.pieces, before.turn))
-    if (@visits.get((after.pieces, after.turn)) else 0) + 1 >= limit { draw = :repetition }
+    @visits.increment(before.hash())
+    if (@visits.get(after.hash()) else 0) + 1 >= limit
+        and @turns.count(turn => turn.before.repeats(after)) + 1 >= limit {
+      draw = :repetition
+    }
   }
 
   @turns.push(Turn { before, move, quiet_turns, draw })
@@ -45,9 +48,9 @@ pub fn History.push(
 
 pub fn History.pop(edit self) -> Turn? {
   turn = try @turns.pop()
-  position = (turn.before.pieces, turn.before.turn)
-  if @visits.get(position) is some(visits) {
-    if visits == 1 { @visits.swap_remove(position) } else { @visits[position] = visits - 1 }
+  hash = turn.before.hash()
+  if @visits.get(hash) is some(visits) {
+    if visits == 1 { @visits.swap_remove(hash) } else { @visits[hash] = visits - 1 }
   }
 
   turn

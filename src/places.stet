@@ -204,6 +204,16 @@ pub inline fn Places.pop_from_word(edit self, k: Size) -> Place {
   u16(64 * k + masks.first_set_bit(word))
 }
 
+// Mixes a set into a hash. The high bits are the best.
+pub inline fn mixed<n>(seed: u64, places: Places<n>) -> u64 {
+  var hash = seed
+  for word in places.words {
+    hash = (hash.rotate_left(29) ^ word) *% 0x9e37_79b9_7f4a_7c15
+  }
+
+  hash
+}
+
 // Visits the places from the lowest up.
 pub inline fn Places.for_each(self, visit: fn(Place)) {
   if n == 1 { return for_each_bit(@words[0], bit => visit(u16(bit))) }

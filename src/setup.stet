@@ -1,6 +1,6 @@
 // Where the pieces stand, as sets of places.
 import ./board { Side }
-import ./places { Place, Places, max_words }
+import ./places { Place, Places, max_words, mixed }
 
 // A kind of piece, numbered from 0 within its variant.
 pub type Tag = u8
@@ -60,6 +60,12 @@ pub inline fn Setup.tag_at(self, at: Place) -> Tag {
   var tag: Tag = 0
   for k, plane in @planes { tag |= u8(plane.has(at)) << k }
   tag
+}
+
+pub inline fn Setup.hash(self) -> u64 {
+  var hash = mixed(mixed(0, @sides[0]), @sides[1])
+  for plane in @planes { hash = mixed(hash, plane) }
+  hash
 }
 
 // The place has to be empty.

@@ -13,6 +13,7 @@ import ./src/move
 import ./src/outcome
 import ./src/position
 import ./src/priority
+import ./src/record
 import ./src/referee
 import ./src/rule
 import ./src/variant
@@ -58,3 +59,5 @@ pub type TooManyPositions = counting.TooManyPositions
 pub type NothingToTakeBack = history.NothingToTakeBack
 pub type Outcome = outcome.Outcome
 pub type Draw = outcome.Draw
+pub type Fault = record.Fault
+pub type FaultReason = record.FaultReason

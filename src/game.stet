@@ -14,6 +14,7 @@ import ./outcome { Draw, Outcome }
 import ./places { Place, max_words }
 import ./position { BadPosition, Kind, Piece, Position, man }
 import ./readings { attempts_at, find_readings, moves_between }
+import ./record { Fault, replay }
 import ./referee { Rejection, impossibility, obstacle, over_limit, overruled, shows_only }
 import ./setup { Setup }
 import ./variant { Flaw, Variant, code_of }
@@ -291,6 +292,16 @@ pub fn Game.take_back(edit self) -> ignorable Move fails NothingToTakeBack {
   @engine = Engine.restored(turn.before)
   @is_listed = false
   turn.move
+}
+
+// Plays a whole record, such as `[FEN "W:W28:B23"] 1. 28x19! {the last man} 2-0`, from the current
+// position. If it has a fault, the game stays as it was.
+pub fn Game.play_record(edit self, record: Str) fails Fault {
+  claim if fails { identical(self, old self) }
+
+  var trial = copy self
+  replay(edit trial, record)
+  self = trial
 }
 
 // Returns the route that a text means, and the legal move that has its effects.

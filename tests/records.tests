@@ -1,0 +1,136 @@
+// Whole records, and the faults that a recorder is told about.
+import draughts { Board, Fault, Game, Variant, man }
+import ../src/helpers { rule_of }
+import ../variants { english, international }
+import ./history { game_after, written }
+
+const white_wins = `[FEN "W:W28:B23"] 1. 28x19`
+const black_wins = `[FEN "W:W15:B4,10"]`
+const repeated = `[FEN "W:WK47:BK4"] 47-42 4-9 42-47 9-4 47-42 4-9 42-47 9-4`
+
+// Plays a record from the start, and gives its moves or its fault.
+fn verdict(record: Str) -> Text {
+  var game = Game.new(international())
+  game.play_record(record) catch fault { return "{fault}" }
+  written(game.history())
+}
+
+test "a record is played without its numbers, marks, comments and tags" {
+  var game = Game.new(international())
+  game.play_record(`[Event "Club night"] 1.32-28 19-23 2. 28x19! {forced} 14x23 0-2`)
+  expect written(game.history()) == "32-28 19-23 28x19 14x23" and game.outcome() == :going_on
+
+  for _ in 0..2 { game.take_back() }
+  expect written(game.legal_moves()) == "28x19"
+
+  for _ in 0..2 { game.take_back() }
+  expect game.position() == international().start()
+  expect game.take_back() fails _
+}
+
+expect verdict(each("", "*", "\{a}", "1.")) == ""
+
+expect verdict("1.32-28?! 1...19-23 !\r\n2. 28:19\{a}\t2... 14x23[A] * \{b} [C]")
+  == "32-28 19-23 28x19 14x23"
+
+test "a record goes on from the current position, and its turns count from 1" {
+  var game = game_after(international(), none, "32-28")
+  expect game.play_record("19-23 37-32") fails Fault { turn: 2, side: :white, .. }
+  game.play_record("1... 19-23")
+  expect written(game.history()) == "32-28 19-23"
+}
+
+test "a FEN tag sets up its position, and starts a new history" {
+  var game = game_after(international(), none, "32-28")
+  game.play_record(`[FEN "W:W1"] 1. {a} [FEN "W:W28:B23"] 28x19 2-0`)
+  expect written(game.history()) == "28x19" and game.outcome() == :won(:white)
+
+  game.play_record("{repeated} 1-1")
+  expect game.history().size == 8 and game.outcome() == :drawn(:repetition)
+}
+
+test "a rejected move is a fault, with the usual reason" {
+  var game = Game.new(international())
+  expect game.play_record("1. 32-28 19-23 2. 37-32 23-29") fails Fault {
+    text: "37-32",
+    turn: 3,
+    side: :white,
+    reason: :rejected(:must_capture(move)),
+  } and move.notation == "28x19"
+
+  expect game.position() == international().start() and game.history() == []
+}
+
+test "the first fault is reported with its text, turn, side and reason" {
+  (record, fault) = each(
+    ("1.32-29?! \{a", "32-29: that piece can't move that way, but you can play 32-27 or 32-28"),
+    ("resigns", `resigns: "resigns" isn't written like 32-28 or c3xe5xg7`),
+    ("1.. 32-28", `1..: "1.." isn't written like 32-28 or c3xe5xg7`),
+    ("32-28!19-23", `32-28!19-23: "32-28!19-23" isn't written like 32-28 or c3xe5xg7`),
+    ("! 32-28", `!: "!" isn't written like 32-28 or c3xe5xg7`),
+    ("2-2", "2-2: it's White's turn"),
+    ("\{a 32-28", "\{a 32-28: the comment isn't closed"),
+    ("* \{a", "\{a: the comment isn't closed"),
+    ("[Event 32-28", "[Event 32-28: the tag isn't closed"),
+    (`[FEN "B:W51"]`, `[FEN "B:W51"]: the board has no square 51`),
+    (`[FEN B:W1]`, `[FEN B:W1]: can't read "[FEN B:W1]" in the position`),
+    ("1-1 32-28", "32-28: the record has already ended with a result"),
+    ("2-0 0-2", "0-2: the record has already ended with a result"),
+  )
+
+  expect verdict(record) == "at turn 1, with White to move, in {fault}"
+}
+
+expect verdict(`32-28 [FEN "W:W1"]`)
+  == `at turn 2, with Black to move, in [FEN "W:W1"]: a FEN tag has to come before the first move`
+
+expect verdict(`[FEN "B:W32:B1"] 32-28`)
+  == "at turn 1, with Black to move, in 32-28: it's Black's turn"
+
+expect verdict("{repeated} 47-42")
+  == "at turn 9, with White to move, in 47-42: the game is drawn by repetition"
+
+expect verdict("{white_wins} 1-1") == "at turn 2, with Black to move, in 1-1: White has won"
+
+test "a result mustn't contradict a finished game" {
+  result = each("2-0", "1-0", "0-2", "0-1", "1-1", "1/2-1/2", "*")
+  (moves, allowed) = each(
+    (white_wins, "2-0 1-0 *"),
+    (black_wins, "0-2 0-1 *"),
+    (repeated, "1-1 1/2-1/2 *"),
+    ("32-28", "2-0 1-0 0-2 0-1 1-1 1/2-1/2 *"),
+  )
+
+  var game = Game.new(international())
+  if allowed.words().has(result) {
+    game.play_record("{moves} {result}")
+  } else {
+    expect game.play_record("{moves} {result}") fails Fault { reason: :wrong_result(_), .. }
+  }
+}
+
+test "a faulty record leaves the position, the history and the progress toward a draw" {
+  var game = game_after(international(), "W:WK47:BK4", "47-42 4-9 42-47 9-4 47-42 4-9")
+  before = (game.fen(), game.history())
+  expect game.play_record(each("{white_wins} 1-1", "42-47 9-4 2-0", "42-48 9-3 \{")) fails _
+  expect (game.fen(), game.history()) == before
+
+  game.play_record("42-47 9-4")
+  expect game.outcome() == :drawn(:repetition)
+}
+
+test "1-1 is a move where a piece may stay on square 1, unless it ends the record" {
+  var variant = english()
+  variant.add_walk(man, rule_of([:finish]))
+  (record, moves) = each(("1-1 21-17", "1-1 21-17"), ("1-1 *", "1-1"), ("1-1", ""))
+  var game = Game.new(variant)
+  game.play_record(record)
+  expect written(game.history()) == moves
+}
+
+test "any text is played, or else changes nothing" (parts: List<Text>) {
+  var game = game_after(international(), none, "32-28")
+  game.play_record(parts.join(each("", " 19-23 ", `[FEN "`, `"]`))) catch _ {
+    expect written(game.history()) == "32-28"
+  }
+}

@@ -296,12 +296,32 @@ pub fn Game.take_back(edit self) -> ignorable Move fails NothingToTakeBack {
 
 // Plays a whole record, such as `[FEN "W:W28:B23"] 1. 28x19! {the last man} 2-0`, from the current
 // position. If it has a fault, the game stays as it was.
-pub fn Game.play_record(edit self, record: Str) fails Fault {
+//
+// With `captures_by_ends`, two squares that would be rejected as an illegal single jump mean the
+// legal capture with those ends. That can't catch a player who really made the single jump.
+pub fn Game.play_record(edit self, record: Str, captures_by_ends: Bool = false) fails Fault {
   claim if fails { identical(self, old self) }
 
   var trial = copy self
-  replay(edit trial, record)
+  replay(edit trial, record, captures_by_ends)
   self = trial
+}
+
+// Plays a move as `play` does, but takes an illegal single jump as the legal capture with its ends.
+// Any other two squares that are the ends of a legal capture are already accepted, or ambiguous.
+internal fn Game.play_by_ends(edit self, text: Str) fails Rejection {
+  _ = @play(text) catch rejection {
+    Written { purpose, from, via, to } = Written.parse(@code, text)
+    if rejection is :ambiguous(_) or purpose is :walk or not via.is_empty() { fail rejection }
+
+    ends = (@code.layout.square(from), @code.layout.square(to))
+    captures = @legal_moves().filter(move => move.is_capture() and (move.from, move.to) == ends)
+    match captures {
+      [] => fail rejection
+      [capture] => @play_move(capture)
+      else => fail :ambiguous(captures)
+    }
+  }
 }
 
 // Returns the route that a text means, and the legal move that has its effects.

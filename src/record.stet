@@ -59,11 +59,11 @@ fn Result.fits(self, outcome: Outcome) -> Bool {
 }
 
 // How far a record has got.
-type Reader { played: Int = 0, has_ended: Bool = false }
+type Reader { captures_by_ends: Bool, played: Int = 0, has_ended: Bool = false }
 
 // If there's a fault, the game is left with the moves before it.
-pub fn replay(edit game: Game, record: Str) fails Fault {
-  var reader = Reader {}, rest = record
+pub fn replay(edit game: Game, record: Str, captures_by_ends: Bool) fails Fault {
+  var reader = Reader { captures_by_ends }, rest = record
   while next_token(edit rest) is some(token) {
     reader.read(edit game, token, rest) catch reason {
       text = if token.kind is :word { without_marks(token.text) } else { token.text }
@@ -93,9 +93,13 @@ fn Reader.read_word(edit self, edit game: Game, word: Str, rest: Str) fails Faul
     if not result.fits(outcome) { fail :wrong_result(outcome) }
     @has_ended = true
   } else {
-    _ = game.play(without_marks(word)) catch rejection { fail :rejected(rejection) }
+    @play(edit game, without_marks(word)) catch rejection { fail :rejected(rejection) }
     @played += 1
   }
+}
+
+fn Reader.play(self, edit game: Game, text: Str) fails Rejection {
+  if @captures_by_ends { game.play_by_ends(text) } else { _ = game.play(text) }
 }
 
 // A club's rule may walk back to where it began, so "1-1" is a move if it's legal and isn't last.

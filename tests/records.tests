@@ -134,3 +134,33 @@ test "any text is played, or else changes nothing" (parts: List<Text>) {
     expect written(game.history()) == "32-28"
   }
 }
+
+test "an illegal single jump means the legal capture with its ends, if the caller says so" {
+  var game = game_after(international(), "W:WK23:B10,29,37,38,44,K50", "")
+  expect game.play_record("23x46") fails Fault {
+    turn: 1,
+    reason: :rejected(:outranked(:most_pieces, _)),
+    ..,
+  }
+
+  expect game.check("23x46") fails :outranked(:most_pieces, _)
+
+  game.play_record("23x46", captures_by_ends: true)
+  expect written(game.history()) == "23x40x49x32x46" and game.fen() == "B:WK46:B10,K50"
+}
+
+test "writing captures by their ends excuses nothing else" {
+  var game = game_after(international(), "W:WK23:B10,29,37,38,44,K50", "")
+  text = each("23-46", "23x34", "23x40x46", "23x1", "23x51", "23x")
+  usual = "{game.check(text)}" catch rejection { "{rejection}" }
+  expect game.play_record(text, captures_by_ends: true) fails Fault {
+    reason: :rejected(rejection),
+    ..,
+  } and "{rejection}" == usual
+}
+
+test "a single jump with the ends of several legal captures is ambiguous" {
+  var game = game_after(international(), "W:WK25:B9,23,30,38,42,44", "")
+  expect game.play_record("25x3", captures_by_ends: true) fails fault
+    and "{fault.reason}" == "that could be 25x43x32x14x3 or 25x48x37x14x3"
+}

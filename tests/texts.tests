@@ -57,6 +57,10 @@ fn expect_meanings(edit game: Game, variant: Variant, position: Position) {
         text =
           path.map(square => variant.board.name(square)).join(if is_capture { "x" } else { "-" })
         expect_verdict(edit game, text, meant)
+
+        is_jump = is_capture and path.size == 2 and meant.is_empty()
+        by_ends = legal.filter(other => other.is_capture() and path == [other.from, other.to])
+        expect_verdict_by_ends(game, text, if is_jump { by_ends } else { meant })
       }
     }
   }
@@ -72,6 +76,21 @@ fn expect_verdict(edit game: Game, text: Text, meant: [Move]) {
       and moves.size == effects.size
       and Set.of(moves.map(move => move.effects())) == effects
   }
+}
+
+fn expect_verdict_by_ends(take game: Game, text: Text, meant: [Move]) {
+  effects = Set.of(meant.map(route => route.effects()))
+  game.play_record("{text} *", captures_by_ends: true) catch fault {
+    if fault.reason is :rejected(:ambiguous(moves)) {
+      expect moves.size > 1 and Set.of(moves.map(move => move.effects())) == effects
+    } else {
+      expect effects.is_empty()
+    }
+
+    return
+  }
+
+  expect game.history().map(move => move.effects()) == effects.keys()
 }
 
 test "a text means just the legal routes that it spells" {

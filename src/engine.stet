@@ -51,6 +51,8 @@ pub fn Snapshot.hash(self) -> u64 {
 }
 
 pub fn Engine.snapshot(self) -> Snapshot {
+  claim if @is_tidy() { identical(Engine.restored(result), self) }
+
   match self {
     :small(inner) => Snapshot { pieces: :small(inner.setup), turn: inner.turn, runs: inner.runs }
     :medium(inner) => Snapshot { pieces: :medium(inner.setup), turn: inner.turn, runs: inner.runs }

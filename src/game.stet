@@ -4,7 +4,7 @@ import ./bytecode { Code }
 import ./counting { TooManyPositions }
 import ./effect { Effect }
 import ./engine { Engine, is_legal_list }
-import ./history { History, NothingToTakeBack }
+import ./history { History, NothingToTakeBack, is_repetition }
 import ./move { Move, all_differ }
 import ./move_list { ListedMove, MoveList }
 import ./notation {
@@ -33,6 +33,7 @@ pub type Game {
   claim @engine.is_tidy()
   claim if @is_listed { identical(@legal, fresh_list(@code, @engine, @past.draw())) }
   claim if @is_listed { is_legal_list(@legal, @code) }
+  claim @past.marks_repetitions(@code.draws, @engine.snapshot())
   // A game keeps the rules that it began with.
   claim every pub method { identical(@code, old @code) }
 
@@ -75,7 +76,7 @@ fn Game.kind_at(self, at: Place) -> Kind { @code.pieces[@engine.tag_at(at)].kind
 
 // Sets up a position, and starts a new history. If that's refused, the game stays as it was.
 pub fn Game.set_position(edit self, position: Position) fails BadPosition {
-  claim if fails { identical(self, old self) }
+  claim if fails { identical(self, old self) } else { @past.turns.is_empty() }
 
   for square, piece in position.pieces {
     if not @board().has(square) { fail :no_such_square(whereabouts(square)) }
@@ -143,6 +144,19 @@ inline fn Game.list_legal(edit self) {
 
 // Says whether the game is going on, who won, or why it's drawn.
 pub fn Game.outcome(edit self) -> Outcome {
+  claim @has_board_of(old self)
+  claim if @fresh_moves() returns legal { (result == :going_on) == (legal.size > 0) }
+
+  // A side loses just if it has no move, whatever the draws say.
+  claim if @engine.fresh_list(@code) returns list {
+    (result is :won(_)) == list.moves.is_empty() and result != :won(@engine.turn())
+  }
+
+  // Otherwise a position that has occurred often enough is a draw, and no other is a repetition.
+  claim if result is not :won(_) and not @past.turns.is_empty() {
+    (result == :drawn(:repetition)) == is_repetition(@past.turns, @code.draws, @engine.snapshot())
+  }
+
   @list_legal()
   if not @legal.moves.is_empty() { return :going_on }
   if @draw() is some(draw) { :drawn(draw) } else { :won(@engine.turn().opponent()) }
@@ -226,7 +240,7 @@ pub fn Game.play(edit self, text: Str) -> Move fails Rejection {
     }
   }
 
-  claim if succeeds { @follows(old self, result) }
+  claim if succeeds { @follows(old self, result) and @remembers(old self, result) }
 
   (move, listed) = @judge(text)
   @make(listed, move)
@@ -262,7 +276,7 @@ pub fn Game.play_move(edit self, move: Move) fails Rejection {
     fails :outranked(:most_pieces, larger) and larger.captured.size > move.captured.size
   }
 
-  claim if succeeds { @follows(old self, move) }
+  claim if succeeds { @follows(old self, move) and @remembers(old self, move) }
 
   @list_legal()
   prove if @fresh_moves() returns legal {
@@ -288,6 +302,18 @@ pub fn Game.history(self) -> List<Move> { @past.turns.map(turn => turn.move) }
 
 // Takes back the last move, and returns it.
 pub fn Game.take_back(edit self) -> ignorable Move fails NothingToTakeBack {
+  claim fails == (old @past.turns).is_empty()
+  claim if fails { @has_board_of(old self) }
+
+  // The game is as it was before that move.
+  claim if succeeds {
+    every before: Game {
+      if (old self).remembers(before, result) { @has_board_of(before) }
+    }
+  }
+
+  claim if succeeds { (old @past.turns).last()?.move == result }
+
   turn = @past.pop() else fail NothingToTakeBack {}
   @engine = Engine.restored(turn.before)
   @is_listed = false
@@ -438,8 +464,21 @@ fn Game.explain_move(self, move: Move, ends: Written) -> Rejection {
   impossibility(ends, @legal, @code, @engine)
 }
 
+// Whether the rules, the position, the runs and the history are the same. The rest of a game is
+// scratch space, or is claimed to follow from those.
 spec fn Game.has_board_of(self, other: Game) -> Bool {
-  identical(@engine, other.engine) and identical(@code, other.code)
+  identical(@engine, other.engine)
+    and identical(@code, other.code)
+    and @past.turns == other.past.turns
+}
+
+// Whether the history is an earlier game's with this move added, and remembers that game.
+spec fn Game.remembers(self, before: Game, move: Move) -> Bool {
+  identical(@code, before.code)
+    and @past.turns.last() is some(last)
+    and @past.turns == before.past.turns + [last]
+    and last.move.is_like(move)
+    and identical(Engine.restored(last.before), before.engine)
 }
 
 // The legal moves, worked out without the game's own list.

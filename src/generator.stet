@@ -101,6 +101,9 @@ pub simd fn Generator.generate(edit self, code: Code, edit list: MoveList) {
     every move in list.moves { move.is_capture }
   }
 
+  // A piece at its walk limit has no walk.
+  claim every move in list.moves { move.is_capture or @held(code) != move.from }
+
   list.clear()
   @ranking.forget_found()
   @set_up_grid(code)
@@ -120,6 +123,8 @@ pub simd fn Generator.generate(edit self, code: Code, edit list: MoveList) {
       move.is_capture
         or every k in done..code.army.size { not @setup.has_tag(move.from, code.army[k]) }
     }
+
+    invariant every move in list.moves { move.is_capture or @held(code) != move.from }
 
     @add_walks_by(code, tag, edit list)
   }
@@ -160,10 +165,16 @@ inline fn Generator.add_walks_by(edit self, code: Code, tag: Tag, edit list: Mov
   proved require list.has_no_repeats()
   proved require every move in list.moves { move.is_capture or not @setup.has_tag(move.from, tag) }
   claim list.has_no_repeats() and list.adds_walks_to(old list)
-  claim every i in old list.moves.size..list.moves.size { @setup.has_tag(list.moves[i].from, tag) }
+  claim every i in old list.moves.size..list.moves.size {
+    @setup.has_tag(list.moves[i].from, tag) and @held(code) != list.moves[i].from
+  }
 
   var movers = @setup.of_kind(@turn, tag)
   if @held(code) is some(at) { movers.remove(at) }
+  prove every at: Place {
+    if movers.holds(at) { @setup.has_tag(at, tag) and @held(code) != at }
+  }
+
   if movers.is_empty() { return }
   piece = code.pieces[tag]
   if piece.only_steps and piece.strides is some(steps) {

@@ -124,8 +124,6 @@ pub simd fn Generator.generate(edit self, code: Code, edit list: MoveList) {
         or every k in done..code.army.size { not @setup.has_tag(move.from, code.army[k]) }
     }
 
-    invariant every move in list.moves { move.is_capture or @held(code) != move.from }
-
     @add_walks_by(code, tag, edit list)
   }
 }

@@ -10,6 +10,9 @@ pub NothingToTakeBack is Shown {
   fn text(self) -> Text { "there's no move to take back" }
 }
 
+// Room for so many saves most games from growing their history.
+const usual_turns = 128
+
 // `quiet_turns` and `draw` are as the move left them, so they go when it's taken back.
 pub data Turn { before: Snapshot, move: Move, quiet_turns: Int, draw: Draw? }
 
@@ -50,6 +53,11 @@ pub fn History.push(
     :quiet_play
   } else {
     none
+  }
+
+  if @turns.is_empty() {
+    @turns.reserve(usual_turns)
+    @visits.reserve(usual_turns)
   }
 
   @visits.increment(before.hash())

@@ -1,6 +1,7 @@
 // A limit on one piece's walks in a row, on positions worked out by hand.
 import draughts { Game, Variant, king, man }
 import ../variants { frisian, international }
+import ./counts { plain_count }
 import ./history { game_after, written }
 
 fn limited(walks: Int) -> Variant {
@@ -107,4 +108,12 @@ test "a Frisian count leaves out each fourth walk" {
 test "a Frisian king with no man may go on walking" {
   var game = game_after(frisian(), "W:WK47:B4,5", three_walks)
   expect game.legal_moves().size == 11
+}
+
+test "a king that's crowned where the last one was taken doesn't inherit its run in a count" {
+  var variant = frisian()
+  variant.set_walk_limit(king, 1)
+  variant.set_must_capture(false)
+  var game = game_after(variant, "W:WK13,7,45:B1,25", "13-2 1x3")
+  expect game.count_positions(3) == plain_count(game, 3)
 }

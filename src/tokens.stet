@@ -70,7 +70,7 @@ fn tag_size(text: Str) -> Size? {
 
 // A tag's name, and what follows it inside the brackets.
 fn split_tag(tag: Str) -> (Str, Str) {
-  inside = tag[1..tag.size - 1].trim()
+  inside = tag.trim_prefix("[").trim_suffix("]").trim()
   end = inside.skip(0, name_letters)
   (inside[..end], inside[end..].trim())
 }

@@ -20,7 +20,7 @@ expect tokens(`[Event "a] 1-6`) == `unclosed_tag [Event "a] 1-6`
 expect tokens(`[Event "a" 1-6 [Site "b"]`) == `unclosed_tag [Event "a" 1-6 [Site "b"]`
 
 expect value_of(`[ FEN  "W:W1" ]`) == "W:W1"
-expect value_of(each(`[FEN]`, `[FEN W:W1]`, `[FEN "W:W1" x]`)) is none
+expect value_of(each("", `[FEN]`, `[FEN W:W1]`, `[FEN "W:W1" x]`)) is none
 expect without_marks("28x19!?") == "28x19"
 
 test "any text can be split" (parts: List<Text>) {

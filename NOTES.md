@@ -6,8 +6,6 @@
 - **What if `a1xc3` is both a single jump that's too small or unfinished, and the ends of a legal capture?** It's read as the single jump, and rejected, so that no smaller capture passes for a larger one. The larger one has to be written in full. In random games, that's one capture in about 1,750 in international draughts, and one in 115 in Frisian, so a record that gives only the ends can be rejected. A caller who says that a record writes captures by their ends gets the legal capture, which also accepts a player's illegal single jump.
 - **What if two squares are the ends of both a legal capture and a smaller one of several jumps?** They're read as the legal one. So in Brazilian draughts at `W:Wa3:Bb2,d2,d4,d6,f6,f4`, `a3xe3` takes six pieces, though the player may have stopped at two. The alternative is to ask for the move in full.
 - **Should a call give up after so much work?** There's no limit. A Frisian king among 20 well-placed men takes seconds to list, and a rule with many choices can take far longer. A limit would protect a recorder that takes rules from strangers, and refuse some honest positions.
-- **What's the reason if the walk limit leaves a side with no move, and it tries that walk?** It's told that the game is over, as for any other move of a side that has lost. The alternative is to name the limit.
-- **Does a result have to be the last thing in a record?** Comments, tags and move numbers may follow it. Anything else is the fault, so in `32-28 2-0 19-23` that's `19-23`. The alternative is to blame the `2-0`.
 
 ## Rules that must always hold
 1. Asking for the legal moves leaves my board exactly as it was.
@@ -19,17 +17,22 @@
 7. Taking a move back leaves my game exactly as it was before that move, including its progress toward draws and walk limits.
 8. A faulty record leaves my game exactly as it was, history included.
 9. A count is what playing every line would give, if there were no draws.
+10. Short captures never change which moves are legal, which texts are accepted, or what a move does.
+11. With short captures off, no answer is affected by them.
 
 ## Other rules
 - A move that's listed once is accepted by any of its routes, even one that `strongest_first` ranks lower.
 - A capture is written with all of its landings or with none.
+- Short captures are off until they're turned on, in any variant, and the latest setting counts.
+- With short captures on, a game writes a capture by its ends, unless another legal capture has the same ends, or those two squares would be rejected as an illegal single jump. So what it writes short can be read back, without `captures_by_ends`.
+- A capture that keeps its landings has those of the route that the player wrote.
 - A capture written with `-`, or a walk written with `x`, is rejected.
 - Text that fits several legal moves is rejected as ambiguous, and `play_move` plays any of them.
 - Text that spells both a legal move and an illegal one is taken as the legal one.
 - Text that spells several illegal moves is explained by the largest of them that a legal move overrules.
 - Coordinates are accepted on a numbered board. A hole has no number, and one that isn't on a playing square is ignored.
 - A range of squares in a position runs in the order of their numbers. On a board without numbers, that's from Black's side, so `f2-c1` is f2, h2, a1 and c1.
-- A side with no legal move has every readable move rejected with "the game is over".
+- A side with no legal move has every readable move rejected with "the game is over", even a walk that only the walk limit forbids.
 - The order of the listed moves is repeatable, but means nothing.
 - The priorities value a capturing piece as the kind that it starts as. Under `strongest_first`, a capture ranks below a longer one that begins with the same values.
 - A promotion at the end of a move is that of the kind that the piece has by then, and only one applies.
@@ -48,5 +51,6 @@
 - In a record, a comment or a tag needs no space around it, and `!` and `?` may stand apart from their move. A fault's text leaves out the move's number and those marks.
 - Comments don't nest. A tag's quoted value may hold brackets, braces and `\"`, and a tag that's still open at the next `[` is unclosed.
 - A FEN tag is written `[FEN "…"]`, in capitals. If several come before the first move, the last one stands.
+- Only comments, tags and move numbers may follow a result. Anything else is the fault, so in `32-28 2-0 19-23` that's `19-23`.
 - `*` contradicts no outcome, and a result doesn't end an unfinished game.
 - `1-1` at the end of a record is a result. Earlier on it's a move, if the variant has such a walk and it's legal.

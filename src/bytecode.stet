@@ -91,6 +91,7 @@ pub type Code {
   pub priorities: List<Priority> = [],
   pub must_capture: Bool = true,
   pub draws: Draws = Draws {},
+  pub short_captures: Bool = false,
   reach: Int = 0,
 }
   // Each kind has one tag, and its moves are listed once.

@@ -8,7 +8,8 @@ import ./history { History, NothingToTakeBack, is_repetition }
 import ./move { Move, all_differ }
 import ./move_list { ListedMove, MoveList }
 import ./notation {
-  Written, has_effect, has_effects_of, is_listed_in, unpack, unpack_all, unpack_plain_walk,
+  Written, has_effect, has_effects_of, is_listed_in, unpack, unpack_all, unpack_as,
+  unpack_plain_walk,
 }
 import ./outcome { Draw, Outcome }
 import ./places { Place, max_words }
@@ -17,6 +18,7 @@ import ./readings { attempts_at, find_readings, moves_between }
 import ./record { Fault, replay }
 import ./referee { Rejection, impossibility, obstacle, over_limit, overruled, shows_only }
 import ./setup { Setup }
+import ./short_captures { shorten_captures }
 import ./variant { Flaw, Variant, code_of }
 
 // While `is_listed` is true, `legal` has this position's moves. `readings` has the routes that the
@@ -139,6 +141,7 @@ inline fn Game.list_legal(edit self) {
   if @is_listed { return }
   @legal.clear()
   if @past.draw() is none { @engine.generate(@code, edit @legal) }
+  if @code.short_captures { shorten_captures(@code, @engine, edit @legal) }
   @is_listed = true
 }
 
@@ -412,7 +415,7 @@ fn Game.judge_routes(edit self, written: Written) -> (Move, ListedMove) fails Re
   }
 
   if found is [(index, move)] {
-    return (unpack(@code, @readings, @readings.moves[index]), move)
+    return (unpack_as(@code, @readings, @readings.moves[index], move.is_short), move)
   }
 
   if found.is_empty() { fail @explain(written) }
@@ -487,7 +490,9 @@ fn Game.fresh_moves(self) -> List<Move> {
 }
 
 fn fresh_list(code: Code, engine: Engine, draw: Draw?) -> MoveList {
-  if draw is none { engine.fresh_list(code) } else { MoveList.new() }
+  var list = if draw is none { engine.fresh_list(code) } else { MoveList.new() }
+  if code.short_captures { shorten_captures(code, engine, edit list) }
+  list
 }
 
 // Whether a move is one way to play a listed one.

@@ -11,7 +11,7 @@ pub data Move {
   to: Square,
   captured: List<Square>,
   becomes: Kind,
-  notation: Text,  // The move in full, as "32-28" or "c3xe5xg7".
+  notation: Text,  // As "32-28" or "c3xe5xg7", or "c3xg7" with short captures.
 }
 
 pub Move is Shown {

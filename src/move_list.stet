@@ -7,12 +7,14 @@ import ./places { Place }
 import ./routes { Routes, no_route }
 import ./setup { Tag }
 
-// `route` is an index into its list's routes, or else no_route.
+// `route` is an index into its list's routes, or else no_route. A short move is written without its
+// landings.
 pub type ListedMove {
   pub readonly from: Place,
   pub readonly to: Place,
   pub readonly becomes: Tag,
   pub readonly is_capture: Bool = false,
+  pub readonly is_short: Bool = false,
   route: u32 = no_route,
 }
 
@@ -72,6 +74,8 @@ pub fn MoveList.via_of(self, move: ListedMove) -> [Place] {
 }
 
 pub fn MoveList.has_only_plain_walks(self) -> Bool { @routes.size() == 0 }
+
+pub fn MoveList.shorten(edit self, index: Int) { @moves[index].is_short = true }
 
 // Lists a walk that's known to differ from all the others.
 pub inline fn MoveList.add_step(edit self, from: Place, to: Place, becomes: Tag) {

@@ -90,6 +90,13 @@ pub inline fn unpack(code: Code, list: MoveList, move: ListedMove) -> Move {
   claim is_unpacked(result, list.effect_of(move), code)
   claim result.takes_each_once()
 
+  unpack_as(code, list, move, move.is_short)
+}
+
+pub inline fn unpack_as(code: Code, list: MoveList, move: ListedMove, is_short: Bool) -> Move {
+  claim is_unpacked(result, list.effect_of(move), code)
+  claim result.takes_each_once()
+
   layout = code.layout
   Move {
     from: layout.square(move.from),
@@ -97,7 +104,7 @@ pub inline fn unpack(code: Code, list: MoveList, move: ListedMove) -> Move {
     to: layout.square(move.to),
     captured: squares_of(layout, list.victims_of(move)),
     becomes: code.pieces[move.becomes].kind,
-    notation: notation_of(layout, move, list.via_of(move)),
+    notation: notation_of(layout, move, list.via_of(move), is_short),
   }
 }
 
@@ -121,9 +128,9 @@ fn squares_of(layout: Layout, places: [Place]) -> List<Square> {
   places.map(at => layout.square(at))
 }
 
-fn notation_of(layout: Layout, move: ListedMove, via: [Place]) -> Text {
+fn notation_of(layout: Layout, move: ListedMove, via: [Place], is_short: Bool) -> Text {
   sign: Ascii = if move.is_capture { 'x' } else { '-' }
-  if via.is_empty() { return layout.join_names(move.from, sign, move.to) }
+  if via.is_empty() or is_short { return layout.join_names(move.from, sign, move.to) }
 
   var letters = List<Ascii>()
   letters.reserve(4 * (via.size + 2))

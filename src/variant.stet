@@ -110,6 +110,9 @@ pub fn Variant.set_quiet_draw(edit self, turns: Int, kinds: [Kind]) {
 
 pub fn Variant.draws(self) -> read Draws { @code.draws }
 
+// Has a game write a capture by its ends, as 32x14, unless it needs its landings to be read back.
+pub fn Variant.set_short_captures(edit self, are_short: Bool) { @code.short_captures = are_short }
+
 pub fn Variant.set_first_turn(edit self, side: Side) { @code.first_turn = side }
 
 // Fills each side's zone with pieces of one kind, at the start of a game.

@@ -1,0 +1,61 @@
+// Finds the legal captures that can be written by their ends.
+import ./bytecode { Code }
+import ./engine { Engine }
+import ./move_list { ListedMove, MoveList }
+import ./places { Place }
+
+// Shortens each capture whose ends would be read as that move. They aren't if another legal capture
+// has them too, or if `find_readings` would take them for an illegal single jump.
+pub fn shorten_captures(code: Code, engine: Engine, edit legal: MoveList) {
+  var sharing = Map<(Place, Place), Int>()
+  for move in legal.moves {
+    if move.is_capture { sharing.increment((move.from, move.to)) }
+  }
+
+  // A piece can have very many routes, so they're explored once for all of its captures.
+  var jumps_by_piece = Map<Place, MoveList>()
+  for index in 0..legal.moves.size {
+    move = legal.moves[index]
+    if not move.is_capture or sharing[(move.from, move.to)] > 1 { continue }
+    if not legal.via_of(move).is_empty() {
+      jumps = jumps_by_piece.get_or_insert_by(move.from, () => {
+        single_jumps(code, engine, move.from, is_lenient: true)
+      })
+
+      if is_hidden_by(jumps, move, legal, code, engine) { continue }
+    }
+
+    legal.shorten(index)
+  }
+}
+
+// Whether a single jump has a capture's ends, and isn't just another way to play it.
+fn is_hidden_by(
+  jumps: MoveList,
+  move: ListedMove,
+  legal: MoveList,
+  code: Code,
+  engine: Engine,
+) -> Bool {
+  if not jumps.moves.any(jump => jump.to == move.to) { return false }
+  if not has_like(jumps, move, legal) { return true }
+  not has_like(single_jumps(code, engine, move.from, is_lenient: false), move, legal)
+}
+
+fn has_like(jumps: MoveList, move: ListedMove, legal: MoveList) -> Bool {
+  jumps.find(move.from, move.to, legal.victims_of(move), move.becomes) is not none
+}
+
+// A piece's captures that have no landings to write, whatever the priorities say of them.
+fn single_jumps(code: Code, engine: Engine, from: Place, is_lenient: Bool) -> MoveList {
+  var scratch = copy engine, jumps = MoveList.new()
+  scratch.routes_where(
+    code,
+    from,
+    :capture,
+    is_lenient,
+    edit jumps,
+    route => route.via().is_empty(),
+  )
+  jumps
+}

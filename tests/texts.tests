@@ -17,9 +17,10 @@ fn with_forks(rule: Rule) -> Rule {
 }
 
 // The routes that the pieces would have if a player could go either way at each `prefer`.
-fn conceivable_routes(variant: Variant, position: Position) -> List<Move> {
+pub fn conceivable_routes(variant: Variant, position: Position) -> List<Move> {
   var lax = Variant.new(variant.board)
   for kind, powers in variant.powers {
+    lax.set_value(kind, powers.value)
     for rule in powers.walks { lax.add_walk(kind, with_forks(rule)) }
     for rule in powers.captures { lax.add_capture(kind, with_forks(rule)) }
   }

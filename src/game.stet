@@ -35,6 +35,14 @@ pub type Game {
   claim @engine.is_tidy()
   claim if @is_listed { identical(@legal, fresh_list(@code, @engine, @past.draw())) }
   claim if @is_listed { is_legal_list(@legal, @code) }
+  // Whether or not its captures are short, it has just the moves that were generated.
+  claim if @is_listed {
+    if @past.draw() is none {
+      @legal.has_moves_of(@engine.fresh_list(@code))
+    } else {
+      @legal.moves.is_empty()
+    }
+  }
   claim @past.marks_repetitions(@code.draws, @engine.snapshot())
   // A game keeps the rules that it began with.
   claim every pub method { identical(@code, old @code) }

@@ -251,6 +251,15 @@ pub spec fn MoveList.extends(self, other: MoveList) -> Bool {
   }
 }
 
+// Whether two lists have the same moves by the same routes, however they're written.
+pub spec fn MoveList.has_moves_of(self, other: MoveList) -> Bool {
+  identical(@routes, other.routes)
+    and @moves.size == other.moves.size
+    and every i in 0..@moves.size {
+      @moves[i] == ListedMove { ..other.moves[i], is_short: @moves[i].is_short }
+    }
+}
+
 pub spec fn MoveList.has_no_repeats(self) -> Bool {
   opaque
 

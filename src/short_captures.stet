@@ -7,14 +7,30 @@ import ./places { Place }
 // Shortens each capture whose ends would be read as that move. They aren't if another legal capture
 // has them too, or if `find_readings` would take them for an illegal single jump.
 pub fn shorten_captures(code: Code, engine: Engine, edit legal: MoveList) {
+  // Only the writing changes.
+  claim legal.has_moves_of(old legal)
+
+  // A move is only shortened if it's the one capture between its ends.
+  claim every i, move in legal.moves {
+    if move.is_short and not (old legal).moves[i].is_short {
+      move.is_capture and captures_between((old legal).moves, move.from, move.to) == 1
+    }
+  }
+
   var sharing = Map<(Place, Place), Int>()
-  for move in legal.moves {
+  for done, move in legal.moves {
+    invariant every ends: (Place, Place) {
+      (sharing.get(ends) else 0) == captures_between(legal.moves[..done], ends.0, ends.1)
+    }
+
     if move.is_capture { sharing.increment((move.from, move.to)) }
   }
 
   // A piece can have very many routes, so they're explored once for all of its captures.
   var jumps_by_piece = Map<Place, MoveList>()
   for index in 0..legal.moves.size {
+    invariant legal.has_moves_of(old legal)
+
     move = legal.moves[index]
     if not move.is_capture or sharing[(move.from, move.to)] > 1 { continue }
     if not legal.via_of(move).is_empty() {
@@ -58,4 +74,8 @@ fn single_jumps(code: Code, engine: Engine, from: Place, is_lenient: Bool) -> Mo
     route => route.via().is_empty(),
   )
   jumps
+}
+
+spec fn captures_between(moves: [ListedMove], from: Place, to: Place) -> Int {
+  moves.count(move => move.is_capture and move.from == from and move.to == to)
 }

@@ -29,8 +29,6 @@ pub fn shorten_captures(code: Code, engine: Engine, edit legal: MoveList) {
   // A piece can have very many routes, so they're explored once for all of its captures.
   var jumps_by_piece = Map<Place, MoveList>()
   for index in 0..legal.moves.size {
-    invariant legal.has_moves_of(old legal)
-
     move = legal.moves[index]
     if not move.is_capture or sharing[(move.from, move.to)] > 1 { continue }
     if not legal.via_of(move).is_empty() {

@@ -18,7 +18,7 @@
 8. A faulty record leaves my game exactly as it was, history included.
 9. A count is what playing every line would give, if there were no draws.
 10. Short captures never change which moves are legal, which texts are accepted, or what a move does.
-11. With short captures off, no answer is affected by them.
+11. With short captures off, every answer is as it was before they could be turned on.
 
 ## Other rules
 - A move that's listed once is accepted by any of its routes, even one that `strongest_first` ranks lower.

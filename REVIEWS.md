@@ -44,3 +44,34 @@ All of it went through a caller that wasn't committed.
 - Half of those games had short captures. Listed moves were read back, histories were replayed as records, and the games were taken back to their start.
 - About 50 odd records, and 200,000 random texts as records, positions and moves. None caused a panic.
 - A record of a million turns (4 s), counts on a 26x26 board and past the largest Int, and a search for the slowest captures in Frisian, Canadian and Turkish draughts.
+
+## 2027-01-08, a second look
+This looked where the review above didn't. The code hasn't changed since, so its two bugs stand. Here are three more, all smaller: one needs an unusual rule, and two give a wrong reason for a move that's rightly rejected.
+
+### Bugs
+1. **`turn` faces straight back if that step has another length, so an illegal move is accepted.** On an 8x8 board with `pattern: :all_squares`, give a man the walk `choose([toward(0, 1)])`, `step()`, `turn([toward(0, -2)])`, `step()`, `finish()`. Set up `W:Wd4:Bh8`.
+   - White should have no move, since README.md says that `turn` never faces straight back. With `toward(0, -1)` in the turn, it has none.
+   - The program lists d4-d3, and plays it. No ready-made variant has two lengths of step on one line.
+2. **`play_move` gives a false reason, depending on the order of `captured`.** In Italian draughts at `B:W10,K11,20,K28:BK15`, take the `Move` 15x24x31 from a game with no priorities. Replace its `captured` with `move.effects().captured`, which lists 28 before 20, and give it to `play_move`.
+   - The right answer is "you must take a more valuable piece sooner, as 15x6x13 does". README.md says that `play_move` goes by the move's effects, and that's the answer for the same effects with 20 first.
+   - The program says "that piece can't move that way, but you can play 15x6x13", though the king can move that way. A club's variant with `strongest_first` can also get "the capture must go on" for a finished capture, or be told the wrong priority.
+3. **The walk limit is blamed for a walk that the piece could never make.** On the same board as in bug 1, let a man walk one step forward. Have a king go two if it can: `choose([toward(0, 1)])`, `step()`, `test(:empty)`, `prefer("far")`, `finish()`, `label("far")`, `step()`, `finish()`. Call `set_walk_limit(king, 1)`, and from `W:WKa1,h1:Bd8` play `a1-a3 d8-d7 a3-a4`.
+   - The right reason is "that piece can't move that way", as it is with no limit. NOTES.md says that only a walk which the piece could otherwise make is rejected for the walk limit.
+   - The program says "that piece has reached its limit of 1 walk in a row".
+
+### For the owner to decide
+Each of these may be deliberate, but could hurt a user. They're in international draughts, unless they say otherwise.
+- **A position may leave a side out, or name one twice.** `[FEN "W:W32,45:W19,28"] 32-27 2-0`, with a W typed for the B, is accepted with four white men, and White has won. So is the same record with the FEN cut short to `W:W32,45`.
+- **A result in a tag isn't checked.** `[Result "0-2"] [FEN "W:W28:B23"] 1. 28x19` is accepted, though White has won.
+- **Move numbers aren't checked,** so lines that are missing from a score sheet go unnoticed if the rest is legal, as in `1. 32-28 19-23 4. 28x19`.
+- **A choice of promotion can't be recorded.** If a man's walk forks between staying a man and `become(king)`, a7-b8 is listed twice, and that text is rejected with "that could be a7-b8 or a7-b8". Only `play_move` plays either, so the game's history can't be replayed.
+- **A count of four turns or fewer uses one core,** though README.md says that a count uses every core. It only shows on large boards: 13 kings a side on 26x26 took 24 s at 4 deep.
+
+### What was tried
+All of it went through a separate program that added the package by `stet add`, and wasn't committed.
+- README.md's three examples print what they say, and `stet prove deps` passes there.
+- The reasons for about 70,000 outranked captures were compared with a separate ranking, under ready-made and random priorities and values. Each was given as text, as a `Move`, and as a `Move` with its victims sorted. Only the last kind was ever wrong, which is bug 2.
+- 60,000 variants were built by random calls, with extreme numbers and boards from 1x1 to 26x26. Each was refused with a flaw or was set up, and none caused a panic. They were also counted 4 deep, and some 60 of those counts were stopped after a few seconds.
+- Counts under eight variants were the same on one core, on four, and under valgrind, which has no AVX-512. Sixteen counts at once, from copies of one game, agreed too.
+- Deep counts of lopsided positions stayed under 450 MB, apart from one of 1.7 GB on 26x26. Many were stopped after 30 or 40 s. One was 13 deep from `W:WK46,K47,K48:BK3`, which has under a million positions, and may be another case of the earlier bug 2.
+- About 50 odd positions, records and hand-built moves, with repeated victims and squares far off the board.

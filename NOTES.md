@@ -1,11 +1,7 @@
 # Notes
 
 ## Open questions
-- **Does "count positions" mean distinct positions?** A position is counted once for each line of play that reaches it (perft), since that's what other programs can be compared on. A turn is one player's move.
-- **Can moves of two different pieces have "identical effects"?** Effects are the piece that moves, where it ends, what it becomes and the set that it captures. So if two pieces can each take the same set and return to their own squares, those are two moves, though they leave the same board. That happens in Frisian draughts at `W:WK26,K27:B17,18,33,37`. Listing only one of them would change some counts.
-- **What if `a1xc3` is both a single jump that's too small or unfinished, and the ends of a legal capture?** It's read as the single jump, and rejected, so that no smaller capture passes for a larger one. The larger one has to be written in full. In random games, that's one capture in about 1,750 in international draughts, and one in 115 in Frisian, so a record that gives only the ends can be rejected. A caller who says that a record writes captures by their ends gets the legal capture, which also accepts a player's illegal single jump.
-- **What if two squares are the ends of both a legal capture and a smaller one of several jumps?** They're read as the legal one. So in Brazilian draughts at `W:Wa3:Bb2,d2,d4,d6,f6,f4`, `a3xe3` takes six pieces, though the player may have stopped at two. The alternative is to ask for the move in full.
-- **Should a call give up after so much work?** There's no limit. A Frisian king among 20 well-placed men takes seconds to list, and a rule with many choices can take far longer. A limit would protect a recorder that takes rules from strangers, and refuse some honest positions.
+None.
 
 ## Rules that must always hold
 1. Asking for the legal moves leaves my board exactly as it was.
@@ -21,6 +17,9 @@
 11. With short captures off, every answer is as it was before they could be turned on.
 
 ## Other rules
+- A position is counted once for each line of play that reaches it (perft). A turn is one player's move.
+- Moves of two different pieces never have identical effects, even if they leave the same board, as two do in Frisian draughts at `W:WK26,K27:B17,18,33,37`.
+- Two squares that are the ends of both a legal capture and a smaller one of several jumps are read as the legal one.
 - A move that's listed once is accepted by any of its routes, even one that `strongest_first` ranks lower.
 - A capture is written with all of its landings or with none.
 - Short captures are off until they're turned on, in any variant, and the latest setting counts.

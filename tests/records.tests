@@ -92,6 +92,29 @@ expect verdict("{repeated} 47-42")
 
 expect verdict("{white_wins} 1-1") == "at turn 2, with Black to move, in 1-1: White has won"
 
+test "a tag that lacks a quote isn't closed by a later one" {
+  lines: List<Text> = [
+    `[Event "Club night]`,
+    `[FEN "W:W32,45:B19,28"]`,
+    `[Site "Delft]`,
+    "1. 32-27 19-23 *",
+  ]
+
+  record = each(
+    lines.join("\n"),
+    lines.join(" "),
+    `[Event "The "Open" Cup"] 1. 32-28`,
+    "[Event \"Club night]\n1. 32-28 19-23 2. 37-32\n[Site Delft\"] 33-29",
+  )
+
+  var game = Game.new(international())
+  expect game.play_record(record) fails fault
+    and "{fault}" == "at turn 1, with White to move, in {record}: the tag isn't closed"
+  expect game.position() == international().start() and game.history() == []
+}
+
+expect verdict(`[Event "The \"Open\" [A] {1}"][ Site "" ][Round 3] 1. 32-28`) == "32-28"
+
 test "a result mustn't contradict a finished game" {
   result = each("2-0", "1-0", "0-2", "0-1", "1-1", "1/2-1/2", "*")
   (moves, allowed) = each(

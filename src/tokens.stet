@@ -9,6 +9,8 @@ const marks = ascii_set("!?")
 const digits = ascii_set("0123456789")
 const name_letters = ascii_set_where(c => c.is_letter() or c.is_digit() or c == '_')
 const word_ends = ascii_set_where(c => c.is_space() or c is '{' | '[')
+const spaces = ascii_set_where(c => c.is_space())
+const tag_signs = ascii_set(`[]"`)
 
 // Returns the next token, and leaves `rest` after it.
 pub fn next_token(edit rest: Str) -> Token? {
@@ -50,17 +52,23 @@ fn number_size(text: Str) -> Size? {
   if number > 0 and end - number is 1 | 3 { end } else { none }
 }
 
-// The size of the tag that a text starts with. One that's still open at the next "[" would hide the
-// moves or the FEN tag in between.
+// The size of the tag that a text starts with. One that's still open at the next "[", or that goes
+// on after its value, would hide the moves or the FEN tag in between.
 fn tag_size(text: Str) -> Size? {
-  var is_quoted = false, is_escaped = false
+  var at = 1 + try text[1..].find_in(tag_signs)
+  if text.get(at) == '"' { at = text.skip(at + try value_size(text[at..]), spaces) }
+  if text.get(at) == ']' { at + 1 } else { none }
+}
+
+// The size of the quoted value that a text starts with, if it ends on the same line.
+fn value_size(text: Str) -> Size? {
+  var is_escaped = false
   for at in 1..text.size {
     match text[at] {
+      '\n' | '\r' => return none
       _ if is_escaped => is_escaped = false
-      '\\' if is_quoted => is_escaped = true
-      '"' => is_quoted = not is_quoted
-      ']' if not is_quoted => return at + 1
-      '[' if not is_quoted => return none
+      '\\' => is_escaped = true
+      '"' => return at + 1
       else => {}
     }
   }

@@ -115,6 +115,14 @@ test "a tag that lacks a quote isn't closed by a later one" {
 
 expect verdict(`[Event "The \"Open\" [A] {1}"][ Site "" ][Round 3] 1. 32-28`) == "32-28"
 
+test "a comment that isn't closed doesn't run to the end of the next one" {
+  rest = `{good 19-23 2. 37-32 {bad} 20-25`
+  expect verdict("1. 32-28 {rest}")
+    == "at turn 2, with Black to move, in {rest}: the comment isn't closed"
+}
+
+expect verdict(`1. 32-28 {see [1],` + "\n" + `a "classic} {sharp} 19-23`) == "32-28 19-23"
+
 test "a result mustn't contradict a finished game" {
   result = each("2-0", "1-0", "0-2", "0-1", "1-1", "1/2-1/2", "*")
   (moves, allowed) = each(

@@ -1,5 +1,5 @@
-// Draws records that have any number of slips, with a move or a tag on each line. The first slip
-// has to be the fault, whatever follows it, and a record with none has to be played in full.
+// Draws records that have any number of slips, with a move, a tag or a comment on each line. The
+// first slip has to be the fault, whatever follows it, and a record with none is played in full.
 import draughts { Game }
 import ../variants { international }
 
@@ -37,7 +37,13 @@ table LineBreak | text: Str {
   old_mac       | "\r"
 }
 
-type Line = move | tag(List<Scrap>, Ending) | bare_tag | tag_without_first_quote
+type Line =
+  | move
+  | tag(List<Scrap>, Ending)
+  | bare_tag
+  | tag_without_first_quote
+  | comment(List<Scrap>)
+  | open_comment(List<Scrap>)
 
 fn joined(scraps: [Scrap]) -> Text { scraps.map(scrap => "{scrap.text}").join("") }
 
@@ -59,6 +65,13 @@ test "a record is played in full, or its first slip is the fault" (lines: List<L
       :tag_without_first_quote => {
         record.add(`[Site Delft"]`)
         slips.push((turn, start, "tag"))
+      }
+      :comment(scraps) => {
+        record.add("\{{joined(scraps.filter(scrap => scrap != :braces))}{line_break}}")
+      }
+      :open_comment(scraps) => {
+        record.add("\{{joined(scraps)}")
+        slips.push((turn, start, "comment"))
       }
     }
 

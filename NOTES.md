@@ -15,7 +15,7 @@ None.
 9. A count is what playing every line would give, if there were no draws.
 10. Short captures never change which moves are legal, which texts are accepted, or what a move does.
 11. With short captures off, every answer is as it was before they could be turned on.
-12. A record with an unclosed tag is never accepted.
+12. A record with an unclosed tag or comment is never accepted.
 
 ## Other rules
 - A position is counted once for each line of play that reaches it (perft). A turn is one player's move.
@@ -49,7 +49,6 @@ None.
 - An N that's too low, or a limit or a draw that names a kind which the variant lacks, is a flaw in the variant. The latest setting of each is the one that counts.
 - `international_on` has no draws, on any board.
 - In a record, a comment or a tag needs no space around it, and `!` and `?` may stand apart from their move. A fault's text leaves out the move's number and those marks.
-- Comments don't nest.
 - A tag that's still open at the next `[` outside its value is unclosed. So is one whose value holds a line feed or a carriage return, even after a backslash.
 - A FEN tag is written `[FEN "…"]`, in capitals. If several come before the first move, the last one stands.
 - Only comments, tags and move numbers may follow a result. Anything else is the fault, so in `32-28 2-0 19-23` that's `19-23`.

@@ -10,6 +10,7 @@ const digits = ascii_set("0123456789")
 const name_letters = ascii_set_where(c => c.is_letter() or c.is_digit() or c == '_')
 const word_ends = ascii_set_where(c => c.is_space() or c is '{' | '[')
 const spaces = ascii_set_where(c => c.is_space())
+const braces = ascii_set(`{}`)
 const tag_signs = ascii_set(`[]"`)
 
 // Returns the next token, and leaves `rest` after it.
@@ -18,8 +19,8 @@ pub fn next_token(edit rest: Str) -> Token? {
     rest = rest.trim_start()
     match try rest.get(0) {
       '{' => {
-        end = rest.find('}') else return cut(edit rest, rest.size, :unclosed_comment)
-        rest = rest[end + 1..]
+        size = comment_size(rest) else return cut(edit rest, rest.size, :unclosed_comment)
+        rest = rest[size..]
       }
       '[' => {
         size = tag_size(rest) else return cut(edit rest, rest.size, :unclosed_tag)
@@ -50,6 +51,13 @@ fn number_size(text: Str) -> Size? {
   number = text.skip(0, digits)
   end = text.skip(number, ".")
   if number > 0 and end - number is 1 | 3 { end } else { none }
+}
+
+// The size of the comment that a text starts with. One that's still open at the next "{" would hide
+// the moves in between.
+fn comment_size(text: Str) -> Size? {
+  at = 1 + try text[1..].find_in(braces)
+  if text[at] == '}' { at + 1 } else { none }
 }
 
 // The size of the tag that a text starts with. One that's still open at the next "[", or that goes

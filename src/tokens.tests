@@ -11,7 +11,11 @@ expect tokens("1. 32-28 1...19-23\n12.c3:e5!? 12... 1-0")
 
 expect tokens("1.. 2....3-4 ... 5 ?!") == "word 1.., word 2....3-4, word ..., word 5, marks ?!"
 
-expect tokens(`1-6{a [FEN "W:W1"] "é {}2-7}`) == "word 1-6, word 2-7}"
+expect tokens(`1-6{a [FEN "W:W1"] "é }2-7}`) == "word 1-6, word 2-7}"
+
+expect tokens(`1-6{a [FEN "W:W1"] "é {}2-7}`)
+  == `word 1-6, unclosed_comment {a [FEN "W:W1"] "é {}2-7}`
+
 expect tokens(`1-6 {2-7 3-8`) == `word 1-6, unclosed_comment {2-7 3-8`
 
 expect tokens(`[Event "a ] { [ \" é"]1-6[FENCE "b"][]`) == "word 1-6"

@@ -88,7 +88,8 @@ fn advance(board: Board, instruction: Instruction, take trip: Trip) -> List<Trip
     :choose(directions) => return directions.map(heading => Trip { ..trip, heading })
     :turn(directions) => {
       back = Direction { right: -trip.heading.right, forward: -trip.heading.forward }
-      return directions.filter(heading => heading != back).map(heading => Trip { ..trip, heading })
+      others = directions.filter(heading => shortest(heading) != shortest(back))
+      return others.map(heading => Trip { ..trip, heading })
     }
     :step => {
       sign = if trip.position.turn is :white { 1 } else { -1 }
@@ -110,6 +111,12 @@ fn advance(board: Board, instruction: Instruction, take trip: Trip) -> List<Trip
   }
 
   [trip]
+}
+
+// The shortest step that goes the same way.
+fn shortest(step: Direction) -> Direction {
+  length = step.right.abs().gcd(step.forward.abs())
+  Direction { right: step.right / length, forward: step.forward / length }
 }
 
 fn holds(board: Board, condition: Condition, trip: Trip) -> Bool {

@@ -1,8 +1,11 @@
 // A turn never faces the opposite way along the same line, whatever the lengths of the two steps.
-import draughts { Board, Direction, Game, Instruction, Variant, king, man }
+import draughts { Board, Direction, Game, Instruction, Removal, Variant, king, man }
+import random
 import ../rules { toward }
 import ../src/helpers { rule_of }
+import ./agreement { expect_same_moves }
 import ./history { game_after }
+import ./near_misses { outnumbered }
 
 const board = Board { files: 8, ranks: 8, pattern: :all_squares }
 
@@ -42,4 +45,40 @@ test "a capture can't turn straight back by a longer step" {
   var game = game_after(variant, "W:WKd4:Bd3,d5", "")
   expect listed(game) == "d4xd6 d4xd7 d4xd8"
   expect game.play("d4xd7xd1") fails :no_such_move(_)
+}
+
+fn times(length: Int, step: Direction) -> Direction {
+  toward(length * step.right, length * step.forward)
+}
+
+// The machine has one way to turn in a walk and another in a capture, and a count follows a man's
+// jumps without it.
+test "turns agree with the model, for any two lengths of step on a line" {
+  line = each(toward(0, 1), toward(1, 0), toward(-1, 1), toward(1, 2))
+  directions = [times(each(1, 2), line), times(each(-3, -2, -1, 3), line), toward(1, 1)]
+  removal = each(Removal.all)
+
+  var variant = Variant.new(board)
+  match each(0..3) {
+    0 => variant.add_walk(man, rule_of([
+      :choose(directions),
+      :step,
+      :turn(directions),
+      :step,
+      :finish,
+    ]))
+    1 => variant.add_capture(man, rules.flying_jump(directions, removal))
+    else => {
+      var jump: List<Instruction> = [:choose(directions), :label("jump"), :step, :capture(removal)]
+      jump += [:step, :test(:empty), :land, :prefer("turn"), :finish]
+      jump += [:label("turn"), :turn(directions), :jump("jump")]
+      variant.add_capture(man, rule_of(jump))
+    }
+  }
+
+  variant.set_priorities([:most_pieces])
+  var game = Game.new(variant), rng = random.new(1)
+  for _ in 0..5 {
+    expect_same_moves(edit game, variant, outnumbered(edit rng, variant))
+  }
 }

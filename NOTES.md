@@ -16,6 +16,7 @@ None.
 10. Short captures never change which moves are legal, which texts are accepted, or what a move does.
 11. With short captures off, every answer is as it was before they could be turned on.
 12. A record with an unclosed tag or comment is never accepted.
+13. A turn never faces straight back.
 
 ## Other rules
 - A position is counted once for each line of play that reaches it (perft). A turn is one player's move.

@@ -107,6 +107,12 @@ pub fn Board.has_zone(self, zone: Zone) -> Bool {
 // One step, as the player who moves sees it.
 pub data Direction { right: Int, forward: Int }
 
+// Whether two steps go the same way along one line, whatever their lengths.
+pub inline fn Direction.points_like(self, other: Direction) -> Bool {
+  @right * other.forward == @forward * other.right
+    and @right * other.right + @forward * other.forward > 0
+}
+
 // Whether a step is a real one that's shorter than the board, and keeps to the board's color.
 pub fn Board.has_direction(self, direction: Direction) -> Bool {
   Direction { right, forward } = direction

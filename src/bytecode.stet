@@ -116,6 +116,11 @@ pub inline fn Code.heading(self, bearing: Bearing, side: Side) -> read Heading {
   @headings[seen_by(bearing, side)]
 }
 
+// Whether one bearing goes the opposite way along another's line, by a step of any length.
+pub inline fn Code.is_straight_back(self, bearing: Bearing, earlier: Bearing) -> Bool {
+  @headings[bearing].direction.points_like(@headings[opposite(earlier)].direction)
+}
+
 // What a piece is once its move has ended at a place.
 pub inline fn Code.promoted(self, tag: Tag, side: Side, at: Place) -> Tag {
   @pieces[tag].promotions[at][Int(side)] else tag

@@ -1,5 +1,5 @@
 // Recognizes the usual capture of a man, which jumps a neighbor and goes on jumping while it can.
-import ./bytecode { Address, Code, Fan, Op }
+import ./bytecode { Address, Code, Fan, Op, opposite }
 import ./places { Mask }
 import ./rule { Removal }
 import ./setup { Tag }
@@ -30,6 +30,8 @@ pub fn chain_of(code: Code, ops: [Op], entry: Address) -> Chain? {
     return none
   }
 
+  if later.is_turn and has_uneven_line(code, first.fan) { return none }
+
   Chain { fan: first.fan, victim, removal, zones: zones_of(code, ops[entry..]) }
 }
 
@@ -52,6 +54,15 @@ fn is_plain(code: Code, fan: Fan, removal: Removal) -> Bool {
     direction = code.headings[bearing].direction
     is_double = direction.right % 2 == 0 and direction.forward % 2 == 0
     code.fan(fan).count(other => other == bearing) == 1 and not (is_double and removal is :at_once)
+  })
+}
+
+// Whether two directions are opposite, with steps of different lengths. A turn then rules out a
+// jump that a chain would make. With equal steps, that jump would only meet the last victim's
+// square.
+fn has_uneven_line(code: Code, fan: Fan) -> Bool {
+  code.fan(fan).any(bearing => {
+    code.fan(fan).any(other => code.is_straight_back(other, bearing) and other != opposite(bearing))
   })
 }
 

@@ -2,7 +2,7 @@
 part proofs/machine
 
 import ./board { Side }
-import ./bytecode { Address, Bearing, Code, Content, opposite, seen_by }
+import ./bytecode { Address, Bearing, Code, Content, seen_by }
 import ./grid { Grid, are_distinct, trail_is_limited }
 import ./heading { Heading }
 import ./places { Place, mask_has }
@@ -135,7 +135,7 @@ inline fn Machine.execute<n>(
         invariant adds_below(code, @choices, old @choices, level, captured)
 
         bearing = seen_by(choice, mover.side)
-        if op is :turn(_) and bearing == opposite(now.bearing) { continue }
+        if op is :turn(_) and code.is_straight_back(bearing, now.bearing) { continue }
         @save(grid, Registers { ..now, bearing })
       }
 
@@ -220,7 +220,7 @@ inline fn Machine.save_strikes<n>(
     index = open.bit_width() - 1
     open ^= u64(1) << index
     bearing = seen_by(fan[index], side)
-    if strike.is_turn and bearing == opposite(now.bearing) { continue }
+    if strike.is_turn and code.is_straight_back(bearing, now.bearing) { continue }
     at = u16(approach(strike, code.headings[bearing], now.at, grid) + code.headings[bearing].offset)
     @save(grid, Registers { address: strike.next, at, bearing, tag: now.tag })
   }

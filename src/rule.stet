@@ -34,7 +34,7 @@ pub fn Rule.new() -> Rule { Rule { instructions: [] } }
 // Faces each of the directions in turn.
 pub fn Rule.choose(edit self, directions: [Direction]) { @instructions.push(:choose(directions)) }
 
-// Like `choose`, but never faces straight back.
+// Like `choose`, but never faces the opposite way along the same line, by a step of any length.
 pub fn Rule.turn(edit self, directions: [Direction]) { @instructions.push(:turn(directions)) }
 
 // Moves the cursor one step, unless that leaves the board or enters a hole.

@@ -58,9 +58,7 @@ fn gait_over_empty(ops: [Op], first: Outcomes) -> Gait? {
 fn may_overlap(code: Code, a: Stride, b: Stride) -> Bool {
   if a.bearing == b.bearing { return not a.gait.is_vault() and not b.gait.is_vault() }
   if a.gait is :step and b.gait is :step { return false }
-  (one, other) = (code.headings[a.bearing].direction, code.headings[b.bearing].direction)
-  one.right * other.forward == one.forward * other.right
-    and one.right * other.right + one.forward * other.forward > 0
+  code.headings[a.bearing].direction.points_like(code.headings[b.bearing].direction)
 }
 
 // Confirms that single steps can be listed without being compared.

@@ -20,11 +20,12 @@ pub TooManyPositions is Shown {
 
 // None of these changes a count.
 pub data Tuning {
-  // A level has a group for so many entries of the level before it.
-  group_size: Size = 64,
+  // A level has a group for so many of its entries.
+  group_size: Size = 160,
   // So many entries are expanded at once.
   chunk_size: Size = 512,
-  // A level is advanced in parts if the next might have more entries than this, for each word.
+  // A level is advanced in parts if the next turns out to have more entries than this, for each
+  // word.
   level_size: Size = 4_000_000,
 }
 
@@ -33,16 +34,19 @@ const max_jobs = 32
 // The positions of the last turns are counted as they're found, and never stored.
 const streamed_turns = 3
 
-// The positions that have `turns_left` to go. The groups before `done` have been counted.
+// The positions that have `turns_left` to go. `shares` says which are still to be followed.
 type Level<n, r> {
   shards: List<Shard<n, r>>,
-  groups: Size,
+  shares: List<Share<n, r>>,
   turn: Side,
   turns_left: Size,
-  done: Size = 0,
 }
 
-fn Level.size(self) -> Int { @shards.sum(shard => shard.count()) }
+// What one job has left of a level: the entries that are `waiting` from the group that it began,
+// and every so many groups from `next` on.
+type Share<n, r> { waiting: List<Entry<n, r>>, next: Size, end: Size, stride: Size }
+
+fn Share.is_done(self) -> Bool { @waiting.is_empty() and @next >= @end }
 
 pub fn count_positions<n>(
   code: Code,
@@ -71,54 +75,85 @@ fn count_from<n, r>(code: Code, start: Entry<n, r>, turn: Side, depth: Size, tun
     return exactly(worker.count(code, root, turn, depth))
   }
 
-  first = Level { shards: [Shard.of(root, turn.opponent(), 1)], groups: 1, turn, turns_left: depth }
-  var waiting: List<Level<n, r>> = [first], total = Lines.of(0), growth = 1
-  while waiting.pop() is some(level) {
+  first = Level<n, r>.of([[start]], turn, depth, tuning)
+  var waiting: List<Level<n, r>> = [first], total = Lines.of(0)
+  loop {
+    var level = waiting.pop() else return exactly(total)
     if level.turns_left == streamed_turns {
       total.add(level.finish(code, tuning))
       _ = exactly(total)  // The other parts could only add to a count that's too large.
       continue
     }
 
-    per_group = level.size().ceil_div(level.groups)
-    end = min(level.groups, level.done + 1 + tuning.level_size / (n * growth * per_group))
-    parents = per_group * (end - level.done)
-    next = level.advance(code, end, parents.ceil_div(tuning.group_size), tuning)
-    growth = max(growth, next.size() / parents)
-    if end < level.groups { waiting.push(Level { ..level, done: end }) }
-    if next.size() > 0 { waiting.push(next) }
+    // Once a count is in parts, one may be kept for every turn, so they're smaller.
+    limit = tuning.level_size / if waiting.is_empty() { n } else { 3 * n }
+    found = level.advance(code, limit, tuning)
+    (next_turn, turns_left) = (level.turn.opponent(), level.turns_left - 1)
+    if not level.shares.is_empty() { waiting.push(level) }
+    if found.any(entries => not entries.is_empty()) {
+      waiting.push(Level.of(found, next_turn, turns_left, tuning))
+    }
   }
-
-  exactly(total)
 }
 
 fn exactly(lines: Lines) -> Int fails TooManyPositions {
   Int.of(lines.count) else fail TooManyPositions {}
 }
 
-// The level that follows from the groups between `done` and `end`.
-fn Level.advance(self, code: Code, end: Size, groups: Size, tuning: Tuning) -> Level<n, r> {
-  jobs = min(end - @done, max_jobs)
-  shards = parallel.filled_by(jobs, job => {
-    var worker = Worker<n, r>.new(), found = List<Entry<n, r>>()
-    @for_each_chunk(@done + job, end, jobs, tuning, parents => {
-      worker.find_children(code, parents, @turn)
-      found.extend(worker.children)
-    })
-
-    Shard.of(found, @turn, groups)
+// Sorts what each job has found into groups. Each list is freed as soon as it's sorted, so that a
+// level is never in memory twice.
+fn Level.of(
+  take found: List<List<Entry<n, r>>>,
+  turn: Side,
+  turns_left: Size,
+  tuning: Tuning,
+) -> Level<n, r> {
+  groups = found.sum(entries => entries.size).ceil_div(tuning.group_size)
+  one_each = List.filled_by(found.size + 1, job => job)
+  shards = parallel.map_parts(edit found, one_each, (_, own) => {
+    Shard.of(replace(edit own[0], []), turn.opponent(), groups)
   })
 
-  Level { shards, groups, turn: @turn.opponent(), turns_left: @turns_left - 1 }
+  jobs = min(groups, if turns_left == streamed_turns { 2 * max_jobs } else { max_jobs })
+  shares =
+    List.filled_by(jobs, next => Share<n, r> { waiting: [], next, end: groups, stride: jobs })
+  Level { shards, shares, turn, turns_left }
+}
+
+// Follows the shares for one turn, until they're done or have found more than `limit` entries. One
+// may find far more than another, so the room that's left over is divided again.
+fn Level.advance(edit self, code: Code, limit: Size, tuning: Tuning) -> List<List<Entry<n, r>>> {
+  var shares = replace(edit @shares, [])
+  var found = shares.map(_ => List<Entry<n, r>>())
+  loop {
+    room = limit - found.sum(entries => entries.size)
+    busy = shares.count(share => not share.is_done())
+    if room < 0 or busy == 0 { break }
+
+    parallel.each_index(shares.size, job => {
+      var worker = Worker<n, r>.new(), children = List<Entry<n, r>>(), own_room = room / busy
+      while own_room >= 0 and not shares[job].is_done() {
+        worker.follow_group(code, self, edit shares[job], own_room, tuning, edit children)
+        found[job].extend(children)
+        own_room -= children.size
+      }
+    })
+  }
+
+  shares.retain(share => not share.is_done())
+  @shares = shares
+  found
 }
 
 fn Level.finish(self, code: Code, tuning: Tuning) -> Lines {
-  jobs = min(@groups, 2 * max_jobs)
-  counts = parallel.filled_by(jobs, job => {
-    var worker = Worker<n, r>.new(), count = Lines.of(0)
-    @for_each_chunk(job, @groups, jobs, tuning, entries => {
-      count.add(worker.count(code, entries, @turn, @turns_left))
-    })
+  room = tuning.level_size / (n * max_jobs)
+  counts = parallel.map(@shares, whole => {
+    var worker = Worker<n, r>.new(), children = List<Entry<n, r>>()
+    var share = copy whole, count = Lines.of(0)
+    while not share.is_done() {
+      worker.follow_group(code, self, edit share, room, tuning, edit children)
+      count.add(worker.count(code, children, @turn.opponent(), @turns_left - 1))
+    }
 
     count
   })
@@ -126,25 +161,6 @@ fn Level.finish(self, code: Code, tuning: Tuning) -> Lines {
   var total = Lines.of(0)
   for count in counts { total.add(count) }
   total
-}
-
-// Visits the entries of every so many groups. Captures from different groups can lead to the same
-// position, so a group is merged again here.
-fn Level.for_each_chunk(
-  self,
-  start: Int,
-  end: Int,
-  stride: Int,
-  tuning: Tuning,
-  visit: fn([Entry<n, r>]),
-) {
-  var entries = List<Entry<n, r>>(), merger = Merger.new()
-  for group in start..end by stride {
-    entries.clear()
-    for shard in @shards { entries.extend(shard.group(group)) }
-    merger.merge(edit entries)
-    for chunk in entries.chunks(tuning.chunk_size.ceil_div(n)) { visit(chunk) }
-  }
 }
 
 // One job's scratch space.
@@ -157,6 +173,51 @@ type Worker<n, r> {
 
 fn Worker.new() -> Worker<n, r> {
   Worker { expander: Expander<n, r>.new(), merger: Merger.new(), children: [], leaves: [] }
+}
+
+// Replaces the children with those of a share's next group. One group can be a whole level, so this
+// stops once they're found to be more than `room`, and leaves the rest of the group waiting.
+fn Worker.follow_group(
+  edit self,
+  code: Code,
+  level: Level<n, r>,
+  edit share: Share<n, r>,
+  room: Size,
+  tuning: Tuning,
+  edit children: List<Entry<n, r>>,
+) {
+  if share.waiting.is_empty() {
+    // Captures from different groups can lead to the same position, so a group is merged again.
+    for shard in level.shards { share.waiting.extend(shard.group(share.next)) }
+    @merger.merge(edit share.waiting)
+    share.next += share.stride
+  }
+
+  // A group's chunks have many children in common, so they're merged whenever they've doubled.
+  @follow_chunk(code, edit share.waiting, level.turn, tuning)
+  swap(edit children, edit @children)
+  var merged = children.size
+  while merged <= room and not share.waiting.is_empty() {
+    @follow_chunk(code, edit share.waiting, level.turn, tuning)
+    children.extend(@children)
+    if children.size > 2 * merged or share.waiting.is_empty() {
+      @merger.merge(edit children)
+      merged = children.size
+    }
+  }
+}
+
+// Finds the children of the last few parents, and removes those parents.
+fn Worker.follow_chunk(
+  edit self,
+  code: Code,
+  edit parents: List<Entry<n, r>>,
+  turn: Side,
+  tuning: Tuning,
+) {
+  chunk = parents.last_items(tuning.chunk_size.ceil_div(n))
+  @find_children(code, chunk, turn)
+  parents.truncate(parents.size - chunk.size)
 }
 
 fn Worker.find_children(edit self, code: Code, parents: [Entry<n, r>], turn: Side) {

@@ -66,3 +66,18 @@ test "an ending whose positions fit in a third of a level is counted quickly, ho
   tuning = Tuning { group_size: 8, chunk_size: 32, level_size: 3 * most }
   expect count_positions(code, setup, :white, no_runs, 22, tuning) == count
 }
+
+test "a part stays near its limit, even if all of its parents are in one group" {
+  code = code_of(variants.international())
+  (setup, _, _) = set_up(code, "W:WK46-50:B1", Square { file: 0, rank: 0 })
+  tuning = Tuning { chunk_size: 2 }
+
+  // White makes every move, so Black's pieces are the same in each entry.
+  var found: List<List<Entry<1, 0>>> = [[Entry { setup, runs: [], lines: Lines.of(1) }]]
+  for _ in 0..4 {
+    var level = Level.of(found, :white, 10, tuning)
+    found = level.advance(code, 1000, tuning)
+  }
+
+  expect 1000 < found.sum(entries => entries.size) < 2200
+}

@@ -188,8 +188,6 @@ proof fn groups_lie_in_order<n, r>(
   }
 }
 
-pub fn Shard.count(self) -> Size { @entries.size }
-
 pub fn Shard.group(self, group: Int) -> [Entry<n, r>] {
   @entries[@starts[group]..@starts[group + 1]]
 }

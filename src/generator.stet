@@ -63,7 +63,7 @@ pub inline fn Generator.after(self, list: MoveList, move: ListedMove) -> Setup<n
 // The runs after such a move.
 pub inline fn Generator.runs_after(self, code: Code, move: ListedMove) -> Runs {
   var next = @runs
-  next[Int(@turn)] = @runs[Int(@turn)].after(code, @setup.tag_at(move.from), move)
+  next[Int(@turn)] = @runs[Int(@turn)].after(code, @setup, @turn, move)
   next
 }
 

@@ -14,10 +14,14 @@ pub type Runs = [Run; 2]
 
 pub const no_runs: Runs = [Run {}; 2]
 
-// The run after its side's next move, which is by a piece that starts with this tag.
-pub inline fn Run.after(self, code: Code, tag: Tag, move: ListedMove) -> Run {
+// The run after its side's next move, which is from this setup.
+pub inline fn Run.after<n>(self, code: Code, setup: Setup<n>, side: Side, move: ListedMove) -> Run {
+  tag = setup.tag_at(move.from)
   limit = code.pieces[tag].walk_limit else return Run {}
   if move.is_capture or move.becomes != tag { return Run {} }
+
+  // A side with one kind is never held, and any move that gave it another would end the run.
+  if setup.of_kind(side, tag) == setup.of_side(side) { return Run {} }
   earlier = if move.from == @at { @walks } else { 0 }
   Run { at: move.to, walks: if earlier < limit { earlier + 1 } else { limit } }
 }

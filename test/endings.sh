@@ -10,4 +10,5 @@ W:WK46,K47:BK3,K4, 11 deep: 16,032,900,777,825
 W:WK46,K47:BK3,K4, 13 deep: 4,033,107,313,494,478
 W:WK46,K47:BK3,K4, 15 deep: 1,015,271,195,992,817,509
 W:WK46,K47,K48:BK3, 13 deep: 1,080,456,988,928,655
+W:WK46,K47:BK3,K4, 13 deep: 67,769,273,529,229
 END

@@ -1,5 +1,5 @@
 // What a recorder is told about each move that it checks.
-import draughts { Board, Game, Move, Square, Variant }
+import draughts { Board, Game, Move, Square, Variant, king }
 import ../variants { brazilian, english, international, international_on, italian, russian }
 
 fn verdict(variant: Variant, fen: Str, text: Str) -> Text {
@@ -99,6 +99,17 @@ test "a capture that's finished in another club's game may have to go on in this
   var game = Game.new(variant)
   game.set_position(forward_only.position())
   expect game.play_move(forward_only.check("a1xc3")) fails rejection and "{rejection}" == reason
+}
+
+test "an outranked capture has the same reason, whichever victim it names first" {
+  var game = Game.new(italian())
+  game.set_fen("B:W10,K11,20,K28:BK15")
+  squares = game.board().squares()
+  captured = each([20, 28], [28, 20]).map(number => squares[number - 1])
+  (from, to) = (squares[15 - 1], squares[31 - 1])
+  move = Move { from, via: [], to, captured, becomes: king, notation: "15x24x31" }
+  expect game.play_move(move) fails rejection
+    and "{rejection}" == "you must take a more valuable piece sooner, as 15x6x13 does"
 }
 
 test "a move to a square that the board lacks is rejected" {

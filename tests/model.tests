@@ -42,7 +42,7 @@ pub fn legal_trips(variant: Variant, position: Position, trips: [Trip]) -> List<
   })
 }
 
-fn score(variant: Variant, position: Position, trip: Trip) -> List<List<Int>> {
+pub fn score(variant: Variant, position: Position, trip: Trip) -> List<List<Int>> {
   values = trip.captured.map(square => value_on(variant, position, square))
   variant.priorities.map(priority => {
     part: List<Int> = match priority {

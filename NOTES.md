@@ -17,12 +17,14 @@ None.
 11. With short captures off, every answer is as it was before they could be turned on.
 12. A record with an unclosed tag or comment is never accepted.
 13. A turn never faces straight back.
+14. A move that I hand over gets the same answer, reason included, in whatever order it names its captured pieces.
 
 ## Other rules
 - A position is counted once for each line of play that reaches it (perft). A turn is one player's move.
 - Moves of two different pieces never have identical effects, even if they leave the same board, as two do in Frisian draughts at `W:WK26,K27:B17,18,33,37`.
 - Two squares that are the ends of both a legal capture and a smaller one of several jumps are read as the legal one.
 - A move that's listed once is accepted by any of its routes, even one that `strongest_first` ranks lower.
+- A move that's handed over is rejected for the reason of the best ranked route that has its effects. A route that a `prefer` forbids only counts if there's no other.
 - A capture is written with all of its landings or with none.
 - Short captures are off until they're turned on, in any variant, and the latest setting counts.
 - With short captures on, a game writes a capture by its ends, unless another legal capture has the same ends, or those two squares would be rejected as an illegal single jump. So what it writes short can be read back, without `captures_by_ends`.

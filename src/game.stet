@@ -16,7 +16,9 @@ import ./places { Place, max_words }
 import ./position { BadPosition, Kind, Piece, Position, man }
 import ./readings { attempts_at, find_readings, moves_between }
 import ./record { Fault, replay }
-import ./referee { Rejection, impossibility, obstacle, over_limit, overruled, shows_only }
+import ./referee {
+  Rejection, impossibility, in_best_order, obstacle, over_limit, overruled, shows_only,
+}
 import ./setup { Setup }
 import ./short_captures { shorten_captures }
 import ./variant { Flaw, Variant, code_of }
@@ -464,8 +466,10 @@ fn Game.explain_move(self, move: Move, ends: Written) -> Rejection {
   if obstacle(ends, @code, @engine) is some(rejection) { return rejection }
 
   possible = moves_between(@code, @engine, ends)
-  if possible.moves.any(other => has_effects_of(move, @code, possible, other)) {
-    if overruled(move, unpack_all(@code, @legal), @code, @engine) is some(rejection) {
+  if possible.moves.find_where(other => has_effects_of(move, @code, possible, other))
+      is some(index) {
+    attempt = in_best_order(possible, index, @code, @engine)
+    if overruled(attempt, unpack_all(@code, @legal), @code, @engine) is some(rejection) {
       return rejection
     }
 

@@ -115,6 +115,38 @@ pub fn over_limit(written: Written, code: Code, engine: Engine) -> Rejection? {
   :walk_limit(code.pieces[engine.tag_at(written.from)].walk_limit else panic("it's at its limit"))
 }
 
+// One of a piece's possible moves, with its victims in the order of its best ranked route. A route
+// that a `prefer` forbids only counts if the move has no other.
+pub fn in_best_order(possible: MoveList, index: Int, code: Code, engine: Engine) -> Move {
+  claim result.captured.size == possible.effect(index).victims.size
+
+  move = unpack(code, possible, possible.moves[index])
+  if move.captured.size < 2 or not code.priorities.has(:strongest_first) { return move }
+
+  from = possible.moves[index].from
+  var scratch = copy engine, unused = MoveList.new()
+  for is_lenient in [false, true] {
+    var best: Move? = none
+    scratch.routes_where(code, from, :capture, is_lenient, edit unused, route => {
+      invariant if best is some(found) { found.captured.size == move.captured.size }
+
+      becomes = code.promoted(route.tag, engine.turn(), route.to)
+      if possible.find(from, route.to, route.victims, becomes) != index { return false }
+      other = Move { ..move, captured: route.victims.map(at => code.layout.square(at)) }
+      if best.map(found => outranks(other, found, code, engine)) else true { best = other }
+      false
+    })
+
+    if best is some(found) { return found }
+  }
+
+  panic("a possible move has a route")
+}
+
+fn outranks(move: Move, other: Move, code: Code, engine: Engine) -> Bool {
+  haul_of(move, code, engine).against(haul_of(other, code, engine), code.priorities) is :above(_)
+}
+
 fn haul_of(move: Move, code: Code, engine: Engine) -> Haul {
   victims = move.captured.map(square => value_on(square, code, engine))
   Haul { capturer: value_on(move.from, code, engine), victims }

@@ -466,8 +466,14 @@ fn Game.explain_move(self, move: Move, ends: Written) -> Rejection {
   if obstacle(ends, @code, @engine) is some(rejection) { return rejection }
 
   possible = moves_between(@code, @engine, ends)
-  if possible.moves.find_where(other => has_effects_of(move, @code, possible, other))
-      is some(index) {
+  found = possible.moves.find_where(other => has_effects_of(move, @code, possible, other))
+  @explain_found(possible, found, ends)
+}
+
+// Explains a move by its index among the possible ones, if it has one. This isn't given the move
+// itself, so the order of its victims can't affect the reason.
+fn Game.explain_found(self, possible: MoveList, found: Int?, ends: Written) -> Rejection {
+  if found is some(index) {
     attempt = in_best_order(possible, index, @code, @engine)
     if overruled(attempt, unpack_all(@code, @legal), @code, @engine) is some(rejection) {
       return rejection
@@ -477,6 +483,15 @@ fn Game.explain_move(self, move: Move, ends: Written) -> Rejection {
   }
 
   impossibility(ends, @legal, @code, @engine)
+}
+
+// A move is given the same reason in whatever order it names its captured pieces.
+pub proof fn only_effects_are_explained(game: Game, one: Move, other: Move, ends: Written) {
+  require one.is_like(other), game.is_listed
+  claim if game.explain_move(one, ends) returns first
+      and game.explain_move(other, ends) returns second {
+    first == second
+  }
 }
 
 // Whether the rules, the position, the runs and the history are the same. The rest of a game is

@@ -69,10 +69,9 @@ pub fn count_positions<n>(
 // This keeps its own stack, since a line of forced moves can be followed to any depth.
 fn count_from<n, r>(code: Code, start: Entry<n, r>, turn: Side, depth: Size, tuning: Tuning) -> Int
     fails TooManyPositions {
-  root = [start]
   if depth <= streamed_turns {
     var worker = Worker<n, r>.new()
-    return exactly(worker.count(code, root, turn, depth))
+    return exactly(worker.count(code, [start], turn, depth))
   }
 
   first = Level<n, r>.of([[start]], turn, depth, tuning)

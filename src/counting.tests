@@ -21,7 +21,8 @@ test "a count is the same however its work is divided" {
 test "a count in parts stops as soon as it's too large" {
   code = code_of(variants.russian())
   (setup, _, _) = set_up(code, "W:WKc1:BKf8", Square { file: 2, rank: 0 })
-  expect count_positions(code, setup, :white, no_runs, 100, Tuning { level_size: 5000 }) fails _
+  tuning = Tuning { level_size: each(500, 5000) }
+  expect count_positions(code, setup, :white, no_runs, 100, tuning) fails _
 }
 
 // So many kings for each side, on any squares.

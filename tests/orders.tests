@@ -1,7 +1,8 @@
 // A move that's handed over gets one answer, in whatever order it names its victims.
-import draughts { Game, Move, Position, Priority, Rejection, Variant, king, man }
+import draughts { Game, Instruction, Move, Position, Priority, Rejection, Variant, king, man }
 import random { Rng }
 import ../rules { diagonals }
+import ../src/helpers { rule_of, up_left, up_right }
 import ../variants
 import ./agreement { move_of }
 import ./house_rules { random_position }
@@ -90,4 +91,20 @@ test "a ring of victims is explained by the better way round" {
   for trip in all_trips(variant, game.position()).filter(trip => trip.kind == man) {
     expect game.play_move(move_of(trip, variant.board)) fails :outranked(:strongest_capturer, _)
   }
+}
+
+test "a better way round doesn't count if the piece's rule forbids it" {
+  var jump: List<Instruction> = [:prefer("left"), :choose([up_right]), :jump("jump")]
+  jump += [:label("left"), :choose([up_left]), :label("jump"), :step, :capture(:after_move)]
+  jump += [:step, :test(:empty), :land, :prefer("again"), :finish]
+  jump += [:label("again"), :choose(diagonals), :jump("jump")]
+
+  var variant = variants.international()
+  variant.add_capture('Y', rule_of(jump))
+  variant.set_priorities([:strongest_first])
+
+  var game = Game.new(variant), rng = random.new(1)
+  game.set_fen("W:WYc1,h6:Bb2,Kd2,b4,d4,Kg7,i7,g9,i9")
+  expect game.check("c1xc1") fails :outranked(:strongest_first, _)
+  expect_fair_answers(edit rng, variant, game.position())
 }

@@ -1,7 +1,7 @@
 // Whole records, and the faults that a recorder is told about.
 import draughts { Board, Fault, Game, Variant, man }
 import ../src/helpers { rule_of }
-import ../variants { english, international }
+import ../variants { english, international, russian }
 import ./history { game_after, written }
 
 const white_wins = `[FEN "W:W28:B23"] 1. 28x19`
@@ -194,4 +194,28 @@ test "a single jump with the ends of several legal captures is ambiguous" {
   var game = game_after(international(), "W:WK25:B9,23,30,38,42,44", "")
   expect game.play_record("25x3", captures_by_ends: true) fails fault
     and "{fault.reason}" == "that could be 25x43x32x14x3 or 25x48x37x14x3"
+}
+
+test "a legal single jump is never read as a longer capture with its ends" {
+  (record, after) = each(("e3xc1", "B:Wc1:Bd6,f6,d4,f4"), ("e3xc5xe7xg5xe3xc1", "B:Wc1:B"))
+  var game = game_after(russian(), "W:We3:Bd4,d6,f6,f4,d2", "")
+  game.play_record(record, captures_by_ends: each(false, true))
+  expect game.fen() == after
+}
+
+test "two slips can look like one tag or comment" {
+  expect verdict(`[Event "Club night] 1. 32-28 [Site Delft"] 33-29`) == "33-29"
+  expect verdict(`1. 32-28 {good 19-23 2. 37-32 bad} 20-25`) == "32-28 20-25"
+}
+
+test "move numbers and Result tags aren't checked" {
+  var game = Game.new(international())
+  game.play_record(`[Result "0-2"] [FEN "W:W28:B23"] 7. 28x19`)
+  expect game.outcome() == :won(:white)
+}
+
+test "a FEN tag that isn't in capitals is skipped" {
+  var game = Game.new(international())
+  game.play_record(`[Fen "W:W28:B23"] 32-27`)
+  expect game.fen() == game_after(international(), none, "32-27").fen()
 }

@@ -1,8 +1,9 @@
 // The rules in which the well-known variants differ, each on a position worked out by hand.
-import draughts { Game, Variant }
+import draughts { Game, Variant, king }
 import ../variants {
   brazilian, english, frisian, international, italian, russian, spanish, turkish,
 }
+import ./history { game_after }
 
 // Each move is written in coordinates, with the kind that the piece ends as.
 fn moves(variant: Variant, fen: Str) -> List<Text> {
@@ -60,6 +61,32 @@ test "in Friesland a king is worth more than one man and less than two" {
 
 test "where a king lands between two captures on one line makes no difference" {
   expect moves(international(), "W:WKa1:Bb2,i9") == ["a1xc3xj10 K"]
+}
+
+test "a range of squares on a board without numbers runs from Black's side" {
+  expect game_after(russian(), "W:Wf2-c1:Bh8", "").fen() == "W:Wf2,h2,a1,c1:Bh8"
+}
+
+test "a man that's set up on the far row stays a man" {
+  expect game_after(international(), "W:W1,32:B19", "32-27").fen() == "B:W1,27:B19"
+}
+
+test "only one promotion applies to a move" {
+  var variant = brazilian()
+  variant.set_value('Q', 3)
+  variant.add_promotion(king, :far_row, 'Q')
+  expect game_after(variant, "W:Wa7:Bh6", "a7-b8").fen() == "B:WKb8:Bh6"
+  expect game_after(variant, "W:WKa7:Bh6", "a7-b8").fen() == "B:WQb8:Bh6"
+}
+
+test "two pieces' moves are both listed, even if they leave the same board" {
+  var game = game_after(frisian(), "W:WK26,K27:B17,18,33,37", "")
+  round_trip = each("26x12x29x42x26", "27x7x29x47x27")
+  legal = game.legal_moves()
+  expect legal.size == 18 and legal.any(move => move.notation == round_trip)
+
+  _ = game.play(round_trip)
+  expect game.fen() == "B:WK26,K27:B"
 }
 
 const opening = Game.new(english())

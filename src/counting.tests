@@ -1,7 +1,7 @@
 import random
 import ../variants
-import ./board { Board, Square }
-import ./helpers { set_up }
+import ./board { Board }
+import ./helpers { setup_of }
 import ./position { king }
 import ./runs { no_runs }
 import ./setup { narrowed }
@@ -20,7 +20,7 @@ test "a count is the same however its work is divided" {
 
 test "a count in parts stops as soon as it's too large" {
   code = code_of(variants.russian())
-  (setup, _, _) = set_up(code, "W:WKc1:BKf8", Square { file: 2, rank: 0 })
+  setup = setup_of(code, "W:WKc1:BKf8")
   tuning = Tuning { level_size: each(500, 5000) }
   expect count_positions(code, setup, :white, no_runs, 100, tuning) fails _
 }
@@ -70,7 +70,7 @@ test "an ending whose positions fit in a third of a level is counted quickly, ho
 
 test "a part stays near its limit, even if all of its parents are in one group" {
   code = code_of(variants.international())
-  (setup, _, _) = set_up(code, "W:WK46-50:B1", Square { file: 0, rank: 0 })
+  setup = setup_of(code, "W:WK46-50:B1")
   tuning = Tuning { chunk_size: 2 }
 
   // White makes every move, so Black's pieces are the same in each entry.

@@ -1,6 +1,6 @@
 import random
-import ../tests/house_rules { random_position }
-import ../tests/spellings { usual_variant }
+import ../tests/helpers/house_rules { random_position }
+import ../tests/helpers/spellings { usual_variant }
 import ../variants
 import ./setup { has_room }
 import ./variant { Variant, code_of }

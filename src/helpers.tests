@@ -33,15 +33,21 @@ pub fn rule_of(instructions: [Instruction]) -> Rule {
   rule
 }
 
-// What the machine needs to move the piece on a square, on a small board.
-pub fn set_up(code: Code, fen: Str, from: Square) -> (Setup<1>, Grid<1>, Mover) {
-  Position { turn, pieces } = Position.from_fen(code.board, fen)
-  var setup = Setup<1>.empty(), grid = Grid<1>.new()
-  for square, piece in pieces {
+// A position's pieces, on a small board.
+pub fn setup_of(code: Code, fen: Str) -> Setup<1> {
+  var setup = Setup<1>.empty()
+  for square, piece in Position.from_fen(code.board, fen).pieces {
     tag = code.find_tag(piece.kind) else panic("an unknown kind")
     setup.put(code.layout.place(square), piece.side, tag)
   }
 
+  setup
+}
+
+// What the machine needs to move the piece on a square, on a small board.
+pub fn ready_to_move(code: Code, fen: Str, from: Square) -> (Setup<1>, Grid<1>, Mover) {
+  (setup, turn) = (setup_of(code, fen), Position.from_fen(code.board, fen).turn)
+  var grid = Grid<1>.new()
   empty = narrowed<1>(code.layout.playable).without(setup.occupied())
   grid.set_up(empty, setup.of_side(turn.opponent()))
   at = code.layout.place(from)

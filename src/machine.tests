@@ -1,5 +1,5 @@
 import ./board { Board, Direction, Square }
-import ./helpers { rule_of, set_up }
+import ./helpers { ready_to_move, rule_of }
 import ./position { king, man }
 import ./rule { Instruction, Removal }
 import ./variant { Variant, code_of }
@@ -21,7 +21,7 @@ fn routes(fen: Str, instructions: [Instruction]) -> List<Text> {
   }
 
   code = code_of(variant)
-  var (setup, grid, mover) = set_up(code, fen, Square { file: 3, rank: 0 })
+  var (setup, grid, mover) = ready_to_move(code, fen, Square { file: 3, rank: 0 })
   var machine = Machine.new(), found = List<Text>()
   before = (grid.empty, grid.prey)
   machine.run(code, setup, edit grid, 0, mover, route => {

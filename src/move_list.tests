@@ -1,5 +1,5 @@
 import ./board { Board, Direction, Square }
-import ./helpers { rule_of, set_up }
+import ./helpers { ready_to_move, rule_of }
 import ./machine { Machine }
 import ./position { man }
 import ./variant { Variant, code_of }
@@ -19,7 +19,7 @@ test "a route has the effects of just one listed move" {
   ])
   variant.add_capture(man, takes_any)
   code = code_of(variant)
-  var (setup, grid, mover) = set_up(code, "W:Wa1:Bb1-e1", Square { file: 0, rank: 0 })
+  var (setup, grid, mover) = ready_to_move(code, "W:Wa1:Bb1-e1", Square { file: 0, rank: 0 })
   var list = MoveList.new(), machine = Machine.new()
   machine.run(code, setup, edit grid, 0, mover, route => list.add(mover.at, route, route.tag))
   expect list.moves.size == 15

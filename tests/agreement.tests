@@ -3,31 +3,13 @@ import draughts { Board, Game, Move, Pattern, Position, Variant }
 import random
 import ../rules
 import ../variants
-import ./house_rules { random_position, random_variant }
-import ./model { Trip, all_trips, legal_trips }
-import ./spellings { usual_variant }
-
-pub fn move_of(trip: Trip, board: Board) -> Move {
-  var via = copy trip.landings
-  if via.last() == trip.at { _ = via.pop() }
-  names = ([trip.from] + via + [trip.at]).map(square => board.name(square))
-  notation = names.join(if trip.captured.is_empty() { "-" } else { "x" })
-  Move { from: trip.from, via, to: trip.at, captured: trip.captured, becomes: trip.kind, notation }
-}
+import ./helpers/house_rules { random_position, random_variant }
+import ./helpers/model { all_trips, legal_trips }
+import ./helpers/model_moves { move_of }
+import ./helpers/spellings { usual_variant }
 
 fn effects_of(move: Move) -> Text {
   "{move.from} {move.to} {move.becomes} {move.captured.map(square => "{square}").sorted()}"
-}
-
-// Compares the moves, the route that stands for each, and their count. It plays none of them.
-pub fn expect_same_moves(edit game: Game, variant: Variant, position: Position) {
-  trips = legal_trips(variant, position, all_trips(variant, position))
-  routes = trips.map(trip => move_of(trip, variant.board))
-  game.set_position(position)
-  listed = game.legal_moves()
-  expect listed.filter(move => not routes.has(move)) == []
-  expect Set.of(listed.map(move => move.effects())) == Set.of(routes.map(move => move.effects()))
-  expect game.count_positions(1) == listed.size
 }
 
 fn expect_agreement(edit game: Game, variant: Variant, position: Position) {

@@ -4,9 +4,9 @@ import draughts { Board }
 import random
 import ../bench/day/club
 import ../variants
-import ./house_rules { random_variant }
-import ./spellings { usual_variant }
-import ./transcript { digest, transcript }
+import ./helpers/house_rules { random_variant }
+import ./helpers/spellings { usual_variant }
+import ./helpers/transcript { digest, transcript }
 
 const tall = Board { files: 13, ranks: 15 }
 const plain = Board { files: 9, ranks: 7, pattern: :all_squares }

@@ -4,8 +4,9 @@ import draughts { Board, Game, Square, Variant }
 import random
 import ../bench/day/club
 import ../variants
-import ./house_rules { random_position, random_variant }
-import ./spellings { usual_variant }
+import ./helpers/house_rules { random_position, random_variant }
+import ./helpers/playing { plain_count }
+import ./helpers/spellings { usual_variant }
 
 fn expect_counts(variant: Variant, counts: [Int], fen: Str? = none) {
   var game = Game.new(variant)
@@ -70,16 +71,6 @@ test "a line of forced moves can be very long" {
   var game = Game.new(variants.international_on(two_islands, 1))
   game.set_fen("W:WKa1:BKa5")
   expect game.count_positions(100_000) == 1
-}
-
-pub fn plain_count(take game: Game, depth: Int) -> Int {
-  moves = game.legal_moves()
-  if depth == 1 { return moves.size }
-  moves.sum(move => {
-    var next = copy game
-    next.play_move(move)
-    plain_count(next, depth - 1)
-  })
 }
 
 // Goes a turn deeper each time, until there are too many lines to play.

@@ -2,11 +2,12 @@
 import draughts { Board, Game, Variant }
 import random { Rng }
 import ../variants
-import ./agreement { move_of }
-import ./counts { plain_count }
-import ./house_rules { pick, random_position, random_variant }
-import ./model { Sheet, Trip, all_trips }
-import ./spellings { usual_variant }
+import ./helpers/house_rules { random_position, random_variant }
+import ./helpers/model { Sheet, Trip, all_trips }
+import ./helpers/model_moves { move_of }
+import ./helpers/playing { plain_count }
+import ./helpers/sampling { pick }
+import ./helpers/spellings { usual_variant }
 
 // The boards take one word, two or more, and most of the kinds get a low limit. None has a draw.
 fn limited_variant(edit rng: Rng, seed: Int) -> Variant {

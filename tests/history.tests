@@ -1,15 +1,7 @@
 // The moves that a game remembers, and taking them back.
-import draughts { Board, Game, Move, NothingToTakeBack, Variant }
+import draughts { Board, Game, NothingToTakeBack }
 import ../variants { english, international, international_on, russian }
-
-pub fn game_after(variant: Variant, fen: Str?, moves: Str) -> Game {
-  var game = Game.new(variant)
-  if fen is some(text) { game.set_fen(text) }
-  for text in moves.words() { _ = game.play(text) }
-  game
-}
-
-pub fn written(moves: [Move]) -> Text { moves.map(move => move.notation).join(" ") }
+import ./helpers/playing { game_after, written }
 
 test "moves are taken back one at a time, as far as the start" {
   var game = game_after(international(), none, "32-28 19-23 28x19 14x23")

@@ -7,7 +7,7 @@ import random { Rng }
 import ../rules { toward }
 import ../src/helpers { rule_of }
 import ../variants
-import ./house_rules { pick }
+import ./helpers/sampling { pick }
 
 test "a count that's too large is refused, and the game goes on" {
   var game = Game.new(variants.international())

@@ -1,10 +1,10 @@
 // Rules that a shortcut could mistake for the usual ones, and that no single edit reaches.
-import draughts { Board, Direction, Game, Instruction, Priority, Variant, king, man }
+import draughts { Board, Game, Instruction, Priority, Variant, king, man }
 import random
 import ../rules { diagonals, forward_diagonals, toward }
 import ../src/helpers { rule_of }
-import ./agreement { expect_same_moves }
-import ./near_misses { outnumbered, variant_with }
+import ./helpers/house_rules { outnumbered, variant_with }
+import ./helpers/model_moves { expect_same_moves }
 
 const mark: Instruction = :capture(:after_move)
 const face: Instruction = :choose(diagonals)

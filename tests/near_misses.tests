@@ -1,11 +1,10 @@
 // The shortcuts have to tell the usual rules from those that are nearly the same. So this tries
 // every rule that's one edit away from a usual one.
-import draughts { Board, Game, Instruction, Position, Purpose, Variant, king, man }
-import random { Rng }
+import draughts { Game, Instruction, Purpose, king, man }
+import random
 import ../rules { diagonals, forward_diagonals, toward }
-import ../src/helpers { rule_of }
-import ./agreement { expect_same_moves }
-import ./house_rules { random_position }
+import ./helpers/house_rules { outnumbered, variant_with }
+import ./helpers/model_moves { expect_same_moves }
 
 const strays: List<Instruction> = [
   :choose(forward_diagonals),
@@ -28,7 +27,7 @@ const strays: List<Instruction> = [
 fn branches_to(label: Str) -> List<Instruction> { [:jump(label), :fork(label), :prefer(label)] }
 
 // An instruction is dropped, added or replaced, or a branch is added to a place nearby.
-pub fn edits_of(rule: [Instruction]) -> List<List<Instruction>> {
+fn edits_of(rule: [Instruction]) -> List<List<Instruction>> {
   var others = copy strays, edits = List<List<Instruction>>()
   for instruction in rule {
     if instruction is :label(name) { others += branches_to(name) }
@@ -50,19 +49,6 @@ pub fn edits_of(rule: [Instruction]) -> List<List<Instruction>> {
   edits
 }
 
-// A man has just this rule, and a king stands still.
-pub fn variant_with(rule: [Instruction], purpose: Purpose) -> Variant {
-  var variant = Variant.new(Board { files: 7, ranks: 7 })
-  variant.set_value(king, 2)
-  variant.add_promotion(man, :far_row, king)
-  match purpose {
-    :walk => variant.add_walk(man, rule_of(rule))
-    :capture => variant.add_capture(man, rule_of(rule))
-  }
-
-  variant
-}
-
 fn expect_edits_agree(usual: [Instruction], purpose: Purpose, positions: Size) {
   var rng = random.new(1), played = 0
   edits = edits_of(usual)
@@ -76,18 +62,6 @@ fn expect_edits_agree(usual: [Instruction], purpose: Purpose, positions: Size) {
   }
 
   expect played > edits.size / 3
-}
-
-// The side to move has a few men among many enemies, which makes for long captures.
-pub fn outnumbered(edit rng: Rng, variant: Variant) -> Position {
-  var position = random_position(edit rng, variant, 50)
-  turn = position.turn
-  for _, edit piece in position.pieces {
-    piece.side = if rng.below(4) == 0 { turn } else { turn.opponent() }
-    if piece.side == turn { piece.kind = man }
-  }
-
-  position
 }
 
 test "walks that are nearly usual agree with the model" {

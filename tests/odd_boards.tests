@@ -2,8 +2,9 @@
 import draughts { Board, Direction, Game, Naming, Pattern, Removal, Variant, king, man }
 import random { Rng }
 import ../rules { toward }
-import ./agreement { expect_same_moves }
-import ./house_rules { pick, random_position }
+import ./helpers/house_rules { random_position }
+import ./helpers/model_moves { expect_same_moves }
+import ./helpers/sampling { pick }
 
 // Some directions of any length, each with its opposite.
 fn far_directions(edit rng: Rng, board: Board) -> List<Direction> {

@@ -1,14 +1,14 @@
 // A move that's handed over gets one answer, in whatever order it names its victims.
-import draughts { Game, Instruction, Move, Position, Priority, Rejection, Variant, king, man }
+import draughts { Game, Instruction, Move, Position, Priority, Rejection, Variant, man }
 import random { Rng }
 import ../rules { diagonals }
 import ../src/helpers { rule_of, up_left, up_right }
 import ../variants
-import ./agreement { move_of }
-import ./house_rules { random_position }
-import ./model { all_trips, score }
-import ./spellings { usual_variant }
-import ./texts { conceivable_routes }
+import ./helpers/house_rules { random_position }
+import ./helpers/model { all_trips, score }
+import ./helpers/model_moves { conceivable_routes, move_of }
+import ./helpers/sampling { spread }
+import ./helpers/spellings { usual_variant }
 
 fn rejection_of(take game: Game, move: Move) -> Rejection? {
   game.play_move(move) catch rejection { return rejection }
@@ -33,8 +33,8 @@ fn expect_fair_answers(edit rng: Rng, variant: Variant, position: Position) {
     .map(trip => (move_of(trip, variant.board), score(variant, position, trip)))
     .sorted_by(route => copy route.1)
 
-  for few in routes.chunks(1 + routes.size / 8) {
-    (move, best) = (few[0].0, routes[routes.size - 1].1)
+  for (move, _) in spread(routes, 8) {
+    best = routes[routes.size - 1].1
     (_, own) = routes.last_where(route => route.0.effects() == move.effects())
       else panic("a move has its own effects")
     answer = rejection_of(game, move)
@@ -49,7 +49,7 @@ fn expect_fair_answers(edit rng: Rng, variant: Variant, position: Position) {
 
   // Some of these stop too soon.
   attempts = conceivable_routes(variant, position).filter(move => move.captured.size > 1)
-  for few in attempts.chunks(1 + attempts.size / 4) { expect_one_answer(edit rng, game, few[0]) }
+  for attempt in spread(attempts, 4) { expect_one_answer(edit rng, game, attempt) }
 }
 
 fn first_difference(a: [List<Int>], b: [List<Int>]) -> Int? {

@@ -1,8 +1,8 @@
 // How games end, on positions worked out by hand.
-import draughts { Board, Draws, Game, Variant, king, man }
+import draughts { Board, Draws, Variant, king, man }
 import random
 import ../variants { international, international_on }
-import ./history { game_after }
+import ./helpers/playing { game_after }
 
 const there_and_back = "47-42 4-9 42-47 9-4"
 

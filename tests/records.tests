@@ -1,15 +1,15 @@
 // Whole records, and the faults that a recorder is told about.
-import draughts { Board, Fault, Game, Variant, man }
+import draughts { Fault, Game, man }
 import ../src/helpers { rule_of }
 import ../variants { english, international, russian }
-import ./history { game_after, written }
+import ./helpers/playing { game_after, written }
 
 const white_wins = `[FEN "W:W28:B23"] 1. 28x19`
 const black_wins = `[FEN "W:W15:B4,10"]`
 const repeated = `[FEN "W:WK47:BK4"] 47-42 4-9 42-47 9-4 47-42 4-9 42-47 9-4`
 
 // Plays a record from the start, and gives its moves or its fault.
-fn verdict(record: Str) -> Text {
+fn history_or_fault(record: Str) -> Text {
   var game = Game.new(international())
   game.play_record(record) catch fault { return "{fault}" }
   written(game.history())
@@ -28,9 +28,9 @@ test "a record is played without its numbers, marks, comments and tags" {
   expect game.take_back() fails _
 }
 
-expect verdict(each("", "*", "\{a}", "1.")) == ""
+expect history_or_fault(each("", "*", "\{a}", "1.")) == ""
 
-expect verdict("1.32-28?! 1...19-23 !\r\n2. 28:19\{a}\t2... 14x23[A] * \{b} [C]")
+expect history_or_fault("1.32-28?! 1...19-23 !\r\n2. 28:19\{a}\t2... 14x23[A] * \{b} [C]")
   == "32-28 19-23 28x19 14x23"
 
 test "a record goes on from the current position, and its turns count from 1" {
@@ -78,19 +78,20 @@ test "the first fault is reported with its text, turn, side and reason" {
     ("2-0 0-2", "0-2: the record has already ended with a result"),
   )
 
-  expect verdict(record) == "at turn 1, with White to move, in {fault}"
+  expect history_or_fault(record) == "at turn 1, with White to move, in {fault}"
 }
 
-expect verdict(`32-28 [FEN "W:W1"]`)
+expect history_or_fault(`32-28 [FEN "W:W1"]`)
   == `at turn 2, with Black to move, in [FEN "W:W1"]: a FEN tag has to come before the first move`
 
-expect verdict(`[FEN "B:W32:B1"] 32-28`)
+expect history_or_fault(`[FEN "B:W32:B1"] 32-28`)
   == "at turn 1, with Black to move, in 32-28: it's Black's turn"
 
-expect verdict("{repeated} 47-42")
+expect history_or_fault("{repeated} 47-42")
   == "at turn 9, with White to move, in 47-42: the game is drawn by repetition"
 
-expect verdict("{white_wins} 1-1") == "at turn 2, with Black to move, in 1-1: White has won"
+expect history_or_fault("{white_wins} 1-1")
+  == "at turn 2, with Black to move, in 1-1: White has won"
 
 test "a tag that lacks a quote isn't closed by a later one" {
   lines: List<Text> = [
@@ -113,15 +114,15 @@ test "a tag that lacks a quote isn't closed by a later one" {
   expect game.position() == international().start() and game.history() == []
 }
 
-expect verdict(`[Event "The \"Open\" [A] {1}"][ Site "" ][Round 3] 1. 32-28`) == "32-28"
+expect history_or_fault(`[Event "The \"Open\" [A] {1}"][ Site "" ][Round 3] 1. 32-28`) == "32-28"
 
 test "a comment that isn't closed doesn't run to the end of the next one" {
   rest = `{good 19-23 2. 37-32 {bad} 20-25`
-  expect verdict("1. 32-28 {rest}")
+  expect history_or_fault("1. 32-28 {rest}")
     == "at turn 2, with Black to move, in {rest}: the comment isn't closed"
 }
 
-expect verdict(`1. 32-28 {see [1],` + "\n" + `a "classic} {sharp} 19-23`) == "32-28 19-23"
+expect history_or_fault(`1. 32-28 {see [1],` + "\n" + `a "classic} {sharp} 19-23`) == "32-28 19-23"
 
 test "a result mustn't contradict a finished game" {
   result = each("2-0", "1-0", "0-2", "0-1", "1-1", "1/2-1/2", "*")
@@ -204,8 +205,8 @@ test "a legal single jump is never read as a longer capture with its ends" {
 }
 
 test "two slips can look like one tag or comment" {
-  expect verdict(`[Event "Club night] 1. 32-28 [Site Delft"] 33-29`) == "33-29"
-  expect verdict(`1. 32-28 {good 19-23 2. 37-32 bad} 20-25`) == "32-28 20-25"
+  expect history_or_fault(`[Event "Club night] 1. 32-28 [Site Delft"] 33-29`) == "33-29"
+  expect history_or_fault(`1. 32-28 {good 19-23 2. 37-32 bad} 20-25`) == "32-28 20-25"
 }
 
 test "move numbers and Result tags aren't checked" {

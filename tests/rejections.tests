@@ -2,7 +2,8 @@
 import draughts { Board, Game, Move, Square, Variant, king }
 import ../variants { brazilian, english, international, international_on, italian, russian }
 
-fn verdict(variant: Variant, fen: Str, text: Str) -> Text {
+// Plays a text, and gives its move and the next position, or else its reason.
+fn played(variant: Variant, fen: Str, text: Str) -> Text {
   var game = Game.new(variant)
   game.set_fen(fen)
   move = game.play(text) catch rejection { return "{rejection}" }
@@ -24,54 +25,54 @@ test "a move that makes no sense on this board" {
     ("32x28", "that piece can't move that way, but you can play 32-27 or 32-28"),
   )
 
-  expect verdict(international(), "W:W32,37:B1", text) == reason
+  expect played(international(), "W:W32,37:B1", text) == reason
 }
 
-expect verdict(international(), "W:W32:B1", " d4 - e5 ") == "32-28 gives B:W28:B1"
-expect verdict(international(), "W:W6:B2", "6-1") == "6-1 gives B:WK1:B2"
-expect verdict(international(), "B:W32", "1-6") == "the game is over, since Black has no move"
-expect verdict(international(), "W:W32,50:B28", "50-45") == "you must capture, as 32x23 does"
+expect played(international(), "W:W32:B1", " d4 - e5 ") == "32-28 gives B:W28:B1"
+expect played(international(), "W:W6:B2", "6-1") == "6-1 gives B:WK1:B2"
+expect played(international(), "B:W32", "1-6") == "the game is over, since Black has no move"
+expect played(international(), "W:W32,50:B28", "50-45") == "you must capture, as 32x23 does"
 
 test "a smaller capture is shown a larger one, whether it's another or stops short" {
   fen = "W:WKa1,h6:Bc3,f4,g7,h8"
-  expect verdict(brazilian(), fen, each("h6xf8", "a1xe5", "a1xd4"))
+  expect played(brazilian(), fen, each("h6xf8", "a1xe5", "a1xd4"))
     == "you must take more pieces, as a1xe5xg3 does"
 }
 
 test "with a free choice, a capture may be small but has to be finished" {
   fen = "W:WKa1,h6:Bc3,f4,g7,h8"
-  expect verdict(russian(), fen, "h6:f8") == "h6xf8 gives B:WKf8,Ka1:Bh8,f4,c3"
-  expect verdict(russian(), fen, each("a1xe5", "a1xd4"))
+  expect played(russian(), fen, "h6:f8") == "h6xf8 gives B:WKf8,Ka1:Bh8,f4,c3"
+  expect played(russian(), fen, each("a1xe5", "a1xd4"))
     == "the capture must go on, as a1xe5xg3 does"
 }
 
 test "a rejection names the priority that decided it" {
-  expect verdict(italian(), "W:WK32,29:B28,26", "29x22")
+  expect played(italian(), "W:WK32,29:B28,26", "29x22")
     == "you must capture with a more valuable piece, as 32x23 does"
-  expect verdict(italian(), "W:WK32,K29:B28,K26", "32x23")
+  expect played(italian(), "W:WK32,K29:B28,K26", "32x23")
     == "you must take more valuable pieces, as 29x22 does"
-  expect verdict(italian(), "W:WK32,K29:BK28,20,26,K18", "29x13")
+  expect played(italian(), "W:WK32,K29:BK28,20,26,K18", "29x13")
     == "you must take a more valuable piece sooner, as 32x23x16 does"
 }
 
 test "a move that's listed once is accepted by any of its routes" {
   route = each("c1xa3xc5xe3xc1", "c1xe3xc5xa3xc1")
-  expect verdict(russian(), "W:Wc1:Bb2,d2,b4,d4", route) == "{route} gives B:Wc1:B"
-  expect verdict(russian(), "W:Wc1:Bb2,d2,b4,d4", "c1xc1") == "c1xa3xc5xe3xc1 gives B:Wc1:B"
+  expect played(russian(), "W:Wc1:Bb2,d2,b4,d4", route) == "{route} gives B:Wc1:B"
+  expect played(russian(), "W:Wc1:Bb2,d2,b4,d4", "c1xc1") == "c1xa3xc5xe3xc1 gives B:Wc1:B"
 }
 
 test "a short form that fits two moves is rejected" {
-  expect verdict(english(), "W:W30:B25,26,17,18", "30x14") == "that could be 30x21x14 or 30x23x14"
+  expect played(english(), "W:W30:B25,26,17,18", "30x14") == "that could be 30x21x14 or 30x23x14"
 }
 
 test "a single jump isn't taken as short for a larger capture that ends on the same square" {
   reason = "you must take more pieces, as a1xc3xa5xc7xe5xc3 does"
-  expect verdict(brazilian(), "W:Wa1:Bb2,b4,d4,b6,d6", "a1xc3") == reason
+  expect played(brazilian(), "W:Wa1:Bb2,b4,d4,b6,d6", "a1xc3") == reason
 }
 
 test "an x can be a file" {
   widest = international_on(Board { files: 26, ranks: 26 }, 1)
-  expect verdict(widest, "W:Wx2:By3,y5", "x2xz4xx6") == "x2xz4xx6 gives B:Wx6:B"
+  expect played(widest, "W:Wx2:By3,y5", "x2xz4xx6") == "x2xz4xx6 gives B:Wx6:B"
 }
 
 test "a move from an earlier position isn't played" {
@@ -128,5 +129,5 @@ test "a move that claims other victims is rejected" (captured: List<Square>) {
 }
 
 test "any text is either played or rejected" (text: Text) {
-  _ = verdict(russian(), "W:Wc3:Bh8", each("", "c3", "c3-") + text)
+  _ = played(russian(), "W:Wc3:Bh8", each("", "c3", "c3-") + text)
 }

@@ -3,22 +3,9 @@ import draughts { Game, Instruction, Move, Variant, man }
 import ../rules { diagonals, toward }
 import ../src/helpers { rule_of, up_right }
 import ../variants { brazilian, english, international, russian }
-import ./history { game_after, written }
-
-pub fn shortened(take variant: Variant) -> Variant {
-  variant.set_short_captures(true)
-  variant
-}
+import ./helpers/playing { checked, game_after, listed, shortened, written }
 
 fn short_game(variant: Variant, fen: Str?) -> Game { game_after(shortened(variant), fen, "") }
-
-fn listed(edit game: Game) -> Text {
-  game.legal_moves().map(move => move.notation).sorted().join(" ")
-}
-
-fn verdict(edit game: Game, text: Str) -> Text {
-  "{game.check(text)}" catch rejection { "{rejection}" }
-}
 
 test "legal captures are written by their ends, and keep their landings and victims" {
   var game = short_game(international(), "W:W32,35:B19,28,30")
@@ -45,7 +32,7 @@ test "a rejection shows a short capture" {
     ("45x34", "that piece can't move that way, but you can play 32x14"),
   )
 
-  expect verdict(edit game, text) == reason
+  expect checked(edit game, text) == reason
 }
 
 test "a capture is played, remembered and taken back short, however it was written" {
@@ -70,7 +57,7 @@ test "a move from another game is written as this one writes it" {
 test "captures with the same ends keep their landings" {
   var game = short_game(english(), "W:W28,30:B15,17,18,24,25,26")
   expect listed(edit game) == "28x10 30x21x14 30x23x14"
-  expect verdict(edit game, "30x14") == "that could be 30x21x14 or 30x23x14"
+  expect checked(edit game, "30x14") == "that could be 30x21x14 or 30x23x14"
 
   _ = game.play("30x23x14")
   expect written(game.history()) == "30x23x14"
@@ -78,8 +65,8 @@ test "captures with the same ends keep their landings" {
 
 test "an unfinished capture is shown a short one" {
   var game = short_game(russian(), "W:Wc3,h2:Bd4,f6")
-  expect verdict(edit game, "c3:e5") == "the capture must go on, as c3xg7 does"
-  expect verdict(edit game, "c3:e5:g7") == "c3xg7"
+  expect checked(edit game, "c3:e5") == "the capture must go on, as c3xg7 does"
+  expect checked(edit game, "c3:e5:g7") == "c3xg7"
 }
 
 test "a move with several routes is short, and tells the one that was written" {
@@ -107,7 +94,7 @@ test "a capture keeps its landings if its ends would be rejected as a single jum
   (variant, demand) =
     each((brazilian(), "you must take more pieces"), (russian(), "the capture must go on"))
   var game = short_game(variant, "W:Wa1:Bb2,b4,d4,b6,d6")
-  expect verdict(edit game, "a1xc3") == "{demand}, as a1xc3xa5xc7xe5xc3 does"
+  expect checked(edit game, "a1xc3") == "{demand}, as a1xc3xa5xc7xe5xc3 does"
   expect listed(edit game) == "a1xc3xa5xc7xe5xc3"
 
   game.play_record("a1xc3", captures_by_ends: true)
@@ -147,7 +134,7 @@ test "a route with no landings is one more route, whichever is found first" {
 
   var game = short_game(variant, "W:Wa1:Bb2,d4")
   expect listed(edit game) == "a1xe5"
-  expect verdict(edit game, each("a1xe5", "a1xc3xe5")) == "a1xe5"
+  expect checked(edit game, each("a1xe5", "a1xc3xe5")) == "a1xe5"
 }
 
 test "a capture keeps its landings if the route that has none may not stop there" {

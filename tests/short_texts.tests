@@ -2,13 +2,12 @@
 import draughts { Board, Game, Move, Position, Rejection, Variant }
 import random
 import ../variants
-import ./agreement { move_of }
-import ./house_rules { random_position, random_variant }
-import ./model { all_trips, legal_trips }
-import ./near_misses { outnumbered }
-import ./short_captures { shortened }
-import ./spellings { usual_variant }
-import ./texts { conceivable_routes }
+import ./helpers/house_rules { outnumbered, random_position, random_variant }
+import ./helpers/model { all_trips, legal_trips }
+import ./helpers/model_moves { conceivable_routes, move_of }
+import ./helpers/playing { shortened }
+import ./helpers/sampling { spread }
+import ./helpers/spellings { usual_variant }
 
 // The model's routes in one position.
 data Routes { board: Board, legal: List<Move>, conceivable: List<Move> }
@@ -61,8 +60,7 @@ fn expect_only_writing_differs(variant: Variant, position: Position) {
     if move != listed[index] { expect full.check(move.notation).effects() == move.effects() }
   }
 
-  for route in routes.legal.first_items(4)
-      + routes.conceivable.chunks(1 + routes.conceivable.size / 8).map(few => few[0]) {
+  for route in routes.legal.first_items(4) + spread(routes.conceivable, 8) {
     for text in [route.notation, routes.by_ends(route)] {
       expect_same_play(full, short, routes, game => { _ = game.play(text) })
     }

@@ -1,32 +1,13 @@
 // The claims say that an accepted move is a legal one, but not that it's the one that was written.
 // So this works out from the model what each text means, including short and mistaken ones.
-import draughts { Game, Instruction, Move, Position, Rule, Square, Variant }
+import draughts { Game, Move, Position, Square, Variant }
 import random
-import ../src/helpers { rule_of }
 import ../variants
-import ./agreement { move_of }
-import ./house_rules { random_position }
-import ./model { all_trips, legal_trips }
-import ./near_misses { outnumbered }
-import ./spellings { usual_variant }
-
-fn with_forks(rule: Rule) -> Rule {
-  rule_of(rule.instructions.map(instruction => {
-    if instruction is :prefer(label) { Instruction.fork(label) } else { instruction }
-  }))
-}
-
-// The routes that the pieces would have if a player could go either way at each `prefer`.
-pub fn conceivable_routes(variant: Variant, position: Position) -> List<Move> {
-  var lax = Variant.new(variant.board)
-  for kind, powers in variant.powers {
-    lax.set_value(kind, powers.value)
-    for rule in powers.walks { lax.add_walk(kind, with_forks(rule)) }
-    for rule in powers.captures { lax.add_capture(kind, with_forks(rule)) }
-  }
-
-  all_trips(lax, position).map(trip => move_of(trip, variant.board))
-}
+import ./helpers/house_rules { outnumbered, random_position }
+import ./helpers/model { all_trips, legal_trips }
+import ./helpers/model_moves { conceivable_routes, move_of }
+import ./helpers/sampling { spread }
+import ./helpers/spellings { usual_variant }
 
 fn path_of(route: Move) -> List<Square> { [route.from] + route.via + [route.to] }
 
@@ -36,8 +17,7 @@ fn expect_meanings(edit game: Game, variant: Variant, position: Position) {
   legal = legal_trips(variant, position, all_trips(variant, position))
     .map(trip => move_of(trip, variant.board))
 
-  for route in legal.first_items(4)
-      + conceivable.chunks(1 + conceivable.size / 8).map(few => few[0]) {
+  for route in legal.first_items(4) + spread(conceivable, 8) {
     full = path_of(route)
     for path in [
       full,

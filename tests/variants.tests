@@ -3,7 +3,7 @@ import draughts { Game, Variant, king }
 import ../variants {
   brazilian, english, frisian, international, italian, russian, spanish, turkish,
 }
-import ./history { game_after }
+import ./helpers/playing { game_after }
 
 // Each move is written in coordinates, with the kind that the piece ends as.
 fn moves(variant: Variant, fen: Str) -> List<Text> {

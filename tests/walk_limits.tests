@@ -1,8 +1,7 @@
 // A limit on one piece's walks in a row, on positions worked out by hand.
-import draughts { Game, Variant, king, man }
+import draughts { Variant, king, man }
 import ../variants { frisian, international }
-import ./counts { plain_count }
-import ./history { game_after, written }
+import ./helpers/playing { checked, game_after, plain_count, written }
 
 fn limited(walks: Int) -> Variant {
   var variant = international()
@@ -10,17 +9,13 @@ fn limited(walks: Int) -> Variant {
   variant
 }
 
-fn verdict(edit game: Game, text: Str) -> Text {
-  "{game.check(text)}" catch rejection { "{rejection}" }
-}
-
 test "a piece at the limit may not walk, until its side makes another move" {
   var game = game_after(limited(2), "W:WK47,45:B4,5", "47-42 4-9 42-48 5-10")
   expect written(game.legal_moves()) == "45-40"
-  expect verdict(edit game, "48-43") == "that piece has reached its limit of 2 walks in a row"
+  expect checked(edit game, "48-43") == "that piece has reached its limit of 2 walks in a row"
 
   for text in ["45-40", "10-14"] { _ = game.play(text) }
-  expect verdict(edit game, "48-43") == "48-43"
+  expect checked(edit game, "48-43") == "48-43"
 }
 
 test "the limit is the reason only for a walk that the piece could make" {
@@ -36,7 +31,7 @@ test "a piece at the limit may capture, which ends its run" {
   must_capture = each(true, false)
   variant.set_must_capture(must_capture)
   var game = game_after(variant, "W:WK47,45:B4,26", "47-42 26-31")
-  expect verdict(edit game, "42-48")
+  expect checked(edit game, "42-48")
     == if must_capture {
       "you must capture, as 42x26 does"
     } else {
@@ -44,18 +39,18 @@ test "a piece at the limit may capture, which ends its run" {
     }
 
   for text in ["42x26", "4-9"] { _ = game.play(text) }
-  expect verdict(edit game, "26-21") == "26-21"
+  expect checked(edit game, "26-21") == "26-21"
 }
 
 test "two pieces of the kind can take turns" {
   var game = game_after(limited(1), "W:WK47,K50,45:B4,5", "47-42 4-9 50-44 5-10 42-48 10-14")
   expect game.check("48-43") fails :walk_limit(1)
-  expect verdict(edit game, "44-49") == "44-49"
+  expect checked(edit game, "44-49") == "44-49"
 }
 
 test "the limit lapses when the side's last piece of another kind is taken" {
   var game = game_after(limited(1), "W:WK47,K50,19:BK2", "47-41 2x35")
-  expect verdict(edit game, "41-46") == "41-46"
+  expect checked(edit game, "41-46") == "41-46"
 }
 
 test "a walk that promotes isn't part of a run" {
@@ -91,7 +86,7 @@ test "a Frisian king may walk three times in a row" {
   expect game.count_positions(3) == 28
 
   for text in ["45-40", "14-19"] { _ = game.play(text) }
-  expect game.legal_moves().size == 13 and verdict(edit game, "43-49") == "43-49"
+  expect game.legal_moves().size == 13 and checked(edit game, "43-49") == "43-49"
 }
 
 test "a position that's set up has no run under way" {

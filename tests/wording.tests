@@ -2,7 +2,7 @@
 import draughts { Game, king, man }
 import ../src/helpers { rule_of }
 import ../variants { international }
-import ./history { game_after }
+import ./helpers/playing { game_after }
 
 test "a walk limit that's too low" {
   var variant = international()

@@ -4,9 +4,10 @@ import draughts {
   Board, Condition, Game, Instruction, Pattern, Priority, Removal, Rule, Square, Variant, king, man,
 }
 import random { Rng }
-import ../rules
-import ../src/helpers { rule_of }
-import ./house_rules { pick, random_branch, random_directions, random_instruction, random_zone }
+import ../../rules
+import ../../src/helpers { rule_of }
+import ./house_rules { random_branch, random_directions, random_instruction, random_zone }
+import ./sampling { pick }
 
 pub fn usual_variant(edit rng: Rng) -> Variant {
   loop {
@@ -17,7 +18,7 @@ pub fn usual_variant(edit rng: Rng) -> Variant {
 }
 
 // A stray instruction may be a flaw.
-pub fn unchecked_variant(edit rng: Rng) -> Variant {
+fn unchecked_variant(edit rng: Rng) -> Variant {
   holes = List.filled_by(rng.below(3), _ => Square { file: rng.below(5), rank: rng.below(5) })
   pattern = pick(edit rng, Pattern.all)
   board = Board { files: 5 + rng.below(6), ranks: 5 + rng.below(6), pattern, holes }

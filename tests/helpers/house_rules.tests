@@ -1,14 +1,13 @@
 // Makes up variants and positions, most of which no club would play.
 import draughts {
-  Board, Condition, Direction, Instruction, Kind, Pattern, Piece, Position, Priority, Removal, Rule,
-  Side, Square, Variant, Zone,
+  Board, Condition, Direction, Instruction, Kind, Pattern, Piece, Position, Priority, Purpose,
+  Removal, Rule, Side, Square, Variant, Zone, king, man,
 }
 import random { Rng }
-import ../src/helpers { rule_of }
+import ../../src/helpers { rule_of }
+import ./sampling { pick }
 
 const kinds: List<Kind> = ['M', 'K', 'Z']
-
-pub fn pick<T: Copy + Owned>(edit rng: Rng, items: [T]) -> T { items[rng.below(items.size)] }
 
 // Each square has a piece with the given chance, in percent.
 pub fn random_position(edit rng: Rng, variant: Variant, chance: Int) -> Position {
@@ -19,6 +18,31 @@ pub fn random_position(edit rng: Rng, variant: Variant, chance: Int) -> Position
   }
 
   position
+}
+
+// The side to move has a few men among many enemies, which makes for long captures.
+pub fn outnumbered(edit rng: Rng, variant: Variant) -> Position {
+  var position = random_position(edit rng, variant, 50)
+  turn = position.turn
+  for _, edit piece in position.pieces {
+    piece.side = if rng.below(4) == 0 { turn } else { turn.opponent() }
+    if piece.side == turn { piece.kind = man }
+  }
+
+  position
+}
+
+// A man has just this rule, and a king stands still.
+pub fn variant_with(rule: [Instruction], purpose: Purpose) -> Variant {
+  var variant = Variant.new(Board { files: 7, ranks: 7 })
+  variant.set_value(king, 2)
+  variant.add_promotion(man, :far_row, king)
+  match purpose {
+    :walk => variant.add_walk(man, rule_of(rule))
+    :capture => variant.add_capture(man, rule_of(rule))
+  }
+
+  variant
 }
 
 pub fn random_variant(edit rng: Rng) -> Variant {

@@ -1,12 +1,13 @@
-// The answers that the package gave before it was tuned, down to the order of the moves and the
-// words of each rejection. A digest should only change along with a rule.
+// Digests of the package's answers, down to the order of the moves and the words of each rejection.
+// A digest should only change along with a rule.
 import draughts { Board }
 import random
 import ../bench/day/club
 import ../variants
 import ./helpers/house_rules { random_variant }
+import ./helpers/sampling { pick }
 import ./helpers/spellings { usual_variant }
-import ./helpers/transcript { digest, transcript }
+import ./helpers/transcript { digest, transcript, transcript_of_routes }
 
 const tall = Board { files: 13, ranks: 15 }
 const plain = Board { files: 9, ranks: 7, pattern: :all_squares }
@@ -40,6 +41,26 @@ test "made-up variants keep their answers" {
   for _ in 0..25 {
     variant = if group < 2 { random_variant(edit rng) } else { usual_variant(edit rng) }
     text.add(transcript(edit rng, variant, 2))
+  }
+
+  expect digest(text) == known[group]
+}
+
+test "routes that are written by their ends or handed over keep their answers" {
+  known: List<u64> = [
+    0x18b9_4fac_03ec_1392, 0x2480_f4d9_0a72_3a3d, 0xa33c_9b84_fe75_07e3, 0x6e38_e6e5_0aff_791d,
+  ]
+  group = each(0..4)
+  var rng = random.new(u64(group)), text = ""
+  for _ in 0..15 {
+    var variant = match group {
+      0 => pick(edit rng, [variants.italian(), variants.russian(), variants.turkish()])
+      1 => random_variant(edit rng)
+      else => usual_variant(edit rng)
+    }
+
+    variant.set_short_captures(rng.below(2) == 0)
+    text.add(transcript_of_routes(edit rng, variant, 4))
   }
 
   expect digest(text) == known[group]

@@ -5,6 +5,8 @@ import draughts { Game, Move, Variant }
 import random { Rng }
 import ./house_rules { random_position }
 import ./model { all_trips }
+import ./model_moves { conceivable_routes }
+import ./sampling { spread }
 
 pub fn transcript(edit rng: Rng, variant: Variant, turns: Size) -> Text {
   var game = Game.new(variant), out = ""
@@ -24,6 +26,33 @@ pub fn transcript(edit rng: Rng, variant: Variant, turns: Size) -> Text {
   }
 
   out
+}
+
+// The answers to some routes in crowded positions, whether or not they're legal. Each is written by
+// its ends, read with and without `captures_by_ends`, and handed over.
+pub fn transcript_of_routes(edit rng: Rng, variant: Variant, positions: Size) -> Text {
+  var game = Game.new(variant), out = ""
+  for _ in 0..positions {
+    position = random_position(edit rng, variant, 20 + rng.below(40))
+    game.set_position(position)
+    out.add("{game.legal_moves().map(described)}\n")
+    for route in spread(conceivable_routes(variant, position), 12) {
+      sign = if route.is_capture() { "x" } else { "-" }
+      ends = "{variant.board.name(route.from)}{sign}{variant.board.name(route.to)} *"
+      for by_ends in [false, true] {
+        out.add(answer_to(game, trial => trial.play_record(ends, captures_by_ends: by_ends)))
+      }
+
+      out.add(answer_to(game, trial => trial.play_move(route)))
+    }
+  }
+
+  out
+}
+
+fn answer_to<E: Shown>(take game: Game, play: fn(edit Game) fails E) -> Text {
+  play(edit game) catch reason { return "{reason}\n" }
+  "{game.history().map(described)}\n"
 }
 
 fn described(move: Move) -> Text {

@@ -1,36 +1,67 @@
-// Times deep counts, and compares each with the count that's known for it.
+// Times deep counts and a season of recorded games, and exits with 1 if an answer is wrong. The
+// arguments name the suites to run, and with none it runs them all.
 import draughts { Game, Variant }
-import ../variants
+import /variants
+import ./club
+import ./counts { Count }
+import ./season { Totals }
 
-const kings = "B:BK17,K24:W6,9,10,11,20,21,22,23,30,K31,33,37,41,42,43,44,46"
-const woldouby = "W:B12,13,14,16,18,19,21,23,24,26:W25,27,28,30,32,33,34,35,37,38"
+type Suite = well_known | day | season | endings
 
-// Returns whether the count was right.
-fn measure(name: Str, variant: Variant, depth: Size, known: Int, fen: Str? = none) -> Bool {
-  var game = Game.new(variant)
-  if fen is some(text) { game.set_fen(text) }
+// Each of these returns whether its answers were right.
+fn Suite.run(self) -> Bool {
+  match self {
+    :well_known => time_counts(counts.well_known())
+    :day => time_counts(counts.day())
+    :season => time_season()
+    :endings => time_counts(counts.endings())
+  }
+}
+
+fn time_counts(all: [Count]) -> Bool { not all.map(count => time_count(count)).has(false) }
+
+fn time_count(count: Count) -> Bool {
+  var game = Game.new(count.variant)
+  if count.fen is some(fen) { game.set_fen(fen) }
+  title = "{count.name}, {count.depth} deep"
+  time(title, count.known.with_commas(), () => game.count_positions(count.depth).with_commas())
+}
+
+fn time_season() -> Bool {
+  all: List<Variant> = [
+    variants.international(),
+    variants.brazilian(),
+    variants.canadian(),
+    variants.russian(),
+    variants.spanish(),
+    variants.english(),
+    variants.italian(),
+    variants.frisian(),
+    variants.turkish(),
+    club.variant(),
+  ]
+
+  records = season.make_up(all, 20_000)
+  known = Totals { listed: 14_099_817, played: 1_839_063, rejected: 190_328, letters: 8_944_477 }
+  time("Season", "{known}", () => "{season.check(all, records)}")
+}
+
+fn time<E>(title: Str, known: Str, work: fn() -> Text fails E) -> Bool fails E {
   start = Clock.monotonic()
-  count = game.count_positions(depth)
-  seconds = (Clock.monotonic() - start).float_seconds()
-  verdict = if count == known { "" } else { ", but should be {known.with_commas()}" }
-  Console.print("{name}, {depth} deep: {count.with_commas()} in {seconds.to_fixed(2)} s{verdict}")
-  count == known
+  answer = work()
+  elapsed = Clock.monotonic() - start
+  complaint = if answer == known { "" } else { ", but should be {known}" }
+  Console.print("{title}: {answer} in {elapsed.ms()} ms{complaint}")
+  answer == known
 }
 
 fn main() -> u8 {
-  results = [
-    measure("International", variants.international(), 9, 41_022_423),
-    measure("International kings", variants.international(), 8, 86_724_219, kings),
-    measure("Woldouby", variants.international(), 13, 9_872_645, woldouby),
-    measure("English", variants.english(), 11, 85_242_128),
-    measure("Russian", variants.russian(), 10, 22_444_032),
-    measure("Brazilian", variants.brazilian(), 10, 21_560_022),
-    measure("Italian", variants.italian(), 10, 17_761_384),
-    measure("Spanish", variants.spanish(), 10, 17_743_464),
-    measure("Frisian", variants.frisian(), 9, 15_605_069),
-    // The usual figure is 10,782,382, which counts routes with identical effects separately.
-    measure("Turkish", variants.turkish(), 7, 10_782_308),
-  ]
+  names = Env.args()
+  if not names.all(name => Suite.all.any(suite => name == suite.name)) {
+    Log.line("the suites are well_known, day, season and endings")
+    return 2
+  }
 
-  if results.has(false) { 1 } else { 0 }
+  chosen = Suite.all.filter(suite => names.is_empty() or names.any(name => name == suite.name))
+  if chosen.map(suite => suite.run()).has(false) { 1 } else { 0 }
 }

@@ -2,7 +2,7 @@
 // A digest should only change along with a rule.
 import draughts { Board }
 import random
-import ../bench/day/club
+import ../bench/club
 import ../variants
 import ./helpers/house_rules { random_variant }
 import ./helpers/sampling { pick }

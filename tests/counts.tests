@@ -2,7 +2,7 @@
 // that come from playing every line.
 import draughts { Board, Game, Square, Variant }
 import random
-import ../bench/day/club
+import ../bench/club
 import ../variants
 import ./helpers/house_rules { random_position, random_variant }
 import ./helpers/playing { plain_count }

@@ -7,7 +7,7 @@ import ./shapes { stops, strike_at }
 
 // `victim` is the only kind that may be jumped. The rule may do anything once the piece lands in
 // one of `zones`, which has a mask for each side.
-pub data Chain { fan: Fan, victim: Tag?, removal: Removal, zones: [Mask; 2] }
+pub data Chain { fan: Fan, victim: Tag?, zones: [Mask; 2] }
 
 // The rule has to be the last in the ops.
 pub fn chain_of(code: Code, ops: [Op], entry: Address) -> Chain? {
@@ -32,7 +32,7 @@ pub fn chain_of(code: Code, ops: [Op], entry: Address) -> Chain? {
 
   if later.is_turn and has_uneven_line(code, first.fan) { return none }
 
-  Chain { fan: first.fan, victim, removal, zones: zones_of(code, ops[entry..]) }
+  Chain { fan: first.fan, victim, zones: zones_of(code, ops[entry..]) }
 }
 
 // Where the machine stops on an empty square that's in no zone.

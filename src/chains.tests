@@ -9,8 +9,7 @@ fn chain(captures: [Rule]) -> Chain? {
   code.pieces[0].chain
 }
 
-expect chain([rules.jump(diagonals, :at_once)])
-  is some(Chain { victim: none, removal: :at_once, .. })
+expect chain([rules.jump(diagonals, :at_once)]) is some(Chain { victim: none, .. })
 
 expect chain([rules.jump(diagonals, victim: :enemy_of_kind(man))])
   is some(Chain { victim: some(0), .. })

@@ -107,7 +107,7 @@ pub fn Engine.held(self, code: Code) -> Place? {
 }
 
 pub fn Engine.generate(edit self, code: Code, edit list: MoveList) {
-  claim @has_board_of(old self)
+  claim @has_state_of(old self)
   claim if (old self).is_tidy() { identical(self, old self) }
   claim is_legal_list(list, code)
 
@@ -149,7 +149,7 @@ pub fn Engine.routes_where(
   edit list: MoveList,
   is_wanted: fn(Route) -> Bool,
 ) {
-  claim @has_board_of(old self)
+  claim @has_state_of(old self)
   claim if (old self).is_tidy() { identical(self, old self) }
 
   match edit self {
@@ -178,7 +178,8 @@ pub fn Engine.count_positions(self, code: Code, depth: Size) -> Int fails TooMan
   }
 }
 
-pub spec fn Engine.has_board_of(self, other: Engine) -> Bool {
+// Whether the pieces, the side to move and the runs are the same.
+pub spec fn Engine.has_state_of(self, other: Engine) -> Bool {
   match (self, other) {
     (:small(a), :small(b)) => a.setup == b.setup and a.turn == b.turn and a.runs == b.runs
     (:medium(a), :medium(b)) => a.setup == b.setup and a.turn == b.turn and a.runs == b.runs

@@ -125,11 +125,11 @@ pub fn Game.set_fen(edit self, fen: Str) fails BadPosition {
   @set_position(Position.from_fen(@board(), fen))
 }
 
-// Lists the legal moves, of which a drawn game has none. The machine works on the game's own board,
-// and leaves it as it was.
+// Lists the legal moves, of which a drawn game has none. The machine explores them on a grid of its
+// own, so the game's board stays as it was.
 pub fn Game.legal_moves(edit self) -> List<Move> {
   claim terminates
-  claim @has_board_of(old self)
+  claim @has_state_of(old self)
   claim if @fresh_moves() returns legal { result == legal }
   claim every move in result { move.takes_each_once() }
   claim all_differ(result)
@@ -146,7 +146,7 @@ pub fn Game.legal_moves(edit self) -> List<Move> {
 }
 
 inline fn Game.list_legal(edit self) {
-  claim @has_board_of(old self) and @is_listed
+  claim @has_state_of(old self) and @is_listed
 
   if @is_listed { return }
   @legal.clear()
@@ -157,7 +157,7 @@ inline fn Game.list_legal(edit self) {
 
 // Says whether the game is going on, who won, or why it's drawn.
 pub fn Game.outcome(edit self) -> Outcome {
-  claim @has_board_of(old self)
+  claim @has_state_of(old self)
   claim if @fresh_moves() returns legal { (result == :going_on) == (legal.size > 0) }
 
   // A side loses just if it has no move, whatever the draws say.
@@ -190,7 +190,7 @@ fn Game.ending(self) -> Rejection {
 // to them. This is the count that's known as perft. It obeys the walk limits, and ignores draws. It
 // fails if that doesn't fit in an Int.
 pub fn Game.count_positions(edit self, depth: Size) -> Int fails TooManyPositions {
-  claim @has_board_of(old self)
+  claim @has_state_of(old self)
 
   @engine.count_positions(@code, depth)
 }
@@ -199,7 +199,7 @@ pub fn Game.count_positions(edit self, depth: Size) -> Int fails TooManyPosition
 // none.
 pub fn Game.check(edit self, text: Str) -> Move fails Rejection {
   claim terminates
-  claim @has_board_of(old self)
+  claim @has_state_of(old self)
 
   // Only a legal move is accepted.
   claim if (old self).fresh_moves() returns legal and succeeds {
@@ -229,7 +229,7 @@ pub fn Game.check(edit self, text: Str) -> Move fails Rejection {
 // Checks a written move and plays it. If it's rejected, the game stays as it was.
 pub fn Game.play(edit self, text: Str) -> Move fails Rejection {
   claim terminates
-  claim if fails { @has_board_of(old self) }
+  claim if fails { @has_state_of(old self) }
 
   // Only a legal move is accepted.
   claim if (old self).fresh_moves() returns legal and succeeds {
@@ -264,7 +264,7 @@ pub fn Game.play(edit self, text: Str) -> Move fails Rejection {
 // what it does, and not by how it's written.
 pub fn Game.play_move(edit self, move: Move) fails Rejection {
   claim terminates
-  claim if fails { @has_board_of(old self) }
+  claim if fails { @has_state_of(old self) }
 
   // Just the legal moves are accepted.
   claim if (old self).fresh_moves() returns legal { succeeds == move.is_among(legal) }
@@ -316,12 +316,12 @@ pub fn Game.history(self) -> List<Move> { @past.turns.map(turn => turn.move) }
 // Takes back the last move, and returns it.
 pub fn Game.take_back(edit self) -> ignorable Move fails NothingToTakeBack {
   claim fails == (old @past.turns).is_empty()
-  claim if fails { @has_board_of(old self) }
+  claim if fails { @has_state_of(old self) }
 
   // The game is as it was before that move.
   claim if succeeds {
     every before: Game {
-      if (old self).remembers(before, result) { @has_board_of(before) }
+      if (old self).remembers(before, result) { @has_state_of(before) }
     }
   }
 
@@ -365,7 +365,7 @@ internal fn Game.play_by_ends(edit self, text: Str) fails Rejection {
 
 // Returns the route that a text means, and the legal move that has its effects.
 inline fn Game.judge(edit self, text: Str) -> (Move, ListedMove) fails Rejection {
-  claim @has_board_of(old self)
+  claim @has_state_of(old self)
   claim if succeeds { @is_verdict(result.0, result.1) }
   claim if fails rejection {
     rejection.shown().is_empty() or (@is_listed and shows_only(rejection, @legal, @code))
@@ -403,7 +403,7 @@ inline fn Game.is_only_reading(self, index: Int, written: Written) -> Bool {
 // moves.
 fn Game.judge_routes(edit self, written: Written) -> (Move, ListedMove) fails Rejection {
   proved require @is_listed
-  claim @has_board_of(old self) and @is_listed
+  claim @has_state_of(old self) and @is_listed
   claim if succeeds { @is_verdict(result.0, result.1) }
   claim if fails rejection {
     shows_only(rejection, @legal, @code) and @answers_smaller(rejection, written)
@@ -435,7 +435,7 @@ fn Game.judge_routes(edit self, written: Written) -> (Move, ListedMove) fails Re
 
 fn Game.explain(edit self, written: Written) -> Rejection {
   proved require @is_listed
-  claim @has_board_of(old self)
+  claim @has_state_of(old self)
   claim shows_only(result, @legal, @code) and @answers_smaller(result, written)
 
   if @legal.moves.is_empty() { return @ending() }
@@ -496,7 +496,7 @@ pub proof fn only_effects_are_explained(game: Game, one: Move, other: Move, ends
 
 // Whether the rules, the position, the runs and the history are the same. The rest of a game is
 // scratch space, or is claimed to follow from those.
-spec fn Game.has_board_of(self, other: Game) -> Bool {
+spec fn Game.has_state_of(self, other: Game) -> Bool {
   identical(@engine, other.engine)
     and identical(@code, other.code)
     and @past.turns == other.past.turns

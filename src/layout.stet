@@ -135,9 +135,9 @@ pub fn Layout.places_where(self, passes: fn(Square) -> Bool) -> Mask {
 }
 
 // Single steps are listed a band of the board at a time. A band is 64 places of rows that are
-// padded by `reach`, the most files or ranks that one step crosses. Any bands would give the same
-// moves, but their order decides what a rejection shows, so these are the ones that it has always
-// had.
+// padded by `reach`, the most files or ranks that one step crosses. The bands only decide the order
+// of the moves. A caller sees that order in `legal_moves` and in rejections, so another length or
+// padding would change answers, which tests/answers.tests would catch.
 pub fn Layout.bands(self, board: Board, reach: Int) -> List<Mask> {
   stride = (max(board.files, reach + 1) + reach) | 1
   length = 64 * @squares_per_place

@@ -3,7 +3,7 @@ import cpu/simd512
 import ./batch { Batch, Family }
 import ./board { Side }
 import ./bytecode { Code }
-import ./frontier { Entry }
+import ./frontier { Entry, has_walk_limit }
 import ./generator { Generator }
 import ./lines { Lines }
 import ./move_list { MoveList }
@@ -46,7 +46,7 @@ simd fn Expander.count_batches(edit self, code: Code, entries: [Entry<n, r>], tu
     batch = Batch.of(code, chunk, turn)
     captures = batch.captures(code)
     var unsure = copy captures.unsure
-    if r > 0 {
+    if has_walk_limit<r>() {
       for lane, entry in chunk {
         if entry.runs[Int(turn)].held(code, entry.setup, turn) is not none {
           unsure.words[lane] = 1
@@ -76,7 +76,7 @@ simd fn Expander.expand_batches(
     batch = Batch.of(code, chunk, turn)
     captures = batch.captures(code)
     var skipped = captures.unsure.either(captures.going_on)
-    if r > 0 { skipped = skipped.either(batch.limited(code)) }
+    if has_walk_limit<r>() { skipped = skipped.either(batch.limited(code)) }
     batch.for_each_jump(
       code,
       skipped,
@@ -116,7 +116,7 @@ inline fn add_children<n, r>(
     (white, black) = if side == 0 { (own, enemy) } else { (enemy, own) }
     for_each_bit(left.used_lanes(), lane => {
       var runs = parents[lane].runs
-      if r > 0 { runs[side] = Run {} }
+      if has_walk_limit<r>() { runs[side] = Run {} }
       children.push(Entry {
         setup: Setup<n>.of_words(white.words[lane], black.words[lane], second.words[lane]),
         runs,
@@ -138,7 +138,7 @@ fn Expander.expand_one(
   @list_moves(code, parent, turn)
   for move in @list.moves {
     var runs = parent.runs
-    if r > 0 { runs.copy_from(@generator.runs_after(code, move)) }
+    if has_walk_limit<r>() { runs.copy_from(@generator.runs_after(code, move)) }
     children.push(Entry { setup: @generator.after(@list, move), runs, lines: parent.lines })
   }
 }
@@ -150,6 +150,6 @@ fn Expander.count_one(edit self, code: Code, entry: Entry<n, r>, turn: Side) -> 
 
 fn Expander.list_moves(edit self, code: Code, entry: Entry<n, r>, turn: Side) {
   (@generator.setup, @generator.turn) = (entry.setup, turn)
-  if r > 0 { @generator.runs.copy_from(entry.runs) }
+  if has_walk_limit<r>() { @generator.runs.copy_from(entry.runs) }
   @generator.generate(code, edit @list)
 }

@@ -8,6 +8,9 @@ import ./setup { Setup }
 // `r` is 2 under a walk limit, for each side's run. Otherwise it's 0, and the runs cost nothing.
 pub data Entry<n, r> { setup: Setup<n>, runs: [Run; r], lines: Lines }
 
+// Whether entries with `r` runs are under a walk limit. That's known when the code is compiled.
+pub inline fn has_walk_limit<r>() -> Bool { r > 0 }
+
 inline fn Entry.is_at(self, setup: Setup<n>, runs: [Run; r]) -> Bool {
   @setup == setup and @runs == runs
 }

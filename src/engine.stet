@@ -7,6 +7,7 @@ import ./generator { Generator }
 import ./machine { Route }
 import ./move_list { ListedMove, MoveList }
 import ./places { Place, max_words }
+import ./position { Kind }
 import ./runs { Runs, no_runs }
 import ./setup { Setup, Tag, has_room, narrowed }
 import ./verifier { Purpose }
@@ -96,6 +97,8 @@ pub fn Engine.tag_at(self, at: Place) -> Tag {
     :large(inner) => inner.setup.tag_at(at)
   }
 }
+
+pub fn Engine.kind_at(self, code: Code, at: Place) -> Kind { code.pieces[@tag_at(at)].kind }
 
 // The place of the piece that the walk limit keeps from walking now.
 pub fn Engine.held(self, code: Code) -> Place? {

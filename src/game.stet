@@ -1,25 +1,23 @@
 // A position under one variant's rules, and the moves that led to it.
-import ./board { Board, Side, whereabouts }
+import ./board { Board, whereabouts }
 import ./bytecode { Code }
 import ./counting { TooManyPositions }
+import ./diagram { engine_at, fen_of, position_of }
 import ./effect { Effect }
 import ./engine { Engine, is_legal_list }
 import ./history { History, NothingToTakeBack, is_repetition }
 import ./move { Move, all_differ }
 import ./move_list { ListedMove, MoveList }
 import ./notation {
-  Written, has_effect, has_effects_of, is_listed_in, unpack, unpack_all, unpack_as,
-  unpack_plain_walk,
+  Written, has_effect, has_effects_of, unpack, unpack_all, unpack_as, unpack_plain_walk,
 }
 import ./outcome { Draw, Outcome }
-import ./places { Place, max_words }
-import ./position { BadPosition, Kind, Piece, Position, man }
+import ./position { BadPosition, Position }
 import ./readings { attempts_at, find_readings, moves_between }
 import ./record { Fault, replay }
 import ./referee {
   Rejection, impossibility, in_best_order, obstacle, over_limit, overruled, shows_only,
 }
-import ./setup { Setup }
 import ./short_captures { shorten_captures }
 import ./variant { Flaw, Variant, code_of }
 
@@ -61,30 +59,11 @@ pub fn Game.new(variant: Variant) -> Game fails Flaw {
   Game { code, engine }
 }
 
-fn engine_at(code: Code, position: Position) -> Engine {
-  var setup = Setup<max_words>.empty()
-  for square, piece in position.pieces {
-    tag = code.find_tag(piece.kind) else panic("a game has only its variant's pieces")
-    setup.put(code.layout.place(square), piece.side, tag)
-  }
-
-  Engine.new(code, setup, position.turn)
-}
-
 pub fn Game.board(self) -> read Board { @code.board }
 
-pub fn Game.position(self) -> Position {
-  var position = Position { turn: @engine.turn() }
-  @code.layout.playable.for_each(at => {
-    if @engine.side_at(at) is some(side) {
-      position.pieces[@code.layout.square(at)] = Piece { side, kind: @kind_at(at) }
-    }
-  })
+pub fn Game.position(self) -> Position { position_of(@code, @engine) }
 
-  position
-}
-
-fn Game.kind_at(self, at: Place) -> Kind { @code.pieces[@engine.tag_at(at)].kind }
+pub fn Game.fen(self) -> Text { fen_of(@code, @engine) }
 
 // Sets up a position, and starts a new history. If that's refused, the game stays as it was.
 pub fn Game.set_position(edit self, position: Position) fails BadPosition {
@@ -98,24 +77,6 @@ pub fn Game.set_position(edit self, position: Position) fails BadPosition {
   @engine = engine_at(@code, position)
   @past = History.new()
   @is_listed = false
-}
-
-pub fn Game.fen(self) -> Text {
-  var letters = List<Ascii>()
-  letters.reserve(64)
-  letters.push(@engine.turn().title[0])
-  for side in Side.all {
-    letters.extend([':', side.title[0]])
-    for at in @code.layout.in_order {
-      if @engine.side_at(at) != side { continue }
-      if @kind_at(at) != man { letters.push(@kind_at(at)) }
-      @code.layout.add_name(at, ',', edit letters)
-    }
-
-    if letters.last() == ',' { letters.pop() }
-  }
-
-  Text.of(letters)
 }
 
 // Sets up a position from text such as "W:W31-35,K50:B1,2".
@@ -304,7 +265,7 @@ pub fn Game.play_move(edit self, move: Move) fails Rejection {
 }
 
 fn Game.make(edit self, listed: ListedMove, take move: Move) {
-  (before, mover) = (@engine.snapshot(), @kind_at(listed.from))
+  (before, mover) = (@engine.snapshot(), @engine.kind_at(@code, listed.from))
   @engine.make(@code, @legal, listed)
   @past.push(@code.draws, before, move, mover, @engine.snapshot())
   @is_listed = false

@@ -4,7 +4,7 @@ import ./bytecode { Code }
 import ./counting { TooManyPositions }
 import ./effect { Effect }
 import ./generator { Generator }
-import ./machine { Route }
+import ./machine { Route, Search }
 import ./move_list { ListedMove, MoveList }
 import ./places { Place, max_words }
 import ./position { Kind }
@@ -143,23 +143,41 @@ pub fn Engine.fresh_list(self, code: Code) -> MoveList {
   list
 }
 
+pub fn Engine.for_each_route(
+  edit self,
+  code: Code,
+  start: Place,
+  purpose: Purpose,
+  search: Search,
+  visit: fn(Route, Tag),
+) {
+  claim @has_state_of(old self)
+  claim if (old self).is_tidy() { identical(self, old self) }
+
+  match edit self {
+    :small(inner) => inner.for_each_route(code, start, purpose, search, visit)
+    :medium(inner) => inner.for_each_route(code, start, purpose, search, visit)
+    :large(inner) => inner.for_each_route(code, start, purpose, search, visit)
+  }
+}
+
+// Replaces the list's moves with those of some of one piece's routes.
 pub fn Engine.routes_where(
   edit self,
   code: Code,
   start: Place,
   purpose: Purpose,
-  is_lenient: Bool,
+  search: Search,
   edit list: MoveList,
   is_wanted: fn(Route) -> Bool,
 ) {
   claim @has_state_of(old self)
   claim if (old self).is_tidy() { identical(self, old self) }
 
-  match edit self {
-    :small(inner) => inner.routes_where(code, start, purpose, is_lenient, edit list, is_wanted)
-    :medium(inner) => inner.routes_where(code, start, purpose, is_lenient, edit list, is_wanted)
-    :large(inner) => inner.routes_where(code, start, purpose, is_lenient, edit list, is_wanted)
-  }
+  list.clear()
+  @for_each_route(code, start, purpose, search, (route, becomes) => {
+    if is_wanted(route) { list.add(start, route, becomes) }
+  })
 }
 
 pub fn Engine.make(edit self, code: Code, list: MoveList, move: ListedMove) {

@@ -370,7 +370,7 @@ fn Game.judge_routes(edit self, written: Written) -> (Move, ListedMove) fails Re
     shows_only(rejection, @legal, @code) and @answers_smaller(rejection, written)
   }
 
-  find_readings(@code, edit @engine, written, is_lenient: false, readings: edit @readings)
+  find_readings(@code, edit @engine, written, :strict, edit @readings)
   var found = List<(Int, ListedMove)>()
   for move in @legal.moves {
     invariant every pair in found {
@@ -403,7 +403,7 @@ fn Game.explain(edit self, written: Written) -> Rejection {
   if obstacle(written, @code, @engine) is some(rejection) { return rejection }
 
   @readings.clear()
-  find_readings(@code, edit @engine, written, is_lenient: true, readings: edit @readings)
+  find_readings(@code, edit @engine, written, :lenient, edit @readings)
   if @readings.moves.is_empty() { return impossibility(written, @legal, @code, @engine) }
 
   // The longest may be a route that its own rule forbids, and that no legal move overrules.

@@ -5,7 +5,7 @@ import ./bytecode { Code, seen_by }
 import ./effect { Effect }
 import ./grid { Grid }
 import ./heading { Heading }
-import ./machine { Machine, Mover, Route, jumps_at }
+import ./machine { Machine, Mover, Route, Search, jumps_at }
 import ./move_list { ListedMove, MoveList }
 import ./places { Place, Places, for_each_bit, narrowed }
 import ./ranking { Ranking }
@@ -458,28 +458,24 @@ fn Generator.add_walks(edit self, code: Code, mover: Mover, edit list: MoveList)
   }
 }
 
-// Replaces the list's moves with some of one piece's routes, whatever the priorities say of them.
-// The piece has to be of the side to move.
-pub fn Generator.routes_where(
+// Visits one piece's routes, whatever the priorities say of them, each with the tag that it leaves
+// the piece with. The piece has to be of the side to move.
+pub fn Generator.for_each_route(
   edit self,
   code: Code,
   start: Place,
   purpose: Purpose,
-  is_lenient: Bool,
-  edit list: MoveList,
-  is_wanted: fn(Route) -> Bool,
+  search: Search,
+  visit: fn(Route, Tag),
 ) {
   claim identical(self, Generator.new(old @setup, old @turn, old @runs))
 
-  list.clear()
   @set_up_grid(code)
   mover = Mover { at: start, side: @turn, tag: @setup.tag_at(start) }
-  @machine.is_lenient = is_lenient
+  @machine.search = search
   for entry in code.pieces[mover.tag].entries(purpose) {
     @machine.run(code, @setup, edit @grid, entry, mover, route => {
-      if is_wanted(route) {
-        list.add(mover.at, route, code.promoted(route.tag, mover.side, route.to))
-      }
+      visit(route, code.promoted(route.tag, mover.side, route.to))
     })
   }
 

@@ -40,10 +40,13 @@ data Registers { address: Address, at: Place, bearing: Bearing, tag: Tag }
 // A way to go on that hasn't been tried yet. A fallback is the second way of a `prefer`.
 data Choice { registers: Registers, trail_size: u16, landing_count: u32, is_fallback: Bool }
 
-// A lenient machine goes both ways at a `prefer`, and so also finds the captures that stop too
-// soon. The choices below `fruitful` were made on the way to a route that finished.
+// A lenient search goes both ways at a `prefer`, and so also finds the routes that a rule forbids,
+// such as a capture that stops too soon.
+pub type Search = strict | lenient
+
+// The choices below `fruitful` were made on the way to a route that finished.
 pub type Machine {
-  pub is_lenient: Bool = false,
+  pub search: Search = :strict,
   choices: List<Choice> = [],
   landings: List<Place> = [],
   fruitful: Size = 0,
@@ -54,7 +57,7 @@ pub fn Machine.new() -> Machine { Machine {} }
 pub inline fn Machine.reset(edit self) {
   claim identical(self, Machine.new())
 
-  @is_lenient = false
+  @search = :strict
   @choices.clear()
   @landings.clear()
   @fruitful = 0
@@ -154,7 +157,7 @@ inline fn Machine.execute<n>(
     :jump(address) => now.address = address
     :fork(address) => @save(grid, Registers { ..now, address })
     :prefer(address) => {
-      @save(grid, now, is_fallback: not @is_lenient)
+      @save(grid, now, is_fallback: @search is :strict)
       now.address = address
     }
     :finish => {

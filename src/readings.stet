@@ -1,6 +1,7 @@
 // Finds the routes that a written move could mean, whether or not they're legal.
 import ./bytecode { Code }
 import ./engine { Engine }
+import ./machine { Search }
 import ./move_list { MoveList }
 import ./notation { Written }
 
@@ -11,7 +12,7 @@ pub fn find_readings(
   code: Code,
   edit engine: Engine,
   written: Written,
-  is_lenient: Bool,
+  search: Search,
   edit readings: MoveList,
 ) {
   claim if (old engine).is_tidy() { identical(engine, old engine) }
@@ -20,16 +21,16 @@ pub fn find_readings(
   var is_short = false
   if via.is_empty() {
     var arrives = false
-    engine.routes_where(code, from, purpose, true, edit readings, route => {
+    engine.routes_where(code, from, purpose, :lenient, edit readings, route => {
       arrives |= route.to == to
       route.to == to and route.via().is_empty()
     })
 
     is_short = arrives and readings.moves.is_empty()
-    if is_lenient and not is_short { return }
+    if search is :lenient and not is_short { return }
   }
 
-  engine.routes_where(code, from, purpose, is_lenient, edit readings, route => {
+  engine.routes_where(code, from, purpose, search, edit readings, route => {
     route.to == to and (is_short or route.via() == via)
   })
 }
@@ -38,13 +39,13 @@ pub fn find_readings(
 pub fn moves_between(code: Code, engine: Engine, ends: Written) -> MoveList {
   var scratch = copy engine, moves = MoveList.new()
   Written { purpose, from, to, .. } = ends
-  scratch.routes_where(code, from, purpose, true, edit moves, route => route.to == to)
+  scratch.routes_where(code, from, purpose, :lenient, edit moves, route => route.to == to)
   moves
 }
 
 // The lenient readings, for claims to name.
 pub fn attempts_at(code: Code, engine: Engine, written: Written) -> MoveList {
   var scratch = copy engine, readings = MoveList.new()
-  find_readings(code, edit scratch, written, true, edit readings)
+  find_readings(code, edit scratch, written, :lenient, edit readings)
   readings
 }

@@ -2,6 +2,7 @@
 import ./board { Side, Square }
 import ./bytecode { Code }
 import ./engine { Engine }
+import ./machine { Search }
 import ./move { Move }
 import ./move_list { MoveList }
 import ./notation { Written, is_listed_in, unpack, unpack_all }
@@ -124,17 +125,15 @@ pub fn in_best_order(possible: MoveList, index: Int, code: Code, engine: Engine)
   if move.captured.size < 2 or not code.priorities.has(:strongest_first) { return move }
 
   from = possible.moves[index].from
-  var scratch = copy engine, unused = MoveList.new()
-  for is_lenient in [false, true] {
+  var scratch = copy engine
+  for search in [Search.strict, :lenient] {
     var best: Move? = none
-    scratch.routes_where(code, from, :capture, is_lenient, edit unused, route => {
+    scratch.for_each_route(code, from, :capture, search, (route, becomes) => {
       invariant if best is some(found) { found.captured.size == move.captured.size }
 
-      becomes = code.promoted(route.tag, engine.turn(), route.to)
-      if possible.find(from, route.to, route.victims, becomes) != index { return false }
+      if possible.find(from, route.to, route.victims, becomes) != index { return }
       other = Move { ..move, captured: route.victims.map(at => code.layout.square(at)) }
       if best.map(found => outranks(other, found, code, engine)) else true { best = other }
-      false
     })
 
     if best is some(found) { return found }

@@ -1,6 +1,7 @@
 // Finds the legal captures that can be written by their ends.
 import ./bytecode { Code }
 import ./engine { Engine }
+import ./machine { Search }
 import ./move_list { ListedMove, MoveList }
 import ./places { Place }
 
@@ -33,7 +34,7 @@ pub fn shorten_captures(code: Code, engine: Engine, edit legal: MoveList) {
     if not move.is_capture or sharing[(move.from, move.to)] > 1 { continue }
     if not legal.via_of(move).is_empty() {
       jumps = jumps_by_piece.get_or_insert_by(move.from, () => {
-        single_jumps(code, engine, move.from, is_lenient: true)
+        single_jumps(code, engine, move.from, :lenient)
       })
 
       if is_hidden_by(jumps, move, legal, code, engine) { continue }
@@ -53,7 +54,7 @@ fn is_hidden_by(
 ) -> Bool {
   if not jumps.moves.any(jump => jump.to == move.to) { return false }
   if not has_like(jumps, move, legal) { return true }
-  not has_like(single_jumps(code, engine, move.from, is_lenient: false), move, legal)
+  not has_like(single_jumps(code, engine, move.from, :strict), move, legal)
 }
 
 fn has_like(jumps: MoveList, move: ListedMove, legal: MoveList) -> Bool {
@@ -61,16 +62,9 @@ fn has_like(jumps: MoveList, move: ListedMove, legal: MoveList) -> Bool {
 }
 
 // A piece's captures that have no landings to write, whatever the priorities say of them.
-fn single_jumps(code: Code, engine: Engine, from: Place, is_lenient: Bool) -> MoveList {
+fn single_jumps(code: Code, engine: Engine, from: Place, search: Search) -> MoveList {
   var scratch = copy engine, jumps = MoveList.new()
-  scratch.routes_where(
-    code,
-    from,
-    :capture,
-    is_lenient,
-    edit jumps,
-    route => route.via().is_empty(),
-  )
+  scratch.routes_where(code, from, :capture, search, edit jumps, route => route.via().is_empty())
   jumps
 }
 

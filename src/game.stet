@@ -3,7 +3,6 @@ import ./board { Board, whereabouts }
 import ./bytecode { Code }
 import ./counting { TooManyPositions }
 import ./diagram { engine_at, fen_of, position_of }
-import ./effect { Effect }
 import ./engine { Engine, is_legal_list }
 import ./history { History, NothingToTakeBack, is_repetition }
 import ./move { Move, all_differ }
@@ -16,7 +15,7 @@ import ./position { BadPosition, Position }
 import ./readings { attempts_at, find_readings, moves_between }
 import ./record { Fault, replay }
 import ./referee {
-  Rejection, impossibility, in_best_order, obstacle, over_limit, overruled, shows_only,
+  Rejection, answers_smaller, explain_move, explain_text, shows_only, standing_draw,
 }
 import ./short_captures { shorten_captures }
 import ./variant { Flaw, Variant, code_of }
@@ -133,18 +132,8 @@ pub fn Game.outcome(edit self) -> Outcome {
 
   @list_legal()
   if not @legal.moves.is_empty() { return :going_on }
-  if @draw() is some(draw) { :drawn(draw) } else { :won(@engine.turn().opponent()) }
-}
-
-// A side with no move loses, even where a draw would apply.
-fn Game.draw(self) -> Draw? {
-  draw = try @past.draw()
-  if @engine.fresh_list(@code).moves.is_empty() { none } else { draw }
-}
-
-// Why no move is legal.
-fn Game.ending(self) -> Rejection {
-  if @draw() is some(draw) { :drawn(draw) } else { :game_over(@engine.turn()) }
+  if standing_draw(@past.draw(), @code, @engine) is some(draw) { return :drawn(draw) }
+  :won(@engine.turn().opponent())
 }
 
 // Counts the positions that are exactly `depth` moves away, once for each line of play that leads
@@ -260,7 +249,7 @@ pub fn Game.play_move(edit self, move: Move) fails Rejection {
   }
 
   listed = @legal.moves.first_where(other => has_effects_of(move, @code, @legal, other))
-    else fail @explain_move(move, Written.ends_of(@code, move))
+    else fail explain_move(move, Written.ends_of(@code, move), @legal, @past.draw(), @code, @engine)
   @make(listed, unpack(@code, @legal, listed))
 }
 
@@ -333,14 +322,14 @@ inline fn Game.judge(edit self, text: Str) -> (Move, ListedMove) fails Rejection
   }
 
   claim if Written.parse(@code, text) returns parsed and fails rejection {
-    @is_listed and @answers_smaller(rejection, parsed)
+    @is_listed and answers_smaller(rejection, parsed, @legal, @code, @engine)
   }
 
   written = Written.parse(@code, text)
   @list_legal()
 
   index = @legal.moves.find_where(move => (move.from == written.from) & (move.to == written.to))
-    else fail @explain(written)
+    else fail explain_text(written, @legal, @past.draw(), @code, edit @engine, edit @readings)
   if not @is_only_reading(index, written) { return @judge_routes(written) }
   move = @legal.moves[index]
   if move.is_plain_walk() { return (unpack_plain_walk(@code, move), move) }
@@ -367,7 +356,8 @@ fn Game.judge_routes(edit self, written: Written) -> (Move, ListedMove) fails Re
   claim @has_state_of(old self) and @is_listed
   claim if succeeds { @is_verdict(result.0, result.1) }
   claim if fails rejection {
-    shows_only(rejection, @legal, @code) and @answers_smaller(rejection, written)
+    shows_only(rejection, @legal, @code)
+      and answers_smaller(rejection, written, @legal, @code, @engine)
   }
 
   find_readings(@code, edit @engine, written, :strict, edit @readings)
@@ -389,70 +379,12 @@ fn Game.judge_routes(edit self, written: Written) -> (Move, ListedMove) fails Re
     return (unpack_as(@code, @readings, @readings.moves[index], move.is_short), move)
   }
 
-  if found.is_empty() { fail @explain(written) }
+  if found.is_empty() {
+    fail explain_text(written, @legal, @past.draw(), @code, edit @engine, edit @readings)
+  }
+
   indexes = found.map(pair => pair.0).sorted()
   fail :ambiguous(indexes.map(index => unpack(@code, @readings, @readings.moves[index])))
-}
-
-fn Game.explain(edit self, written: Written) -> Rejection {
-  proved require @is_listed
-  claim @has_state_of(old self)
-  claim shows_only(result, @legal, @code) and @answers_smaller(result, written)
-
-  if @legal.moves.is_empty() { return @ending() }
-  if obstacle(written, @code, @engine) is some(rejection) { return rejection }
-
-  @readings.clear()
-  find_readings(@code, edit @engine, written, :lenient, edit @readings)
-  if @readings.moves.is_empty() { return impossibility(written, @legal, @code, @engine) }
-
-  // The longest may be a route that its own rule forbids, and that no legal move overrules.
-  legal = unpack_all(@code, @legal)
-  longest_first = @readings.moves.sorted_by(move => -@readings.victims_of(move).size)
-  for done, reading in longest_first {
-    invariant every k in 0..done { not @is_too_small(@readings.effect_of(longest_first[k])) }
-
-    attempt = unpack(@code, @readings, reading)
-    if overruled(attempt, legal, @code, @engine) is some(rejection) { return rejection }
-  }
-
-  over_limit(written, @code, @engine) else impossibility(written, @legal, @code, @engine)
-}
-
-fn Game.explain_move(self, move: Move, ends: Written) -> Rejection {
-  proved require @is_listed
-  claim shows_only(result, @legal, @code)
-
-  if @legal.moves.is_empty() { return @ending() }
-  if obstacle(ends, @code, @engine) is some(rejection) { return rejection }
-
-  possible = moves_between(@code, @engine, ends)
-  found = possible.moves.find_where(other => has_effects_of(move, @code, possible, other))
-  @explain_found(possible, found, ends)
-}
-
-// Explains a move by its index among the possible ones, if it has one. This isn't given the move
-// itself, so the order of its victims can't affect the reason.
-fn Game.explain_found(self, possible: MoveList, found: Int?, ends: Written) -> Rejection {
-  if found is some(index) {
-    attempt = in_best_order(possible, index, @code, @engine)
-    if overruled(attempt, unpack_all(@code, @legal), @code, @engine) is some(rejection) {
-      return rejection
-    }
-
-    if over_limit(ends, @code, @engine) is some(rejection) { return rejection }
-  }
-
-  impossibility(ends, @legal, @code, @engine)
-}
-
-// A move is given the same reason in whatever order it names its captured pieces.
-pub proof fn only_effects_are_explained(game: Game, one: Move, other: Move, ends: Written) {
-  require one.is_like(other), game.is_listed
-  claim if game.explain_move(one, ends) returns first
-      and game.explain_move(other, ends) returns second {
-    first == second
-  }
 }
 
 // Whether the rules, the position, the runs and the history are the same. The rest of a game is
@@ -514,18 +446,3 @@ fn Game.attempts_between(self, move: Move) -> List<Move> {
 }
 
 spec fn Game.needs_largest(self) -> Bool { @code.priorities.first() == :most_pieces }
-
-spec fn Game.is_too_small(self, attempt: Effect) -> Bool {
-  @needs_largest()
-    and any i in 0..@legal.moves.size { 0 < attempt.victims.size < @legal.effect(i).victims.size }
-}
-
-// Whether a rejection shows a larger capture than each smaller one that the player may have meant.
-spec fn Game.answers_smaller(self, rejection: Rejection, written: Written) -> Bool {
-  if @legal.moves.is_empty() or @engine.side_at(written.from) != @engine.turn() { return true }
-  attempts = attempts_at(@code, @engine, written)
-  every i in 0..attempts.moves.size {
-    attempt = attempts.effect(i)
-    if @is_too_small(attempt) { rejection.shows_more_than(attempt.victims.size) }
-  }
-}

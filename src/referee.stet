@@ -5,9 +5,10 @@ import ./engine { Engine }
 import ./machine { Search }
 import ./move { Move }
 import ./move_list { MoveList }
-import ./notation { Written, is_listed_in, unpack, unpack_all }
+import ./notation { Written, has_effects_of, is_listed_in, unpack, unpack_all }
 import ./outcome { Draw, Outcome }
 import ./priority { Haul, Priority, Value }
+import ./readings { attempts_at, find_readings, moves_between }
 
 // Every Move that a rejection holds is a legal one.
 pub type Rejection =
@@ -76,15 +77,95 @@ fn alternatives(moves: [Move]) -> Text {
   text
 }
 
+// Why a text is rejected, if it means no legal move. `readings` is only passed to reuse its memory.
+pub fn explain_text(
+  written: Written,
+  legal: MoveList,
+  draw: Draw?,
+  code: Code,
+  edit engine: Engine,
+  edit readings: MoveList,
+) -> Rejection {
+  proved require engine.is_tidy()
+  claim identical(engine, old engine)
+  claim shows_only(result, legal, code) and answers_smaller(result, written, legal, code, engine)
+
+  if obstacle(written, legal, draw, code, engine) is some(rejection) { return rejection }
+
+  readings.clear()
+  find_readings(code, edit engine, written, :lenient, edit readings)
+  var attempts = unpack_all(code, readings)
+  attempts.sort_by(attempt => -attempt.captured.size)
+  explain_attempts(attempts, written, legal, code, engine)
+}
+
+// Why a move that's handed over is rejected, if no legal move has its effects.
+pub fn explain_move(
+  move: Move,
+  ends: Written,
+  legal: MoveList,
+  draw: Draw?,
+  code: Code,
+  engine: Engine,
+) -> Rejection {
+  claim shows_only(result, legal, code)
+
+  if obstacle(ends, legal, draw, code, engine) is some(rejection) { return rejection }
+
+  possible = moves_between(code, engine, ends)
+  found = possible.moves.find_where(other => has_effects_of(move, code, possible, other))
+  var attempts = List<Move>()
+  if found is some(index) { attempts.push(in_best_order(possible, index, code, engine)) }
+  explain_attempts(attempts, ends, legal, code, engine)
+}
+
 // The reason that's plain from the board, without asking how the piece moves.
-pub fn obstacle(written: Written, code: Code, engine: Engine) -> Rejection? {
+fn obstacle(
+  written: Written,
+  legal: MoveList,
+  draw: Draw?,
+  code: Code,
+  engine: Engine,
+) -> Rejection? {
+  if legal.moves.is_empty() {
+    if standing_draw(draw, code, engine) is some(reason) { return :drawn(reason) }
+    return :game_over(engine.turn())
+  }
+
   side = engine.side_at(written.from) else return :no_piece(code.layout.name(written.from))
   if side != engine.turn() { return :not_your_turn(engine.turn()) }
   none
 }
 
+// The draw that a game's history has reached, unless the side to move has no move, and so loses.
+pub fn standing_draw(draw: Draw?, code: Code, engine: Engine) -> Draw? {
+  if draw is none or engine.fresh_list(code).moves.is_empty() { none } else { draw }
+}
+
+// The reason that comes from how the piece moves. The attempts are what the player may have meant,
+// among the moves that are within its powers, and the first that a legal move overrules gives the
+// reason. An earlier one may be a route that its own rule forbids, and that nothing overrules.
+fn explain_attempts(
+  attempts: [Move],
+  written: Written,
+  legal: MoveList,
+  code: Code,
+  engine: Engine,
+) -> Rejection {
+  if attempts.is_empty() { return impossibility(written, legal, code, engine) }
+
+  moves = unpack_all(code, legal)
+  for done, attempt in attempts {
+    invariant every k in 0..done { not is_too_small(attempts[k].captured.size, legal, code) }
+
+    if overruled(attempt, moves, code, engine) is some(rejection) { return rejection }
+  }
+
+  over_limit(written, code, engine) else impossibility(written, legal, code, engine)
+}
+
 // Why a piece may not make a move that's within its powers, if a legal move takes precedence.
-pub fn overruled(attempt: Move, legal: [Move], code: Code, engine: Engine) -> Rejection? {
+fn overruled(attempt: Move, legal: [Move], code: Code, engine: Engine) -> Rejection? {
   // Where the largest capture is required, a smaller one is rejected with a larger one shown.
   claim if code.priorities.first() == :most_pieces
       and attempt.is_capture()
@@ -111,14 +192,14 @@ pub fn overruled(attempt: Move, legal: [Move], code: Code, engine: Engine) -> Re
 }
 
 // Why a piece may not make a walk that's within its powers, if it has walked too often.
-pub fn over_limit(written: Written, code: Code, engine: Engine) -> Rejection? {
+fn over_limit(written: Written, code: Code, engine: Engine) -> Rejection? {
   if written.purpose is :capture or engine.held(code) != written.from { return none }
   :walk_limit(code.pieces[engine.tag_at(written.from)].walk_limit else panic("it's at its limit"))
 }
 
 // One of a piece's possible moves, with its victims in the order of its best ranked route. A route
 // that a `prefer` forbids only counts if the move has no other.
-pub fn in_best_order(possible: MoveList, index: Int, code: Code, engine: Engine) -> Move {
+fn in_best_order(possible: MoveList, index: Int, code: Code, engine: Engine) -> Move {
   claim result.captured.size == possible.effect(index).victims.size
 
   move = unpack(code, possible, possible.moves[index])
@@ -156,7 +237,7 @@ fn value_on(square: Square, code: Code, engine: Engine) -> Value {
 }
 
 // Why a move is beyond its piece's powers.
-pub fn impossibility(written: Written, legal: MoveList, code: Code, engine: Engine) -> Rejection {
+fn impossibility(written: Written, legal: MoveList, code: Code, engine: Engine) -> Rejection {
   claim shows_only(result, legal, code)
 
   if written.to != written.from and engine.side_at(written.to) is not none {
@@ -168,4 +249,43 @@ pub fn impossibility(written: Written, legal: MoveList, code: Code, engine: Engi
   })
 
   :no_such_move(if own.is_empty() { unpack_all(code, legal) } else { own })
+}
+
+// Whether a rejection shows a larger capture than each smaller one that the player may have meant.
+pub spec fn answers_smaller(
+  rejection: Rejection,
+  written: Written,
+  legal: MoveList,
+  code: Code,
+  engine: Engine,
+) -> Bool {
+  if legal.moves.is_empty() or engine.side_at(written.from) != engine.turn() { return true }
+  attempts = attempts_at(code, engine, written)
+  every i in 0..attempts.moves.size {
+    pieces = attempts.effect(i).victims.size
+    if is_too_small(pieces, legal, code) { rejection.shows_more_than(pieces) }
+  }
+}
+
+// Whether the largest capture is required, and one of so many pieces is smaller than a legal one.
+spec fn is_too_small(pieces: Int, legal: MoveList, code: Code) -> Bool {
+  code.priorities.first() == :most_pieces
+    and any i in 0..legal.moves.size { 0 < pieces < legal.effect(i).victims.size }
+}
+
+// A move is given the same reason in whatever order it names its captured pieces.
+pub proof fn only_effects_are_explained(
+  one: Move,
+  other: Move,
+  ends: Written,
+  legal: MoveList,
+  draw: Draw?,
+  code: Code,
+  engine: Engine,
+) {
+  require one.is_like(other)
+  claim if explain_move(one, ends, legal, draw, code, engine) returns first
+      and explain_move(other, ends, legal, draw, code, engine) returns second {
+    first == second
+  }
 }

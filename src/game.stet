@@ -7,12 +7,12 @@ import ./engine { Engine, is_legal_list }
 import ./history { History, NothingToTakeBack, is_repetition }
 import ./move { Move, all_differ }
 import ./move_list { ListedMove, MoveList }
-import ./notation {
-  Written, has_effect, has_effects_of, unpack, unpack_all, unpack_as, unpack_plain_walk,
-}
+import ./notation { Written, has_effect, has_effects_of, unpack, unpack_all }
 import ./outcome { Draw, Outcome }
 import ./position { BadPosition, Position }
-import ./readings { attempts_at, find_readings, moves_between }
+import ./readings {
+  LegalReading, attempts_at, first_with_ends, legal_readings, moves_between, plain_reading,
+}
 import ./record { Fault, replay }
 import ./referee {
   Rejection, answers_smaller, explain_move, explain_text, shows_only, standing_draw,
@@ -173,7 +173,7 @@ pub fn Game.check(edit self, text: Str) -> Move fails Rejection {
     }
   }
 
-  @judge(text).0
+  @judge(text, captures_by_ends: false).move
 }
 
 // Checks a written move and plays it. If it's rejected, the game stays as it was.
@@ -205,9 +205,41 @@ pub fn Game.play(edit self, text: Str) -> Move fails Rejection {
 
   claim if succeeds { @follows(old self, result) and @remembers(old self, result) }
 
-  (move, listed) = @judge(text)
+  @play_text(text, captures_by_ends: false)
+}
+
+// Plays a move as `play` does, with the option that only a record has.
+internal inline fn Game.play_text(edit self, text: Str, captures_by_ends: Bool) -> Move
+    fails Rejection {
+  LegalReading { move, listed } = @judge(text, captures_by_ends)
   @make(listed, move)
   move
+}
+
+// Returns the one legal move that a text means.
+inline fn Game.judge(edit self, text: Str, captures_by_ends: Bool) -> LegalReading fails Rejection {
+  claim @has_state_of(old self)
+  claim if succeeds { @is_listed and result.is_from(@legal, @code) }
+  claim if fails rejection {
+    rejection.shown().is_empty() or (@is_listed and shows_only(rejection, @legal, @code))
+  }
+
+  claim if Written.parse(@code, text) returns parsed and fails rejection {
+    @is_listed and answers_smaller(rejection, parsed, @legal, @code, @engine)
+  }
+
+  written = Written.parse(@code, text)
+  @list_legal()
+  if first_with_ends(@legal, written) is some(first) {
+    if plain_reading(@code, @legal, first, written) is some(reading) { return reading }
+
+    var found =
+      legal_readings(@code, edit @engine, @legal, written, captures_by_ends, edit @readings)
+    if found.size > 1 { fail :ambiguous(found.map(reading => reading.move)) }
+    if found.pop() is some(reading) { return reading }
+  }
+
+  fail explain_text(written, @legal, @past.draw(), @code, edit @engine, edit @readings)
 }
 
 // Plays a move such as `legal_moves` or a rejection gives, in this game or another. It's judged by
@@ -296,97 +328,6 @@ pub fn Game.play_record(edit self, record: Str, captures_by_ends: Bool = false) 
   self = trial
 }
 
-// Plays a move as `play` does, but takes an illegal single jump as the legal capture with its ends.
-// Any other two squares that are the ends of a legal capture are already accepted, or ambiguous.
-internal fn Game.play_by_ends(edit self, text: Str) fails Rejection {
-  _ = @play(text) catch rejection {
-    Written { purpose, from, via, to } = Written.parse(@code, text)
-    if rejection is :ambiguous(_) or purpose is :walk or not via.is_empty() { fail rejection }
-
-    ends = (@code.layout.square(from), @code.layout.square(to))
-    captures = @legal_moves().filter(move => move.is_capture() and (move.from, move.to) == ends)
-    match captures {
-      [] => fail rejection
-      [capture] => @play_move(capture)
-      else => fail :ambiguous(captures)
-    }
-  }
-}
-
-// Returns the route that a text means, and the legal move that has its effects.
-inline fn Game.judge(edit self, text: Str) -> (Move, ListedMove) fails Rejection {
-  claim @has_state_of(old self)
-  claim if succeeds { @is_verdict(result.0, result.1) }
-  claim if fails rejection {
-    rejection.shown().is_empty() or (@is_listed and shows_only(rejection, @legal, @code))
-  }
-
-  claim if Written.parse(@code, text) returns parsed and fails rejection {
-    @is_listed and answers_smaller(rejection, parsed, @legal, @code, @engine)
-  }
-
-  written = Written.parse(@code, text)
-  @list_legal()
-
-  index = @legal.moves.find_where(move => (move.from == written.from) & (move.to == written.to))
-    else fail explain_text(written, @legal, @past.draw(), @code, edit @engine, edit @readings)
-  if not @is_only_reading(index, written) { return @judge_routes(written) }
-  move = @legal.moves[index]
-  if move.is_plain_walk() { return (unpack_plain_walk(@code, move), move) }
-  (unpack(@code, @legal, move), move)
-}
-
-// Whether a text is sure to mean just the first legal move between its squares, by the route that's
-// listed. Under `strongest_first`, an earlier route that's written the same may have ranked lower.
-inline fn Game.is_only_reading(self, index: Int, written: Written) -> Bool {
-  move = @legal.moves[index]
-  if move.is_plain_walk() { return written.purpose is :walk and written.via.is_empty() }
-  move.is_capture == (written.purpose is :capture)
-    and @legal.via_of(move) == written.via
-    and not (@code.priorities.has(:strongest_first) and @legal.victims_of(move).size > 1)
-    and not @legal.moves[index + 1..].any(
-      other => (other.from == move.from) & (other.to == move.to)
-    )
-}
-
-// Judges a text that's short, or takes another route than the listed one, or may mean several
-// moves.
-fn Game.judge_routes(edit self, written: Written) -> (Move, ListedMove) fails Rejection {
-  proved require @is_listed
-  claim @has_state_of(old self) and @is_listed
-  claim if succeeds { @is_verdict(result.0, result.1) }
-  claim if fails rejection {
-    shows_only(rejection, @legal, @code)
-      and answers_smaller(rejection, written, @legal, @code, @engine)
-  }
-
-  find_readings(@code, edit @engine, written, :strict, edit @readings)
-  var found = List<(Int, ListedMove)>()
-  for move in @legal.moves {
-    invariant every pair in found {
-      0 <= pair.0 < @readings.moves.size
-        and @legal.moves.has(pair.1)
-        and @readings.effect(pair.0).is_like(@legal.effect_of(pair.1))
-    }
-
-    if move.from != written.from { continue }
-    if @readings.find(move.from, move.to, @legal.victims_of(move), move.becomes) is some(index) {
-      found.push((index, move))
-    }
-  }
-
-  if found is [(index, move)] {
-    return (unpack_as(@code, @readings, @readings.moves[index], move.is_short), move)
-  }
-
-  if found.is_empty() {
-    fail explain_text(written, @legal, @past.draw(), @code, edit @engine, edit @readings)
-  }
-
-  indexes = found.map(pair => pair.0).sorted()
-  fail :ambiguous(indexes.map(index => unpack(@code, @readings, @readings.moves[index])))
-}
-
 // Whether the rules, the position, the runs and the history are the same. The rest of a game is
 // scratch space, or is claimed to follow from those.
 spec fn Game.has_state_of(self, other: Game) -> Bool {
@@ -413,14 +354,6 @@ fn fresh_list(code: Code, engine: Engine, draw: Draw?) -> MoveList {
   var list = if draw is none { engine.fresh_list(code) } else { MoveList.new() }
   if code.short_captures { shorten_captures(code, engine, edit list) }
   list
-}
-
-// Whether a move is one way to play a listed one.
-spec fn Game.is_verdict(self, move: Move, listed: ListedMove) -> Bool {
-  @is_listed
-    and @legal.moves.has(listed)
-    and move.takes_each_once()
-    and has_effect(move, @legal.effect_of(listed), @code)
 }
 
 // Whether this is the game that a move leaves.

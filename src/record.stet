@@ -93,13 +93,10 @@ fn Reader.read_word(edit self, edit game: Game, word: Str, rest: Str) fails Faul
     if not result.fits(outcome) { fail :wrong_result(outcome) }
     @has_ended = true
   } else {
-    @play(edit game, without_marks(word)) catch rejection { fail :rejected(rejection) }
+    text = without_marks(word)
+    _ = game.play_text(text, @captures_by_ends) catch rejection { fail :rejected(rejection) }
     @played += 1
   }
-}
-
-fn Reader.play(self, edit game: Game, text: Str) fails Rejection {
-  if @captures_by_ends { game.play_by_ends(text) } else { _ = game.play(text) }
 }
 
 // A club's rule may walk back to where it began, so "1-1" is a move if it's legal and isn't last.

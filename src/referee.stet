@@ -113,14 +113,13 @@ pub fn explain_move(
   if obstacle(ends, legal, draw, code, engine) is some(rejection) { return rejection }
 
   possible = moves_between(code, engine, ends)
-  found = possible.moves.find_where(other => has_effects_of(move, code, possible, other))
-  var attempts = List<Move>()
-  if found is some(index) { attempts.push(in_best_order(possible, index, code, engine)) }
-  explain_attempts(attempts, ends, legal, code, engine)
+  index = possible.moves.find_where(other => has_effects_of(move, code, possible, other))
+    else return explain_attempts([], ends, legal, code, engine)
+  explain_attempts([in_best_order(possible, index, code, engine)], ends, legal, code, engine)
 }
 
 // The reason that's plain from the board, without asking how the piece moves.
-fn obstacle(
+inline fn obstacle(
   written: Written,
   legal: MoveList,
   draw: Draw?,

@@ -150,27 +150,15 @@ pub fn Game.count_positions(edit self, depth: Size) -> Int fails TooManyPosition
 pub fn Game.check(edit self, text: Str) -> Move fails Rejection {
   claim terminates
   claim @has_state_of(old self)
-
-  // Only a legal move is accepted.
-  claim if (old self).fresh_moves() returns legal and succeeds {
-    result.is_among(legal)
-      and result.takes_each_once()
-      and not (@needs_largest() and result.is_smaller_capture(legal))
-  }
-
-  // A rejection shows only legal moves.
+  claim if (old self).fresh_moves() returns legal and succeeds { @may_accept(result, legal) }
   claim if (old self).fresh_moves() returns legal and fails rejection {
-    every shown in rejection.shown() { shown.is_among(legal) and shown.takes_each_once() }
+    shows_only_legal(rejection, legal)
   }
 
-  // A smaller capture is shown a larger one.
   claim if (old self).fresh_moves() returns legal
       and (old self).attempts(text) returns attempts
-      and fails rejection
-      and @needs_largest() {
-    every attempt in attempts {
-      if attempt.is_smaller_capture(legal) { rejection.shows_more_than(attempt.captured.size) }
-    }
+      and fails rejection {
+    @shows_larger(rejection, attempts, legal)
   }
 
   @judge(text, captures_by_ends: false).move
@@ -180,30 +168,17 @@ pub fn Game.check(edit self, text: Str) -> Move fails Rejection {
 pub fn Game.play(edit self, text: Str) -> Move fails Rejection {
   claim terminates
   claim if fails { @has_state_of(old self) }
-
-  // Only a legal move is accepted.
-  claim if (old self).fresh_moves() returns legal and succeeds {
-    result.is_among(legal)
-      and result.takes_each_once()
-      and not (@needs_largest() and result.is_smaller_capture(legal))
-  }
-
-  // A rejection shows only legal moves.
+  claim if succeeds { @follows(old self, result) and @remembers(old self, result) }
+  claim if (old self).fresh_moves() returns legal and succeeds { @may_accept(result, legal) }
   claim if (old self).fresh_moves() returns legal and fails rejection {
-    every shown in rejection.shown() { shown.is_among(legal) and shown.takes_each_once() }
+    shows_only_legal(rejection, legal)
   }
 
-  // A smaller capture is shown a larger one.
   claim if (old self).fresh_moves() returns legal
       and (old self).attempts(text) returns attempts
-      and fails rejection
-      and @needs_largest() {
-    every attempt in attempts {
-      if attempt.is_smaller_capture(legal) { rejection.shows_more_than(attempt.captured.size) }
-    }
+      and fails rejection {
+    @shows_larger(rejection, attempts, legal)
   }
-
-  claim if succeeds { @follows(old self, result) and @remembers(old self, result) }
 
   @play_text(text, captures_by_ends: false)
 }
@@ -248,12 +223,10 @@ pub fn Game.play_move(edit self, move: Move) fails Rejection {
   claim terminates
   claim if fails { @has_state_of(old self) }
 
-  // Just the legal moves are accepted.
+  // Just the legal moves are accepted or shown.
   claim if (old self).fresh_moves() returns legal { succeeds == move.is_among(legal) }
-
-  // A rejection shows only legal moves.
   claim if (old self).fresh_moves() returns legal and fails rejection {
-    every shown in rejection.shown() { shown.is_among(legal) and shown.takes_each_once() }
+    shows_only_legal(rejection, legal)
   }
 
   // A smaller capture is rejected. If the piece could make it, a larger one is shown.
@@ -336,6 +309,26 @@ spec fn Game.has_state_of(self, other: Game) -> Bool {
     and @past.turns == other.past.turns
 }
 
+spec fn Game.needs_largest(self) -> Bool { @code.priorities.first() == :most_pieces }
+
+// Only a legal move is accepted, and never a smaller capture where the largest is required.
+spec fn Game.may_accept(self, move: Move, legal: [Move]) -> Bool {
+  move.is_among(legal)
+    and move.takes_each_once()
+    and not (@needs_largest() and move.is_smaller_capture(legal))
+}
+
+spec fn shows_only_legal(rejection: Rejection, legal: [Move]) -> Bool {
+  every shown in rejection.shown() { shown.is_among(legal) and shown.takes_each_once() }
+}
+
+// Where the largest capture is required, each smaller one that's attempted is shown a larger one.
+spec fn Game.shows_larger(self, rejection: Rejection, attempts: [Move], legal: [Move]) -> Bool {
+  not @needs_largest() or every attempt in attempts {
+    if attempt.is_smaller_capture(legal) { rejection.shows_more_than(attempt.captured.size) }
+  }
+}
+
 // Whether the history is an earlier game's with this move added, and remembers that game.
 spec fn Game.remembers(self, before: Game, move: Move) -> Bool {
   identical(@code, before.code)
@@ -377,5 +370,3 @@ fn Game.attempts_between(self, move: Move) -> List<Move> {
   if @engine.side_at(ends.from) != @engine.turn() { return [] }
   unpack_all(@code, moves_between(@code, @engine, ends))
 }
-
-spec fn Game.needs_largest(self) -> Bool { @code.priorities.first() == :most_pieces }

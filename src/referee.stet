@@ -151,6 +151,14 @@ fn explain_attempts(
   code: Code,
   engine: Engine,
 ) -> Rejection {
+  claim shows_only(result, legal, code)
+
+  // If any attempt is too small, a capture that's larger than all such attempts is shown.
+  claim every attempt in attempts {
+    pieces = attempt.captured.size
+    if is_too_small(pieces, legal, code) { result.shows_more_than(pieces) }
+  }
+
   if attempts.is_empty() { return impossibility(written, legal, code, engine) }
 
   moves = unpack_all(code, legal)

@@ -38,7 +38,7 @@ None.
 ### Moves
 - The order of the listed moves is repeatable, but means nothing.
 - Moves of two different pieces never have identical effects, even if they leave the same board, as two do in Frisian draughts at `W:WK26,K27:B17,18,33,37`.
-- The history has a written move by the route that the player wrote, and one that was handed over as `legal_moves` lists it.
+- A written move is returned and remembered by the route that the player wrote. One that's handed over is remembered as `legal_moves` lists it.
 
 ### What a text means
 - A text spells the routes that have its sign, its ends and all of its landings. Two squares that spell no route, not even one that a `prefer` forbids, are short for every route between them. Anything else, such as a capture with `-` or with only some of its landings, means no move.

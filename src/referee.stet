@@ -110,6 +110,14 @@ pub fn explain_move(
 ) -> Rejection {
   claim shows_only(result, legal, code)
 
+  // A smaller capture that the piece could make is shown a larger one.
+  claim if engine.side_at(ends.from) == engine.turn()
+      and is_too_small(move.captured.size, legal, code)
+      and moves_between(code, engine, ends) returns routes
+      and is_listed_in(move, routes, code) {
+    result is :outranked(:most_pieces, larger) and larger.captured.size > move.captured.size
+  }
+
   if obstacle(ends, legal, draw, code, engine) is some(rejection) { return rejection }
 
   possible = moves_between(code, engine, ends)
